@@ -1,0 +1,57 @@
+import ./files { File, FileId }
+import ./sightings { User }
+
+fn seen(user: User, path: Str, owners: [Text]) -> Evidence {
+  file = File { path, id: FileId { device: 1, inode: 1 } }
+  sighting = Sighting { user, use: :opened, file, pid: 7, arguments: ["tool"], command: "make" }
+  Evidence { sighting, owners }
+}
+
+fn declaring(names: [Text]) -> Set<Text> { Set.of(names) }
+
+test "each package lands in its place" {
+  zlib = seen(:software, "/libz", ["zlib"])
+  words = seen(:unsure(:handed_over), "/words", ["words"])
+  local = seen(:software, "/local", [])
+  evidence = [
+    seen(:harness, "/libz", ["zlib"]),
+    seen(:harness, "/make", ["make"]),
+    seen(:harness, "/sed", ["sed"]),
+    seen(:harness, "/fixture", []),
+    seen(:software, "/libc", ["libc"]),
+    seen(:unsure(:orphan), "/libz", ["zlib"]),
+    zlib,
+    words,
+    local,
+  ]
+
+  expect compare(declaring(["sed", "libc", "curl"]), evidence) == Findings {
+    undeclared: [Finding { package: "zlib", witnesses: [zlib] }],
+    unsure: [Finding { package: "words", witnesses: [words] }],
+    unowned: [local],
+    observed: ["libc"],
+    not_observed: ["curl", "sed"],
+    harness_only: ["make", "sed"],
+  }
+}
+
+test "one declared owner covers a shared file, but not the other owner's own files" {
+  shared_file = seen(:software, "/shared", ["b", "a"])
+  own_file = seen(:software, "/b", ["b"])
+  expect compare(declaring([]), [shared_file]).undeclared.map(each => each.package) == ["a", "b"]
+  expect compare(declaring(["a"]), [shared_file]).undeclared.is_empty()
+  expect compare(declaring(["a"]), [shared_file, own_file]).undeclared
+    == [Finding { package: "b", witnesses: [own_file] }]
+}
+
+type Package = a | b | c
+
+test "taking away the harness's sightings changes no verdict" (
+  declared: List<Package>,
+  uses: List<(User, List<Package>)>,
+) {
+  names = declaring(declared.map(package => "{package.name}"))
+  evidence = uses.map(((user, owners)) => seen(user, "/f", owners.map(owner => "{owner.name}")))
+  without_harness = compare(names, evidence.filter(each => each.sighting.user is not :harness))
+  expect Findings { ..compare(names, evidence), harness_only: [] } == without_harness
+}
