@@ -26,9 +26,9 @@ pub fn identify(path: Str, follow: Bool = true) -> FileId? {
 
 // Returns none unless `path` leads to a regular file that still has a name.
 pub fn resolve(path: Str) -> File? {
-  if identify(path) is none { return none }
+  id = try identify(path)
   real = io.real_path(anywhere(path)) catch io.Error { reason: :missing, .. } { return none }
 
-  // A link in /proc may have changed by now, so the identity is taken from the resolved path.
-  File { id: try identify(real), path: real }
+  // A descriptor's link in /proc may have turned to another file between those two calls.
+  if identify(path) == id { File { path: real, id } } else { none }
 }

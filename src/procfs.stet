@@ -1,0 +1,155 @@
+// Takes a sample of one process from /proc, while it goes on running.
+import io
+import system
+import ./files { File }
+
+// A pid may be used again, but not with the same start time.
+pub data ProcessId { pid: Int, started: Int }
+
+pub data Descriptor { number: Int, file: File }
+
+pub data Sample {
+  id: ProcessId,
+  arguments: List<Text> = [],
+  program: File? = none,
+  loaded: List<File> = [],  // Mapped as code.
+  mapped: List<File> = [],  // Mapped in any other way.
+  open: List<Descriptor> = [],
+  children: List<Int> = [],
+  has_preload: Bool = false,
+  is_steady: Bool = true,   // Its descriptors and children held still, so none was missed.
+  is_hidden: Bool = false,  // The kernel wouldn't show its files, as for a setuid program.
+}
+
+// The parts of /proc/PID/stat that tell one program's run from another.
+data Status { name: Text, started: Int, code_start: Text, stack_start: Text }
+
+// There's none during an exec, or once the thread has begun to exit.
+fn Status.has_program(self) -> Bool { @code_start != "0" }
+
+// A process chooses its own name, which may have spaces and parentheses in it.
+fn parse_status(line: Str) -> Status? {
+  (head, rest) = line.cut_last(')')
+  fields = (try rest).words().list()
+  field = 3  // The number that proc(5) gives to the first of these.
+  Status {
+    name: try head.cut('(').1,
+    started: try (try fields.get(22 - field)).to_int(),
+    code_start: try fields.get(26 - field),
+    stack_start: try fields.get(28 - field),
+  }
+}
+
+data Mapping { path: Text, is_code: Bool }
+
+// Returns each mapping of a file once. The kernel writes a line break in a name as \012.
+fn parse_maps(text: Str) -> List<Mapping> {
+  var mappings = Set<Mapping>()
+  for line in text.split('\n') {
+    (columns, some(path)) = line.cut('/') else continue
+    if columns.contains("[") { continue }  // This is a label, such as [anon:a/b].
+    is_code = columns.words().get(1) is some(permissions) and permissions.has('x')
+    mappings.add(Mapping { path: "/" + path.replace(`\012`, "\n"), is_code })
+  }
+
+  mappings.keys()
+}
+
+fn parse_arguments(text: Str) -> List<Text> {
+  text.trim_suffix("\0").split(0).map(argument => "{argument}")
+}
+
+fn variable(environment: Str, name: Str) -> Text? {
+  for entry in environment.split(0) {
+    if entry.cut('=') is (key, some(value)) and key == name { return value }
+  }
+
+  none
+}
+
+fn read_text(path: Str) -> Text { system.decode_file_name(io.read(files.anywhere(path))) }
+
+fn list_names(folder: Str) -> List<Text> { io.list_names(files.anywhere(folder)) }
+
+// Returns none if the process or thread is gone.
+fn read_status(folder: Str) -> Status? {
+  line = read_text("{folder}/stat") catch io.Error { reason: :missing, .. } { return none }
+  parse_status(line) else fail io.error(files.anywhere("{folder}/stat"), :unsupported)
+}
+
+// Each thread lists only the children that it started.
+fn read_children(pid: Int) -> List<Int> {
+  var children = List<Int>()
+  for thread in list_names("/proc/{pid}/task") {
+    text = read_text("/proc/{pid}/task/{thread}/children") catch io.Error { reason: :missing, .. } {
+      continue
+    }
+
+    children.append(text.words().filter_map(word => word.to_int()))
+  }
+
+  children
+}
+
+// Returns the folder of a thread that's running a program. The first thread may exit before others.
+fn live_thread(pid: Int) -> (Text, Status)? {
+  threads = list_names("/proc/{pid}/task") catch io.Error { reason: :missing, .. } { return none }
+  for thread in ["{pid}"] + threads {
+    folder = "/proc/{pid}/task/{thread}"
+    if read_status(folder) is some(status) and status.has_program() { return (folder, status) }
+  }
+
+  none
+}
+
+// The kernel's own files look regular, but aren't installed by anything.
+fn is_virtual(file: File) -> Bool {
+  file.path.starts_with("/proc/") or file.path.starts_with("/sys/")
+}
+
+fn read_sample(id: ProcessId, folder: Str) -> Sample {
+  environment = read_text("{folder}/environ")
+  numbers = list_names("{folder}/fd")
+  var sample = Sample {
+    id,
+    arguments: parse_arguments(read_text("{folder}/cmdline")),
+    program: files.resolve("{folder}/exe"),
+    children: read_children(id.pid),
+    has_preload: ["LD_PRELOAD", "LD_AUDIT"].any(
+      name => variable(environment, name) is some(value) and not value.is_blank()
+    ),
+  }
+
+  for mapping in parse_maps(read_text("{folder}/maps")) {
+    file = File { id: files.identify(mapping.path) else continue, path: mapping.path }
+    if mapping.is_code { sample.loaded.push(file) } else { sample.mapped.push(file) }
+  }
+
+  for name in numbers {
+    number = name.to_int() else panic("a descriptor is named by its number")
+    if files.resolve("{folder}/fd/{name}") is some(file) and not is_virtual(file) {
+      sample.open.push(Descriptor { number, file })
+    }
+  }
+
+  sample.is_steady =
+    list_names("{folder}/fd") == numbers and read_children(id.pid) == sample.children
+  sample
+}
+
+// Returns none if the process ended or changed programs meanwhile, since a sample that mixed two
+// programs could put the harness's files under the software's name.
+pub fn sample(pid: Int) -> Sample? {
+  id = ProcessId { pid, started: (try read_status("/proc/{pid}")).started }
+  (folder, before) = try live_thread(pid)
+  found = read_sample(id, folder) catch e {
+    if read_status(folder) != before { return none }
+    if e.reason is not :denied { fail e }
+    children = read_children(pid) catch io.Error { reason: :missing, .. } { return none }
+    Sample { id, arguments: [before.name], children, is_hidden: true }
+  }
+
+  if read_status(folder) == before { found } else { none }
+}
+
+pub fn exists(id: ProcessId) -> Bool { read_status("/proc/{id.pid}")?.started == id.started }

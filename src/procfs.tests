@@ -1,0 +1,115 @@
+import file_details
+import system { FakeDisk }
+
+with Fs, Disk, FileInfo, FileControl = FakeDisk.new()
+
+fn stat_line(name: Str, code_start: Int) -> Text {
+  "7 ({name}) S 1 7 7 0 -1 4194304 64 0 1 0 0 0 0 0 20 0 1 0 24686 2654208 406 "
+    + "18446744073709551615 {code_start} 94401589267385 140722985159776 0 0 0 0 0 65538\n"
+}
+
+const maps = """
+  55d0-55d1 r--p 00000000 fe:00 12      /bin/tool
+  55d1-55d2 r-xp 00002000 fe:00 12      /bin/tool
+  55d2-55d3 r--p 00004000 fe:00 12      /bin/tool
+  55d3-55d4 rw-p 00000000 00:00 0       [heap]
+  55d4-55d5 rw-p 00000000 00:00 0       [anon:bin/tool]
+  7f00-7f01 r--s 00000000 fe:00 13      /data/two\\012lines x
+  7f01-7f02 rw-s 00000000 00:01 14      /memfd:buffer (deleted)
+  7f02-7f03 rw-p 00000000 00:00 0
+  """
+
+fn put(path: Str, text: Str) { Fs.files[path] = copy text.bytes }
+
+fn add_thread(number: Int, children: Str) {
+  folder = "/proc/7/task/{number}"
+  put("{folder}/stat", stat_line("tool", 4096))
+  put("{folder}/cmdline", "tool\0\0a b\0")
+  put("{folder}/environ", "OLD_LD_PRELOAD=x\0LD_PRELOAD=\0")
+  put("{folder}/maps", maps)
+  put("{folder}/children", children)
+  io.make_folders(files.anywhere("{folder}/fd"))
+  links = [
+    ("exe", "/bin/tool"),
+    ("fd/3", "/data/words"),
+    ("fd/4", "/data"),
+    ("fd/5", "/proc/7/stat"),
+  ]
+  for (name, target) in links {
+    file_details.make_symlink(files.anywhere(target), files.anywhere("{folder}/{name}"))
+  }
+}
+
+fn add_process() {
+  for path in ["/bin/tool", "/data/words", "/data/two\nlines x"] { put(path, "") }
+  put("/proc/7/stat", stat_line("tool", 4096))
+  add_thread(7, "20 21 ")
+  add_thread(8, "22 ")
+}
+
+fn file_at(path: Str) -> File { files.resolve(path) else panic("no file at {path}") }
+
+fn expected_sample() -> Sample {
+  Sample {
+    id: ProcessId { pid: 7, started: 24686 },
+    arguments: ["tool", "", "a b"],
+    program: file_at("/bin/tool"),
+    loaded: [file_at("/bin/tool")],
+    mapped: [file_at("/bin/tool"), file_at("/data/two\nlines x")],
+    open: [Descriptor { number: 3, file: file_at("/data/words") }],
+    children: [20, 21, 22],
+  }
+}
+
+test "a name can't pass for other fields" {
+  name = each("tool", "a) R 1 (b", "two\nlines", "")
+  expect parse_status(stat_line(name, 4096))
+    == Status { name, started: 24686, code_start: "4096", stack_start: "140722985159776" }
+}
+
+test "a sample has the program, the mappings, the open files and every thread's children" {
+  add_process()
+  expect sample(7) == expected_sample()
+}
+
+test "a process is still sampled after its first thread exits" {
+  add_process()
+  put("/proc/7/task/7/stat", stat_line("tool", 0))
+  put("/proc/7/task/7/maps", "")
+  expect sample(7) == expected_sample()
+}
+
+test "there's no sample of a process that's gone, or is between programs" {
+  add_process()
+  for thread in [7, 8] { put("/proc/7/task/{thread}/stat", stat_line("tool", 0)) }
+  expect sample(7) is none
+  expect sample(9) is none
+}
+
+test "a sample is dropped if the program changed while it was taken" {
+  add_process()
+  for _ in 0..2 {
+    Fs.read.answer_next(:ok(stat_line("harness", 8192).into_bytes()))
+  }
+
+  expect sample(7) is none
+}
+
+test "a preloaded library is noticed" {
+  add_process()
+  put("/proc/7/task/7/environ", each("A=1\0LD_PRELOAD=x.so\0", "LD_AUDIT=x.so\0"))
+  expect sample(7)?.has_preload == true
+}
+
+test "a hidden process still shows its children" {
+  add_process()
+  Fs.denied = ["/proc/7/task/7/environ"]
+  id = expected_sample().id
+  expect sample(7) == Sample { id, arguments: ["tool"], children: [20, 21, 22], is_hidden: true }
+}
+
+test "a pid that's used again is another process" {
+  add_process()
+  expect exists(ProcessId { pid: 7, started: 24686 })
+  expect not exists(ProcessId { pid: 7, started: 5 })
+}
