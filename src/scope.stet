@@ -1,0 +1,48 @@
+// Which files the maintainer has named as her software, and which as her harness.
+import io
+import ./files { File, FileId }
+import ./owners { Row }
+
+pub type Side = software | harness
+
+pub type Scope {
+  named_files: Map<FileId, Side> = Map(),
+  folders: Map<Text, Side> = Map(),  // Each is a real path that ends with a slash.
+  packaged: Set<FileId> = Set(),
+}
+
+pub fn Scope.new() -> Scope { Scope {} }
+
+// Adds a file, or all that's in a folder.
+pub fn Scope.add_path(edit self, side: Side, path: Path) {
+  real = io.real_path(path)
+  if files.identify(real) is some(id) {
+    @add_file(side, id)
+  } else {
+    @folders["{real.trim_suffix("/")}/"] = side
+  }
+}
+
+pub fn Scope.add_file(edit self, side: Side, id: FileId) { @named_files[id] = side }
+
+// Adds a package's files to the software. That leaves out its links, which may lead to another
+// package's program.
+pub fn Scope.add_package(edit self, package: Str, rows: [Row]) {
+  for row in rows {
+    if not row.packages.has(package) { continue }
+    id = files.identify(row.path, follow: false) catch io.Error { reason: :denied, .. } { continue }
+    if id is some(found) { @packaged.add(found) }
+  }
+}
+
+// The closest name decides: the file's own, then each folder above it, and last its package.
+pub fn Scope.side_of(self, file: File) -> Side? {
+  if @named_files.get(file.id) is some(side) { return side }
+  var above: Str = file.path
+  while above.cut_last('/') is (folder, some(_)) {
+    if @folders.get(file.path[..folder.size + 1]) is some(side) { return side }
+    above = folder
+  }
+
+  if @packaged.has(file.id) { :software } else { none }
+}

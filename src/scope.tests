@@ -1,0 +1,47 @@
+import file_details
+import system { FakeDisk }
+
+with Fs, Disk, FileInfo, FileControl = FakeDisk.new()
+
+fn install(paths: [Text]) {
+  for path in paths { Fs.files[path] = [] }
+}
+
+fn Scope.side_at(self, path: Str) -> Side? {
+  @side_of(files.resolve(path) else panic("no file at {path}"))
+}
+
+test "the closest name decides" {
+  install(["/b/tool", "/b/tests/run", "/b/tests/demo", "/b2/other"])
+  var scope = Scope.new()
+  scope.add_path(:software, "/b/tests/demo")
+  scope.add_path(:harness, "/b/tests/")
+  scope.add_path(:software, "/b")
+  expect scope.side_at("/b/tool") == :software
+  expect scope.side_at("/b/tests/run") == :harness
+  expect scope.side_at("/b/tests/demo") == :software
+  expect scope.side_at("/b2/other") is none
+}
+
+test "the software may be named by a link" {
+  install(["/real/tool", "/other"])
+  file_details.make_symlink("real", "/link")
+  file_details.make_hard_link("/other", "/same")
+  var scope = Scope.new()
+  scope.add_path(:software, "/link")
+  scope.add_path(:software, "/same")
+  expect scope.side_at("/real/tool") == :software
+  expect scope.side_at("/other") == :software
+}
+
+test "a package's files are the software, but not its tests or what it links to" {
+  install(["/bin/tool", "/bin/sh", "/tests/run"])
+  file_details.make_symlink("sh", "/bin/tool-sh")
+  var scope = Scope.new()
+  rows = owners.parse("tool /bin/tool\ntool /bin/tool-sh\ntool /tests/run\ntool /bin\ndash /bin/sh")
+  scope.add_package("tool", rows)
+  scope.add_path(:harness, "/tests")
+  expect scope.side_at("/bin/tool") == :software
+  expect scope.side_at("/bin/sh") is none
+  expect scope.side_at("/tests/run") == :harness
+}
