@@ -1,0 +1,135 @@
+// Decides, from the samples of one command's processes, on whose behalf each file was used.
+import ./files { File, FileId }
+import ./procfs { ProcessId, Sample }
+import ./scope { Scope, Side }
+import ./sightings { Sighting, Use, User }
+
+// Where a process was found.
+pub type Origin =
+  | shell   // It's the shell that was started for the command.
+  | direct  // It was started as the software, with no harness in between.
+  | child_of(ProcessId)
+  | orphan
+
+// What's remembered of a process between samples, since its ancestors may be gone by the next.
+data Role {
+  user: User,
+  // An exec keeps a process's open files and children. So those that it has when it's first seen
+  // as the software may be left from its time in the harness.
+  handed_files: Set<FileId> = Set(),
+  early_children: Set<Int> = Set(),
+  has_harness_preload: Bool = false,
+  is_arriving: Bool = false,  // No steady sample has completed those two sets yet.
+}
+
+fn Role.for_child(self, pid: Int) -> Role {
+  if @early_children.has(pid) { return Role { user: :unsure(:early_child) } }
+  Role { user: @user, handed_files: @handed_files, has_harness_preload: @has_harness_preload }
+}
+
+pub type Tracker {
+  command: Text,
+  roles: Map<ProcessId, Role> = Map(),
+  harness_files: Set<FileId> = Set(),  // The harness is known to have opened these.
+  first_sightings: Map<(User, File), Sighting> = Map(),
+  pub readonly saw_software: Bool = false,
+  pub readonly hidden_programs: Set<Text> = Set(),  // These may have used files for the software.
+}
+
+pub fn Tracker.new(command: Str) -> Tracker { Tracker { command } }
+
+// A parent's sample has to be given before its children's.
+pub fn Tracker.observe(edit self, scope: Scope, origin: Origin, sample: Sample) {
+  before = @roles.get(sample.id) else @first_role(origin, sample)
+  var role = next_role(scope, before, sample)
+  if role.is_arriving {
+    role.handed_files.extend(sample.open.map(each => each.file.id))
+    role.early_children.extend(sample.children)
+    role.is_arriving = not sample.is_steady
+  }
+
+  for each in sample.open {
+    is_redirection = before.user is :harness and each.number <= 2
+    if role.user is :harness or is_redirection { @harness_files.add(each.file.id) }
+  }
+
+  if role.user is :software { @saw_software = true }
+  if sample.is_hidden and role.user is not :harness { @hidden_programs.extend(sample.arguments) }
+  for (use, file) in uses_in(sample) {
+    match scope.side_of(file) {
+      some(:software) => {}  // The package can't fail to declare itself.
+      some(:harness) => @record(:harness, use, file, sample)
+      none => @record(user_of(role, use, file.id, @harness_files), use, file, sample)
+    }
+  }
+
+  @roles[sample.id] = role
+}
+
+fn Tracker.first_role(self, origin: Origin, sample: Sample) -> Role {
+  match origin {
+    :shell => Role { user: :harness }
+    :orphan => Role { user: :unsure(:orphan) }
+    :direct => Role { user: :software }
+    :child_of(id) => {
+      parent = @roles.get(id) else panic("a parent is observed before its children")
+      parent.for_child(sample.id.pid)
+    }
+  }
+}
+
+fn side_running(scope: Scope, sample: Sample) -> Side? { scope.side_of(try sample.program) }
+
+// A process keeps its role through other programs, until it runs one that the maintainer named.
+fn next_role(scope: Scope, before: Role, sample: Sample) -> Role {
+  side = side_running(scope, sample)
+  if before.user is :software and side != :harness { return before }
+  if side == :software {
+    return Role { user: :software, has_harness_preload: sample.has_preload, is_arriving: true }
+  }
+
+  if sample.loaded.any(file => scope.side_of(file) == :software) {
+    return Role { user: :unsure(:shared_process) }
+  }
+
+  if side == :harness { Role { user: :harness } } else { before }
+}
+
+fn uses_in(sample: Sample) -> List<(Use, File)> {
+  var found = List<(Use, File)>()
+  if sample.program is some(file) { found.push((:executed, file)) }
+  for file in sample.loaded { found.push((:loaded, file)) }
+  for file in sample.mapped { found.push((:mapped, file)) }
+  for each in sample.open { found.push((:opened, each.file)) }
+  found
+}
+
+fn user_of(role: Role, use: Use, file: FileId, harness_files: Set<FileId>) -> User {
+  if role.user is not :software or use is :executed { return role.user }
+
+  // The loader has each library open for a moment, so one that's loaded wasn't handed over.
+  if use is not :loaded and role.handed_files.has(file) {
+    return if harness_files.has(file) { :harness } else { :unsure(:handed_over) }
+  }
+
+  if role.has_harness_preload { :unsure(:preloaded) } else { :software }
+}
+
+// Keeps one sighting of each file by each user: the first of the most telling kind.
+fn Tracker.record(edit self, user: User, use: Use, file: File, sample: Sample) {
+  if @first_sightings.get((user, file)) is some(earlier) and Int(earlier.use) <= Int(use) { return }
+  @first_sightings[(user, file)] = Sighting {
+    user,
+    use,
+    file,
+    pid: sample.id.pid,
+    arguments: sample.arguments,
+    command: @command,
+  }
+}
+
+pub fn Tracker.sightings(self) -> List<Sighting> { @first_sightings.values() }
+
+pub fn Tracker.known_processes(self) -> List<ProcessId> { @roles.keys() }
+
+pub fn Tracker.forget(edit self, id: ProcessId) { _ = @roles.swap_remove(id) }

@@ -1,0 +1,115 @@
+import ./procfs { Descriptor }
+
+type Name = shell | tool | own_library | stub | helper | library | words
+
+fn file_of(name: Name) -> File {
+  File { path: "/{name.name}", id: FileId { device: 1, inode: Int(name) } }
+}
+
+fn test_scope() -> Scope {
+  var named = Scope.new()
+  named.add_file(:software, file_of(:tool).id)
+  named.add_file(:software, file_of(:own_library).id)
+  named.add_file(:harness, file_of(:stub).id)
+  named
+}
+
+fn id_of(pid: Int) -> ProcessId { ProcessId { pid, started: 0 } }
+
+fn under(pid: Int) -> Origin { :child_of(id_of(pid)) }
+
+fn running(pid: Int, program: Name, children: [Int] = []) -> Sample {
+  Sample { id: id_of(pid), arguments: [program.name], program: file_of(program), children }
+}
+
+fn Sample.holding(self, number: Int, name: Name) -> Sample {
+  Sample { ..self, open: @open + [Descriptor { number, file: file_of(name) }] }
+}
+
+fn Sample.loading(self, name: Name) -> Sample { Sample { ..self, loaded: [file_of(name)] } }
+
+fn track(samples: [(Origin, Sample)]) -> Tracker {
+  var tracker = Tracker.new("make check")
+  for (origin, sample) in samples { tracker.observe(test_scope(), origin, sample) }
+  tracker
+}
+
+fn Tracker.users_of(self, name: Name) -> List<User> {
+  @sightings().filter(each => each.file == file_of(name)).map(each => each.user)
+}
+
+test "what the software starts is the software, even once it's an orphan" {
+  tracker = track([
+    (:shell, running(1, :shell, [2])),
+    (under(1), running(2, :tool)),
+    (under(1), running(2, :tool, [3])),
+    (under(2), running(3, :helper)),
+    (:orphan, running(3, :helper).loading(:library)),
+  ])
+
+  expect tracker.users_of(:shell) == [:harness]
+  expect tracker.users_of(:tool).is_empty()
+  expect tracker.users_of(:helper) == [:software]
+  expect tracker.sightings().last() == Sighting {
+    user: :software,
+    use: :loaded,
+    file: file_of(:library),
+    pid: 3,
+    arguments: ["helper"],
+    command: "make check",
+  }
+}
+
+test "a pid that's used again doesn't keep its role" {
+  again = Sample { ..running(2, :helper), id: ProcessId { pid: 2, started: 9 } }
+  tracker = track([(:shell, running(1, :shell)), (under(1), running(2, :tool)), (under(1), again)])
+  expect tracker.users_of(:helper) == [:harness]
+}
+
+test "a file that's open on arrival doesn't count, whatever its number becomes" {
+  moved = (Origin.shell, running(1, :tool).holding(9, :words))
+  arriving = (Origin.shell, running(1, :tool).holding(3, :words))
+  harness = (Origin.shell, running(1, :shell).holding(3, :words))
+  expect track([arriving, moved]).users_of(:words) == [:unsure(:handed_over)]
+  expect track([harness, arriving, moved]).users_of(:words) == [:harness]
+  expect track([(:shell, running(1, :tool).holding(0, :words)), moved]).users_of(:words)
+    == [:harness]
+}
+
+test "an unsteady sample may have missed what was handed over" {
+  later = (Origin.shell, running(1, :tool).holding(3, :words))
+  unsteady = Sample { ..running(1, :tool), is_steady: false }
+  expect track([(:shell, unsteady), later]).users_of(:words) == [:unsure(:handed_over)]
+  expect track([(:shell, running(1, :tool)), later]).users_of(:words) == [:software]
+}
+
+test "a library that the loader had open on arrival still counts" {
+  tracker = track([(:shell, running(1, :tool).holding(3, :library).loading(:library))])
+  expect tracker.users_of(:library).has(:software)
+}
+
+test "a child that was there on arrival doesn't count, unless there was no harness" {
+  samples = [(Origin.shell, running(1, :tool, [2])), (under(1), running(2, :helper))]
+  expect track(samples).users_of(:helper) == [:unsure(:early_child)]
+  expect track([(:direct, samples[0].1), samples[1]]).users_of(:helper) == [:software]
+}
+
+test "a stand-in that the software runs is the harness, with all that it uses" {
+  tracker = track([(:direct, running(1, :tool)), (under(1), running(2, :stub).loading(:library))])
+  expect tracker.users_of(:library) == [:harness]
+  expect track([(:direct, running(1, :tool).holding(3, :stub))]).users_of(:stub) == [:harness]
+}
+
+test "orphans, preloads and shared processes are unsure" {
+  preloaded = Sample { ..running(1, :tool).loading(:library), has_preload: true }
+  expect track([(:shell, preloaded)]).users_of(:library) == [:unsure(:preloaded)]
+  expect track([(:orphan, running(5, :helper))]).users_of(:helper) == [:unsure(:orphan)]
+  expect track([(:shell, running(1, :helper).loading(:own_library))]).users_of(:helper)
+    == [:unsure(:shared_process)]
+}
+
+test "a hidden process is noted unless it's the harness's" {
+  hidden = Sample { id: id_of(2), arguments: ["sudo"], is_hidden: true }
+  expect track([(:direct, running(1, :tool)), (under(1), hidden)]).hidden_programs.has("sudo")
+  expect track([(:shell, running(1, :shell)), (under(1), hidden)]).hidden_programs.is_empty()
+}
