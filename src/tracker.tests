@@ -113,3 +113,111 @@ test "a hidden process is noted unless it's the harness's" {
   expect track([(:direct, running(1, :tool)), (under(1), hidden)]).hidden_programs.has("sudo")
   expect track([(:shell, running(1, :shell)), (under(1), hidden)]).hidden_programs.is_empty()
 }
+
+// A model of the kernel, which knows who really ran and opened each file. Each file is used once,
+// so it has one true user.
+type Event =
+  | fork(u8)
+  | run_software(u8)
+  | run_other(u8)
+  | open(u8)
+  | load(u8)
+  | close(u8)
+  | exit(u8)
+  | sample
+
+data Process { sample: Sample, parent: Int?, is_software: Bool }
+
+data Kernel {
+  processes: List<Process> = [
+    Process { sample: running(1, :shell), parent: none, is_software: false },
+  ],
+  last_pid: Int = 1,
+  last_inode: Int = 100,
+  software_files: Set<File> = Set(),
+}
+
+fn Kernel.new_file(edit self, at: Int) -> File {
+  @last_inode += 1
+  file = File { path: "/{@last_inode}", id: FileId { device: 1, inode: @last_inode } }
+  if @processes[at].is_software { @software_files.add(file) }
+  file
+}
+
+fn Kernel.exec(edit self, at: Int, program: File) {
+  @processes[at].sample.program = program
+  @processes[at].sample.loaded = []
+}
+
+fn Kernel.apply(edit self, event: Event) {
+  size = @processes.size
+  match event {
+    :fork(n) => {
+      @last_pid += 1
+      parent = @processes[Int(n) % size]
+      sample = Sample { ..parent.sample, id: id_of(@last_pid) }
+      @processes.push(Process { ..parent, sample, parent: parent.sample.id.pid })
+    }
+    :run_software(n) => {
+      @exec(Int(n) % size, file_of(:tool))
+      @processes[Int(n) % size].is_software = true
+    }
+    :run_other(n) => {
+      program = @new_file(Int(n) % size)
+      @exec(Int(n) % size, program)
+    }
+    :open(n) => {
+      file = @new_file(Int(n) % size)
+      edit open = @processes[Int(n) % size].sample.open
+      open.push(Descriptor { number: open.size + 2, file })
+    }
+    :load(n) => {
+      file = @new_file(Int(n) % size)
+      @processes[Int(n) % size].sample.loaded.push(file)
+    }
+    :close(n) => _ = @processes[Int(n) % size].sample.open.pop()
+    :exit(n) => if size > 1 { _ = @processes.remove(Int(n) % size) }
+    :sample => {}
+  }
+}
+
+// Parents come before their children in the list.
+fn Kernel.show(self, edit tracker: Tracker) {
+  for process in @processes {
+    pid = process.sample.id.pid
+    children = @processes.filter(other => other.parent == pid).map(other => other.sample.id.pid)
+    origin: Origin = match process.parent {
+      none => :shell
+      some(parent) if @processes.any(other => other.sample.id.pid == parent) => under(parent)
+      some(_) => :orphan
+    }
+
+    tracker.observe(test_scope(), origin, Sample { ..process.sample, children })
+  }
+}
+
+fn Tracker.counted(self) -> Set<File> {
+  Set.of(@sightings().filter(each => each.user is :software).map(each => each.file))
+}
+
+test "whenever the samples fall, none of the harness's files counts" (events: List<Event>) {
+  var kernel = Kernel {}, tracker = Tracker.new("make check")
+  for event in events {
+    kernel.apply(event)
+    if event is :sample { kernel.show(edit tracker) }
+  }
+
+  kernel.show(edit tracker)
+  expect kernel.software_files.has_all(tracker.counted())
+}
+
+test "if samples miss nothing, just the software's files count" (events: List<Event>) {
+  var kernel = Kernel {}, tracker = Tracker.new("make check")
+  for event in events {
+    kernel.show(edit tracker)
+    kernel.apply(event)
+  }
+
+  kernel.show(edit tracker)
+  expect tracker.counted() == kernel.software_files
+}
