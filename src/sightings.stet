@@ -3,21 +3,17 @@ import ./files { File }
 
 // Why samples can't tell whether a use was the software's or the harness's.
 pub table Doubt  | explanation: Str {
-  handed_over    | "it was open when the software was first seen, so the harness may have opened it"
-  early_child    | "it was running when the software was first seen, so the harness may have started it"
-  orphan         | "its parent ended before it was seen"
+  handed_over    | "the file was already open when the software was first seen"
+  early_child    | "it or its ancestor was already running when the software was first seen"
+  orphan         | "the process, or its ancestor, had lost its parent when it was first seen"
   shared_process | "the harness loaded the software as a library, so they share a process"
   preloaded      | "the harness preloaded a library, which may be what uses it"
 }
 
 pub type User = software | harness | unsure(Doubt)
 
-pub table Use | verb: Str {
-  executed    | "ran"
-  loaded      | "loaded"
-  mapped      | "mapped"
-  opened      | "opened"
-}
+// From the most telling kind of use to the least.
+pub type Use = executed | loaded | mapped | opened
 
 pub data Sighting {
   user: User,

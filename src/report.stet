@@ -1,0 +1,126 @@
+// Words the findings for the maintainer, and gives the verdict.
+import printf
+import shlex
+import ./findings { Evidence, Finding, Findings }
+
+pub type Ending = exited(Int) | killed(Int)
+
+// How one command went, and how well it could be watched.
+pub data Run {
+  command: Text,
+  ending: Ending,
+  rounds: Int,  // How many times its processes were sampled.
+  saw_software: Bool,
+  hidden_programs: List<Text> = [],
+  had_leftovers: Bool = false,
+}
+
+// Returns the reasons why this run may have missed a dependency that it was meant to show.
+fn Run.gaps(self) -> List<Text> {
+  var gaps = List<Text>()
+  match @ending {
+    :exited(0) => {}
+    :exited(code) => gaps.push("it failed with exit code {code}")
+    :killed(signal) => gaps.push("it was killed by signal {signal}")
+  }
+
+  if not @saw_software { gaps.push("no sample saw the software running") }
+  for program in @hidden_programs { gaps.push("the system hid the files of {program}") }
+  gaps
+}
+
+pub table Verdict | exit_code: u8 | message: Str {
+  clean           | 0             | "The software wasn't seen to use an undeclared package."
+  undeclared      | 1             | "The software used undeclared packages."
+  incomplete      | 3             | "Inconclusive: a command failed or couldn't be watched."
+}
+
+pub fn verdict(found: Findings, runs: [Run]) -> Verdict {
+  if not found.undeclared.is_empty() { return :undeclared }
+  if runs.all(run => run.gaps().is_empty()) { :clean } else { :incomplete }
+}
+
+const not_observed_warning =
+  "These may still be needed: samples miss brief uses, and tests don't reach everything."
+
+fn witness_lines(witness: Evidence) -> List<Text> {
+  seen = witness.sighting
+  var lines: List<Text> = [
+    "    file:    {seen.file.path} ({seen.use.name})",
+    "    process: {seen.pid} {shlex.join(seen.arguments.map(argument => argument[..]))}",
+    "    command: {seen.command}",
+  ]
+
+  if witness.owners.size > 1 { lines.push("    owners:  {witness.owners.join(", ")}") }
+  if seen.user is :unsure(doubt) { lines.push("    unsure:  {doubt.explanation}") }
+  lines
+}
+
+fn entry_lines(name: Str, witnesses: [Evidence], shows_all: Bool) -> List<Text> {
+  var lines: List<Text> = ["  {name}"]
+  shown = if shows_all { witnesses } else { witnesses.first_items(1) }
+  for index, witness in shown {
+    if index > 0 { lines.push("") }
+    lines.append(witness_lines(witness))
+  }
+
+  left_out = witnesses.size - shown.size
+  if left_out > 0 { lines.push("    and {left_out} more, which --all lists") }
+  lines
+}
+
+fn package_lines(packages: [Finding], shows_all: Bool) -> List<Text> {
+  packages.flat_map(each => entry_lines(each.package, each.witnesses, shows_all))
+}
+
+fn unowned_lines(unowned: [Evidence], shows_all: Bool) -> List<Text> {
+  var by_path = Map<Text, List<Evidence>>()
+  for each in unowned {
+    by_path.get_or_insert(each.sighting.file.path, []).push(each)
+  }
+
+  by_path.keys().sorted().flat_map(path => entry_lines(path, by_path[path], shows_all))
+}
+
+fn run_lines(run: Run) -> List<Text> {
+  var lines: List<Text> = ["  {run.command}", "    {run.rounds.with_noun("sample", "samples")}"]
+  if run.had_leftovers {
+    lines.push("    it left processes running, which were stopped")
+  }
+
+  for gap in run.gaps() { lines.push("    incomplete: {gap}") }
+  lines
+}
+
+fn name_lines(names: [Text]) -> List<Text> { names.map(name => "  {name}") }
+
+fn not_observed_lines(names: [Text]) -> List<Text> {
+  if names.is_empty() { [] } else { name_lines(names) + ["  ({not_observed_warning})"] }
+}
+
+fn section(title: Str, lines: [Text]) -> List<Text> {
+  if lines.is_empty() { [] } else { ["{title}:"] + lines + [""] }
+}
+
+pub fn render(found: Findings, runs: [Run], shows_all: Bool) -> Text {
+  sections = [
+    section("Undeclared", package_lines(found.undeclared, shows_all)),
+    section(
+      "Unsure whether the software or the harness used these, so they don't count",
+      package_lines(found.unsure, shows_all),
+    ),
+    section("Used, but in no package", unowned_lines(found.unowned, shows_all)),
+    section("Declared, but not observed", not_observed_lines(found.not_observed)),
+    section("Declared and observed", name_lines(found.observed)),
+    section("Seen only in the harness", name_lines(found.harness_only)),
+    section("Commands", runs.flat_map(run_lines)),
+  ]
+
+  // The commands choose their own names and arguments, which mustn't forge a line of the report.
+  var text = ""
+  for lines in sections {
+    for line in lines { text.add("{printf.replace_control_chars(line)}\n") }
+  }
+
+  text + "{verdict(found, runs).message}\n"
+}

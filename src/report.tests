@@ -1,0 +1,94 @@
+import ./files { File, FileId }
+import ./sightings { Sighting, User }
+
+fn seen(user: User, path: Str, owners: [Text]) -> Evidence {
+  file = File { path, id: FileId { device: 1, inode: 1 } }
+  arguments: List<Text> = ["tool", "a b"]
+  sighting = Sighting { user, use: :opened, file, pid: 7, arguments, command: "make check" }
+  Evidence { sighting, owners }
+}
+
+fn good_run() -> Run {
+  Run { command: "make check", ending: :exited(0), rounds: 12, saw_software: true }
+}
+
+fn comparing(declared: [Text], evidence: [Evidence]) -> Findings {
+  findings.compare(Set.of(declared), evidence)
+}
+
+test "a report with every section" {
+  found = comparing(
+    ["curl", "libc"],
+    [
+      seen(:software, "/libz", ["zlib"]),
+      seen(:software, "/libz-data", ["zlib"]),
+      seen(:unsure(:handed_over), "/words", ["words"]),
+      seen(:software, "/opt/local", []),
+      seen(:software, "/libc", ["libc"]),
+      seen(:harness, "/make", ["make"]),
+    ],
+  )
+
+  expect render(found, [good_run()], shows_all: false) == """
+    Undeclared:
+      zlib
+        file:    /libz (opened)
+        process: 7 tool 'a b'
+        command: make check
+        and 1 more, which --all lists
+
+    Unsure whether the software or the harness used these, so they don't count:
+      words
+        file:    /words (opened)
+        process: 7 tool 'a b'
+        command: make check
+        unsure:  the file was already open when the software was first seen
+
+    Used, but in no package:
+      /opt/local
+        file:    /opt/local (opened)
+        process: 7 tool 'a b'
+        command: make check
+
+    Declared, but not observed:
+      curl
+      (These may still be needed: samples miss brief uses, and tests don't reach everything.)
+
+    Declared and observed:
+      libc
+
+    Seen only in the harness:
+      make
+
+    Commands:
+      make check
+        12 samples
+
+    The software used undeclared packages.
+
+    """
+  expect render(found, [good_run()], shows_all: true).contains("file:    /libz-data (opened)")
+}
+
+test "neither an unobserved package nor an unsure one spoils the verdict" {
+  found = comparing(["curl"], [seen(:unsure(:orphan), "/words", ["words"])])
+  expect verdict(found, [good_run()]) == :clean
+}
+
+test "a run that saw too little isn't clean, and the report says why" {
+  (run, why) = each(
+    (Run { ..good_run(), ending: :exited(2) }, "it failed with exit code 2"),
+    (Run { ..good_run(), ending: :killed(11) }, "it was killed by signal 11"),
+    (Run { ..good_run(), saw_software: false }, "no sample saw the software running"),
+    (Run { ..good_run(), hidden_programs: ["sudo"] }, "the system hid the files of sudo"),
+  )
+
+  expect verdict(comparing([], []), [good_run(), run]) == :incomplete
+  expect render(comparing([], []), [run], shows_all: false).contains("incomplete: {why}\n")
+  expect verdict(comparing([], [seen(:software, "/libz", ["zlib"])]), [run]) == :undeclared
+}
+
+test "a file's name can't forge a line" {
+  found = comparing([], [seen(:software, "/a\nUndeclared:\n", [])])
+  expect not render(found, [], shows_all: false).lines().has("Undeclared:")
+}
