@@ -60,3 +60,5 @@ fn Owners.add(edit self, row: Row) {
 pub fn Owners.of(self, id: FileId) -> List<Text> {
   @of_files.get(id) else @of_links.get(id) else []
 }
+
+pub fn Owners.is_empty(self) -> Bool { @of_files.is_empty() and @of_links.is_empty() }

@@ -71,20 +71,30 @@ fn read_text(path: Str) -> Text { system.decode_file_name(io.read(files.anywhere
 
 fn list_names(folder: Str) -> List<Text> { io.list_names(files.anywhere(folder)) }
 
-// Returns none if the process or thread is gone.
+// Returns none if the process or thread is gone. If it's reaped during the call, the error is ESRCH
+// and not a missing file.
+fn unless_gone<T: Owned>(folder: Str, look: fn() -> T fails io.Error) -> T? {
+  look() catch e {
+    if e.reason is :missing or not io.exists(files.anywhere(folder)) { return none }
+    fail e
+  }
+}
+
 fn read_status(folder: Str) -> Status? {
-  line = read_text("{folder}/stat") catch io.Error { reason: :missing, .. } { return none }
+  line = try unless_gone(folder, () => read_text("{folder}/stat"))
   parse_status(line) else fail io.error(files.anywhere("{folder}/stat"), :unsupported)
+}
+
+fn list_threads(pid: Int) -> List<Text> {
+  unless_gone("/proc/{pid}", () => list_names("/proc/{pid}/task")) else []
 }
 
 // Each thread lists only the children that it started.
 fn read_children(pid: Int) -> List<Int> {
   var children = List<Int>()
-  for thread in list_names("/proc/{pid}/task") {
-    text = read_text("/proc/{pid}/task/{thread}/children") catch io.Error { reason: :missing, .. } {
-      continue
-    }
-
+  for thread in list_threads(pid) {
+    folder = "/proc/{pid}/task/{thread}"
+    text = unless_gone(folder, () => read_text("{folder}/children")) else continue
     children.append(text.words().filter_map(word => word.to_int()))
   }
 
@@ -93,8 +103,7 @@ fn read_children(pid: Int) -> List<Int> {
 
 // Returns the folder of a thread that's running a program. The first thread may exit before others.
 fn live_thread(pid: Int) -> (Text, Status)? {
-  threads = list_names("/proc/{pid}/task") catch io.Error { reason: :missing, .. } { return none }
-  for thread in ["{pid}"] + threads {
+  for thread in ["{pid}"] + list_threads(pid) {
     folder = "/proc/{pid}/task/{thread}"
     if read_status(folder) is some(status) and status.has_program() { return (folder, status) }
   }
@@ -127,13 +136,22 @@ fn read_sample(id: ProcessId, folder: Str) -> Sample {
 
   for name in numbers {
     number = name.to_int() else panic("a descriptor is named by its number")
-    if files.resolve("{folder}/fd/{name}") is some(file) and not is_virtual(file) {
+    found = files.resolve("{folder}/fd/{name}") catch io.Error { reason: :denied, .. } {
+      // This is how a descriptor that's closed in the middle of a lookup fails. If the process were
+      // hidden, the reads above would have failed first.
+      sample.is_steady = false
+      continue
+    }
+
+    if found is some(file) and not is_virtual(file) {
       sample.open.push(Descriptor { number, file })
     }
   }
 
-  sample.is_steady =
-    list_names("{folder}/fd") == numbers and read_children(id.pid) == sample.children
+  if list_names("{folder}/fd") != numbers or read_children(id.pid) != sample.children {
+    sample.is_steady = false
+  }
+
   sample
 }
 
@@ -145,8 +163,7 @@ pub fn sample(pid: Int) -> Sample? {
   found = read_sample(id, folder) catch e {
     if read_status(folder) != before { return none }
     if e.reason is not :denied { fail e }
-    children = read_children(pid) catch io.Error { reason: :missing, .. } { return none }
-    Sample { id, arguments: [before.name], children, is_hidden: true }
+    Sample { id, arguments: [before.name], children: read_children(pid), is_hidden: true }
   }
 
   if read_status(folder) == before { found } else { none }

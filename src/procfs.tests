@@ -113,3 +113,11 @@ test "a pid that's used again is another process" {
   expect exists(ProcessId { pid: 7, started: 24686 })
   expect not exists(ProcessId { pid: 7, started: 5 })
 }
+
+test "an error is passed on, unless the process was reaped during the read" {
+  add_process()
+  Fs.read.answer_next(:failed(:other))
+  expect sample(9) is none
+  Fs.read.answer_next(:failed(:other))
+  expect sample(7) fails io.Error { reason: :other, .. }
+}

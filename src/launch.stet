@@ -1,0 +1,107 @@
+// Starts the maintainer's commands, and ends whatever they leave behind.
+import error
+import exec
+import net
+import shlex
+import system
+import ./files
+import ./report { Ending }
+import ./scope { Scope }
+import ./tracker { Origin }
+
+// How long a process has to exit by itself once it's told to.
+const grace = 2s
+
+pub type Launcher { output: net.ConnId }
+
+pub fn Launcher.new() -> Launcher {
+  // Without this, a daemon would leave our tree of processes, and be neither seen nor stopped.
+  if Exec.adopt_orphans() is :failed(cause) { fail error.other("can't adopt orphans: {cause}") }
+  :ok(output) = Exec.standard_stream(:error) else fail error.other("can't use standard error")
+  Launcher { output }
+}
+
+pub type Job { child: exec.Child, pub readonly pid: Int, pub readonly origin: Origin }
+
+const shell_syntax = ascii_set("$`\\|&;<>()\{}*?[]~#!\n")
+
+// Returns the words of a line that a shell would do nothing with but run.
+fn plain_words(line: Str) -> List<Text>? {
+  if line.find_in(shell_syntax) is not none { return none }
+  words = try shlex.split(line)
+  if (try words.first()).has('=') { none } else { words }
+}
+
+expect plain_words("tool --x=1 'a b'") == ["tool", "--x=1", "a b"]
+expect plain_words(each("", "A=1 tool", "tool <x", "tool $A", "tool *", "a\nb", "tool '")) is none
+
+// A line that only runs the software needs no shell, and then nothing is in doubt.
+fn direct_command(line: Str, scope: Scope) -> Command? {
+  words = try plain_words(line)
+  program = try exec.which(system.any_setting(words[0]))
+  if scope.side_of(try files.resolve(program.display())) != :software { return none }
+  exec.any_program(words[0], words[1..])
+}
+
+pub fn Launcher.start(self, line: Str, scope: Scope) -> Job {
+  // Standard output is kept for the report. In a session of its own, a test's `kill 0` spares us.
+  options = exec.Start {
+    output: :conn(@output),
+    error: :same_as_output,
+    input_permit: exec.any_input(),
+    group: :new_session,
+  }
+
+  // If this doesn't start, the shell will either run it or say why it can't.
+  if direct_command(line, scope) is some(command) {
+    if take exec.start(command, options) is :started(child) {
+      return Job { pid: Exec.pid(child), child, origin: :direct }
+    }
+  }
+
+  match exec.start(exec.any_program("/bin/sh", ["-c", "--", line]), options) {
+    :started(child) => Job { pid: Exec.pid(child), child, origin: :shell }
+    :not_runnable => fail error.other("can't run /bin/sh")
+    :failed(cause) => fail error.other("can't run {line}: {cause}")
+  }
+}
+
+// Returns none while the command is running, and its ending just once.
+pub fn Job.poll(self) -> Ending? {
+  if not Exec.has_ended(@child) { return none }
+  match exec.wait_for_end(@child) {
+    :exited(code) => :exited(code)
+    :killed(signal) => :killed(signal)
+    :gone | :timed_out => none
+  }
+}
+
+// Returns the running processes that have lost their parents.
+pub fn orphans() -> List<Int> {
+  match Exec.adopted() {
+    :ok(pids) => pids
+    :failed(cause) => fail error.other("can't list orphans: {cause}")
+  }
+}
+
+// Reaps the orphans that have exited, since a test may wait for a pid to vanish. Returns whether
+// there were any.
+pub fn reap_orphans() -> Bool {
+  :ok(pids) = Exec.unreaped() else fail error.other("can't list the orphans that have exited")
+  for pid in pids {
+    :ok(child) = Exec.take_adopted(pid) else fail error.other("can't reap process {pid}")
+    _ = exec.wait_for_end(child)
+  }
+
+  not pids.is_empty()
+}
+
+// Ends the command if it's still running, and all that it started.
+pub fn Job.stop(take self) {
+  _ = exec.stop(@child, :term, grace)
+  exec.stop_adopted(:term, grace) catch cause {
+    fail error.other("can't stop the processes that a command left running: {cause}")
+  }
+
+  _ = reap_orphans()
+}

@@ -1,0 +1,86 @@
+// Runs one command, and samples its processes until they're done.
+import tasks
+import ./launch { Job, Launcher }
+import ./procfs { ProcessId }
+import ./report { Ending, Run }
+import ./scope { Scope }
+import ./sightings { Sighting }
+import ./tracker { Origin, Tracker }
+
+// How long to go on watching what a command leaves running, such as a daemon that it has started.
+const linger = 1s
+
+type Watch { tracker: Tracker, rounds: Int = 0, had_leftovers: Bool = false }
+
+// Samples these processes and their descendants, each parent before its children.
+fn Watch.sample_trees(edit self, scope: Scope, take roots: List<(Origin, Int)>) {
+  var pending = roots, seen = Set<ProcessId>()
+  while pending.pop() is some((origin, pid)) {
+    sample = procfs.sample(pid) else continue
+    @tracker.observe(scope, origin, sample)
+    seen.add(sample.id)
+    for child in sample.children { pending.push((:child_of(sample.id), child)) }
+  }
+
+  // A process that was missed this time may only be between programs.
+  for id in @tracker.known_processes() {
+    if not seen.has(id) and not procfs.exists(id) { @tracker.forget(id) }
+  }
+
+  @rounds += 1
+}
+
+fn orphan_roots() -> List<(Origin, Int)> { launch.orphans().map(pid => (Origin.orphan, pid)) }
+
+fn Watch.follow(edit self, job: Job, scope: Scope, interval: Duration) -> Ending {
+  loop {
+    @sample_trees(scope, orphan_roots() + [(job.origin, job.pid)])
+    _ = launch.reap_orphans()
+    if job.poll() is some(ending) { return ending }
+    _ = tasks.sleep(interval)
+  }
+}
+
+fn Watch.follow_leftovers(edit self, scope: Scope, interval: Duration) {
+  deadline = Clock.monotonic() + linger
+  while Clock.monotonic() < deadline {
+    roots = orphan_roots()
+
+    // One that has just exited may have left children that weren't listed.
+    if not launch.reap_orphans() and roots.is_empty() { return }
+    @sample_trees(scope, roots)
+    _ = tasks.sleep(min(interval, linger))
+  }
+
+  @had_leftovers = not launch.orphans().is_empty()
+}
+
+pub fn run(
+  launcher: Launcher,
+  command: Str,
+  scope: Scope,
+  interval: Duration,
+) -> (Run, List<Sighting>) {
+  var watch = Watch { tracker: Tracker.new(command) }
+  job = launcher.start(command, scope)
+  ending = {
+    ended = watch.follow(job, scope, interval)
+    watch.follow_leftovers(scope, interval)
+    ended
+  } catch e {
+    job.stop()
+    fail e
+  }
+
+  job.stop()
+  outcome = Run {
+    command,
+    ending,
+    rounds: watch.rounds,
+    saw_software: watch.tracker.saw_software,
+    hidden_programs: watch.tracker.hidden_programs.keys(),
+    had_leftovers: watch.had_leftovers,
+  }
+
+  (outcome, watch.tracker.sightings())
+}
