@@ -2,6 +2,7 @@
 import io
 import system
 import ./files { File }
+import ./scripts
 
 // A pid may be used again, but not with the same start time.
 pub data ProcessId { pid: Int, started: Int }
@@ -12,6 +13,7 @@ pub data Sample {
   id: ProcessId,
   arguments: List<Text> = [],
   program: File? = none,
+  script: File? = none,     // What the program is interpreting.
   loaded: List<File> = [],  // Mapped as code.
   mapped: List<File> = [],  // Mapped in any other way.
   open: List<Descriptor> = [],
@@ -116,7 +118,20 @@ fn is_virtual(file: File) -> Bool {
   file.path.starts_with("/proc/") or file.path.starts_with("/sys/")
 }
 
-fn read_sample(id: ProcessId, folder: Str) -> Sample {
+// A script may have changed folders since it was started, and PWD may be out of date. So both are
+// tried, and there's no answer if they lead to different files.
+fn resolve_script(path: Str, folder: Str, environment: Str) -> File? {
+  if path.starts_with("/") { return files.resolve(path) }
+  from_current = files.resolve("{folder}/cwd/{path}")
+  start = variable(environment, "PWD") else return from_current
+  from_start = files.resolve("{start}/{path}") catch io.Error { reason: :denied, .. } { none }
+  match (from_current, from_start) {
+    (some(one), some(other)) if one.id != other.id => none
+    else => from_current else from_start
+  }
+}
+
+fn read_sample(id: ProcessId, name: Str, folder: Str) -> Sample {
   environment = read_text("{folder}/environ")
   numbers = list_names("{folder}/fd")
   var sample = Sample {
@@ -125,8 +140,12 @@ fn read_sample(id: ProcessId, folder: Str) -> Sample {
     program: files.resolve("{folder}/exe"),
     children: read_children(id.pid),
     has_preload: ["LD_PRELOAD", "LD_AUDIT"].any(
-      name => variable(environment, name) is some(value) and not value.is_blank()
+      key => variable(environment, key) is some(value) and not value.is_blank()
     ),
+  }
+
+  if scripts.find(name, sample.arguments) is some(path) {
+    sample.script = resolve_script(path, folder, environment)
   }
 
   for mapping in parse_maps(read_text("{folder}/maps")) {
@@ -134,9 +153,9 @@ fn read_sample(id: ProcessId, folder: Str) -> Sample {
     if mapping.is_code { sample.loaded.push(file) } else { sample.mapped.push(file) }
   }
 
-  for name in numbers {
-    number = name.to_int() else panic("a descriptor is named by its number")
-    found = files.resolve("{folder}/fd/{name}") catch io.Error { reason: :denied, .. } {
+  for digits in numbers {
+    number = digits.to_int() else panic("a descriptor is named by its number")
+    found = files.resolve("{folder}/fd/{digits}") catch io.Error { reason: :denied, .. } {
       // This is how a descriptor that's closed in the middle of a lookup fails. If the process were
       // hidden, the reads above would have failed first.
       sample.is_steady = false
@@ -160,7 +179,7 @@ fn read_sample(id: ProcessId, folder: Str) -> Sample {
 pub fn sample(pid: Int) -> Sample? {
   id = ProcessId { pid, started: (try read_status("/proc/{pid}")).started }
   (folder, before) = try live_thread(pid)
-  found = read_sample(id, folder) catch e {
+  found = read_sample(id, before.name, folder) catch e {
     if read_status(folder) != before { return none }
     if e.reason is not :denied { fail e }
     Sample { id, arguments: [before.name], children: read_children(pid), is_hidden: true }

@@ -121,3 +121,15 @@ test "an error is passed on, unless the process was reaped during the read" {
   Fs.read.answer_next(:failed(:other))
   expect sample(7) fails io.Error { reason: :other, .. }
 }
+
+test "a script's path starts from the current folder or from PWD, if they don't disagree" {
+  add_process()
+  file_details.make_symlink("/data", "/proc/7/task/7/cwd")
+  put("/proc/7/task/7/environ", "PWD=/bin\0")
+  put("/proc/7/task/7/cmdline", "sh\0tool\0")
+  expect sample(7)?.script == file_at("/bin/tool")
+  put("/data/tool", "")
+  expect sample(7)?.script is none
+  put("/proc/7/task/7/environ", "")
+  expect sample(7)?.script == file_at("/data/tool")
+}

@@ -78,7 +78,16 @@ fn Tracker.first_role(self, origin: Origin, sample: Sample) -> Role {
   }
 }
 
-fn side_running(scope: Scope, sample: Sample) -> Side? { scope.side_of(try sample.program) }
+fn runs(side: Side, scope: Scope, sample: Sample) -> Bool {
+  (sample.program is some(program) and scope.side_of(program) == side)
+    or (sample.script is some(script) and scope.side_of(script) == side)
+}
+
+// If the software is an interpreter, it's still the software while it runs a test's script.
+fn side_running(scope: Scope, sample: Sample) -> Side? {
+  if runs(:software, scope, sample) { return :software }
+  if runs(:harness, scope, sample) { :harness } else { none }
+}
 
 // A process keeps its role through other programs, until it runs one that the maintainer named.
 fn next_role(scope: Scope, before: Role, sample: Sample) -> Role {
@@ -98,6 +107,7 @@ fn next_role(scope: Scope, before: Role, sample: Sample) -> Role {
 fn uses_in(sample: Sample) -> List<(Use, File)> {
   var found = List<(Use, File)>()
   if sample.program is some(file) { found.push((:executed, file)) }
+  if sample.script is some(file) { found.push((:executed, file)) }
   for file in sample.loaded { found.push((:loaded, file)) }
   for file in sample.mapped { found.push((:mapped, file)) }
   for each in sample.open { found.push((:opened, each.file)) }

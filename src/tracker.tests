@@ -60,6 +60,17 @@ test "what the software starts is the software, even once it's an orphan" {
   }
 }
 
+test "the software's script needs its interpreter, and a script that it runs is a dependency" {
+  tracker = track([
+    (:shell, Sample { ..running(1, :shell), script: file_of(:tool) }),
+    (under(1), Sample { ..running(2, :shell), script: file_of(:helper) }),
+  ])
+
+  expect tracker.users_of(:shell) == [:software]
+  expect tracker.users_of(:helper) == [:software]
+  expect track([(:shell, Sample { ..running(1, :tool), script: file_of(:stub) })]).saw_software
+}
+
 test "a pid that's used again doesn't keep its role" {
   again = Sample { ..running(2, :helper), id: ProcessId { pid: 2, started: 9 } }
   tracker = track([(:shell, running(1, :shell)), (under(1), running(2, :tool)), (under(1), again)])

@@ -1,0 +1,45 @@
+#!/bin/sh
+# Tries the ways in which a harness's files get close to the software.
+set -eu
+. "$(dirname "$0")/fixture.sh"
+
+# The harness's program, its files, and what it runs beside the software don't count.
+audit 1 'usr/bin/runner open usr/share/fixture load lib/libz.so run "usr/bin/helper pause & build/tool pause open usr/share/words pause"'
+expect_section Undeclared words
+expect_section 'Seen only in the harness' 'fixture helper runner zlib'
+
+# Nor does what it redirects, or leaves running as it becomes the software.
+audit 0 '(exec build/tool pause < usr/share/fixture)' '(exec build/tool pause 7< usr/share/fixture)' \
+  'usr/bin/helper pause pause & exec build/tool pause' \
+  '(usr/bin/helper pause pause &); build/tool pause' \
+  "LD_PRELOAD=$here/lib/libz.so build/tool pause"
+expect_section Undeclared ''
+
+# A file that both use does count.
+audit 1 'usr/bin/runner map usr/share/words run "build/tool pause open usr/share/words pause"'
+expect_section Undeclared words
+
+# So does the software's child, but not if it's a stand-in from the harness.
+audit 1 'usr/bin/runner run "build/tool pause run \"usr/bin/helper pause\""'
+expect_section Undeclared helper
+audit 0 --harness usr/bin/helper 'build/tool run "usr/bin/helper pause open usr/share/words pause"'
+
+# A test program that loads the software as a library can't be told from it.
+cp usr/lib/libz.so.1 build/libown.so
+audit 3 'usr/bin/runner load build/libown.so open usr/share/words pause'
+expect_section Unsure 'runner words'
+
+# The software's script needs its interpreter and the scripts that it runs, however it's started.
+echo "shell $(readlink -f /bin/sh)" >> owners
+echo "glue $here/usr/bin/glue" >> owners
+printf '#!/bin/sh\nusr/bin/helper pause\ntrue\n' > usr/bin/glue
+printf '#!/usr/bin/env sh\nsleep 0.3\nusr/bin/glue\ncd /\nsleep 0.1\n' > build/script
+chmod +x usr/bin/glue build/script
+for command in build/script 'usr/bin/runner run build/script' 'sh -e build/script'; do
+  audit 1 "$command"
+  expect_section Undeclared 'glue helper shell'
+done
+
+# Reading the software isn't running it.
+audit 3 'usr/bin/runner open build/script map build/tool open usr/share/words pause'
+expect_section Undeclared ''
