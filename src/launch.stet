@@ -97,7 +97,7 @@ pub fn reap_orphans() -> Bool {
 }
 
 // Ends the command if it's still running, and all that it started.
-pub fn Job.stop(take self) {
+pub fn Job.stop(self) {
   _ = exec.stop(@child, :term, grace)
   exec.stop_adopted(:term, grace) catch cause {
     fail error.other("can't stop the processes that a command left running: {cause}")

@@ -2,7 +2,9 @@
 import cli
 import error
 import io
+import sockets
 import system
+import tasks
 import ./files
 import ./findings { Evidence }
 import ./launch { Launcher }
@@ -10,7 +12,7 @@ import ./owners { Owners, Row }
 import ./packages { BadLine }
 import ./report { Run }
 import ./scope { Scope }
-import ./watch
+import ./watch { Timing }
 
 // Runs each COMMAND, and compares the packages that the software uses with those it declares.
 data Options {
@@ -20,6 +22,7 @@ data Options {
   software: List<cli.File>,    // this file or folder is the software
   harness: List<cli.File>,     // this file or folder is the harness, even inside the software
   interval: Duration = 100us,  // the pause between samples
+  timeout: Duration?,          // stop a command that takes longer than this
   all: Bool,                   // list every witness, and not just the first
   commands: List<Text>,
 }
@@ -83,9 +86,10 @@ fn audit(options: Options) -> u8 {
   }
 
   launcher = Launcher.new()
+  timing = Timing { interval: options.interval, timeout: options.timeout }
   var runs = List<Run>(), evidence = List<Evidence>()
   for command in options.commands {
-    (run, sightings) = watch.run(launcher, command, named, options.interval)
+    (run, sightings) = watch.run(launcher, command, named, timing)
     runs.push(run)
     for sighting in sightings {
       seen = Evidence { owners: located.of(sighting.file.id), sighting }
@@ -100,5 +104,12 @@ fn audit(options: Options) -> u8 {
 
 fn main() -> u8 {
   options = cli.read<Options>("depwitness") catch e { return cli.report(e) }
-  audit(options) catch e { io.report(2, "depwitness: {e}") }
+  (exit_code, received) = sockets.until_signal([:int, :term, :hup], 10s, () => {
+    audit(options) catch e {
+      if tasks.is_canceled() { 2 } else { io.report(2, "depwitness: {e}") }
+    }
+  })
+
+  if received is some(signal) { Signals.exit_with_signal(signal) }
+  exit_code
 }

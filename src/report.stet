@@ -3,7 +3,7 @@ import printf
 import shlex
 import ./findings { Evidence, Finding, Findings }
 
-pub type Ending = exited(Int) | killed(Int)
+pub type Ending = exited(Int) | killed(Int) | timed_out
 
 // How one command went, and how well it could be watched.
 pub data Run {
@@ -22,6 +22,7 @@ fn Run.gaps(self) -> List<Text> {
     :exited(0) => {}
     :exited(code) => gaps.push("it failed with exit code {code}")
     :killed(signal) => gaps.push("it was killed by signal {signal}")
+    :timed_out => gaps.push("it ran out of time, and was stopped")
   }
 
   if not @saw_software { gaps.push("no sample saw the software running") }

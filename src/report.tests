@@ -79,6 +79,7 @@ test "a run that saw too little isn't clean, and the report says why" {
   (run, why) = each(
     (Run { ..good_run(), ending: :exited(2) }, "it failed with exit code 2"),
     (Run { ..good_run(), ending: :killed(11) }, "it was killed by signal 11"),
+    (Run { ..good_run(), ending: :timed_out }, "it ran out of time, and was stopped"),
     (Run { ..good_run(), saw_software: false }, "no sample saw the software running"),
     (Run { ..good_run(), hidden_programs: ["sudo"] }, "the system hid the files of sudo"),
   )

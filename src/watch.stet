@@ -1,4 +1,5 @@
 // Runs one command, and samples its processes until they're done.
+import error
 import tasks
 import ./launch { Job, Launcher }
 import ./procfs { ProcessId }
@@ -9,6 +10,12 @@ import ./tracker { Origin, Tracker }
 
 // How long to go on watching what a command leaves running, such as a daemon that it has started.
 const linger = 1s
+
+pub data Timing { interval: Duration, timeout: Duration? }
+
+fn pause(time: Duration) {
+  if tasks.sleep(time) is not :woke { fail error.other("interrupted") }
+}
 
 type Watch { tracker: Tracker, rounds: Int = 0, had_leftovers: Bool = false }
 
@@ -32,12 +39,19 @@ fn Watch.sample_trees(edit self, scope: Scope, take roots: List<(Origin, Int)>) 
 
 fn orphan_roots() -> List<(Origin, Int)> { launch.orphans().map(pid => (Origin.orphan, pid)) }
 
-fn Watch.follow(edit self, job: Job, scope: Scope, interval: Duration) -> Ending {
+fn Watch.follow(edit self, job: Job, scope: Scope, timing: Timing) -> Ending {
+  deadline = Clock.monotonic() + (timing.timeout else forever)
   loop {
     @sample_trees(scope, orphan_roots() + [(job.origin, job.pid)])
     _ = launch.reap_orphans()
-    if job.poll() is some(ending) { return ending }
-    _ = tasks.sleep(interval)
+    if job.poll() is some(ending) {
+      @follow_leftovers(scope, timing.interval)
+      return ending
+    }
+
+    left = deadline - Clock.monotonic()
+    if left <= 0s { return :timed_out }
+    pause(min(timing.interval, left))
   }
 }
 
@@ -49,7 +63,7 @@ fn Watch.follow_leftovers(edit self, scope: Scope, interval: Duration) {
     // One that has just exited may have left children that weren't listed.
     if not launch.reap_orphans() and roots.is_empty() { return }
     @sample_trees(scope, roots)
-    _ = tasks.sleep(min(interval, linger))
+    pause(min(interval, linger))
   }
 
   @had_leftovers = not launch.orphans().is_empty()
@@ -59,20 +73,16 @@ pub fn run(
   launcher: Launcher,
   command: Str,
   scope: Scope,
-  interval: Duration,
+  timing: Timing,
 ) -> (Run, List<Sighting>) {
   var watch = Watch { tracker: Tracker.new(command) }
   job = launcher.start(command, scope)
-  ending = {
-    ended = watch.follow(job, scope, interval)
-    watch.follow_leftovers(scope, interval)
-    ended
-  } catch e {
-    job.stop()
+  ending = watch.follow(job, scope, timing) catch e {
+    as_cleanup(() => job.stop())
     fail e
   }
 
-  job.stop()
+  as_cleanup(() => job.stop())
   outcome = Run {
     command,
     ending,

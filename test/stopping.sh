@@ -1,0 +1,28 @@
+#!/bin/sh
+# A command that's cut short leaves nothing running, not even a daemon that ignores SIGTERM.
+set -eu
+. "$(dirname "$0")/fixture.sh"
+
+printf '#!/bin/sh\ntrap "" TERM\necho $$ > pid.new\nmv pid.new pid\nexec sleep 60\n' > stubborn
+chmod +x stubborn
+command='build/tool daemonize run ./stubborn; build/tool pause; sleep 60'
+
+expect_stopped() {
+  [ -s pid ] || die "the daemon never started"
+  if kill -0 "$(cat pid)" 2> /dev/null; then die "the daemon is still running"; fi
+  rm pid
+}
+
+audit 3 --timeout 2s "$command"
+expect_line 'incomplete: it ran out of time'
+expect_stopped
+
+"$PROGRAM" --owners owners --declared declared --software build "$command" 'touch next' > out 2> err &
+for _ in $(seq 300); do [ -e pid ] || sleep 0.1; done
+kill -TERM $!
+code=0
+wait $! || code=$?
+[ $code = 143 ] || die "expected to end by SIGTERM, but got $code"
+expect_stopped
+[ ! -s out ] || die "an interrupted run gave a verdict"
+[ ! -e next ] || die "the next command was started"
