@@ -22,27 +22,89 @@ fn Evidence.is_covered(self, declared: Set<Text>) -> Bool {
 
 // Gives each owner of these files its witnesses, in the order that they were seen.
 fn by_package(evidence: [Evidence]) -> List<Finding> {
-  owners_in(evidence).map(package => Finding {
+  claim every finding in result {
+    not finding.witnesses.is_empty() and every witness in finding.witnesses {
+      evidence.has(witness) and witness.owners.has(finding.package)
+    }
+  }
+
+  claim every seen in evidence {
+    every owner in seen.owners {
+      any finding in result { finding.package == owner }
+    }
+  }
+
+  names = owners_in(evidence)
+  found = names.map(package => Finding {
     package,
     witnesses: evidence.filter(each => each.owners.has(package)),
   })
+
+  prove every name in names {
+    any finding in found { finding.package == name }
+  }
+
+  prove every seen in evidence {
+    every owner in seen.owners { names.has(owner) }
+  }
+
+  found
+}
+
+fn sorted_names(names: Set<Text>) -> List<Text> {
+  claim every name: Text { result.has(name) == names.has(name) }
+
+  names.keys().sorted()
 }
 
 // Returns each owner once, sorted.
 fn owners_in(evidence: [Evidence]) -> List<Text> {
+  claim every name: Text {
+    result.has(name) == any seen in evidence { seen.owners.has(name) }
+  }
+
   var names = Set<Text>()
   for each in evidence { names.extend(each.owners) }
-  names.keys().sorted()
+  sorted_names(names)
 }
 
 pub fn compare(declared: Set<Text>, evidence: [Evidence]) -> Findings {
+  // Every undeclared package has a witness.
+  claim every finding in result.undeclared { not finding.witnesses.is_empty() }
+
+  // Each witness is a real sighting of the software, and not of the harness, using a file of that
+  // package. No declared package is accused.
+  claim every finding in result.undeclared {
+    not declared.has(finding.package) and every witness in finding.witnesses {
+      evidence.has(witness)
+        and witness.sighting.user is :software
+        and witness.owners.has(finding.package)
+    }
+  }
+
+  // If the software used a file that no declared package owns, each of its owners is reported.
+  claim every seen in evidence {
+    if seen.sighting.user is :software and every owner in seen.owners { not declared.has(owner) } {
+      every owner in seen.owners {
+        any finding in result.undeclared { finding.package == owner }
+      }
+    }
+  }
+
+  // A package is listed as not observed just if it's declared and the software used none of it.
+  claim every name: Text {
+    result.not_observed.has(name)
+      == (declared.has(name)
+        and not any seen in evidence { seen.sighting.user is :software and seen.owners.has(name) })
+  }
+
   by_software = evidence.filter(each => each.sighting.user is :software)
   in_doubt = evidence.filter(each => each.sighting.user is :unsure(_))
   undeclared = by_package(by_software.filter(each => not each.is_covered(declared)))
   doubted = by_package(in_doubt.filter(each => not each.is_covered(declared)))
   used = owners_in(by_software)
   perhaps_used = owners_in(in_doubt)
-  names = declared.keys().sorted()
+  names = sorted_names(declared)
   Findings {
     unsure: doubted.filter(
       finding => not undeclared.any(other => other.package == finding.package)

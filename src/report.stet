@@ -17,6 +17,9 @@ pub data Run {
 
 // Returns the reasons why this run may have missed a dependency that it was meant to show.
 fn Run.gaps(self) -> List<Text> {
+  claim result.is_empty()
+    == (@ending is :exited(0) and @saw_software and @hidden_programs.is_empty())
+
   var gaps = List<Text>()
   match @ending {
     :exited(0) => {}
@@ -37,6 +40,15 @@ pub table Verdict | exit_code: u8 | message: Str {
 }
 
 pub fn verdict(found: Findings, runs: [Run]) -> Verdict {
+  // Only an undeclared package fails the audit. One that wasn't observed never does.
+  claim (result is :undeclared) == (found.undeclared.size > 0)
+
+  // A run that saw too little never passes for a clean one, and any other does.
+  claim (result is :clean)
+    == (found.undeclared.size == 0 and every run in runs {
+      run.ending is :exited(0) and run.saw_software and run.hidden_programs.size == 0
+    })
+
   if not found.undeclared.is_empty() { return :undeclared }
   if runs.all(run => run.gaps().is_empty()) { :clean } else { :incomplete }
 }

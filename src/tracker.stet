@@ -91,6 +91,11 @@ fn side_running(scope: Scope, sample: Sample) -> Side? {
 
 // A process keeps its role through other programs, until it runs one that the maintainer named.
 fn next_role(scope: Scope, before: Role, sample: Sample) -> Role {
+  // The only way to become the software is to run it, and what it arrives with is then set aside.
+  claim if result.user is :software and before.user is not :software {
+    runs(:software, scope, sample) and result.is_arriving
+  }
+
   side = side_running(scope, sample)
   if before.user is :software and side != :harness { return before }
   if side == :software {
@@ -115,6 +120,10 @@ fn uses_in(sample: Sample) -> List<(Use, File)> {
 }
 
 fn user_of(role: Role, use: Use, file: FileId, harness_files: Set<FileId>) -> User {
+  // Nothing counts but what the software's own process uses, and not a file that it was handed.
+  claim if result is :software { role.user is :software }
+  claim if role.handed_files.has(file) and use is :opened | :mapped { result is not :software }
+
   if role.user is not :software or use is :executed { return role.user }
 
   // The loader has each library open for a moment, so one that's loaded wasn't handed over.
