@@ -92,7 +92,7 @@ fn list_threads(pid: Int) -> List<Text> {
 }
 
 // Each thread lists only the children that it started.
-fn read_children(pid: Int) -> List<Int> {
+pub fn read_children(pid: Int) -> List<Int> {
   var children = List<Int>()
   for thread in list_threads(pid) {
     folder = "/proc/{pid}/task/{thread}"
@@ -131,19 +131,37 @@ fn resolve_script(path: Str, folder: Str, environment: Str) -> File? {
   }
 }
 
-fn read_sample(id: ProcessId, name: Str, folder: Str) -> Sample {
-  environment = read_text("{folder}/environ")
+fn Sample.read_open_files_and_children(edit self, folder: Str) {
   numbers = list_names("{folder}/fd")
-  var sample = Sample {
-    id,
-    arguments: parse_arguments(read_text("{folder}/cmdline")),
-    program: files.resolve("{folder}/exe"),
-    children: read_children(id.pid),
-    has_preload: ["LD_PRELOAD", "LD_AUDIT"].any(
-      key => variable(environment, key) is some(value) and not value.is_blank()
-    ),
+  @children = read_children(@id.pid)
+  for digits in numbers {
+    number = digits.to_int() else panic("a descriptor is named by its number")
+    found = files.resolve("{folder}/fd/{digits}") catch io.Error { reason: :denied, .. } {
+      // This is how a descriptor that's closed in the middle of a lookup fails. A hidden process
+      // fails at its environment too.
+      @is_steady = false
+      continue
+    }
+
+    if found is some(file) and not is_virtual(file) { @open.push(Descriptor { number, file }) }
   }
 
+  if list_names("{folder}/fd") != numbers or read_children(@id.pid) != @children {
+    @is_steady = false
+  }
+}
+
+fn read_sample(id: ProcessId, name: Str, folder: Str) -> Sample {
+  var sample = Sample { id }
+
+  // The sooner after an exec that these are read, the less is in doubt.
+  sample.read_open_files_and_children(folder)
+  environment = read_text("{folder}/environ")
+  sample.has_preload = ["LD_PRELOAD", "LD_AUDIT"].any(
+    key => variable(environment, key) is some(value) and not value.is_blank()
+  )
+  sample.arguments = parse_arguments(read_text("{folder}/cmdline"))
+  sample.program = files.resolve("{folder}/exe")
   if scripts.find(name, sample.arguments) is some(path) {
     sample.script = resolve_script(path, folder, environment)
   }
@@ -151,24 +169,6 @@ fn read_sample(id: ProcessId, name: Str, folder: Str) -> Sample {
   for mapping in parse_maps(read_text("{folder}/maps")) {
     file = File { id: files.identify(mapping.path) else continue, path: mapping.path }
     if mapping.is_code { sample.loaded.push(file) } else { sample.mapped.push(file) }
-  }
-
-  for digits in numbers {
-    number = digits.to_int() else panic("a descriptor is named by its number")
-    found = files.resolve("{folder}/fd/{digits}") catch io.Error { reason: :denied, .. } {
-      // This is how a descriptor that's closed in the middle of a lookup fails. If the process were
-      // hidden, the reads above would have failed first.
-      sample.is_steady = false
-      continue
-    }
-
-    if found is some(file) and not is_virtual(file) {
-      sample.open.push(Descriptor { number, file })
-    }
-  }
-
-  if list_names("{folder}/fd") != numbers or read_children(id.pid) != sample.children {
-    sample.is_steady = false
   }
 
   sample
@@ -189,3 +189,22 @@ pub fn sample(pid: Int) -> Sample? {
 }
 
 pub fn exists(id: ProcessId) -> Bool { read_status("/proc/{id.pid}")?.started == id.started }
+
+// The scheduler's counts for each thread of a sleeping process. While they stay the same it hasn't
+// run, so another sample would show nothing new.
+pub data Rest { id: ProcessId, counts: List<Text> }
+
+// Returns none if a thread is running, or the kernel keeps no counts.
+pub fn rest(pid: Int) -> Rest? {
+  var counts = List<Text>()
+  for thread in list_threads(pid) {
+    folder = "/proc/{pid}/task/{thread}"
+    line = try unless_gone(folder, () => read_text("{folder}/stat"))
+    if (try line.cut_last(')').1).starts_with(" R") { return none }
+    count = try unless_gone(folder, () => read_text("{folder}/schedstat"))
+    if count.starts_with("0 ") { return none }
+    counts.push(count)
+  }
+
+  Rest { id: ProcessId { pid, started: (try read_status("/proc/{pid}")).started }, counts }
+}

@@ -133,3 +133,15 @@ test "a script's path starts from the current folder or from PWD, if they don't 
   put("/proc/7/task/7/environ", "")
   expect sample(7)?.script == file_at("/data/tool")
 }
+
+test "a process is at rest until one of its threads runs" {
+  add_process()
+  expect rest(7) is none
+  for thread in [7, 8] { put("/proc/7/task/{thread}/schedstat", "1200 90 5\n") }
+  before = rest(7)
+  expect before is not none and rest(7) == before
+  put("/proc/7/task/8/schedstat", "1300 90 6\n")
+  expect rest(7) != before
+  put("/proc/7/task/8/stat", stat_line("tool", 4096).replace(") S", ") R"))
+  expect rest(7) is none
+}

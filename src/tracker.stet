@@ -70,7 +70,7 @@ fn Tracker.first_role(self, origin: Origin, sample: Sample) -> Role {
   match origin {
     :shell => Role { user: :harness }
     :orphan => Role { user: :unsure(:orphan) }
-    :direct => Role { user: :software }
+    :direct => Role { user: :software, has_harness_preload: sample.has_preload }
     :child_of(id) => {
       parent = @roles.get(id) else panic("a parent is observed before its children")
       parent.for_child(sample.id.pid)

@@ -113,7 +113,8 @@ test "a stand-in that the software runs is the harness, with all that it uses" {
 
 test "orphans, preloads and shared processes are unsure" {
   preloaded = Sample { ..running(1, :tool).loading(:library), has_preload: true }
-  expect track([(:shell, preloaded)]).users_of(:library) == [:unsure(:preloaded)]
+  origin = each(Origin.shell, Origin.direct)
+  expect track([(origin, preloaded)]).users_of(:library) == [:unsure(:preloaded)]
   expect track([(:orphan, running(5, :helper))]).users_of(:helper) == [:unsure(:orphan)]
   expect track([(:shell, running(1, :helper).loading(:own_library))]).users_of(:helper)
     == [:unsure(:shared_process)]

@@ -2,7 +2,7 @@
 import error
 import tasks
 import ./launch { Job, Launcher }
-import ./procfs { ProcessId }
+import ./procfs { ProcessId, Rest }
 import ./report { Ending, Run }
 import ./scope { Scope }
 import ./sightings { Sighting }
@@ -17,21 +17,42 @@ fn pause(time: Duration) {
   if tasks.sleep(time) is not :woke { fail error.other("interrupted") }
 }
 
-type Watch { tracker: Tracker, rounds: Int = 0, had_leftovers: Bool = false }
+type Watch {
+  tracker: Tracker,
+  resting: Map<ProcessId, Rest> = Map(),  // The processes that were asleep for their last sample.
+  rounds: Int = 0,
+  had_leftovers: Bool = false,
+}
+
+// Samples a process, and returns it with its children. Most of a tree is waiting at any moment,
+// and to skip those leaves time to catch the brief ones.
+fn Watch.visit(edit self, scope: Scope, origin: Origin, pid: Int) -> (ProcessId, List<Int>)? {
+  rest = procfs.rest(pid)
+  if rest is some(now) and @resting.get(now.id) == now {
+    return (now.id, procfs.read_children(pid))
+  }
+
+  sample = try procfs.sample(pid)
+  @tracker.observe(scope, origin, sample)
+  if rest is some(now) and sample.is_steady { @resting[sample.id] = now }
+  (sample.id, sample.children)
+}
 
 // Samples these processes and their descendants, each parent before its children.
 fn Watch.sample_trees(edit self, scope: Scope, take roots: List<(Origin, Int)>) {
   var pending = roots, seen = Set<ProcessId>()
   while pending.pop() is some((origin, pid)) {
-    sample = procfs.sample(pid) else continue
-    @tracker.observe(scope, origin, sample)
-    seen.add(sample.id)
-    for child in sample.children { pending.push((:child_of(sample.id), child)) }
+    (id, children) = @visit(scope, origin, pid) else continue
+    seen.add(id)
+    for child in children { pending.push((:child_of(id), child)) }
   }
 
   // A process that was missed this time may only be between programs.
   for id in @tracker.known_processes() {
-    if not seen.has(id) and not procfs.exists(id) { @tracker.forget(id) }
+    if not seen.has(id) and not procfs.exists(id) {
+      @tracker.forget(id)
+      _ = @resting.swap_remove(id)
+    }
   }
 
   @rounds += 1
