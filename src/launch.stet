@@ -23,16 +23,33 @@ pub fn Launcher.new() -> Launcher {
 
 pub type Job { child: exec.Child, pub readonly pid: Int, pub readonly origin: Origin }
 
-const shell_syntax = ascii_set("$`\\|&;<>()\{}*?[]~#!\n")
+const unquoted_syntax = ascii_set("$`\\|&;<>()\{}*?[]~#!\n")
+const double_quoted_syntax = ascii_set("$`\\")
+
+fn has_shell_syntax(line: Str) -> Bool {
+  var quote: u8? = none
+  for byte in line.bytes {
+    match quote {
+      some(mark) if byte == mark => quote = none
+      some(mark) => if mark == '"' and double_quoted_syntax.has(byte) { return true }
+      none if byte is '"' | '\'' => quote = byte
+      none => if unquoted_syntax.has(byte) { return true }
+    }
+  }
+
+  false
+}
 
 // Returns the words of a line that a shell would do nothing with but run.
 fn plain_words(line: Str) -> List<Text>? {
-  if line.find_in(shell_syntax) is not none { return none }
+  if has_shell_syntax(line) { return none }
   words = try shlex.split(line)
   if (try words.first()).has('=') { none } else { words }
 }
 
 expect plain_words("tool --x=1 'a b'") == ["tool", "--x=1", "a b"]
+expect plain_words(`tool '$a "*' "it's;"`) == ["tool", `$a "*`, "it's;"]
+expect plain_words(each(`tool "$A"`, `tool "'$A'"`, `tool 'a';b`)) is none
 expect plain_words(each("", "A=1 tool", "tool <x", "tool $A", "tool *", "a\nb", "tool '")) is none
 
 // A line that only runs the software needs no shell, and then nothing is in doubt.

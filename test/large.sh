@@ -1,0 +1,12 @@
+#!/bin/sh
+# A table the size of a full desktop's, and a command with hundreds of processes at once.
+set -eu
+. "$(dirname "$0")/fixture.sh"
+
+mkdir many
+seq 300 | sed 's|^|many/|' | xargs touch
+seq 300 | awk -v here="$here" '{ print "p" $1, here "/many/" $1 }' >> owners
+seq 500000 | awk -v here="$here" '{ print "absent" $1 % 3000, here "/lib/" $1 }' >> owners
+
+audit 1 'build/tool run '\''for file in many/*; do usr/bin/helper open $file run "sleep 5" & done; wait'\'
+expect_section Undeclared "helper $(seq 300 | sed 's/^/p/' | LC_ALL=C sort | xargs)"
