@@ -58,7 +58,7 @@ fn build_scope(options: Options, rows: [Row]) -> Scope {
   for file in options.harness { named.add_path(:harness, file.path()) }
 
   // Every command is handed our standard error, which may be a file.
-  if files.identify("/proc/self/fd/2") is some(id) { named.add_file(:harness, id) }
+  if files.resolve("/proc/self/fd/2") is some(log) { named.add_file(:harness, log.path) }
   named
 }
 

@@ -6,7 +6,8 @@ import ./owners { Row }
 pub type Side = software | harness
 
 pub type Scope {
-  named_files: Map<FileId, Side> = Map(),
+  // These go by path, since the commands may build a file again, or give its inode to another.
+  named_files: Map<Text, Side> = Map(),
   folders: Map<Text, Side> = Map(),  // Each is a real path that ends with a slash.
   packaged: Set<FileId> = Set(),
 }
@@ -16,14 +17,14 @@ pub fn Scope.new() -> Scope { Scope {} }
 // Adds a file, or all that's in a folder.
 pub fn Scope.add_path(edit self, side: Side, path: Path) {
   real = io.real_path(path)
-  if files.identify(real) is some(id) {
-    @add_file(side, id)
+  if files.identify(real) is not none {
+    @add_file(side, real)
   } else {
     @folders["{real.trim_suffix("/")}/"] = side
   }
 }
 
-pub fn Scope.add_file(edit self, side: Side, id: FileId) { @named_files[id] = side }
+pub fn Scope.add_file(edit self, side: Side, real_path: Str) { @named_files[real_path] = side }
 
 // Adds a package's files to the software. That leaves out its links, which may lead to another
 // package's program.
@@ -37,7 +38,7 @@ pub fn Scope.add_package(edit self, package: Str, rows: [Row]) {
 
 // The closest name decides: the file's own, then each folder above it, and last its package.
 pub fn Scope.side_of(self, file: File) -> Side? {
-  if @named_files.get(file.id) is some(side) { return side }
+  if @named_files.get(file.path) is some(side) { return side }
   var above: Str = file.path
   while above.cut_last('/') is (folder, some(_)) {
     if @folders.get(file.path[..folder.size + 1]) is some(side) { return side }

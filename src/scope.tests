@@ -26,12 +26,22 @@ test "the closest name decides" {
 test "the software may be named by a link" {
   install(["/real/tool", "/other"])
   file_details.make_symlink("real", "/link")
-  file_details.make_hard_link("/other", "/same")
+  file_details.make_symlink("other", "/same")
   var scope = Scope.new()
   scope.add_path(:software, "/link")
   scope.add_path(:software, "/same")
   expect scope.side_at("/real/tool") == :software
   expect scope.side_at("/other") == :software
+}
+
+test "a named file is still the software once it's built again" {
+  install(["/tool"])
+  var scope = Scope.new()
+  scope.add_path(:software, "/tool")
+  io.rename("/tool", "/test-runner")
+  io.save("/tool", "new")
+  expect scope.side_at("/tool") == :software
+  expect scope.side_at("/test-runner") is none
 }
 
 test "a package's files are the software, but not its tests or what it links to" {

@@ -8,9 +8,9 @@ fn file_of(name: Name) -> File {
 
 fn test_scope() -> Scope {
   var named = Scope.new()
-  named.add_file(:software, file_of(:tool).id)
-  named.add_file(:software, file_of(:own_library).id)
-  named.add_file(:harness, file_of(:stub).id)
+  named.add_file(:software, file_of(:tool).path)
+  named.add_file(:software, file_of(:own_library).path)
+  named.add_file(:harness, file_of(:stub).path)
   named
 }
 
