@@ -15,3 +15,26 @@
 5. A dependency that wasn't observed is never called unnecessary.
 6. A run that saw too little never passes for a clean one.
 7. Nothing that my commands started is left running, or blamed on the next command.
+
+## Other rules
+- A file with several owners is covered if any one is declared. Otherwise all of them are reported.
+- A package that ships only a symbolic link to a file owns it just if nothing else does.
+- Only regular files count. Folders, pipes, devices, /proc and /sys don't.
+- The table is looked up on the disk once, before the first command. A file that a command installs
+  or replaces has no owner. A table with no installed file at all is refused.
+- A file that the software uses and no package owns is listed, but doesn't change the exit code. It's
+  left out if it's gone by the end of its command.
+- Whatever follows a colon in a package's name, such as `:amd64`, is ignored. Versions and
+  alternatives in the declared list are refused.
+- Among `--software` and `--harness` paths the closest one decides, and the harness wins a tie. They
+  have to exist at the start. The software's own files are never reported.
+- What the harness redirects to the software's standard streams is the harness's.
+- A script is recognized if it was started by its `#!` line, or is the first operand of a common
+  interpreter with only simple options. A module that's run by `python -m` isn't.
+- A named program that gives way to another between two samples is missed, so the process keeps the
+  side that it had. For a stand-in that the software ran, that means that its successor counts.
+- Processes that a command leaves running are watched for one more second. Then, as at `--timeout`,
+  they get SIGTERM, and SIGKILL two seconds later.
+- SIGINT, SIGTERM and SIGHUP stop the command and its processes, and there's no report.
+- Commands have no terminal. Work that they hand to an outside service isn't seen, and paths in a
+  container's own mounts aren't translated.
