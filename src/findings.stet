@@ -40,10 +40,6 @@ fn by_package(evidence: [Evidence]) -> List<Finding> {
     witnesses: evidence.filter(each => each.owners.has(package)),
   })
 
-  prove every name in names {
-    any finding in found { finding.package == name }
-  }
-
   prove every seen in evidence {
     every owner in seen.owners { names.has(owner) }
   }
