@@ -32,19 +32,34 @@ die() {
   exit 1
 }
 
-# Audits the software in build/, checks the exit code, and saves what's printed in out and err.
+# Writes the shell script $1, with a line for each other argument.
+write_script() {
+  path=$1
+  shift
+  printf '%s\n' '#!/bin/sh' "$@" > "$path"
+  chmod +x "$path"
+}
+
+# Audits the software in build/, sets $code, and saves what's printed in out and err.
+run_audit() {
+  code=0
+  "$PROGRAM" --owners owners --declared declared --software build "$@" > out 2> err || code=$?
+}
+
+# Does the same, and checks that the exit code is $1.
 audit() {
   expected_code=$1
   shift
-  code=0
-  "$PROGRAM" --owners owners --declared declared --software build "$@" > out 2> err || code=$?
+  run_audit "$@"
   [ $code = "$expected_code" ] || die "$*: expected exit code $expected_code, but got $code"
 }
 
-# Checks all the names in the section whose title begins with $1.
+# Prints the section whose title begins with $1.
+section() { awk -v title="$1" '/^[^ ]/ { inside = index($0, title) == 1 } inside && /^ /' out; }
+
+# Checks all the names in that section.
 expect_section() {
-  names=$(awk -v title="$1" '/^[^ ]/ { inside = index($0, title) == 1 }
-    inside && /^  [^ (]/ { printf "%s%s", gap, $1; gap = " " }' out)
+  names=$(section "$1" | awk '/^  [^ (]/ { printf "%s%s", gap, $1; gap = " " }')
   [ "$names" = "$2" ] || die "expected '$2' under $1, but got '$names'"
 }
 

@@ -1,0 +1,39 @@
+#!/bin/sh
+# A use that may have been the software's neither counts against the package nor passes.
+set -eu
+. "$(dirname "$0")/fixture.sh"
+if ! command -v make > /dev/null; then
+  echo "needs make" > "$SKIP_FILE"
+  exit 0
+fi
+
+write_script build/first 'usr/bin/helper pause' true
+printf 'check:\n\tbuild/first\n' > Makefile
+cc -o build/linked "$(dirname "$0")/probe.c" -ldl -pthread -Wl,--no-as-needed "$here/lib/libz.so"
+preloaded='LD_PRELOAD=libm.so.6 build/linked pause'
+
+# The helper is certain only if a sample sees the script before its first line runs.
+for _ in $(seq 20); do
+  run_audit 'make check'
+  case $code in
+    1) expect_section Undeclared helper ;;
+    3) expect_section Unsure helper ;;
+    *) die "an undeclared helper gave exit code $code" ;;
+  esac
+done
+
+audit 3 "$preloaded"
+expect_section Unsure zlib
+expect_section Undeclared ''
+expect_line '^    settle:  '
+tail -n 1 out | grep -q '^Inconclusive: the software may have used' || die "gave the wrong reason"
+
+# An undeclared package outranks an unsure one.
+audit 1 "$preloaded" build/first
+expect_section Undeclared helper
+expect_section Unsure zlib
+
+# Naming an orphan's program settles it.
+write_script build/quiet 'sleep 0.3' true
+audit 0 --harness usr/bin/helper '(usr/bin/helper pause &); build/quiet'
+expect_section 'Seen only in the harness' helper
