@@ -53,6 +53,34 @@ pub fn verdict(found: Findings, runs: [Run]) -> Verdict {
   if runs.all(run => run.gaps().is_empty()) { :clean } else { :incomplete }
 }
 
+// What a build may conclude from the exit code, in terms of the sightings themselves.
+pub proof fn exit_code_can_be_trusted(
+  declared: Set<Text>,
+  evidence: List<Evidence>,
+  runs: List<Run>,
+) {
+  spec found = findings.compare(declared, evidence)
+  spec exit_code = verdict(found, runs).exit_code
+
+  claim if exit_code == 0 { found.undeclared.is_empty() and found.unsure.is_empty() }
+
+  // After a pass, each packaged file that the software may have used has a declared owner.
+  claim if exit_code == 0 {
+    every seen in evidence {
+      if seen.sighting.user is not :harness and not seen.owners.is_empty() {
+        any owner in seen.owners { declared.has(owner) }
+      }
+    }
+  }
+
+  // Doubt alone never fails the audit.
+  claim if exit_code == 1 {
+    any seen in evidence {
+      seen.sighting.user is :software and any owner in seen.owners { not declared.has(owner) }
+    }
+  }
+}
+
 const not_observed_warning =
   "These may still be needed: samples miss brief uses, and tests don't reach everything."
 
