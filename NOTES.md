@@ -3,7 +3,7 @@
 ## Open questions
 - **How is the harness told from the software?** The spec doesn't say. Here the maintainer names the
   software. Whatever runs one of its programs, or is started by that, is the software, and all else
-  is the harness. Where samples can't settle it, the use is shown as unsure and doesn't count.
+  is the harness. Where samples can't settle it, the use is shown as unsure.
 - **Do a dependency's own dependencies count?** They do, since the inputs don't say what other
   packages depend on. So does the C library. The witness names the process, which shows who used it.
 
@@ -15,6 +15,8 @@
 5. A dependency that wasn't observed is never called unnecessary.
 6. A run that saw too little never passes for a clean one.
 7. Nothing that my commands started is left running, or blamed on the next command.
+8. The audit never exits with 0 while its report lists a package as undeclared or unsure.
+9. An unsure use never makes a package undeclared, and never gives exit code 1.
 
 ## Other rules
 - A file with several owners is covered if any one is declared. Otherwise all of them are reported.
@@ -24,6 +26,7 @@
   or replaces has no owner. A table with no installed file at all is refused.
 - A file that the software uses and no package owns is listed, but doesn't change the exit code. It's
   left out if it's gone by the end of its command.
+- If a package is unsure and a command also failed, the last line gives the doubt as its reason.
 - Whatever follows a colon in a package's name, such as `:amd64`, is ignored. Versions and
   alternatives in the declared list are refused.
 - Among `--software` and `--harness` paths the closest one decides, and the harness wins a tie. They

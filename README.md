@@ -40,23 +40,27 @@ Part of the report:
 | `--timeout TIME` | Stops a command that takes longer. |
 | `--all` | Lists every witness, and not just the first for each package. |
 
-The exit code is 0 if no undeclared package was seen, and 1 if one was. It's 2 if the audit couldn't
-run. It's 3 if none was seen, but a command failed, never showed the software or hid its files.
+| Exit code | |
+|-|-|
+| 0 | No package is undeclared or unsure, and every command succeeded and could be watched. |
+| 1 | A package is undeclared. |
+| 2 | The audit couldn't run. |
+| 3 | Inconclusive. None is undeclared, but one is unsure, or a command failed, never showed the software or hid its files. |
 
 ## The software and the harness
 A process is the software once it runs one of the software's programs or scripts, and so is all that
 it starts from then on. Everything else is the harness, and so is whatever `--harness` names, even
 if the software runs or reads it. Use that for stand-ins, fixtures and coverage tools.
 
-Samples can't always tell the two apart. Those uses are listed as unsure, and don't count:
-- A file or a child that the software has when it's first seen, since the harness may have left it.
-- A process whose parent ended before it was seen.
-- What the software loads or opens while the harness has set `LD_PRELOAD`.
-- What a test program uses after it loads the software as a library. To count all of that, name the
-  test program with `--software`. Do the same for one that imports the software as a module.
+Samples can't always tell the two apart. An unsure use doesn't count against your package, but it's
+no pass either, unless the file has a declared owner or none at all.
 
-To settle the first kind, give the software a command of its own with no shell syntax, as in
-`'build/tool input.txt'`. Then no harness comes between.
+| What's unsure | To settle it |
+|-|-|
+| A file or a child that the software has when it's first seen, since the harness may have left it | Give the software a command of its own with no shell syntax, as in `'build/tool input.txt'`. Then no harness comes between. |
+| A process whose parent ended before it was seen | If it's the harness's, name its program with `--harness`. Otherwise declare the package. |
+| What the software loads or opens while the harness has set `LD_PRELOAD` or `LD_AUDIT` | Run the software without them. |
+| What a test program uses after it loads the software as a library | Name the test program with `--software`, so that all of that counts. Do the same for one that imports the software as a module. |
 
 A use that starts and ends between two samples is missed, as a file that's read and closed at once
 usually is. So an unobserved package may well be needed.

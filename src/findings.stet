@@ -87,6 +87,16 @@ pub fn compare(declared: Set<Text>, evidence: [Evidence]) -> Findings {
     }
   }
 
+  // If it may have used one, each of its owners is at least unsure.
+  claim every seen in evidence {
+    if seen.sighting.user is :unsure(_) and every owner in seen.owners { not declared.has(owner) } {
+      every owner in seen.owners {
+        (any finding in result.undeclared { finding.package == owner })
+          or (any finding in result.unsure { finding.package == owner })
+      }
+    }
+  }
+
   // A package is listed as not observed just if it's declared and the software used none of it.
   claim every name: Text {
     result.not_observed.has(name)

@@ -2,6 +2,7 @@
 import printf
 import shlex
 import ./findings { Evidence, Finding, Findings }
+import ./sightings { Doubt }
 
 pub type Ending = exited(Int) | killed(Int) | timed_out
 
@@ -36,6 +37,7 @@ fn Run.gaps(self) -> List<Text> {
 pub table Verdict | exit_code: u8 | message: Str {
   clean           | 0             | "The software wasn't seen to use an undeclared package."
   undeclared      | 1             | "The software used undeclared packages."
+  unsure          | 3             | "Inconclusive: the software may have used undeclared packages."
   incomplete      | 3             | "Inconclusive: a command failed or couldn't be watched."
 }
 
@@ -43,13 +45,17 @@ pub fn verdict(found: Findings, runs: [Run]) -> Verdict {
   // Only an undeclared package fails the audit. One that wasn't observed never does.
   claim (result is :undeclared) == (found.undeclared.size > 0)
 
+  // Doubt is given as the reason just if it's the worst that the report lists.
+  claim (result is :unsure) == (found.undeclared.size == 0 and found.unsure.size > 0)
+
   // A run that saw too little never passes for a clean one, and any other does.
   claim (result is :clean)
-    == (found.undeclared.size == 0 and every run in runs {
+    == (found.undeclared.size == 0 and found.unsure.size == 0 and every run in runs {
       run.ending is :exited(0) and run.saw_software and run.hidden_programs.size == 0
     })
 
   if not found.undeclared.is_empty() { return :undeclared }
+  if not found.unsure.is_empty() { return :unsure }
   if runs.all(run => run.gaps().is_empty()) { :clean } else { :incomplete }
 }
 
@@ -79,10 +85,23 @@ pub proof fn exit_code_can_be_trusted(
       seen.sighting.user is :software and any owner in seen.owners { not declared.has(owner) }
     }
   }
+
+  prove every seen in evidence {
+    if not seen.owners.is_empty() { seen.owners.has(seen.owners[0]) }
+  }
+
+  prove if exit_code == 1 { evidence.has(found.undeclared[0].witnesses[0]) }
 }
 
 const not_observed_warning =
   "These may still be needed: samples miss brief uses, and tests don't reach everything."
+
+table remedy(doubt: Doubt) -> Str {
+  :handed_over or :early_child => "give the software a command of its own, with no shell syntax"
+  :orphan                      => "name its program with --harness if it's the harness's, or else declare the package"
+  :shared_process              => "name the test program with --software, so that all it uses counts"
+  :preloaded                   => "run the software without LD_PRELOAD and LD_AUDIT"
+}
 
 fn witness_lines(witness: Evidence) -> List<Text> {
   seen = witness.sighting
@@ -93,7 +112,11 @@ fn witness_lines(witness: Evidence) -> List<Text> {
   ]
 
   if witness.owners.size > 1 { lines.push("    owners:  {witness.owners.join(", ")}") }
-  if seen.user is :unsure(doubt) { lines.push("    unsure:  {doubt.explanation}") }
+  if seen.user is :unsure(doubt) {
+    lines.push("    unsure:  {doubt.explanation}")
+    lines.push("    settle:  {remedy(doubt)}")
+  }
+
   lines
 }
 

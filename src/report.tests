@@ -43,6 +43,7 @@ test "a report with every section" {
         process: 7 tool 'a b'
         command: make check
         unsure:  the file was already open when the software was first seen
+        settle:  give the software a command of its own, with no shell syntax
 
     Used, but in no package:
       /opt/local
@@ -70,8 +71,23 @@ test "a report with every section" {
   expect render(found, [good_run()], shows_all: true).contains("file:    /libz-data (opened)")
 }
 
-test "neither an unobserved package nor an unsure one spoils the verdict" {
-  found = comparing(["curl"], [seen(:unsure(:orphan), "/words", ["words"])])
+test "an unobserved package doesn't spoil the verdict" {
+  expect verdict(comparing(["curl"], []), [good_run()]) == :clean
+}
+
+test "an unsure package makes the audit inconclusive, unless another is undeclared" {
+  words = seen(:unsure(each(Doubt.all)), "/words", ["words"])
+  run = each(good_run(), Run { ..good_run(), ending: :exited(2) })
+  text = render(comparing([], [words]), [run], shows_all: false)
+  expect text.ends_with("\nInconclusive: the software may have used undeclared packages.\n")
+  expect text.contains("\n    settle:  ")
+  expect verdict(comparing([], [words]), [run]).exit_code == 3
+  expect verdict(comparing([], [words, seen(:software, "/libz", ["zlib"])]), [run]).exit_code == 1
+}
+
+test "an unsure use of a file with a declared owner, or with none, still passes" {
+  owners: List<Text> = each([], ["words"], ["other", "words"])
+  found = comparing(["words"], [seen(:unsure(:orphan), "/words", owners)])
   expect verdict(found, [good_run()]) == :clean
 }
 

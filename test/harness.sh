@@ -3,16 +3,29 @@
 set -eu
 . "$(dirname "$0")/fixture.sh"
 
+# The package $1 is the harness's if a sample of the command $2 came in time, and otherwise unsure.
+expect_not_counted() {
+  run_audit "$2"
+  expect_section Undeclared ''
+  case $code in
+    0) expect_section 'Seen only in the harness' "$1" ;;
+    3) expect_section Unsure "$1" ;;
+    *) die "$2: got exit code $code" ;;
+  esac
+}
+
 # The harness's program, its files, and what it runs beside the software don't count.
 audit 1 'usr/bin/runner open usr/share/fixture load lib/libz.so run "usr/bin/helper pause & build/tool pause open usr/share/words pause"'
 expect_section Undeclared words
 expect_section 'Seen only in the harness' 'fixture helper runner zlib'
 
 # Nor does what it redirects, or leaves running as it becomes the software.
-audit 0 '(exec build/tool pause < usr/share/fixture)' '(exec build/tool pause 7< usr/share/fixture)' \
-  'usr/bin/helper pause pause & exec build/tool pause' \
-  '(usr/bin/helper pause pause &); build/tool pause' \
-  "LD_PRELOAD=$here/lib/libz.so build/tool pause"
+audit 0 '(exec build/tool pause < usr/share/fixture)'
+expect_not_counted fixture '(exec build/tool pause 7< usr/share/fixture)'
+expect_not_counted helper 'usr/bin/helper pause pause & exec build/tool pause'
+expect_not_counted helper '(usr/bin/helper pause pause &); build/tool pause'
+audit 3 "LD_PRELOAD=$here/lib/libz.so build/tool pause"
+expect_section Unsure zlib
 expect_section Undeclared ''
 
 # A file that both use does count.
