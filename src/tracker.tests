@@ -105,6 +105,15 @@ test "a child that was there on arrival doesn't count, unless there was no harne
   expect track([(:direct, samples[0].1), samples[1]]).users_of(:helper) == [:software]
 }
 
+test "a child that was there on arrival inherits the harness's redirection" {
+  tracker = track([
+    (:shell, running(1, :tool, [2]).holding(0, :words)),
+    (under(1), running(2, :helper).holding(0, :words)),
+  ])
+
+  expect tracker.users_of(:words) == [:harness]
+}
+
 test "a stand-in that the software runs is the harness, with all that it uses" {
   tracker = track([(:direct, running(1, :tool)), (under(1), running(2, :stub).loading(:library))])
   expect tracker.users_of(:library) == [:harness]

@@ -1,0 +1,11 @@
+#!/bin/sh
+# Tells the harness's redirections from the software's own.
+set -eu
+. "$(dirname "$0")/fixture.sh"
+
+# The sleep inherits the input, and has usually started before the script is first seen.
+write_script build/quiet 'sleep 0.3' true
+for _ in $(seq 20); do
+  audit 0 'build/quiet < usr/share/words'
+  expect_section 'Seen only in the harness' words
+done
