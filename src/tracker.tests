@@ -242,3 +242,27 @@ test "if samples miss nothing, just the software's files count" (events: List<Ev
   kernel.show(edit tracker)
   expect tracker.counted() == kernel.software_files
 }
+
+type Stream = Int where 0 <= it <= 2
+
+test "whatever the software goes on to do, just what was redirected to it is the harness's" (
+  stream: Stream,
+  events: List<Event>,
+) {
+  start = running(1, :tool).holding(stream, :words)
+  var kernel = Kernel { processes: [Process { sample: start, parent: none, is_software: true }] }
+  var tracker = Tracker.new("make check")
+  for event in events {
+    before = kernel
+    kernel.apply(event)
+
+    // At the latest, the first sample comes while the software is still running with its stream.
+    first = kernel.processes[0].sample
+    is_too_late = Sample { ..first, loaded: [], open: first.open.first_items(1) } != start
+    if event is :sample or (is_too_late and not tracker.saw_software) { before.show(edit tracker) }
+  }
+
+  kernel.show(edit tracker)
+  expect tracker.users_of(:words) == [:harness]
+  expect tracker.sightings().count(each => each.user is :harness) == 1
+}
