@@ -31,7 +31,8 @@
   alternatives in the declared list are refused.
 - Among `--software` and `--harness` paths the closest one decides, and the harness wins a tie. They
   have to exist at the start. The software's own files are never reported.
-- What the harness redirects to the software's standard streams is the harness's.
+- What the harness redirects to the software's standard streams is the harness's, also in the
+  processes that inherit them. An orphan's stream is unsure unless the software was seen with it.
 - A script is recognized if it was started by its `#!` line, or is the first operand of a common
   interpreter with only simple options. A module that's run by `python -m` isn't.
 - A named program that gives way to another between two samples is missed, so the process keeps the

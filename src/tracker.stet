@@ -1,6 +1,6 @@
 // Decides, from the samples of one command's processes, on whose behalf each file was used.
 import ./files { File, FileId }
-import ./procfs { ProcessId, Sample }
+import ./procfs { Descriptor, ProcessId, Sample }
 import ./scope { Scope, Side }
 import ./sightings { Sighting, Use, User }
 
@@ -20,17 +20,38 @@ data Role {
   early_children: Set<Int> = Set(),
   has_harness_preload: Bool = false,
   is_arriving: Bool = false,  // No steady sample has completed those two sets yet.
+  // The standard streams that the harness redirected, and the software's copies of them.
+  redirections: Set<Descriptor> = Set(),
 }
 
 fn Role.for_child(self, pid: Int) -> Role {
-  if @early_children.has(pid) { return Role { user: :unsure(:early_child) } }
-  Role { user: @user, handed_files: @handed_files, has_harness_preload: @has_harness_preload }
+  if @early_children.has(pid) {
+    return Role { user: :unsure(:early_child), redirections: @redirections }
+  }
+
+  Role {
+    user: @user,
+    handed_files: @handed_files,
+    has_harness_preload: @has_harness_preload,
+    redirections: @redirections,
+  }
+}
+
+// Returns the files that the process holds by a redirection, and can't have opened itself as well.
+fn Role.redirected_files(self, sample: Sample) -> Set<FileId> {
+  var found = Set.of(sample.open.filter(each => @redirections.has(each)).map(each => each.file.id))
+  for each in sample.open {
+    if not @redirections.has(each) { _ = found.swap_remove(each.file.id) }
+  }
+
+  found
 }
 
 pub type Tracker {
   command: Text,
   roles: Map<ProcessId, Role> = Map(),
-  harness_files: Set<FileId> = Set(),  // The harness is known to have opened these.
+  harness_files: Set<FileId> = Set(),     // The harness is known to have opened these.
+  redirections: Set<Descriptor> = Set(),  // All that the software got, which an orphan may inherit.
   first_sightings: Map<(User, File), Sighting> = Map(),
   pub readonly saw_software: Bool = false,
   pub readonly hidden_programs: Set<Text> = Set(),  // These may have used files for the software.
@@ -48,17 +69,21 @@ pub fn Tracker.observe(edit self, scope: Scope, origin: Origin, sample: Sample) 
     role.is_arriving = not sample.is_steady
   }
 
+  role.redirections = next_redirections(before, role.user, sample)
+  if role.user is :software { @redirections.add_all(role.redirections) }
   for each in sample.open {
-    is_redirection = before.user is :harness and each.number <= 2
-    if role.user is :harness or is_redirection { @harness_files.add(each.file.id) }
+    if role.user is :harness or role.redirections.has(each) { @harness_files.add(each.file.id) }
   }
 
   if role.user is :software { @saw_software = true }
   if sample.is_hidden and role.user is not :harness { @hidden_programs.extend(sample.arguments) }
+  redirected = role.redirected_files(sample)
   for (use, file) in uses_in(sample) {
     match scope.side_of(file) {
       some(:software) => {}  // The package can't fail to declare itself.
       some(:harness) => @record(:harness, use, file, sample)
+      none if use is :opened | :mapped and redirected.has(file.id) =>
+        @record(:harness, use, file, sample)
       none => @record(user_of(role, use, file.id, @harness_files), use, file, sample)
     }
   }
@@ -69,7 +94,10 @@ pub fn Tracker.observe(edit self, scope: Scope, origin: Origin, sample: Sample) 
 fn Tracker.first_role(self, origin: Origin, sample: Sample) -> Role {
   match origin {
     :shell => Role { user: :harness }
-    :orphan => Role { user: :unsure(:orphan) }
+    :orphan => Role {
+      user: :unsure(:orphan),
+      redirections: Set.of(sample.open.filter(each => @redirections.has(each))),
+    }
     :direct => Role { user: :software, has_harness_preload: sample.has_preload }
     :child_of(id) => {
       parent = @roles.get(id) else panic("a parent is observed before its children")
@@ -107,6 +135,19 @@ fn next_role(scope: Scope, before: Role, sample: Sample) -> Role {
   }
 
   if side == :harness { Role { user: :harness } } else { before }
+}
+
+// A process has the harness's streams until it leaves the harness. Later ones are its own doing.
+fn next_redirections(before: Role, user: User, sample: Sample) -> Set<Descriptor> {
+  given = if before.user is :harness {
+    Set.of(sample.open.filter(each => each.number <= 2))
+  } else {
+    before.redirections
+  }
+
+  if user is not :software { return given }
+  copies = sample.open.filter(each => given.any(stream => stream.file == each.file))
+  given.union(Set.of(copies))
 }
 
 fn uses_in(sample: Sample) -> List<(Use, File)> {

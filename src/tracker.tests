@@ -1,5 +1,3 @@
-import ./procfs { Descriptor }
-
 type Name = shell | tool | own_library | stub | helper | library | words
 
 fn file_of(name: Name) -> File {
@@ -112,6 +110,17 @@ test "a child that was there on arrival inherits the harness's redirection" {
   ])
 
   expect tracker.users_of(:words) == [:harness]
+}
+
+test "a child or an orphan inherits the software's copy of a stream, but may have opened another" {
+  software = (Origin.shell, running(1, :tool, [2]).holding(0, :words).holding(3, :words))
+  (origin, doubt) =
+    each((under(1), User.unsure(:early_child)), (Origin.orphan, User.unsure(:orphan)))
+  helper = Sample { ..running(2, :helper).holding(0, :words), mapped: [file_of(:words)] }
+  expect track([software, (origin, helper.holding(3, :words))]).users_of(:words) == [:harness]
+  expect track([software, (origin, helper.holding(4, :words))]).users_of(:words)
+    == [:harness, doubt]
+  expect track([software, (origin, helper.holding(1, :library))]).users_of(:library) == [doubt]
 }
 
 test "a stand-in that the software runs is the harness, with all that it uses" {

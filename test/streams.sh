@@ -9,3 +9,8 @@ for _ in $(seq 20); do
   audit 0 'build/quiet < usr/share/words'
   expect_section 'Seen only in the harness' words
 done
+
+# An orphan inherits it too.
+write_script build/detach 'sleep 0.3' 'setsid -f sleep 0.3'
+audit 0 'build/detach < usr/share/words'
+expect_section 'Seen only in the harness' words
