@@ -63,4 +63,13 @@ expect_section() {
   [ "$names" = "$2" ] || die "expected '$2' under $1, but got '$names'"
 }
 
+# Checks that the package $1 is undeclared or unsure, with the exit code for that.
+expect_no_pass() {
+  case $code in
+    1) expect_section Undeclared "$1" ;;
+    3) expect_section Unsure "$1" ;;
+    *) die "the software used $1, but the exit code is $code" ;;
+  esac
+}
+
 expect_line() { grep -qE -- "$1" out || die "expected a line like '$1'"; }

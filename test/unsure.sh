@@ -15,11 +15,7 @@ preloaded='LD_PRELOAD=libm.so.6 build/linked pause'
 # The helper is certain only if a sample sees the script before its first line runs.
 for _ in $(seq 20); do
   run_audit 'make check'
-  case $code in
-    1) expect_section Undeclared helper ;;
-    3) expect_section Unsure helper ;;
-    *) die "an undeclared helper gave exit code $code" ;;
-  esac
+  expect_no_pass helper
 done
 
 audit 3 "$preloaded"
