@@ -19,8 +19,9 @@ pub data Sample {
   open: List<Descriptor> = [],
   children: List<Int> = [],
   has_preload: Bool = false,
-  is_steady: Bool = true,   // Its descriptors and children held still, so none was missed.
-  is_hidden: Bool = false,  // The kernel wouldn't show its files, as for a setuid program.
+  has_own_input: Bool = false,  // It's a shell that has put a file on its own standard input.
+  is_steady: Bool = true,       // Its descriptors and children held still, so none was missed.
+  is_hidden: Bool = false,      // The kernel wouldn't show its files, as for a setuid program.
 }
 
 // The parts of /proc/PID/stat that tell one program's run from another.
@@ -59,6 +60,11 @@ fn parse_maps(text: Str) -> List<Mapping> {
 
 fn parse_arguments(text: Str) -> List<Text> {
   text.trim_suffix("\0").split(0).map(argument => "{argument}")
+}
+
+// Finds a descriptor's flags in its fdinfo.
+fn parse_flags(info: Str) -> Int? {
+  (try (try info.cut_text("flags:").1).words().first()).parse_digits(8)
 }
 
 fn variable(environment: Str, name: Str) -> Text? {
@@ -151,6 +157,42 @@ fn Sample.read_open_files_and_children(edit self, folder: Str) {
   }
 }
 
+// While a shell redirects a stream for one command, it saves the old one at this number or above.
+const first_saved_number = 10
+
+// These are O_ACCMODE, O_RDONLY, O_RDWR and O_CLOEXEC.
+const access_mode = 3
+const read_only = 0
+const read_write = 2
+const close_on_exec = 0x80000
+
+// A regular file there proves nothing, since a shell keeps the scripts that it's reading there too.
+fn is_saved_input(folder: Str, number: Int) -> Bool {
+  link = "{folder}/fd/{number}"
+  if number < first_saved_number or files.identify(link) is not none { return false }
+  info = "{folder}/fdinfo/{number}"
+  flags = parse_flags(read_text(info)) else fail io.error(files.anywhere(info), :unsupported)
+  if (flags & close_on_exec) == 0 { return false }  // It came from the program before.
+
+  // Anything else that's open both ways, such as a terminal, is likely to be a saved output.
+  mode = flags & access_mode
+  mode == read_only or (mode == read_write and is_null_device(link))
+}
+
+fn is_null_device(path: Str) -> Bool { io.is_same_file(files.anywhere(path), "/dev/null") }
+
+fn has_saved_input(folder: Str) -> Bool {
+  for number in list_names("{folder}/fd").filter_map(digits => digits.to_int()) {
+    is_saved = is_saved_input(folder, number) catch io.Error { reason: :missing | :denied, .. } {
+      continue  // It was closed meanwhile.
+    }
+
+    if is_saved { return true }
+  }
+
+  false
+}
+
 fn read_sample(id: ProcessId, name: Str, folder: Str) -> Sample {
   var sample = Sample { id }
 
@@ -161,6 +203,10 @@ fn read_sample(id: ProcessId, name: Str, folder: Str) -> Sample {
     key => variable(environment, key) is some(value) and not value.is_blank()
   )
   sample.arguments = parse_arguments(read_text("{folder}/cmdline"))
+  if scripts.is_shell(sample.arguments) and sample.open.any(each => each.number == 0) {
+    sample.has_own_input = has_saved_input(folder)
+  }
+
   sample.program = files.resolve("{folder}/exe")
   if scripts.find(name, sample.arguments) is some(path) {
     sample.script = resolve_script(path, folder, environment)

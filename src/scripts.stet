@@ -4,9 +4,11 @@
 // The kernel cuts a process's name to this many bytes.
 const max_name_bytes = 15
 
+const shells: List<Text> = ["sh", "dash", "bash", "ash", "ksh", "zsh"]
+
 // Each interpreter has the one-letter options that take no value and still run the script.
 table plain_options(interpreter: Str) -> Str? {
-  "sh" or "dash" or "bash" or "ash" or "ksh" or "zsh" => "aefuvx"
+  "sh"               => "aefuvx"
   "python" or "pypy" => "bBdEIOqsSu"
   "perl"             => "tTwW"
   "ruby"             => "w"
@@ -17,6 +19,16 @@ table plain_options(interpreter: Str) -> Str? {
 const version_chars = ascii_set("0123456789.")
 
 fn file_name(path: Str) -> Str { path.cut_last('/').1 else path }
+
+// Returns the program's name without its version. Every shell is "sh".
+fn family(program: Str) -> Str {
+  name = file_name(program).trim_chars(version_chars)
+  if shells.has(name) { "sh" } else { name }
+}
+
+pub fn is_shell(arguments: [Text]) -> Bool {
+  arguments is [program, ..] and family(program) == "sh"
+}
 
 fn is_named_after(name: Str, path: Str) -> Bool {
   file_name(path).bytes.first_items(max_name_bytes) == name.bytes
@@ -33,7 +45,7 @@ fn started_by_kernel(name: Str, arguments: [Text]) -> Text? {
 // Gives up at any other option, since with `sh -n` or `python -m` the operand isn't what runs.
 fn given_to_interpreter(arguments: [Text]) -> Text? {
   [interpreter, ..] = arguments else return none
-  allowed = try plain_options(file_name(interpreter).trim_chars(version_chars))
+  allowed = try plain_options(family(interpreter))
   for argument in arguments[1..] {
     if argument == "--" { continue }
     letters = argument.strip_prefix("-") else return argument

@@ -151,6 +151,7 @@ type Event =
   | run_software(u8)
   | run_other(u8)
   | open(u8)
+  | redirect_input(u8)
   | load(u8)
   | close(u8)
   | exit(u8)
@@ -177,6 +178,7 @@ fn Kernel.new_file(edit self, at: Int) -> File {
 fn Kernel.exec(edit self, at: Int, program: File) {
   @processes[at].sample.program = program
   @processes[at].sample.loaded = []
+  @processes[at].sample.has_own_input = false
 }
 
 fn Kernel.apply(edit self, event: Event) {
@@ -200,6 +202,13 @@ fn Kernel.apply(edit self, event: Event) {
       file = @new_file(Int(n) % size)
       edit open = @processes[Int(n) % size].sample.open
       open.push(Descriptor { number: open.size + 2, file })
+    }
+    :redirect_input(n) => {
+      file = @new_file(Int(n) % size)
+      edit sample = @processes[Int(n) % size].sample
+      sample.open.retain(each => each.number != 0)
+      sample.open.push(Descriptor { number: 0, file })
+      sample.has_own_input = true
     }
     :load(n) => {
       file = @new_file(Int(n) % size)
@@ -252,26 +261,37 @@ test "if samples miss nothing, just the software's files count" (events: List<Ev
   expect tracker.counted() == kernel.software_files
 }
 
+// Follows the software from when the harness starts it. The first sample may come late, but the
+// software is still running then, and still has the files that it started with.
+fn track_from(start: Sample, events: [Event]) -> Tracker {
+  var kernel = Kernel { processes: [Process { sample: start, parent: none, is_software: true }] }
+  var tracker = Tracker.new("make check")
+  for event in events {
+    before = kernel
+    kernel.apply(event)
+    first = kernel.processes[0].sample
+    is_as_started = first.id == start.id
+      and first.program == start.program
+      and start.open.all(each => first.open.has(each))
+    if event is :sample or not (is_as_started or tracker.saw_software) { before.show(edit tracker) }
+  }
+
+  kernel.show(edit tracker)
+  tracker
+}
+
 type Stream = Int where 0 <= it <= 2
 
 test "whatever the software goes on to do, just what was redirected to it is the harness's" (
   stream: Stream,
   events: List<Event>,
 ) {
-  start = running(1, :tool).holding(stream, :words)
-  var kernel = Kernel { processes: [Process { sample: start, parent: none, is_software: true }] }
-  var tracker = Tracker.new("make check")
-  for event in events {
-    before = kernel
-    kernel.apply(event)
-
-    // At the latest, the first sample comes while the software is still running with its stream.
-    first = kernel.processes[0].sample
-    is_too_late = Sample { ..first, loaded: [], open: first.open.first_items(1) } != start
-    if event is :sample or (is_too_late and not tracker.saw_software) { before.show(edit tracker) }
-  }
-
-  kernel.show(edit tracker)
+  tracker = track_from(running(1, :tool).holding(stream, :words), events)
   expect tracker.users_of(:words) == [:harness]
   expect tracker.sightings().count(each => each.user is :harness) == 1
+}
+
+test "if nothing was redirected to the software, nothing is the harness's" (events: List<Event>) {
+  tracker = track_from(running(1, :tool).holding(10, :tool), events)
+  expect tracker.sightings().all(each => each.user is not :harness)
 }
