@@ -4,6 +4,12 @@
 - **How is the harness told from the software?** The spec doesn't say. Here the maintainer names the
   software. Whatever runs one of its programs, or is started by that, is the software, and all else
   is the harness. Where samples can't settle it, the use is shown as unsure.
+- **Who redirected a stream?** Samples don't show it. A file that's on a standard stream when the
+  software is first seen is taken for the harness's, unless a shell's saved copy shows that it
+  replaced its own input. So a script that starts with `exec < file` passes, and so does software
+  that also opens the file that was redirected to it. To doubt those would doubt every redirection.
+  If a script starts by setting the harness's file aside, that file may be unsure, since it then
+  looks like a script that's being sourced.
 - **Do a dependency's own dependencies count?** They do, since the inputs don't say what other
   packages depend on. So does the C library. The witness names the process, which shows who used it.
 

@@ -160,6 +160,10 @@ fn Sample.read_open_files_and_children(edit self, folder: Str) {
 // While a shell redirects a stream for one command, it saves the old one at this number or above.
 const first_saved_number = 10
 
+pub fn Sample.may_save_at(self, number: Int) -> Bool {
+  number >= first_saved_number and scripts.is_shell(@arguments)
+}
+
 // These are O_ACCMODE, O_RDONLY, O_RDWR and O_CLOEXEC.
 const access_mode = 3
 const read_only = 0

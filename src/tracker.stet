@@ -22,18 +22,20 @@ data Role {
   is_arriving: Bool = false,  // No steady sample has completed those two sets yet.
   // The standard streams that the harness redirected, and the software's copies of them.
   redirections: Set<Descriptor> = Set(),
+  is_orphaned: Bool = false,  // It or an ancestor had lost its parent when it was first seen.
+}
+
+// Whoever a process is put down to, its streams came from the same place.
+fn Role.changed_to(self, user: User) -> Role {
+  Role { user, redirections: @redirections, is_orphaned: @is_orphaned }
 }
 
 fn Role.for_child(self, pid: Int) -> Role {
-  if @early_children.has(pid) {
-    return Role { user: :unsure(:early_child), redirections: @redirections }
-  }
-
+  if @early_children.has(pid) { return @changed_to(:unsure(:early_child)) }
   Role {
-    user: @user,
+    ..@changed_to(@user),
     handed_files: @handed_files,
     has_harness_preload: @has_harness_preload,
-    redirections: @redirections,
   }
 }
 
@@ -69,7 +71,7 @@ pub fn Tracker.observe(edit self, scope: Scope, origin: Origin, sample: Sample) 
     role.is_arriving = not sample.is_steady
   }
 
-  role.redirections = next_redirections(before, role.user, sample)
+  role.redirections = @next_redirections(before, role.user, sample)
   if role.user is :software { @redirections.add_all(role.redirections) }
   for each in sample.open {
     if role.user is :harness or role.redirections.has(each) { @harness_files.add(each.file.id) }
@@ -94,10 +96,7 @@ pub fn Tracker.observe(edit self, scope: Scope, origin: Origin, sample: Sample) 
 fn Tracker.first_role(self, origin: Origin, sample: Sample) -> Role {
   match origin {
     :shell => Role { user: :harness }
-    :orphan => Role {
-      user: :unsure(:orphan),
-      redirections: Set.of(sample.open.filter(each => @redirections.has(each))),
-    }
+    :orphan => Role { user: :unsure(:orphan), is_orphaned: true }
     :direct => Role { user: :software, has_harness_preload: sample.has_preload }
     :child_of(id) => {
       parent = @roles.get(id) else panic("a parent is observed before its children")
@@ -127,26 +126,40 @@ fn next_role(scope: Scope, before: Role, sample: Sample) -> Role {
   side = side_running(scope, sample)
   if before.user is :software and side != :harness { return before }
   if side == :software {
-    return Role { user: :software, has_harness_preload: sample.has_preload, is_arriving: true }
+    return Role {
+      ..before.changed_to(:software),
+      has_harness_preload: sample.has_preload,
+      is_arriving: true,
+    }
   }
 
   if sample.loaded.any(file => scope.side_of(file) == :software) {
-    return Role { user: :unsure(:shared_process) }
+    return before.changed_to(:unsure(:shared_process))
   }
 
-  if side == :harness { Role { user: :harness } } else { before }
+  if side == :harness { before.changed_to(:harness) } else { before }
+}
+
+fn is_harness_stream(before: Role, sample: Sample, held: Descriptor) -> Bool {
+  if held.number == 0 and sample.has_own_input { return before.redirections.has(held) }
+  held.number <= 2
 }
 
 // A process has the harness's streams until it leaves the harness. Later ones are its own doing.
-fn next_redirections(before: Role, user: User, sample: Sample) -> Set<Descriptor> {
+fn Tracker.next_redirections(self, before: Role, user: User, sample: Sample) -> Set<Descriptor> {
   given = if before.user is :harness {
-    Set.of(sample.open.filter(each => each.number <= 2))
+    Set.of(sample.open.filter(each => is_harness_stream(before, sample, each)))
+  } else if before.is_orphaned {
+    before.redirections.union(Set.of(sample.open.filter(each => @redirections.has(each))))
   } else {
     before.redirections
   }
 
-  if user is not :software { return given }
-  copies = sample.open.filter(each => given.any(stream => stream.file == each.file))
+  copies = sample.open.filter(each => {
+    given.any(stream => stream.file == each.file)
+      and (user is :software or sample.may_save_at(each.number))
+  })
+
   given.union(Set.of(copies))
 }
 

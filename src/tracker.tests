@@ -123,6 +123,34 @@ test "a child or an orphan inherits the software's copy of a stream, but may hav
   expect track([software, (origin, helper.holding(1, :library))]).users_of(:library) == [doubt]
 }
 
+test "an orphan's child inherits a stream that the orphan has since closed" {
+  tracker = track([
+    (:shell, running(1, :tool).holding(0, :words)),
+    (:orphan, running(2, each(Name.helper, Name.tool), [3])),
+    (under(2), running(3, :helper).holding(0, :words)),
+  ])
+
+  expect tracker.users_of(:words) == [:harness]
+}
+
+test "a shell's own input is unsure on arrival, unless the harness had the same" {
+  own = Sample { ..running(2, :tool).holding(0, :words), has_own_input: true }
+  expect track([(:shell, own)]).users_of(:words) == [:unsure(:handed_over)]
+  expect track([(:shell, running(1, :shell).holding(0, :words)), (under(1), own)]).users_of(:words)
+    == [:harness]
+}
+
+test "a shell in doubt may set the harness's input aside for its own" {
+  script = Sample { ..running(2, :shell), arguments: ["sh"] }
+  tracker = track([
+    (:shell, running(1, :tool, [2]).holding(0, :words)),
+    (under(1), script.holding(0, :library).holding(11, :words)),
+  ])
+
+  expect tracker.users_of(:words) == [:harness]
+  expect tracker.users_of(:library) == [:unsure(:early_child)]
+}
+
 test "a stand-in that the software runs is the harness, with all that it uses" {
   tracker = track([(:direct, running(1, :tool)), (under(1), running(2, :stub).loading(:library))])
   expect tracker.users_of(:library) == [:harness]
@@ -262,7 +290,7 @@ test "if samples miss nothing, just the software's files count" (events: List<Ev
 }
 
 // Follows the software from when the harness starts it. The first sample may come late, but the
-// software is still running then, and still has the files that it started with.
+// software hasn't ended or handed over by then, and still has the files that it started with.
 fn track_from(start: Sample, events: [Event]) -> Tracker {
   var kernel = Kernel { processes: [Process { sample: start, parent: none, is_software: true }] }
   var tracker = Tracker.new("make check")
@@ -271,7 +299,7 @@ fn track_from(start: Sample, events: [Event]) -> Tracker {
     kernel.apply(event)
     first = kernel.processes[0].sample
     is_as_started = first.id == start.id
-      and first.program == start.program
+      and not (event is :run_software(n) | :run_other(n) and Int(n) % before.processes.size == 0)
       and start.open.all(each => first.open.has(each))
     if event is :sample or not (is_as_started or tracker.saw_software) { before.show(edit tracker) }
   }
