@@ -33,3 +33,20 @@ expect_section Unsure zlib
 write_script build/quiet 'sleep 0.3' true
 audit 0 --harness usr/bin/helper '(usr/bin/helper pause &); build/quiet'
 expect_section 'Seen only in the harness' helper
+
+# A declared package that may have been seen isn't called unobserved.
+echo 'zlib words' > declared
+audit 0 "$preloaded"
+expect_section 'Declared, but not observed' words
+expect_section 'Declared, and perhaps used' zlib
+expect_section 'Declared and observed' ''
+for line in "file:    $here/usr/lib/libz.so.1" 'process: [0-9]* build/linked' "command: $preloaded" 'unsure:  '; do
+  section 'Declared, and perhaps used' | grep -q "^    $line" || die "zlib's entry lacks '$line'"
+done
+
+echo helper > declared
+for _ in $(seq 20); do
+  audit 0 'make check'
+  expect_section 'Declared, but not observed' ''
+  expect_section Declared helper
+done
