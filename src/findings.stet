@@ -97,11 +97,12 @@ pub fn compare(declared: Set<Text>, evidence: [Evidence]) -> Findings {
     }
   }
 
-  // A package is listed as not observed just if it's declared and the software used none of it.
+  // A package is called not observed just if it's declared, and any use was surely the harness's.
   claim every name: Text {
     result.not_observed.has(name)
-      == (declared.has(name)
-        and not any seen in evidence { seen.sighting.user is :software and seen.owners.has(name) })
+      == (declared.has(name) and every seen in evidence {
+        if seen.owners.has(name) { seen.sighting.user is :harness }
+      })
   }
 
   by_software = evidence.filter(each => each.sighting.user is :software)
