@@ -23,6 +23,8 @@
 7. Nothing that my commands started is left running, or blamed on the next command.
 8. The audit never exits with 0 while its report lists a package as undeclared or unsure.
 9. An unsure use never makes a package undeclared, and never gives exit code 1.
+10. A declared package is called not observed only if no sample showed a use of it that was, or may
+    have been, the software's.
 
 ## Other rules
 - A file with several owners is covered if any one is declared. Otherwise all of them are reported.

@@ -62,6 +62,10 @@ no pass either, unless the file has a declared owner or none at all.
 | What the software loads or opens while the harness has set `LD_PRELOAD` or `LD_AUDIT` | Run the software without them. |
 | What a test program uses after it loads the software as a library | Name the test program with `--software`, so that all of that counts. Do the same for one that imports the software as a module. |
 
+Each declared package is in one of three sections. It's "Declared and observed" if the software surely
+used it, "Declared, and perhaps used" if there's just an unsure use, and otherwise "Declared, but not
+observed".
+
 A use that starts and ends between two samples is missed, as a file that's read and closed at once
 usually is. So an unobserved package may well be needed.
 

@@ -11,6 +11,7 @@ pub data Findings {
   unsure: List<Finding>,    // Undeclared too, but perhaps only the harness used them.
   unowned: List<Evidence>,  // The software used these files, which are in no package.
   observed: List<Text>,
+  perhaps_used: List<Finding>,  // Declared, and no use was surely the software's.
   not_observed: List<Text>,
   harness_only: List<Text>,
 }
@@ -105,6 +106,29 @@ pub fn compare(declared: Set<Text>, evidence: [Evidence]) -> Findings {
       })
   }
 
+  // It's called observed just if some use was surely the software's.
+  claim every name: Text {
+    result.observed.has(name)
+      == (declared.has(name)
+        and any seen in evidence { seen.sighting.user is :software and seen.owners.has(name) })
+  }
+
+  // The other declared packages are perhaps used, so each is in exactly one of the three lists.
+  claim every name: Text {
+    (any finding in result.perhaps_used { finding.package == name })
+      == (declared.has(name)
+        and not result.observed.has(name)
+        and not result.not_observed.has(name))
+  }
+
+  claim every finding in result.perhaps_used {
+    not finding.witnesses.is_empty() and every witness in finding.witnesses {
+      evidence.has(witness)
+        and witness.sighting.user is :unsure(_)
+        and witness.owners.has(finding.package)
+    }
+  }
+
   by_software = evidence.filter(each => each.sighting.user is :software)
   in_doubt = evidence.filter(each => each.sighting.user is :unsure(_))
   undeclared = by_package(by_software.filter(each => not each.is_covered(declared)))
@@ -119,7 +143,9 @@ pub fn compare(declared: Set<Text>, evidence: [Evidence]) -> Findings {
     undeclared,
     unowned: by_software.filter(each => each.owners.is_empty()),
     observed: names.filter(name => used.has(name)),
-    not_observed: names.filter(name => not used.has(name)),
+    perhaps_used: by_package(in_doubt)
+      .filter(finding => declared.has(finding.package) and not used.has(finding.package)),
+    not_observed: names.filter(name => not used.has(name) and not perhaps_used.has(name)),
     harness_only: owners_in(evidence)
       .filter(name => not used.has(name) and not perhaps_used.has(name)),
   }

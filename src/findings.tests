@@ -13,6 +13,7 @@ test "each package lands in its place" {
   zlib = seen(:software, "/libz", ["zlib"])
   words = seen(:unsure(:handed_over), "/words", ["words"])
   local = seen(:software, "/local", [])
+  gzip = seen(:unsure(:early_child), "/gzip", ["gzip"])
   evidence = [
     seen(:harness, "/libz", ["zlib"]),
     seen(:harness, "/make", ["make"]),
@@ -20,16 +21,20 @@ test "each package lands in its place" {
     seen(:harness, "/fixture", []),
     seen(:software, "/libc", ["libc"]),
     seen(:unsure(:orphan), "/libz", ["zlib"]),
+    seen(:unsure(:orphan), "/libc", ["libc"]),
+    seen(:harness, "/gzip", ["gzip"]),
+    gzip,
     zlib,
     words,
     local,
   ]
 
-  expect compare(declaring(["sed", "libc", "curl"]), evidence) == Findings {
+  expect compare(declaring(["sed", "libc", "curl", "gzip"]), evidence) == Findings {
     undeclared: [Finding { package: "zlib", witnesses: [zlib] }],
     unsure: [Finding { package: "words", witnesses: [words] }],
     unowned: [local],
     observed: ["libc"],
+    perhaps_used: [Finding { package: "gzip", witnesses: [gzip] }],
     not_observed: ["curl", "sed"],
     harness_only: ["make", "sed"],
   }

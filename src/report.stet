@@ -175,6 +175,7 @@ pub fn render(found: Findings, runs: [Run], shows_all: Bool) -> Text {
     ),
     section("Used, but in no package", unowned_lines(found.unowned, shows_all)),
     section("Declared, but not observed", not_observed_lines(found.not_observed)),
+    section("Declared, and perhaps used", package_lines(found.perhaps_used, shows_all)),
     section("Declared and observed", name_lines(found.observed)),
     section("Seen only in the harness", name_lines(found.harness_only)),
     section("Commands", runs.flat_map(run_lines)),

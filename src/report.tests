@@ -18,13 +18,14 @@ fn comparing(declared: [Text], evidence: [Evidence]) -> Findings {
 
 test "a report with every section" {
   found = comparing(
-    ["curl", "libc"],
+    ["curl", "gzip", "libc"],
     [
       seen(:software, "/libz", ["zlib"]),
       seen(:software, "/libz-data", ["zlib"]),
       seen(:unsure(:handed_over), "/words", ["words"]),
       seen(:software, "/opt/local", []),
       seen(:software, "/libc", ["libc"]),
+      seen(:unsure(:preloaded), "/gzip", ["gzip"]),
       seen(:harness, "/make", ["make"]),
     ],
   )
@@ -54,6 +55,14 @@ test "a report with every section" {
     Declared, but not observed:
       curl
       (These may still be needed: samples miss brief uses, and tests don't reach everything.)
+
+    Declared, and perhaps used:
+      gzip
+        file:    /gzip (opened)
+        process: 7 tool 'a b'
+        command: make check
+        unsure:  the harness preloaded a library, which may be what uses it
+        settle:  run the software without LD_PRELOAD and LD_AUDIT
 
     Declared and observed:
       libc
