@@ -53,6 +53,12 @@ audit 0 'build/tool churn usr/share/words' "build/tool run '($burst) & ($burst) 
 audit 1 --package helper 'PATH=usr/bin helper pause open usr/share/words pause'
 expect_section Undeclared words
 
+# A declared package is observed even if its file is named as the software.
+echo runner > declared
+audit 0 --software usr/bin/runner 'usr/bin/runner pause'
+expect_section 'Declared and observed' runner
+: > declared
+
 # A command's output stays out of the report, and its failure isn't a clean result.
 audit 3 'build/tool pause; echo noise; exit 4'
 expect_line 'incomplete: it failed with exit code 4'
