@@ -221,6 +221,7 @@ fn Kernel.apply(edit self, event: Event) {
     :run_software(n) => {
       @exec(Int(n) % size, file_of(:tool))
       @processes[Int(n) % size].is_software = true
+      @software_files.add(file_of(:tool))
     }
     :run_other(n) => {
       program = @new_file(Int(n) % size)
