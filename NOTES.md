@@ -38,7 +38,8 @@
 - Whatever follows a colon in a package's name, such as `:amd64`, is ignored. Versions and
   alternatives in the declared list are refused.
 - Among `--software` and `--harness` paths the closest one decides, and the harness wins a tie. They
-  have to exist at the start. The software's own files are never reported.
+  have to exist at the start. The software's own files are never reported, but a declared package
+  that owns one is observed by its use.
 - What the harness redirects to the software's standard streams is the harness's, also in the
   processes that inherit them. An orphan's stream is unsure unless the software was seen with it.
 - A script is recognized if it was started by its `#!` line, or is the first operand of a common

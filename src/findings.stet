@@ -16,9 +16,15 @@ pub data Findings {
   harness_only: List<Text>,
 }
 
-// A file with several owners is there as long as any one of them is.
+// The software can't fail to declare itself. A file with several owners is there as long as any one
+// of them is.
 fn Evidence.is_covered(self, declared: Set<Text>) -> Bool {
-  @owners.any(owner => declared.has(owner))
+  @sighting.is_own_file or @owners.any(owner => declared.has(owner))
+}
+
+// The file is outside the software, and no declared package owns it.
+pub spec fn is_undeclared(seen: Evidence, declared: Set<Text>) -> Bool {
+  not seen.sighting.is_own_file and every owner in seen.owners { not declared.has(owner) }
 }
 
 // Gives each owner of these files its witnesses, in the order that they were seen.
@@ -65,6 +71,32 @@ fn owners_in(evidence: [Evidence]) -> List<Text> {
   sorted_names(names)
 }
 
+fn uncovered_packages(declared: Set<Text>, evidence: [Evidence]) -> List<Finding> {
+  claim every finding in result {
+    not declared.has(finding.package) and not finding.witnesses.is_empty()
+  }
+
+  claim every finding in result {
+    every witness in finding.witnesses {
+      evidence.has(witness)
+        and is_undeclared(witness, declared)
+        and witness.owners.has(finding.package)
+    }
+  }
+
+  claim every seen in evidence {
+    if is_undeclared(seen, declared) {
+      every owner in seen.owners {
+        any finding in result { finding.package == owner }
+      }
+    }
+  }
+
+  found = by_package(evidence.filter(each => not each.is_covered(declared)))
+  prove every finding in found { finding.witnesses[0].owners.has(finding.package) }
+  found
+}
+
 pub fn compare(declared: Set<Text>, evidence: [Evidence]) -> Findings {
   // Every undeclared package has a witness.
   claim every finding in result.undeclared { not finding.witnesses.is_empty() }
@@ -75,13 +107,14 @@ pub fn compare(declared: Set<Text>, evidence: [Evidence]) -> Findings {
     not declared.has(finding.package) and every witness in finding.witnesses {
       evidence.has(witness)
         and witness.sighting.user is :software
+        and is_undeclared(witness, declared)
         and witness.owners.has(finding.package)
     }
   }
 
   // If the software used a file that no declared package owns, each of its owners is reported.
   claim every seen in evidence {
-    if seen.sighting.user is :software and every owner in seen.owners { not declared.has(owner) } {
+    if seen.sighting.user is :software and is_undeclared(seen, declared) {
       every owner in seen.owners {
         any finding in result.undeclared { finding.package == owner }
       }
@@ -90,7 +123,7 @@ pub fn compare(declared: Set<Text>, evidence: [Evidence]) -> Findings {
 
   // If it may have used one, each of its owners is at least unsure.
   claim every seen in evidence {
-    if seen.sighting.user is :unsure(_) and every owner in seen.owners { not declared.has(owner) } {
+    if seen.sighting.user is :unsure(_) and is_undeclared(seen, declared) {
       every owner in seen.owners {
         (any finding in result.undeclared { finding.package == owner })
           or (any finding in result.unsure { finding.package == owner })
@@ -131,8 +164,8 @@ pub fn compare(declared: Set<Text>, evidence: [Evidence]) -> Findings {
 
   by_software = evidence.filter(each => each.sighting.user is :software)
   in_doubt = evidence.filter(each => each.sighting.user is :unsure(_))
-  undeclared = by_package(by_software.filter(each => not each.is_covered(declared)))
-  doubted = by_package(in_doubt.filter(each => not each.is_covered(declared)))
+  undeclared = uncovered_packages(declared, by_software)
+  doubted = uncovered_packages(declared, in_doubt)
   used = owners_in(by_software)
   perhaps_used = owners_in(in_doubt)
   names = sorted_names(declared)
@@ -141,12 +174,12 @@ pub fn compare(declared: Set<Text>, evidence: [Evidence]) -> Findings {
       finding => not undeclared.any(other => other.package == finding.package)
     ),
     undeclared,
-    unowned: by_software.filter(each => each.owners.is_empty()),
+    unowned: by_software.filter(each => each.owners.is_empty() and not each.sighting.is_own_file),
     observed: names.filter(name => used.has(name)),
     perhaps_used: by_package(in_doubt)
       .filter(finding => declared.has(finding.package) and not used.has(finding.package)),
     not_observed: names.filter(name => not used.has(name) and not perhaps_used.has(name)),
-    harness_only: owners_in(evidence)
+    harness_only: owners_in(evidence.filter(each => not each.sighting.is_own_file))
       .filter(name => not used.has(name) and not perhaps_used.has(name)),
   }
 }

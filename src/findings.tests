@@ -49,6 +49,15 @@ test "one declared owner covers a shared file, but not the other owner's own fil
     == [Finding { package: "b", witnesses: [own_file] }]
 }
 
+test "the software's own files are never reported, but show that their package was used" {
+  plain = seen(each(User.software, User.unsure(:orphan), User.harness), "/tool", [])
+  owners: List<Text> = each([], ["tool"])
+  own = Evidence { sighting: Sighting { ..plain.sighting, is_own_file: true }, owners }
+  expect compare(declaring([]), [own]) == compare(declaring([]), [])
+  expect compare(declaring(["tool"]), [own]).not_observed.has("tool")
+    == (owners.is_empty() or own.sighting.user is :harness)
+}
+
 type Package = a | b | c
 
 test "taking away the harness's sightings changes no verdict" (

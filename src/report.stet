@@ -70,11 +70,11 @@ pub proof fn exit_code_can_be_trusted(
 
   claim if exit_code == 0 { found.undeclared.is_empty() and found.unsure.is_empty() }
 
-  // After a pass, each packaged file that the software may have used has a declared owner.
+  // After a pass, each packaged file that the software may have used is its own, or declared.
   claim if exit_code == 0 {
     every seen in evidence {
       if seen.sighting.user is not :harness and not seen.owners.is_empty() {
-        any owner in seen.owners { declared.has(owner) }
+        not findings.is_undeclared(seen, declared)
       }
     }
   }
@@ -82,7 +82,9 @@ pub proof fn exit_code_can_be_trusted(
   // Doubt alone never fails the audit.
   claim if exit_code == 1 {
     any seen in evidence {
-      seen.sighting.user is :software and any owner in seen.owners { not declared.has(owner) }
+      seen.sighting.user is :software
+        and not seen.owners.is_empty()
+        and findings.is_undeclared(seen, declared)
     }
   }
 

@@ -20,6 +20,7 @@ pub data Sighting {
   use: Use,
   file: File,
   pid: Int,
-  arguments: List<Text>,  // The process's own command line.
-  command: Text,          // The maintainer's command that led to the process.
+  arguments: List<Text>,      // The process's own command line.
+  command: Text,              // The maintainer's command that led to the process.
+  is_own_file: Bool = false,  // The file is part of the software.
 }

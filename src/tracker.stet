@@ -81,13 +81,15 @@ pub fn Tracker.observe(edit self, scope: Scope, origin: Origin, sample: Sample) 
   if sample.is_hidden and role.user is not :harness { @hidden_programs.extend(sample.arguments) }
   redirected = role.redirected_files(sample)
   for (use, file) in uses_in(sample) {
-    match scope.side_of(file) {
-      some(:software) => {}  // The package can't fail to declare itself.
-      some(:harness) => @record(:harness, use, file, sample)
-      none if use is :opened | :mapped and redirected.has(file.id) =>
-        @record(:harness, use, file, sample)
-      none => @record(user_of(role, use, file.id, @harness_files), use, file, sample)
+    side = scope.side_of(file)
+    is_harness_file = side == :harness or (use is :opened | :mapped and redirected.has(file.id))
+    user: User = if is_harness_file {
+      :harness
+    } else {
+      user_of(role, use, file.id, @harness_files)
     }
+
+    @record(user, use, file, sample, is_own_file: side == :software)
   }
 
   @roles[sample.id] = role
@@ -189,7 +191,7 @@ fn user_of(role: Role, use: Use, file: FileId, harness_files: Set<FileId>) -> Us
 }
 
 // Keeps one sighting of each file by each user: the first of the most telling kind.
-fn Tracker.record(edit self, user: User, use: Use, file: File, sample: Sample) {
+fn Tracker.record(edit self, user: User, use: Use, file: File, sample: Sample, is_own_file: Bool) {
   if @first_sightings.get((user, file)) is some(earlier) and Int(earlier.use) <= Int(use) { return }
   @first_sightings[(user, file)] = Sighting {
     user,
@@ -198,6 +200,7 @@ fn Tracker.record(edit self, user: User, use: Use, file: File, sample: Sample) {
     pid: sample.id.pid,
     arguments: sample.arguments,
     command: @command,
+    is_own_file,
   }
 }
 

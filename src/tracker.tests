@@ -46,7 +46,8 @@ test "what the software starts is the software, even once it's an orphan" {
   ])
 
   expect tracker.users_of(:shell) == [:harness]
-  expect tracker.users_of(:tool).is_empty()
+  expect tracker.sightings().filter(each => each.is_own_file).map(each => each.file)
+    == [file_of(:tool)]
   expect tracker.users_of(:helper) == [:software]
   expect tracker.sightings().last() == Sighting {
     user: :software,
