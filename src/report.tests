@@ -69,6 +69,7 @@ test "a report with every section" {
 
     Seen only in the harness:
       make
+      (A launcher that hands over at once may be missed. A command of its own settles that.)
 
     Commands:
       make check

@@ -73,3 +73,8 @@ expect_no_pass() {
 }
 
 expect_line() { grep -qE -- "$1" out || die "expected a line like '$1'"; }
+
+expect_launcher_warning() {
+  section 'Seen only in the harness' | tail -n 1 | grep -q 'launcher .* command of its own' ||
+    die "the harness's section doesn't end with its warning"
+}

@@ -8,6 +8,7 @@ write_script build/quiet 'sleep 0.3' true
 for _ in $(seq 20); do
   audit 0 'build/quiet < usr/share/words'
   expect_section 'Seen only in the harness' words
+  expect_launcher_warning
 done
 
 # An orphan inherits it too.
