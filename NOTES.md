@@ -44,8 +44,6 @@
   processes that inherit them. An orphan's stream is unsure unless the software was seen with it.
 - A script is recognized if it was started by its `#!` line, or is the first operand of a common
   interpreter with only simple options. A module that's run by `python -m` isn't.
-- A named program that gives way to another between two samples is missed, so the process keeps the
-  side that it had. For a stand-in that the software ran, that means that its successor counts.
 - Processes that a command leaves running are watched for one more second. Then, as at `--timeout`,
   they get SIGTERM, and SIGKILL two seconds later.
 - SIGINT, SIGTERM and SIGHUP stop the command and its processes, and there's no report.

@@ -26,6 +26,7 @@ Part of the report:
     Seen only in the harness:
       coreutils
       dash
+      (A launcher that hands over at once may be missed. A command of its own settles that.)
 
 ## Inputs
 | | |
@@ -48,9 +49,14 @@ Part of the report:
 | 3 | Inconclusive. None is undeclared, but one is unsure, or a command failed, never showed the software or hid its files. |
 
 ## The software and the harness
-A process is the software once it runs one of the software's programs or scripts, and so is all that
-it starts from then on. Everything else is the harness, and so is whatever `--harness` names, even
-if the software runs or reads it. Use that for stand-ins, fixtures and coverage tools.
+A process is the software once a sample sees it running one of the software's programs or scripts,
+and so is all that it starts from then on. Everything else is the harness, and so is whatever
+`--harness` names, even if the software runs or reads it. Use that for stand-ins, fixtures and
+coverage tools.
+
+What the harness redirects to the software's standard streams is the harness's, also in the processes
+that inherit them. A redirection that the software makes before it's first seen, as by `exec < file`
+on a script's first line, may be taken for the harness's, unless it has a command of its own.
 
 Samples can't always tell the two apart. An unsure use doesn't count against your package, but it's
 no pass either, unless the file has a declared owner or none at all.
@@ -68,6 +74,17 @@ observed".
 
 A use that starts and ends between two samples is missed, as a file that's read and closed at once
 usually is. So an unobserved package may well be needed.
+
+## Scripts that hand over at once
+A script such as `exec usr/helper` is usually gone before a sample sees it. Its process then stays on
+the side that it had, so the answer may be wrong, and may change from run to run.
+- **A launcher** that the harness runs is missed, so its helper is listed as seen only in the harness,
+  and the audit may pass. Add a command that's just the launcher's path and arguments, as in
+  `'build/launcher input.txt'`, which is the software from its start. It must have no shell syntax,
+  and nothing in front, such as `sh`, `env` or a variable.
+- **A stand-in** that the software runs is missed, so its helper counts against your package. Name
+  the helper too, as in `--harness usr/helper`, and any program that it hands over to in turn. The
+  software's own use of those programs then doesn't count either.
 
 ## What's proved and what's tested
 Proved, of the comparison between the sightings and the declared packages:

@@ -98,6 +98,9 @@ pub proof fn exit_code_can_be_trusted(
 const not_observed_warning =
   "These may still be needed: samples miss brief uses, and tests don't reach everything."
 
+const launcher_warning =
+  "A launcher that hands over at once may be missed. A command of its own settles that."
+
 table remedy(doubt: Doubt) -> Str {
   :handed_over or :early_child => "give the software a command of its own, with no shell syntax"
   :orphan                      => "name its program with --harness if it's the harness's, or else declare the package"
@@ -160,8 +163,8 @@ fn run_lines(run: Run) -> List<Text> {
 
 fn name_lines(names: [Text]) -> List<Text> { names.map(name => "  {name}") }
 
-fn not_observed_lines(names: [Text]) -> List<Text> {
-  if names.is_empty() { [] } else { name_lines(names) + ["  ({not_observed_warning})"] }
+fn warned_lines(names: [Text], warning: Str) -> List<Text> {
+  if names.is_empty() { [] } else { name_lines(names) + ["  ({warning})"] }
 }
 
 fn section(title: Str, lines: [Text]) -> List<Text> {
@@ -176,10 +179,10 @@ pub fn render(found: Findings, runs: [Run], shows_all: Bool) -> Text {
       package_lines(found.unsure, shows_all),
     ),
     section("Used, but in no package", unowned_lines(found.unowned, shows_all)),
-    section("Declared, but not observed", not_observed_lines(found.not_observed)),
+    section("Declared, but not observed", warned_lines(found.not_observed, not_observed_warning)),
     section("Declared, and perhaps used", package_lines(found.perhaps_used, shows_all)),
     section("Declared and observed", name_lines(found.observed)),
-    section("Seen only in the harness", name_lines(found.harness_only)),
+    section("Seen only in the harness", warned_lines(found.harness_only, launcher_warning)),
     section("Commands", runs.flat_map(run_lines)),
   ]
 
