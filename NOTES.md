@@ -44,6 +44,8 @@
   processes that inherit them. An orphan's stream is unsure unless the software was seen with it.
 - A script is recognized if it was started by its `#!` line, or is the first operand of a common
   interpreter with only simple options. A module that's run by `python -m` isn't.
+- If the software is a script with no `#!` line and has a command of its own, /bin/sh is its
+  interpreter.
 - Processes that a command leaves running are watched for one more second. Then, as at `--timeout`,
   they get SIGTERM, and SIGKILL two seconds later.
 - SIGINT, SIGTERM and SIGHUP stop the command and its processes, and there's no report.

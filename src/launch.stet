@@ -1,6 +1,7 @@
 // Starts the maintainer's commands, and ends whatever they leave behind.
 import error
 import exec
+import io
 import net
 import shlex
 import system
@@ -52,11 +53,25 @@ expect plain_words(`tool '$a "*' "it's;"`) == ["tool", `$a "*`, "it's;"]
 expect plain_words(each(`tool "$A"`, `tool "'$A'"`, `tool 'a';b`)) is none
 expect plain_words(each("", "A=1 tool", "tool <x", "tool $A", "tool *", "a\nb", "tool '")) is none
 
-// A line that only runs the software needs no shell, and then nothing is in doubt.
+fn shell_command(line: Str) -> Command { exec.any_program("/bin/sh", ["-c", "--", line]) }
+
+// The kernel knows a program's format by this many bytes.
+const header_bytes = 256
+
+// The kernel won't run a text file that has no #! line, but a shell takes it for its own script.
+fn is_bare_script(path: Str) -> Bool {
+  file = io.open(files.anywhere(path)) catch io.Error { reason: :denied, .. } { return false }
+  header = file.read_exact(0, min(file.size(), header_bytes)) else return false
+  not header.starts_with("#!") and not header.has(0)
+}
+
+// A line that only runs the software needs no harness, and then nothing is in doubt.
 fn direct_command(line: Str, scope: Scope) -> Command? {
   words = try plain_words(line)
   program = try exec.which(system.any_setting(words[0]))
-  if scope.side_of(try files.resolve(program.display())) != :software { return none }
+  file = try files.resolve(program.display())
+  if scope.side_of(file) != :software { return none }
+  if is_bare_script(file.path) { return shell_command(line) }
   exec.any_program(words[0], words[1..])
 }
 
@@ -76,7 +91,7 @@ pub fn Launcher.start(self, line: Str, scope: Scope) -> Job {
     }
   }
 
-  match exec.start(exec.any_program("/bin/sh", ["-c", "--", line]), options) {
+  match exec.start(shell_command(line), options) {
     :started(child) => Job { pid: Exec.pid(child), child, origin: :shell }
     :not_runnable => fail error.other("can't run /bin/sh")
     :failed(cause) => fail error.other("can't run {line}: {cause}")
