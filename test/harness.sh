@@ -37,6 +37,14 @@ audit 1 'usr/bin/runner run "build/tool pause run \"usr/bin/helper pause\""'
 expect_section Undeclared helper
 audit 0 --harness usr/bin/helper 'build/tool run "usr/bin/helper pause open usr/share/words pause"'
 
+# A busy machine may hold up the sampler while a waiting harness becomes the software and starts a
+# child. That child isn't the harness's.
+write_script build/resume 'usr/bin/helper run "kill -CONT $PPID" pause' true
+for _ in $(seq 20); do
+  run_audit 'sh -c "sleep 0.02; kill -STOP $PPID"; exec build/resume'
+  expect_no_pass helper
+done
+
 # A test program that loads the software as a library can't be told from it.
 cp usr/lib/libz.so.1 build/libown.so
 audit 3 'usr/bin/runner load build/libown.so open usr/share/words pause'
