@@ -19,7 +19,7 @@ fn pause(time: Duration) {
 
 type Watch {
   tracker: Tracker,
-  resting: Map<ProcessId, Rest> = Map(),  // The processes that were asleep for their last sample.
+  resting: Map<Int, Rest> = Map(),  // By pid, the processes that were asleep for their last sample.
   rounds: Int = 0,
   had_leftovers: Bool = false,
 }
@@ -27,14 +27,15 @@ type Watch {
 // Samples a process, and returns it with its children. Most of a tree is waiting at any moment,
 // and to skip those leaves time to catch the brief ones.
 fn Watch.visit(edit self, scope: Scope, origin: Origin, pid: Int) -> (ProcessId, List<Int>)? {
+  // These are listed first, or a process could wake, change sides and start one under its old role.
+  children: List<Int> = if @resting.has(pid) { procfs.read_children(pid) } else { [] }
   rest = procfs.rest(pid)
-  if rest is some(now) and @resting.get(now.id) == now {
-    return (now.id, procfs.read_children(pid))
-  }
+  if rest is some(now) and @resting.get(pid) == now { return (now.id, children) }
 
+  _ = @resting.swap_remove(pid)
   sample = try procfs.sample(pid)
   @tracker.observe(scope, origin, sample)
-  if rest is some(now) and sample.is_steady { @resting[sample.id] = now }
+  if rest is some(now) and sample.is_steady { @resting[pid] = now }
   (sample.id, sample.children)
 }
 
@@ -51,7 +52,7 @@ fn Watch.sample_trees(edit self, scope: Scope, take roots: List<(Origin, Int)>) 
   for id in @tracker.known_processes() {
     if not seen.has(id) and not procfs.exists(id) {
       @tracker.forget(id)
-      _ = @resting.swap_remove(id)
+      _ = @resting.swap_remove(id.pid)
     }
   }
 
