@@ -59,7 +59,7 @@ that inherit them. A redirection that the software makes before it's first seen,
 on a script's first line, may be taken for the harness's, unless it has a command of its own.
 
 Samples can't always tell the two apart. An unsure use doesn't count against your package, but it's
-no pass either, unless the file has a declared owner or none at all.
+no pass either, unless the file is the software's own, or has a declared owner or none at all.
 
 | What's unsure | To settle it |
 |-|-|
@@ -90,14 +90,17 @@ the side that it had, so the answer may be wrong, and may change from run to run
 Proved, of the comparison between the sightings and the declared packages:
 - Every undeclared package has a witness: a sighting of the software using one of its files, with the
   process and the command. No sighting that's the harness's, or unsure, is ever such a witness.
-- If the software was seen using a file that no declared package owns, all its owners are reported.
-- A package is listed as not observed just if it's declared and the software wasn't seen to use it.
-- Only an undeclared package gives the verdict for exit code 1. The verdict is clean just if there's
-  none, and every command succeeded, showed the software and hid nothing of it.
+- If the software was seen using a file that isn't its own and that no declared package owns, all its
+  owners are reported as undeclared. If that use is unsure, they're at least reported as unsure.
+- Each declared package is in exactly one of the three lists. It's not observed just if every sighting
+  of it, if any, is the harness's. One that's perhaps used has an unsure witness.
+- The exit code is never 0 while a package is undeclared or unsure, and unsure uses never make it 1.
+- The verdict is clean just if no package is undeclared or unsure, and every command succeeded, showed
+  the software and hid nothing of it.
 
 The rest is only tested:
 - Whose a sighting is. Two of its steps are proved, but the whole is tested against a model of fork,
-  exec and exit with samples at any moments, and on real processes.
+  exec, redirection and exit with samples at any moments, and on real processes.
 - That symbolic and hard links lead to the same owner.
 - Reading /proc, the report's words, and stopping what a command leaves running. A process that hides
   its files, as a setuid program does, is tested only on a simulated /proc.
