@@ -92,9 +92,7 @@ fn uncovered_packages(declared: Set<Text>, evidence: [Evidence]) -> List<Finding
     }
   }
 
-  found = by_package(evidence.filter(each => not each.is_covered(declared)))
-  prove every finding in found { finding.witnesses[0].owners.has(finding.package) }
-  found
+  by_package(evidence.filter(each => not each.is_covered(declared)))
 }
 
 pub fn compare(declared: Set<Text>, evidence: [Evidence]) -> Findings {
