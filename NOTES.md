@@ -8,8 +8,8 @@
   software is first seen is taken for the harness's, unless a shell's saved copy shows that it
   replaced its own input. So a script that starts with `exec < file` passes, and so does software
   that also opens the file that was redirected to it. To doubt those would doubt every redirection.
-  If a script starts by setting the harness's file aside, that file may be unsure, since it then
-  looks like a script that's being sourced.
+  The other way round, the harness's file may be unsure if no process of the harness was seen with
+  it, and the script's first command has a redirection of its own.
 - **Do a dependency's own dependencies count?** They do, since the inputs don't say what other
   packages depend on. So does the C library. The witness names the process, which shows who used it.
 

@@ -142,15 +142,15 @@ fn next_role(scope: Scope, before: Role, sample: Sample) -> Role {
   if side == :harness { before.changed_to(:harness) } else { before }
 }
 
-fn is_harness_stream(before: Role, sample: Sample, held: Descriptor) -> Bool {
-  if held.number == 0 and sample.has_own_input { return before.redirections.has(held) }
-  held.number <= 2
+fn is_harness_stream(before: Role, user: User, sample: Sample, held: Descriptor) -> Bool {
+  is_in_doubt = held.number == 0 and sample.has_own_input and user is not :harness
+  if is_in_doubt { before.redirections.has(held) } else { held.number <= 2 }
 }
 
 // A process has the harness's streams until it leaves the harness. Later ones are its own doing.
 fn Tracker.next_redirections(self, before: Role, user: User, sample: Sample) -> Set<Descriptor> {
   given = if before.user is :harness {
-    Set.of(sample.open.filter(each => is_harness_stream(before, sample, each)))
+    Set.of(sample.open.filter(each => is_harness_stream(before, user, sample, each)))
   } else if before.is_orphaned {
     before.redirections.union(Set.of(sample.open.filter(each => @redirections.has(each))))
   } else {

@@ -141,6 +141,16 @@ test "a shell's own input is unsure on arrival, unless the harness had the same"
     == [:harness]
 }
 
+test "the input that the harness's shell gave itself is passed on" {
+  tracker = track([
+    (:shell, Sample { ..running(1, :shell).holding(0, :words), has_own_input: true }),
+    (under(1), Sample { ..running(2, :tool, [3]).holding(0, :words), has_own_input: true }),
+    (under(2), running(3, :helper).holding(0, :words)),
+  ])
+
+  expect tracker.users_of(:words) == [:harness]
+}
+
 test "a shell in doubt may set the harness's input aside for its own" {
   script = Sample { ..running(2, :shell), arguments: ["sh"] }
   tracker = track([
