@@ -129,6 +129,42 @@ pub fn compare(declared: Set<Text>, evidence: [Evidence]) -> Findings {
     }
   }
 
+  // Nothing else is unsure: no package that's declared or already accused, and none without a real
+  // sighting that's in doubt.
+  claim every finding in result.unsure {
+    not declared.has(finding.package)
+      and not finding.witnesses.is_empty()
+      and every accused in result.undeclared { accused.package != finding.package }
+  }
+
+  claim every finding in result.unsure {
+    every witness in finding.witnesses {
+      evidence.has(witness)
+        and witness.sighting.user is :unsure(_)
+        and is_undeclared(witness, declared)
+        and witness.owners.has(finding.package)
+    }
+  }
+
+  // A file is listed as in no package just if the software surely used it, and it isn't its own.
+  claim every seen: Evidence {
+    result.unowned.has(seen)
+      == (evidence.has(seen)
+        and seen.sighting.user is :software
+        and seen.owners.is_empty()
+        and not seen.sighting.is_own_file)
+  }
+
+  // A package is seen only in the harness just if a file of it outside the software was seen, and
+  // every use of the package was surely the harness's.
+  claim every name: Text {
+    result.harness_only.has(name)
+      == ((any seen in evidence { seen.owners.has(name) and not seen.sighting.is_own_file })
+        and every seen in evidence {
+          if seen.owners.has(name) { seen.sighting.user is :harness }
+        })
+  }
+
   // A package is called not observed just if it's declared, and any use was surely the harness's.
   claim every name: Text {
     result.not_observed.has(name)

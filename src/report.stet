@@ -88,6 +88,16 @@ pub proof fn exit_code_can_be_trusted(
     }
   }
 
+  // A sound package passes, whatever its harness used, if every command went well.
+  claim if (every run in runs { run.gaps().is_empty() }) and exit_code != 0 {
+    any seen in evidence {
+      seen.sighting.user is not :harness
+        and not seen.owners.is_empty()
+        and findings.is_undeclared(seen, declared)
+    }
+  }
+
+  prove if not found.unsure.is_empty() { evidence.has(found.unsure[0].witnesses[0]) }
   prove every seen in evidence {
     if not seen.owners.is_empty() { seen.owners.has(seen.owners[0]) }
   }
