@@ -12,6 +12,7 @@ import ./owners { Owners, Row }
 import ./packages { BadLine }
 import ./report { Run }
 import ./scope { Scope }
+import ./sightings { Sighting }
 import ./watch { Timing }
 
 // Runs each COMMAND, and compares the packages that the software uses with those it declares.
@@ -62,17 +63,91 @@ fn build_scope(options: Options, rows: [Row]) -> Scope {
   named
 }
 
-// A file in no package that's gone by the end of its command was only temporary.
-fn is_temporary(seen: Evidence) -> Bool {
-  if not seen.owners.is_empty() { return false }
-  id = files.identify(seen.sighting.file.path) catch io.Error { reason: :denied, .. } {
-    return false
-  }
-
+// A file that's only out of reach may still be there.
+fn is_gone(path: Str) -> Bool {
+  id = files.identify(path) catch io.Error { reason: :denied, .. } { return false }
   id is none
 }
 
+spec fn keeps_packaged(evidence: [Evidence], seen: [Sighting], located: Owners) -> Bool {
+  every sighting in seen {
+    located.of(sighting.file.id).is_empty() or any kept in evidence { kept.sighting == sighting }
+  }
+}
+
+// Gives each sighting its owners. A file in no package that's gone by the end of its command was
+// only temporary, and is left out.
+fn lasting_evidence(located: Owners, seen: [Sighting]) -> List<Evidence> {
+  claim if succeeds { keeps_packaged(result, seen, located) }
+  claim if succeeds {
+    every kept in result {
+      seen.has(kept.sighting) and kept.owners == located.of(kept.sighting.file.id)
+    }
+  }
+
+  // Nothing is left out without a look at the disk.
+  claim if succeeds {
+    every sighting in seen {
+      (any kept in result { kept.sighting == sighting })
+        or is_gone(path: sighting.file.path) returned true
+    }
+  }
+
+  var evidence = List<Evidence>()
+  for sighting in seen {
+    found = Evidence { owners: located.of(sighting.file.id), sighting }
+    is_temporary = found.owners.is_empty() and is_gone(sighting.file.path)
+    if not is_temporary { evidence.push(found) }
+  }
+
+  evidence
+}
+
+fn watch_commands(options: Options, named: Scope, located: Owners) -> (List<Run>, List<Evidence>) {
+  // No command's outcome is left out, and nor is any packaged file that it showed.
+  claim if succeeds { result.0.size == options.commands.size }
+  claim if succeeds {
+    every watch.run returned watched {
+      watched is (run, seen) and result.0.has(run) and keeps_packaged(result.1, seen, located)
+    }
+  }
+
+  // No sighting is made up, and each has the table's owners.
+  claim if succeeds {
+    every kept in result.1 {
+      kept.owners == located.of(kept.sighting.file.id)
+        and any watch.run returned (_, seen) { seen.has(kept.sighting) }
+    }
+  }
+
+  launcher = Launcher.new()
+  timing = Timing { interval: options.interval, timeout: options.timeout }
+  var runs = List<Run>(), evidence = List<Evidence>()
+  for command in options.commands {
+    (run, seen) = watch.run(launcher, command, named, timing)
+    runs.push(run)
+    evidence.append(lasting_evidence(located, seen))
+  }
+
+  (runs, evidence)
+}
+
 fn audit(options: Options) -> u8 {
+  // What's compared is just what the commands showed.
+  claim before findings.compare(_, evidence) {
+    last watch_commands returned (_, seen) and seen == evidence
+  }
+
+  // The exit code is the verdict on that comparison, and on all of the runs.
+  claim before report.verdict(judged, outcomes) {
+    (last findings.compare returned compared and compared == judged)
+      and (last watch_commands returned (watched, _) and watched == outcomes)
+  }
+
+  claim if succeeds {
+    last report.verdict returned given and result == given.exit_code
+  }
+
   declared = read_input(options.declared.path(), packages.parse_declared)
   rows = read_input(options.owners.path(), owners.parse)
   named = build_scope(options, rows)
@@ -85,18 +160,7 @@ fn audit(options: Options) -> u8 {
     fail error.other("this system's /proc doesn't list a process's children")
   }
 
-  launcher = Launcher.new()
-  timing = Timing { interval: options.interval, timeout: options.timeout }
-  var runs = List<Run>(), evidence = List<Evidence>()
-  for command in options.commands {
-    (run, sightings) = watch.run(launcher, command, named, timing)
-    runs.push(run)
-    for sighting in sightings {
-      seen = Evidence { owners: located.of(sighting.file.id), sighting }
-      if not is_temporary(seen) { evidence.push(seen) }
-    }
-  }
-
+  (runs, evidence) = watch_commands(options, named, located)
   found = findings.compare(declared, evidence)
   io.write_stdout(report.render(found, runs, options.all))
   report.verdict(found, runs).exit_code

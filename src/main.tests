@@ -1,4 +1,5 @@
 // The simulated machine has no processes to sample, so the scripts in test/ run real commands.
+import system { FakeDisk }
 import server/scenarios { CommandResult, run_command }
 
 fn with_tool(scene: fn()) {
@@ -37,4 +38,21 @@ test "a mistake in the inputs is refused before any command runs" with scenarios
     expect is_refused("--owners foreign --declared declared --software tool make", "is installed")
     expect is_refused("{inputs} --software tool make", "doesn't list a process's children")
   })
+}
+
+test "a file is left out just if it's gone and in no package"
+    with Fs, Disk, FileInfo, FileControl = FakeDisk.new() {
+  paths: List<Text> = ["/packaged", "/local", "/scratch", "/locked"]
+  for path in paths { Fs.files[path] = [] }
+  located = Owners.locate(owners.parse("words /packaged"))
+  seen = paths.map(path => {
+    file = files.resolve(path) else panic("no file at {path}")
+    Sighting { user: :software, use: :opened, file, pid: 7, arguments: ["tool"], command: "make" }
+  })
+
+  io.remove("/packaged")
+  io.remove("/scratch")
+  Fs.denied = ["/locked"]
+  expect lasting_evidence(located, seen).map(kept => kept.sighting.file.path)
+    == ["/packaged", "/local", "/locked"]
 }
