@@ -18,7 +18,7 @@ table plain_options(interpreter: Str) -> Str? {
 
 const version_chars = ascii_set("0123456789.")
 
-fn file_name(path: Str) -> Str { path.cut_last('/').1 else path }
+pub fn file_name(path: Str) -> Str { path.cut_last('/').1 else path }
 
 // Returns the program's name without its version. Every shell is "sh".
 fn family(program: Str) -> Str {

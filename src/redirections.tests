@@ -1,0 +1,39 @@
+import file_details
+import system { FakeDisk }
+import ./procfs { ProcessId }
+
+with Fs, Disk, FileInfo, FileControl = FakeDisk.new()
+
+fn paths_for_tool(text: Str) -> List<Text> {
+  parse(text).keys().filter(((name, _)) => name == "tool").map(((_, path)) => path)
+}
+
+test paths_for_tool {
+  "build/tool < in"                      => ["in"]
+  "(exec tool<in 2>&1 >>out) | diff - x" => ["in", "out"]
+  "timeout 5 tool 'a;b' \\\n < 'x y' &"  => ["x y"]
+  "# It's a test.\nx=$(< in tool)"       => ["in"]
+}
+
+test "another command's redirection isn't the program's" {
+  line = each("sort < in; tool", "sort < in | tool", "tool && sort < in", "sort < in\ntool")
+  expect paths_for_tool(line).is_empty()
+  expect paths_for_tool(each("tool '<' in", "tool # < in", "cat < tool > out", "tool <")).is_empty()
+}
+
+test "a shell's redirections come from its script or its line, and start from its folder" {
+  io.make_folders("/proc/7")
+  Fs.files["/work/in"] = []
+  Fs.files["/run.sh"] = copy "tool < in > missing".bytes
+  file_details.make_symlink("/work", "/proc/7/cwd")
+  id = ProcessId { pid: 7, started: 0 }
+  shell = each(
+    Sample { id, arguments: ["sh", "-c", "tool < in"] },
+    Sample { id, arguments: ["sh", "/run.sh"], script: files.resolve("/run.sh") },
+  )
+
+  file = files.identify("/work/in") else panic("no input")
+  expect written_for(shell) == [Redirection { program: "tool", file }]
+  io.remove("/run.sh")
+  expect written_for(shell).is_empty() == (shell.script is not none)
+}
