@@ -9,6 +9,8 @@ pub data ProcessId { pid: Int, started: Int }
 
 pub data Descriptor { number: Int, file: File }
 
+pub fn Descriptor.is_stream(self) -> Bool { @number <= 2 }
+
 pub data Sample {
   id: ProcessId,
   arguments: List<Text> = [],
@@ -17,11 +19,11 @@ pub data Sample {
   loaded: List<File> = [],  // Mapped as code.
   mapped: List<File> = [],  // Mapped in any other way.
   open: List<Descriptor> = [],
+  closed_on_exec: Set<Int> = Set(),  // No program that it starts inherits these descriptors.
   children: List<Int> = [],
   has_preload: Bool = false,
-  has_own_input: Bool = false,  // It's a shell that has put a file on its own standard input.
-  is_steady: Bool = true,       // Its descriptors and children held still, so none was missed.
-  is_hidden: Bool = false,      // The kernel wouldn't show its files, as for a setuid program.
+  is_steady: Bool = true,   // Its descriptors and children held still, so none was missed.
+  is_hidden: Bool = false,  // The kernel wouldn't show its files, as for a setuid program.
 }
 
 // The parts of /proc/PID/stat that tell one program's run from another.
@@ -137,9 +139,22 @@ fn resolve_script(path: Str, folder: Str, environment: Str) -> File? {
   }
 }
 
+const close_on_exec = 0x80000  // This is O_CLOEXEC.
+
+fn is_closed_on_exec(folder: Str, number: Int) -> Bool {
+  path = "{folder}/fdinfo/{number}"
+  info = read_text(path) catch io.Error { reason: :missing | :denied, .. } {
+    return true  // It was closed meanwhile.
+  }
+
+  flags = parse_flags(info) else fail io.error(files.anywhere(path), :unsupported)
+  (flags & close_on_exec) != 0
+}
+
 fn Sample.read_open_files_and_children(edit self, folder: Str) {
-  numbers = list_names("{folder}/fd")
+  // The children come first, so that a file which was opened for one of them isn't missed.
   @children = read_children(@id.pid)
+  numbers = list_names("{folder}/fd")
   for digits in numbers {
     number = digits.to_int() else panic("a descriptor is named by its number")
     found = files.resolve("{folder}/fd/{digits}") catch io.Error { reason: :denied, .. } {
@@ -149,7 +164,10 @@ fn Sample.read_open_files_and_children(edit self, folder: Str) {
       continue
     }
 
-    if found is some(file) and not is_virtual(file) { @open.push(Descriptor { number, file }) }
+    held = Descriptor { number, file: found else continue }
+    if is_virtual(held.file) { continue }
+    if not held.is_stream() and is_closed_on_exec(folder, number) { @closed_on_exec.add(number) }
+    @open.push(held)
   }
 
   if list_names("{folder}/fd") != numbers or read_children(@id.pid) != @children {
@@ -164,39 +182,6 @@ pub fn Sample.may_save_at(self, number: Int) -> Bool {
   number >= first_saved_number and scripts.is_shell(@arguments)
 }
 
-// These are O_ACCMODE, O_RDONLY, O_RDWR and O_CLOEXEC.
-const access_mode = 3
-const read_only = 0
-const read_write = 2
-const close_on_exec = 0x80000
-
-// A regular file there proves nothing, since a shell keeps the scripts that it's reading there too.
-fn is_saved_input(folder: Str, number: Int) -> Bool {
-  link = "{folder}/fd/{number}"
-  if number < first_saved_number or files.identify(link) is not none { return false }
-  info = "{folder}/fdinfo/{number}"
-  flags = parse_flags(read_text(info)) else fail io.error(files.anywhere(info), :unsupported)
-  if (flags & close_on_exec) == 0 { return false }  // It came from the program before.
-
-  // Anything else that's open both ways, such as a terminal, is likely to be a saved output.
-  mode = flags & access_mode
-  mode == read_only or (mode == read_write and is_null_device(link))
-}
-
-fn is_null_device(path: Str) -> Bool { io.is_same_file(files.anywhere(path), "/dev/null") }
-
-fn has_saved_input(folder: Str) -> Bool {
-  for number in list_names("{folder}/fd").filter_map(digits => digits.to_int()) {
-    is_saved = is_saved_input(folder, number) catch io.Error { reason: :missing | :denied, .. } {
-      continue  // It was closed meanwhile.
-    }
-
-    if is_saved { return true }
-  }
-
-  false
-}
-
 fn read_sample(id: ProcessId, name: Str, folder: Str) -> Sample {
   var sample = Sample { id }
 
@@ -207,10 +192,6 @@ fn read_sample(id: ProcessId, name: Str, folder: Str) -> Sample {
     key => variable(environment, key) is some(value) and not value.is_blank()
   )
   sample.arguments = parse_arguments(read_text("{folder}/cmdline"))
-  if scripts.is_shell(sample.arguments) and sample.open.any(each => each.number == 0) {
-    sample.has_own_input = has_saved_input(folder)
-  }
-
   sample.program = files.resolve("{folder}/exe")
   if scripts.find(name, sample.arguments) is some(path) {
     sample.script = resolve_script(path, folder, environment)

@@ -28,6 +28,7 @@ fn add_thread(number: Int, children: Str) {
   put("{folder}/environ", "OLD_LD_PRELOAD=x\0LD_PRELOAD=\0")
   put("{folder}/maps", maps)
   put("{folder}/children", children)
+  put("{folder}/fdinfo/3", "pos:\t0\nflags:\t0100000\nmnt_id:\t25\n")
   io.make_folders(files.anywhere("{folder}/fd"))
   links = [
     ("exe", "/bin/tool"),
@@ -101,26 +102,10 @@ test "a preloaded library is noticed" {
   expect sample(7)?.has_preload == true
 }
 
-test "a shell that has saved its input has redirected it itself" {
+test "a descriptor that an exec would close is noticed" {
   add_process()
-  (shell, number, target, flags, is_saved) = each(
-    ("/bin/sh", 11, "/dev/null", "02100002", true),
-    ("bash", 10, "/tty", "02100000", true),
-    ("sh", 11, "/tty", "02100002", false),
-    ("sh", 11, "/dev/null", "02100001", false),
-    ("sh", 11, "/dev/null", "0100000", false),
-    ("sh", 9, "/dev/null", "02100000", false),
-    ("sh", 10, "/bin/tool", "02100000", false),
-    ("tool", 11, "/dev/null", "02100000", false),
-  )
-
-  io.make_folders("/tty")  // Like a terminal, this isn't a regular file.
-  folder = "/proc/7/task/7"
-  put("{folder}/cmdline", "{shell}\0")
-  put("{folder}/fdinfo/{number}", "pos:\t0\nflags:\t{flags}\nmnt_id:\t25\n")
-  file_details.make_symlink("/data/words", files.anywhere("{folder}/fd/0"))
-  file_details.make_symlink(files.anywhere(target), files.anywhere("{folder}/fd/{number}"))
-  expect sample(7)?.has_own_input == is_saved
+  put("/proc/7/task/7/fdinfo/3", "pos:\t0\nflags:\t02100000\nmnt_id:\t25\n")
+  expect sample(7) == Sample { ..expected_sample(), closed_on_exec: Set.of([3]) }
 }
 
 test "a hidden process still shows its children" {

@@ -112,10 +112,11 @@ const launcher_warning =
   "A launcher that hands over at once may be missed. A command of its own settles that."
 
 table remedy(doubt: Doubt) -> Str {
-  :handed_over or :early_child => "give the software a command of its own, with no shell syntax"
-  :orphan                      => "name its program with --harness if it's the harness's, or else declare the package"
-  :shared_process              => "name the test program with --software, so that all it uses counts"
-  :preloaded                   => "run the software without LD_PRELOAD and LD_AUDIT"
+  :handed_over    => "name the file with --harness if it's the harness's, or else give the software a command of its own"
+  :early_child    => "give the software a command of its own, with no shell syntax"
+  :orphan         => "name its program with --harness if it's the harness's, or else declare the package"
+  :shared_process => "name the test program with --software, so that all it uses counts"
+  :preloaded      => "run the software without LD_PRELOAD and LD_AUDIT"
 }
 
 fn witness_lines(witness: Evidence) -> List<Text> {

@@ -44,7 +44,7 @@ test "a report with every section" {
         process: 7 tool 'a b'
         command: make check
         unsure:  the file was already open when the software was first seen
-        settle:  give the software a command of its own, with no shell syntax
+        settle:  name the file with --harness if it's the harness's, or else give the software a command of its own
 
     Used, but in no package:
       /opt/local

@@ -1,7 +1,9 @@
 // Decides, from the samples of one command's processes, on whose behalf each file was used.
 import ./files { File, FileId }
 import ./procfs { Descriptor, ProcessId, Sample }
+import ./redirections { Redirection }
 import ./scope { Scope, Side }
+import ./scripts
 import ./sightings { Sighting, Use, User }
 
 // Where a process was found.
@@ -20,14 +22,24 @@ data Role {
   early_children: Set<Int> = Set(),
   has_harness_preload: Bool = false,
   is_arriving: Bool = false,  // No steady sample has completed those two sets yet.
+  // What it or its parent had open when last seen in the harness, and so may have redirected.
+  held_files: Set<FileId> = Set(),
   // The standard streams that the harness redirected, and the software's copies of them.
   redirections: Set<Descriptor> = Set(),
+  // The descriptors that the harness leaves open across an exec, or left open for this process.
+  left_open: Set<Descriptor> = Set(),
   is_orphaned: Bool = false,  // It or an ancestor had lost its parent when it was first seen.
 }
 
-// Whoever a process is put down to, its streams came from the same place.
+// Whoever a process is put down to, its descriptors came from the same place.
 fn Role.changed_to(self, user: User) -> Role {
-  Role { user, redirections: @redirections, is_orphaned: @is_orphaned }
+  Role {
+    user,
+    held_files: @held_files,
+    redirections: @redirections,
+    left_open: @left_open,
+    is_orphaned: @is_orphaned,
+  }
 }
 
 fn Role.for_child(self, pid: Int) -> Role {
@@ -39,21 +51,23 @@ fn Role.for_child(self, pid: Int) -> Role {
   }
 }
 
-// Returns the files that the process holds by a redirection, and can't have opened itself as well.
-fn Role.redirected_files(self, sample: Sample) -> Set<FileId> {
-  var found = Set.of(sample.open.filter(each => @redirections.has(each)).map(each => each.file.id))
-  for each in sample.open {
-    if not @redirections.has(each) { _ = found.swap_remove(each.file.id) }
-  }
-
-  found
+fn Role.is_from_harness(self, held: Descriptor) -> Bool {
+  @redirections.has(held) or @left_open.has(held)
 }
+
+// Returns the files that the process got from the harness, and can't have opened itself as well.
+fn Role.inherited_files(self, sample: Sample) -> Set<FileId> {
+  given = files_in(sample.open.filter(each => @is_from_harness(each)))
+  given.difference(files_in(sample.open.filter(each => not @is_from_harness(each))))
+}
+
+fn files_in(open: [Descriptor]) -> Set<FileId> { Set.of(open.map(each => each.file.id)) }
 
 pub type Tracker {
   command: Text,
   roles: Map<ProcessId, Role> = Map(),
-  harness_files: Set<FileId> = Set(),     // The harness is known to have opened these.
   redirections: Set<Descriptor> = Set(),  // All that the software got, which an orphan may inherit.
+  written: Set<Redirection> = Set(),      // The harness's shell lines ask for these.
   first_sightings: Map<(User, File), Sighting> = Map(),
   pub readonly saw_software: Bool = false,
   pub readonly hidden_programs: Set<Text> = Set(),  // These may have used files for the software.
@@ -61,34 +75,29 @@ pub type Tracker {
 
 pub fn Tracker.new(command: Str) -> Tracker { Tracker { command } }
 
+pub fn Tracker.note_written(edit self, found: [Redirection]) { @written.extend(found) }
+
 // A parent's sample has to be given before its children's.
 pub fn Tracker.observe(edit self, scope: Scope, origin: Origin, sample: Sample) {
   before = @roles.get(sample.id) else @first_role(origin, sample)
   var role = next_role(scope, before, sample)
+  role.redirections = @next_redirections(before, role, sample)
+  role.left_open = next_left_open(before, role.user, sample)
   if role.is_arriving {
-    role.handed_files.extend(sample.open.map(each => each.file.id))
+    role.handed_files.add_all(files_in(sample.open))
     role.early_children.extend(sample.children)
     role.is_arriving = not sample.is_steady
   }
 
-  role.redirections = @next_redirections(before, role.user, sample)
+  role.held_files = next_held_files(role, sample)
   if role.user is :software { @redirections.add_all(role.redirections) }
-  for each in sample.open {
-    if role.user is :harness or role.redirections.has(each) { @harness_files.add(each.file.id) }
-  }
-
   if role.user is :software { @saw_software = true }
   if sample.is_hidden and role.user is not :harness { @hidden_programs.extend(sample.arguments) }
-  redirected = role.redirected_files(sample)
+  inherited = role.inherited_files(sample)
   for (use, file) in uses_in(sample) {
     side = scope.side_of(file)
-    is_harness_file = side == :harness or (use is :opened | :mapped and redirected.has(file.id))
-    user: User = if is_harness_file {
-      :harness
-    } else {
-      user_of(role, use, file.id, @harness_files)
-    }
-
+    is_harness_file = side == :harness or (use is :opened | :mapped and inherited.has(file.id))
+    user: User = if is_harness_file { :harness } else { user_of(role, use, file.id) }
     @record(user, use, file, sample, is_own_file: side == :software)
   }
 
@@ -142,24 +151,51 @@ fn next_role(scope: Scope, before: Role, sample: Sample) -> Role {
   if side == :harness { before.changed_to(:harness) } else { before }
 }
 
-fn is_harness_stream(before: Role, user: User, sample: Sample, held: Descriptor) -> Bool {
-  is_in_doubt = held.number == 0 and sample.has_own_input and user is not :harness
-  if is_in_doubt { before.redirections.has(held) } else { held.number <= 2 }
+// These go by number too, since the software may open a file that the harness also has open.
+fn next_left_open(before: Role, user: User, sample: Sample) -> Set<Descriptor> {
+  if user is :harness {
+    Set.of(sample.open.filter(each => not sample.closed_on_exec.has(each.number)))
+  } else if before.user is :harness {
+    Set.of(sample.open.filter(each => before.left_open.has(each)))
+  } else {
+    before.left_open
+  }
 }
 
-// A process has the harness's streams until it leaves the harness. Later ones are its own doing.
-fn Tracker.next_redirections(self, before: Role, user: User, sample: Sample) -> Set<Descriptor> {
-  given = if before.user is :harness {
-    Set.of(sample.open.filter(each => is_harness_stream(before, user, sample, each)))
-  } else if before.is_orphaned {
-    before.redirections.union(Set.of(sample.open.filter(each => @redirections.has(each))))
-  } else {
-    before.redirections
-  }
+// An unsteady sample may have missed a file that was on its way to or from a stream.
+fn next_held_files(role: Role, sample: Sample) -> Set<FileId> {
+  kept = if sample.is_steady { Set<FileId>() } else { role.held_files }
+  if role.user is :harness { kept.union(files_in(sample.open)) } else { kept }
+}
 
+// The name by which a shell line would start what this process is running.
+fn started_as(sample: Sample) -> Text? {
+  if sample.script is some(script) { return scripts.file_name(script.path) }
+  scripts.file_name(try sample.arguments.first())
+}
+
+// The software may have redirected a stream itself before it was first seen. So there has to be a
+// sign that the harness did it.
+fn Tracker.is_harness_stream(self, before: Role, sample: Sample, held: Descriptor) -> Bool {
+  if not held.is_stream() and not sample.may_save_at(held.number) { return false }
+  before.held_files.has(held.file.id)
+    or (started_as(sample) is some(program)
+      and @written.has(Redirection { program, file: held.file.id }))
+}
+
+// A process may have the harness's streams until it has left the harness. Later ones are its own.
+fn Tracker.next_redirections(self, before: Role, role: Role, sample: Sample) -> Set<Descriptor> {
+  if role.user is :harness { return Set() }
+  is_leaving = before.user is :harness or role.is_arriving
+  found = sample.open.filter(each => {
+    (is_leaving and @is_harness_stream(before, sample, each))
+      or (before.is_orphaned and @redirections.has(each))
+  })
+
+  given = before.redirections.union(Set.of(found))
   copies = sample.open.filter(each => {
     given.any(stream => stream.file == each.file)
-      and (user is :software or sample.may_save_at(each.number))
+      and (role.user is :software or sample.may_save_at(each.number))
   })
 
   given.union(Set.of(copies))
@@ -175,7 +211,7 @@ fn uses_in(sample: Sample) -> List<(Use, File)> {
   found
 }
 
-fn user_of(role: Role, use: Use, file: FileId, harness_files: Set<FileId>) -> User {
+fn user_of(role: Role, use: Use, file: FileId) -> User {
   // Nothing counts but what the software's own process uses, and not a file that it was handed.
   claim if result is :software { role.user is :software }
   claim if role.handed_files.has(file) and use is :opened | :mapped { result is not :software }
@@ -183,10 +219,7 @@ fn user_of(role: Role, use: Use, file: FileId, harness_files: Set<FileId>) -> Us
   if role.user is not :software or use is :executed { return role.user }
 
   // The loader has each library open for a moment, so one that's loaded wasn't handed over.
-  if use is not :loaded and role.handed_files.has(file) {
-    return if harness_files.has(file) { :harness } else { :unsure(:handed_over) }
-  }
-
+  if use is not :loaded and role.handed_files.has(file) { return :unsure(:handed_over) }
   if role.has_harness_preload { :unsure(:preloaded) } else { :software }
 }
 
@@ -205,6 +238,8 @@ fn Tracker.record(edit self, user: User, use: Use, file: File, sample: Sample, i
 }
 
 pub fn Tracker.sightings(self) -> List<Sighting> { @first_sightings.values() }
+
+pub fn Tracker.is_harness(self, id: ProcessId) -> Bool { @roles.get(id)?.user == :harness }
 
 pub fn Tracker.known_processes(self) -> List<ProcessId> { @roles.keys() }
 

@@ -32,6 +32,9 @@ fn track(samples: [(Origin, Sample)]) -> Tracker {
   tracker
 }
 
+// The harness's shell has put words on its input, and is about to become the software.
+fn redirecting() -> (Origin, Sample) { (:shell, running(1, :shell).holding(0, :words)) }
+
 fn Tracker.users_of(self, name: Name) -> List<User> {
   @sightings().filter(each => each.file == file_of(name)).map(each => each.user)
 }
@@ -81,9 +84,25 @@ test "a file that's open on arrival doesn't count, whatever its number becomes" 
   arriving = (Origin.shell, running(1, :tool).holding(3, :words))
   harness = (Origin.shell, running(1, :shell).holding(3, :words))
   expect track([arriving, moved]).users_of(:words) == [:unsure(:handed_over)]
-  expect track([harness, arriving, moved]).users_of(:words) == [:harness]
-  expect track([(:shell, running(1, :tool).holding(0, :words)), moved]).users_of(:words)
+  expect track([harness, arriving]).users_of(:words) == [:harness]
+  expect track([harness, arriving, moved]).users_of(:words) == [:harness, :unsure(:handed_over)]
+  expect track([redirecting(), (:shell, running(1, :tool).holding(0, :words)), moved])
+      .users_of(:words)
     == [:harness]
+}
+
+test "a file that the harness has open too is unsure, unless the software inherited just that" {
+  shell = running(1, :shell)
+  holding = shell.holding(3, :words)
+  arriving = running(3, :tool).holding(3, :words)
+  samples: List<(Origin, Sample)> = each(
+    [(:shell, shell), (under(1), running(2, :helper).holding(3, :words)), (under(1), arriving)],
+    [(:shell, holding), (:shell, shell), (under(1), arriving)],
+    [(:shell, Sample { ..holding, closed_on_exec: Set.of([3]) }), (under(1), arriving)],
+    [(:shell, holding), (under(1), arriving.holding(4, :words))],
+  )
+
+  expect track(samples).users_of(:words) == [:harness, :unsure(:handed_over)]
 }
 
 test "an unsteady sample may have missed what was handed over" {
@@ -106,6 +125,7 @@ test "a child that was there on arrival doesn't count, unless there was no harne
 
 test "a child that was there on arrival inherits the harness's redirection" {
   tracker = track([
+    redirecting(),
     (:shell, running(1, :tool, [2]).holding(0, :words)),
     (under(1), running(2, :helper).holding(0, :words)),
   ])
@@ -118,14 +138,17 @@ test "a child or an orphan inherits the software's copy of a stream, but may hav
   (origin, doubt) =
     each((under(1), User.unsure(:early_child)), (Origin.orphan, User.unsure(:orphan)))
   helper = Sample { ..running(2, :helper).holding(0, :words), mapped: [file_of(:words)] }
-  expect track([software, (origin, helper.holding(3, :words))]).users_of(:words) == [:harness]
-  expect track([software, (origin, helper.holding(4, :words))]).users_of(:words)
+  expect track([redirecting(), software, (origin, helper.holding(3, :words))]).users_of(:words)
+    == [:harness]
+  expect track([redirecting(), software, (origin, helper.holding(4, :words))]).users_of(:words)
     == [:harness, doubt]
-  expect track([software, (origin, helper.holding(1, :library))]).users_of(:library) == [doubt]
+  expect track([redirecting(), software, (origin, helper.holding(1, :library))]).users_of(:library)
+    == [doubt]
 }
 
 test "an orphan's child inherits a stream that the orphan has since closed" {
   tracker = track([
+    redirecting(),
     (:shell, running(1, :tool).holding(0, :words)),
     (:orphan, running(2, each(Name.helper, Name.tool), [3])),
     (under(2), running(3, :helper).holding(0, :words)),
@@ -134,26 +157,51 @@ test "an orphan's child inherits a stream that the orphan has since closed" {
   expect tracker.users_of(:words) == [:harness]
 }
 
-test "a shell's own input is unsure on arrival, unless the harness had the same" {
-  own = Sample { ..running(2, :tool).holding(0, :words), has_own_input: true }
-  expect track([(:shell, own)]).users_of(:words) == [:unsure(:handed_over)]
-  expect track([(:shell, running(1, :shell).holding(0, :words)), (under(1), own)]).users_of(:words)
-    == [:harness]
+test "a stream is unsure on arrival, unless the harness that started the software had its file" {
+  arriving = running(2, :tool).holding(each(0..=2), :words)
+  expect track([(:shell, arriving)]).users_of(:words) == [:unsure(:handed_over)]
+  parent = running(1, :shell).holding(each(0, 5), :words)
+  expect track([(:shell, parent), (under(1), arriving)]).users_of(:words) == [:harness]
+}
+
+test "a stream is the harness's if one of its lines redirects that file to that program" {
+  (program, name) = (each("tool", "sort"), each(Name.words, Name.library))
+  arriving = each(running(1, :tool), Sample { ..running(1, :shell), script: file_of(:tool) })
+  var tracker = Tracker.new("make check")
+  tracker.note_written([Redirection { program, file: file_of(name).id }])
+  tracker.observe(test_scope(), :shell, arriving.holding(0, :words))
+  user: User = if program == "tool" and name is :words { :harness } else { :unsure(:handed_over) }
+  expect tracker.users_of(:words) == [user]
 }
 
 test "the input that the harness's shell gave itself is passed on" {
   tracker = track([
-    (:shell, Sample { ..running(1, :shell).holding(0, :words), has_own_input: true }),
-    (under(1), Sample { ..running(2, :tool, [3]).holding(0, :words), has_own_input: true }),
+    redirecting(),
+    (under(1), running(2, :tool, [3]).holding(0, :words)),
     (under(2), running(3, :helper).holding(0, :words)),
   ])
 
   expect tracker.users_of(:words) == [:harness]
 }
 
+test "a script may have set the harness's input aside by the time that it's first seen" {
+  script = Sample { ..running(2, :shell), arguments: ["sh"], script: file_of(:tool) }
+  set_aside = script.holding(0, :library).holding(11, :words)
+  tracker = track([
+    redirecting(),
+    (under(1), each(set_aside, Sample { ..script, is_steady: false })),
+    (under(1), set_aside),
+    (under(1), script.holding(0, :words)),
+  ])
+
+  expect tracker.users_of(:words) == [:harness]
+  expect tracker.users_of(:library) == [:unsure(:handed_over)]
+}
+
 test "a shell in doubt may set the harness's input aside for its own" {
   script = Sample { ..running(2, :shell), arguments: ["sh"] }
   tracker = track([
+    redirecting(),
     (:shell, running(1, :tool, [2]).holding(0, :words)),
     (under(1), script.holding(0, :library).holding(11, :words)),
   ])
@@ -217,7 +265,6 @@ fn Kernel.new_file(edit self, at: Int) -> File {
 fn Kernel.exec(edit self, at: Int, program: File) {
   @processes[at].sample.program = program
   @processes[at].sample.loaded = []
-  @processes[at].sample.has_own_input = false
 }
 
 fn Kernel.apply(edit self, event: Event) {
@@ -248,7 +295,6 @@ fn Kernel.apply(edit self, event: Event) {
       edit sample = @processes[Int(n) % size].sample
       sample.open.retain(each => each.number != 0)
       sample.open.push(Descriptor { number: 0, file })
-      sample.has_own_input = true
     }
     :load(n) => {
       file = @new_file(Int(n) % size)
@@ -306,6 +352,7 @@ test "if samples miss nothing, just the software's files count" (events: List<Ev
 fn track_from(start: Sample, events: [Event]) -> Tracker {
   var kernel = Kernel { processes: [Process { sample: start, parent: none, is_software: true }] }
   var tracker = Tracker.new("make check")
+  tracker.note_written([Redirection { program: "tool", file: file_of(:words).id }])
   for event in events {
     before = kernel
     kernel.apply(event)

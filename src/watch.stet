@@ -2,9 +2,11 @@
 import error
 import tasks
 import ./launch { Job, Launcher }
-import ./procfs { ProcessId, Rest }
+import ./procfs { ProcessId, Rest, Sample }
+import ./redirections
 import ./report { Ending, Run }
 import ./scope { Scope }
+import ./scripts
 import ./sightings { Sighting }
 import ./tracker { Origin, Tracker }
 
@@ -20,8 +22,16 @@ fn pause(time: Duration) {
 type Watch {
   tracker: Tracker,
   resting: Map<Int, Rest> = Map(),  // By pid, the processes that were asleep for their last sample.
+  shells_read: Set<List<Text>> = Set(),  // By their arguments, which a subshell shares.
   rounds: Int = 0,
   had_leftovers: Bool = false,
+}
+
+fn Watch.read_harness_shell(edit self, sample: Sample) {
+  if not (scripts.is_shell(sample.arguments) and @tracker.is_harness(sample.id)) { return }
+  if @shells_read.has(sample.arguments) { return }
+  @shells_read.add(sample.arguments)
+  @tracker.note_written(redirections.written_for(sample))
 }
 
 // Samples a process, and returns it with its children. Most of a tree is waiting at any moment,
@@ -35,6 +45,7 @@ fn Watch.visit(edit self, scope: Scope, origin: Origin, pid: Int) -> (ProcessId,
   _ = @resting.swap_remove(pid)
   sample = try procfs.sample(pid)
   @tracker.observe(scope, origin, sample)
+  @read_harness_shell(sample)
   if rest is some(now) and sample.is_steady { @resting[pid] = now }
   (sample.id, sample.children)
 }
@@ -98,6 +109,9 @@ pub fn run(
   timing: Timing,
 ) -> (Run, List<Sighting>) {
   var watch = Watch { tracker: Tracker.new(command) }
+
+  // The command's own shell may hand over before a sample sees it.
+  watch.tracker.note_written(redirections.written_in(command, "."))
   job = launcher.start(command, scope)
   ending = watch.follow(job, scope, timing) catch e {
     as_cleanup(() => job.stop())

@@ -32,7 +32,15 @@ expect_section Undeclared ''
 audit 1 'usr/bin/runner map usr/share/words run "build/tool pause open usr/share/words pause"'
 expect_section Undeclared words
 
-# So does the software's child, but not if it's a stand-in from the harness.
+# It doesn't pass even if the software opens it at once, or has the harness's descriptor too.
+for _ in $(seq 10); do
+  run_audit 'usr/bin/runner open usr/share/words pause; build/tool open usr/share/words pause'
+  expect_no_pass words
+done
+audit 3 'usr/bin/runner open usr/share/words run "build/tool pause open usr/share/words pause"'
+expect_section Unsure words
+
+# The software's child counts, but not if it's a stand-in from the harness.
 audit 1 'usr/bin/runner run "build/tool pause run \"usr/bin/helper pause\""'
 expect_section Undeclared helper
 audit 0 --harness usr/bin/helper 'build/tool run "usr/bin/helper pause open usr/share/words pause"'

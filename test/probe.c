@@ -2,6 +2,7 @@
 #include <dlfcn.h>
 #include <fcntl.h>
 #include <pthread.h>
+#include <stdio.h>
 #include <stdlib.h>
 #include <string.h>
 #include <sys/mman.h>
@@ -18,6 +19,8 @@ int main(int argc, char **argv) {
       usleep(300 * 1000);  // Long enough to be sampled on a busy machine.
     } else if (!strcmp(*word, "open")) {
       check(open(*++word, O_RDONLY | O_NONBLOCK) >= 0);
+    } else if (!strcmp(*word, "reopen")) {
+      check(freopen(*++word, "r", stdin) != NULL);
     } else if (!strcmp(*word, "churn")) {
       word++;
       for (int i = 0; i < 500 * 1000; i++) close(open(*word, O_RDONLY));

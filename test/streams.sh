@@ -22,3 +22,28 @@ for _ in $(seq 20); do
   run_audit 'usr/bin/runner run build/own'
   expect_no_pass words
 done
+
+# Nor is a stream that the software replaces for good before it's first seen.
+write_script build/own 'exec < usr/share/words' 'sleep 0.3' true
+for software in build/own 'build/tool reopen usr/share/words pause'; do
+  for _ in $(seq 10); do
+    run_audit "usr/bin/runner run '$software'"
+    expect_no_pass words
+  done
+done
+
+echo words > declared
+for _ in $(seq 10); do
+  audit 0 'usr/bin/runner run build/own'
+  expect_section 'Declared, but not observed' ''
+done
+: > declared
+
+# A subshell makes these just before its exec, so only the harness's line or script shows them.
+write_script check 'build/quiet < usr/share/words | cat'
+for command in ./check "sh -c 'build/quiet < usr/share/words | cat'"; do
+  for _ in $(seq 5); do
+    audit 0 "$command"
+    expect_section 'Seen only in the harness' words
+  done
+done
