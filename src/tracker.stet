@@ -70,7 +70,33 @@ pub type Tracker {
   written: Set<Redirection> = Set(),      // The harness's shell lines ask for these.
   first_sightings: Map<(User, File), Sighting> = Map(),
   pub readonly saw_software: Bool = false,
-  pub readonly hidden_programs: Set<Text> = Set(),  // These may have used files for the software.
+  pub readonly hidden_programs: Set<Text> = Set(),    // These may have used files for the software.
+  samples: ProofOnly<List<Sample>> = proof_only([]),  // All that it has observed.
+}
+  // A sighting's process and file come from one real sample of this command.
+  claim every key, sighting in @first_sightings {
+    key == (sighting.user, sighting.file)
+      and sighting.command == @command
+      and any sample in @samples { is_from(sighting, sample) }
+  }
+
+spec fn shows(sample: Sample, use: Use, file: File) -> Bool {
+  match use {
+    :executed => sample.program == file or sample.script == file
+    :loaded => sample.loaded.has(file)
+    :mapped => sample.mapped.has(file)
+    :opened => any held in sample.open { held.file == file }
+  }
+}
+
+spec fn is_from(sighting: Sighting, sample: Sample) -> Bool {
+  sighting.pid == sample.id.pid
+    and sighting.arguments == sample.arguments
+    and shows(sample, sighting.use, sighting.file)
+}
+
+spec fn Tracker.has_seen(self, user: User, file: File) -> Bool {
+  @first_sightings.has((user, file))
 }
 
 pub fn Tracker.new(command: Str) -> Tracker { Tracker { command } }
@@ -79,29 +105,83 @@ pub fn Tracker.note_written(edit self, found: [Redirection]) { @written.extend(f
 
 // A parent's sample has to be given before its children's.
 pub fn Tracker.observe(edit self, scope: Scope, origin: Origin, sample: Sample) {
+  claim @samples == old @samples + [sample] and @command == old @command
+
+  // Each file in the sample is kept as a sighting, and no earlier one is lost.
+  claim every use: Use, file: File {
+    if shows(sample, use, file) {
+      any user: User { @has_seen(user, file) }
+    }
+  }
+
+  claim every user: User, file: File {
+    if (old self).has_seen(user, file) { @has_seen(user, file) }
+  }
+
+  role = @role_in(scope, origin, sample)
+  @samples = proof_only(@samples + [sample])
+  if role.user is :software {
+    @saw_software = true
+    @redirections.add_all(role.redirections)
+  }
+
+  if sample.is_hidden and role.user is not :harness { @hidden_programs.extend(sample.arguments) }
+  @record_uses(scope, role, sample)
+  @roles[sample.id] = role
+}
+
+fn Tracker.record_uses(edit self, scope: Scope, role: Role, sample: Sample) {
+  proved require @samples.has(sample)
+
+  claim identical(self, Tracker { ..old self, first_sightings: @first_sightings })
+  claim every user: User, file: File {
+    @has_seen(user, file)
+      == ((old self).has_seen(user, file) or any use: Use {
+        shows(sample, use, file) and is_put_down_to(user, scope, role, sample, use, file)
+      })
+  }
+
+  inherited = role.inherited_files(sample)
+  uses = uses_in(sample)
+  for at, (use, file) in uses {
+    invariant identical(self, Tracker { ..old self, first_sightings: @first_sightings })
+    invariant every who: User, what: File {
+      @has_seen(who, what)
+        == ((old self).has_seen(who, what) or any how: Use {
+          uses[..at].has((how, what)) and is_put_down_to(who, scope, role, sample, how, what)
+        })
+    }
+
+    side = scope.side_of(file)
+    user = user_of(role, side, inherited, use, file.id)
+    @record(user, use, file, sample, is_own_file: side == :software)
+  }
+}
+
+spec fn is_put_down_to(
+  user: User,
+  scope: Scope,
+  role: Role,
+  sample: Sample,
+  use: Use,
+  file: File,
+) -> Bool {
+  user == user_of(role, scope.side_of(file), role.inherited_files(sample), use, file.id)
+}
+
+fn Tracker.role_in(self, scope: Scope, origin: Origin, sample: Sample) -> Role {
   before = @roles.get(sample.id) else @first_role(origin, sample)
   var role = next_role(scope, before, sample)
   role.redirections = @next_redirections(before, role, sample)
   role.left_open = next_left_open(before, role.user, sample)
+  role.held_files = next_held_files(role, sample)
   if role.is_arriving {
     role.handed_files.add_all(files_in(sample.open))
     role.early_children.extend(sample.children)
     role.is_arriving = not sample.is_steady
   }
 
-  role.held_files = next_held_files(role, sample)
-  if role.user is :software { @redirections.add_all(role.redirections) }
-  if role.user is :software { @saw_software = true }
-  if sample.is_hidden and role.user is not :harness { @hidden_programs.extend(sample.arguments) }
-  inherited = role.inherited_files(sample)
-  for (use, file) in uses_in(sample) {
-    side = scope.side_of(file)
-    is_harness_file = side == :harness or (use is :opened | :mapped and inherited.has(file.id))
-    user: User = if is_harness_file { :harness } else { user_of(role, use, file.id) }
-    @record(user, use, file, sample, is_own_file: side == :software)
-  }
-
-  @roles[sample.id] = role
+  role
 }
 
 fn Tracker.first_role(self, origin: Origin, sample: Sample) -> Role {
@@ -202,6 +282,8 @@ fn Tracker.next_redirections(self, before: Role, role: Role, sample: Sample) -> 
 }
 
 fn uses_in(sample: Sample) -> List<(Use, File)> {
+  claim every use: Use, file: File { result.has((use, file)) == shows(sample, use, file) }
+
   var found = List<(Use, File)>()
   if sample.program is some(file) { found.push((:executed, file)) }
   if sample.script is some(file) { found.push((:executed, file)) }
@@ -211,11 +293,12 @@ fn uses_in(sample: Sample) -> List<(Use, File)> {
   found
 }
 
-fn user_of(role: Role, use: Use, file: FileId) -> User {
+fn user_of(role: Role, side: Side?, inherited: Set<FileId>, use: Use, file: FileId) -> User {
   // Nothing counts but what the software's own process uses, and not a file that it was handed.
   claim if result is :software { role.user is :software }
   claim if role.handed_files.has(file) and use is :opened | :mapped { result is not :software }
 
+  if side == :harness or (use is :opened | :mapped and inherited.has(file)) { return :harness }
   if role.user is not :software or use is :executed { return role.user }
 
   // The loader has each library open for a moment, so one that's loaded wasn't handed over.
@@ -225,6 +308,8 @@ fn user_of(role: Role, use: Use, file: FileId) -> User {
 
 // Keeps one sighting of each file by each user: the first of the most telling kind.
 fn Tracker.record(edit self, user: User, use: Use, file: File, sample: Sample, is_own_file: Bool) {
+  proved require @samples.has(sample) and shows(sample, use, file)
+
   if @first_sightings.get((user, file)) is some(earlier) and Int(earlier.use) <= Int(use) { return }
   @first_sightings[(user, file)] = Sighting {
     user,
@@ -237,7 +322,17 @@ fn Tracker.record(edit self, user: User, use: Use, file: File, sample: Sample, i
   }
 }
 
-pub fn Tracker.sightings(self) -> List<Sighting> { @first_sightings.values() }
+pub fn Tracker.sightings(self) -> List<Sighting> {
+  claim every user: User, file: File {
+    @has_seen(user, file) == any seen in result { seen.user == user and seen.file == file }
+  }
+
+  claim every seen in result {
+    seen.command == @command and any sample in @samples { is_from(seen, sample) }
+  }
+
+  @first_sightings.values()
+}
 
 pub fn Tracker.is_harness(self, id: ProcessId) -> Bool { @roles.get(id)?.user == :harness }
 
