@@ -57,6 +57,10 @@ fn Role.is_from_harness(self, held: Descriptor) -> Bool {
 
 // Returns the files that the process got from the harness, and can't have opened itself as well.
 fn Role.inherited_files(self, sample: Sample) -> Set<FileId> {
+  claim every id in result {
+    any held in sample.open { held.file.id == id and @is_from_harness(held) }
+  }
+
   given = files_in(sample.open.filter(each => @is_from_harness(each)))
   given.difference(files_in(sample.open.filter(each => not @is_from_harness(each))))
 }
@@ -72,6 +76,8 @@ pub type Tracker {
   pub readonly saw_software: Bool = false,
   pub readonly hidden_programs: Set<Text> = Set(),    // These may have used files for the software.
   samples: ProofOnly<List<Sample>> = proof_only([]),  // All that it has observed.
+  // The files that a process of the harness was seen with, or that one of its lines redirects.
+  harness_files: ProofOnly<List<FileId>> = proof_only([]),
 }
   // A sighting's process and file come from one real sample of this command.
   claim every key, sighting in @first_sightings {
@@ -79,6 +85,37 @@ pub type Tracker {
       and sighting.command == @command
       and any sample in @samples { is_from(sighting, sample) }
   }
+
+  // No descriptor is put down to the harness without a sign that the harness had its file.
+  claim every _, role in @roles { role.is_sound(@harness_files) }
+  claim every held in @redirections { @harness_files.has(held.file.id) }
+  claim every redirection in @written { @harness_files.has(redirection.file) }
+
+spec fn Role.is_sound(self, harness_files: [FileId]) -> Bool {
+  (every id in @held_files { harness_files.has(id) })
+    and (every held in @redirections { harness_files.has(held.file.id) })
+    and (every held in @left_open { harness_files.has(held.file.id) })
+    and (@user is :software or (@early_children.is_empty() and not @is_arriving))
+}
+
+spec fn is_running(side: Side, scope: Scope, sample: Sample) -> Bool {
+  any file: File {
+    shows(sample, :executed, file) and scope.side_of(file) == side
+  }
+}
+
+spec fn Tracker.whose(self, id: ProcessId) -> User? { @roles.get(id)?.user }
+
+// Whose a process was at its last sample, or else whose its starter is.
+spec fn Tracker.whose_so_far(self, origin: Origin, id: ProcessId) -> User? {
+  if @roles.has(id) { return @whose(id) }
+  match origin {
+    :shell => :harness
+    :direct => :software
+    :orphan => :unsure(:orphan)
+    :child_of(parent) => @whose(parent)
+  }
+}
 
 spec fn shows(sample: Sample, use: Use, file: File) -> Bool {
   match use {
@@ -99,13 +136,76 @@ spec fn Tracker.has_seen(self, user: User, file: File) -> Bool {
   @first_sightings.has((user, file))
 }
 
+spec fn Tracker.marks_own_files(self, scope: Scope) -> Bool {
+  every _, seen in @first_sightings { seen.is_own_file == (scope.side_of(seen.file) == :software) }
+}
+
 pub fn Tracker.new(command: Str) -> Tracker { Tracker { command } }
 
-pub fn Tracker.note_written(edit self, found: [Redirection]) { @written.extend(found) }
+pub fn Tracker.note_written(edit self, found: [Redirection]) {
+  claim identical(self, Tracker { ..old self, written: @written, harness_files: @harness_files })
+  claim @harness_files == old @harness_files + found.map(each => each.file)
 
-// A parent's sample has to be given before its children's.
-pub fn Tracker.observe(edit self, scope: Scope, origin: Origin, sample: Sample) {
+  @harness_files = proof_only(@harness_files + found.map(each => each.file))
+  @written.extend(found)
+}
+
+// Returns whose the process is. A parent's sample has to be given before its children's.
+pub fn Tracker.observe(edit self, scope: Scope, origin: Origin, sample: Sample) -> User {
+  spec earlier = (old self).whose_so_far(origin, sample.id)
+
+  claim @whose(sample.id) == result
   claim @samples == old @samples + [sample] and @command == old @command
+  claim every id in @harness_files {
+    (old @harness_files).has(id)
+      or (result is :harness and any held in sample.open { held.file.id == id })
+  }
+
+  // A process becomes the software only by running it, and the harness only by running what's named
+  // as that. No other process changes sides.
+  claim if is_running(:software, scope, sample) { result is :software }
+  claim if result is :software { earlier == :software or is_running(:software, scope, sample) }
+  claim if result is :harness { earlier == :harness or is_running(:harness, scope, sample) }
+  claim if (earlier == :harness or is_running(:harness, scope, sample)) and result is not :harness {
+    is_running(:software, scope, sample)
+      or any file in sample.loaded { scope.side_of(file) == :software }
+  }
+
+  claim every id: ProcessId { id == sample.id or @whose(id) == (old self).whose(id) }
+  claim @saw_software == (old @saw_software or result is :software)
+  claim every name: Text {
+    @hidden_programs.has(name)
+      == ((old @hidden_programs).has(name)
+        or (sample.is_hidden and result is not :harness and sample.arguments.has(name)))
+  }
+
+  // A file is let off as the software's own just if it's named as that.
+  claim if (old self).marks_own_files(scope) { @marks_own_files(scope) }
+
+  // Nothing counts, or is even in doubt, if the harness uses it or it's named as the harness. And
+  // nothing counts unless the process is surely the software.
+  claim every user: User, file: File {
+    if @has_seen(user, file) and not (old self).has_seen(user, file) and user is not :harness {
+      result is not :harness
+        and scope.side_of(file) != :harness
+        and (user is :unsure(_) or result is :software)
+    }
+  }
+
+  // Whatever else a process uses either counts or is in doubt, but for data that the harness had.
+  claim every use: Use, file: File {
+    if shows(sample, use, file) and result is not :harness and scope.side_of(file) != :harness {
+      (any user: User { user is not :harness and @has_seen(user, file) })
+        or (use is :opened | :mapped and @harness_files.has(file.id))
+    }
+  }
+
+  // A program or a script that the software runs always counts.
+  claim every file: File {
+    if shows(sample, :executed, file) and result is :software and scope.side_of(file) != :harness {
+      @has_seen(:software, file)
+    }
+  }
 
   // Each file in the sample is kept as a sighting, and no earlier one is lost.
   claim every use: Use, file: File {
@@ -120,24 +220,46 @@ pub fn Tracker.observe(edit self, scope: Scope, origin: Origin, sample: Sample) 
 
   role = @role_in(scope, origin, sample)
   @samples = proof_only(@samples + [sample])
+  if role.user is :harness {
+    @harness_files = proof_only(@harness_files + sample.open.map(each => each.file.id))
+  }
+
   if role.user is :software {
     @saw_software = true
     @redirections.add_all(role.redirections)
   }
 
   if sample.is_hidden and role.user is not :harness { @hidden_programs.extend(sample.arguments) }
+  prove role.is_sound(@harness_files)
   @record_uses(scope, role, sample)
+  whose = role.user
+  spec kept = role
   @roles[sample.id] = role
+  prove every use: Use, file: File {
+    if shows(sample, use, file) { @has_seen(user_in(scope, kept, sample, use, file), file) }
+  }
+
+  whose
+}
+
+spec fn user_in(scope: Scope, role: Role, sample: Sample, use: Use, file: File) -> User {
+  user_of(role, scope.side_of(file), role.inherited_files(sample), use, file.id)
 }
 
 fn Tracker.record_uses(edit self, scope: Scope, role: Role, sample: Sample) {
-  proved require @samples.has(sample)
+  proved require @samples.has(sample) and role.is_sound(@harness_files)
 
+  claim every id in role.inherited_files(sample) { @harness_files.has(id) }
   claim identical(self, Tracker { ..old self, first_sightings: @first_sightings })
+  claim if (old self).marks_own_files(scope) { @marks_own_files(scope) }
+  claim every use: Use, file: File {
+    if shows(sample, use, file) { @has_seen(user_in(scope, role, sample, use, file), file) }
+  }
+
   claim every user: User, file: File {
     @has_seen(user, file)
       == ((old self).has_seen(user, file) or any use: Use {
-        shows(sample, use, file) and is_put_down_to(user, scope, role, sample, use, file)
+        shows(sample, use, file) and user == user_in(scope, role, sample, use, file)
       })
   }
 
@@ -145,10 +267,11 @@ fn Tracker.record_uses(edit self, scope: Scope, role: Role, sample: Sample) {
   uses = uses_in(sample)
   for at, (use, file) in uses {
     invariant identical(self, Tracker { ..old self, first_sightings: @first_sightings })
+    invariant if (old self).marks_own_files(scope) { @marks_own_files(scope) }
     invariant every who: User, what: File {
       @has_seen(who, what)
         == ((old self).has_seen(who, what) or any how: Use {
-          uses[..at].has((how, what)) and is_put_down_to(who, scope, role, sample, how, what)
+          uses[..at].has((how, what)) and who == user_in(scope, role, sample, how, what)
         })
     }
 
@@ -158,18 +281,10 @@ fn Tracker.record_uses(edit self, scope: Scope, role: Role, sample: Sample) {
   }
 }
 
-spec fn is_put_down_to(
-  user: User,
-  scope: Scope,
-  role: Role,
-  sample: Sample,
-  use: Use,
-  file: File,
-) -> Bool {
-  user == user_of(role, scope.side_of(file), role.inherited_files(sample), use, file.id)
-}
-
 fn Tracker.role_in(self, scope: Scope, origin: Origin, sample: Sample) -> Role {
+  claim if result.user is not :harness { result.is_sound(@harness_files) }
+  claim result.is_sound(@harness_files + sample.open.map(each => each.file.id))
+
   before = @roles.get(sample.id) else @first_role(origin, sample)
   var role = next_role(scope, before, sample)
   role.redirections = @next_redirections(before, role, sample)
@@ -265,6 +380,10 @@ fn Tracker.is_harness_stream(self, before: Role, sample: Sample, held: Descripto
 
 // A process may have the harness's streams until it has left the harness. Later ones are its own.
 fn Tracker.next_redirections(self, before: Role, role: Role, sample: Sample) -> Set<Descriptor> {
+  proved require before.is_sound(@harness_files)
+
+  claim every held in result { @harness_files.has(held.file.id) }
+
   if role.user is :harness { return Set() }
   is_leaving = before.user is :harness or role.is_arriving
   found = sample.open.filter(each => {
@@ -273,11 +392,14 @@ fn Tracker.next_redirections(self, before: Role, role: Role, sample: Sample) -> 
   })
 
   given = before.redirections.union(Set.of(found))
+  prove every held in found { @harness_files.has(held.file.id) }
+  prove every held in given { @harness_files.has(held.file.id) }
   copies = sample.open.filter(each => {
     given.any(stream => stream.file == each.file)
       and (role.user is :software or sample.may_save_at(each.number))
   })
 
+  prove every held in copies { @harness_files.has(held.file.id) }
   given.union(Set.of(copies))
 }
 
@@ -334,8 +456,11 @@ pub fn Tracker.sightings(self) -> List<Sighting> {
   @first_sightings.values()
 }
 
-pub fn Tracker.is_harness(self, id: ProcessId) -> Bool { @roles.get(id)?.user == :harness }
-
 pub fn Tracker.known_processes(self) -> List<ProcessId> { @roles.keys() }
 
-pub fn Tracker.forget(edit self, id: ProcessId) { _ = @roles.swap_remove(id) }
+pub fn Tracker.forget(edit self, id: ProcessId) {
+  // What was seen of a process outlives it.
+  claim identical(self, Tracker { ..old self, roles: @roles })
+
+  _ = @roles.swap_remove(id)
+}

@@ -28,7 +28,7 @@ fn Sample.loading(self, name: Name) -> Sample { Sample { ..self, loaded: [file_o
 
 fn track(samples: [(Origin, Sample)]) -> Tracker {
   var tracker = Tracker.new("make check")
-  for (origin, sample) in samples { tracker.observe(test_scope(), origin, sample) }
+  for (origin, sample) in samples { _ = tracker.observe(test_scope(), origin, sample) }
   tracker
 }
 
@@ -169,7 +169,7 @@ test "a stream is the harness's if one of its lines redirects that file to that 
   arriving = each(running(1, :tool), Sample { ..running(1, :shell), script: file_of(:tool) })
   var tracker = Tracker.new("make check")
   tracker.note_written([Redirection { program, file: file_of(name).id }])
-  tracker.observe(test_scope(), :shell, arriving.holding(0, :words))
+  _ = tracker.observe(test_scope(), :shell, arriving.holding(0, :words))
   user: User = if program == "tool" and name is :words { :harness } else { :unsure(:handed_over) }
   expect tracker.users_of(:words) == [user]
 }
@@ -317,7 +317,7 @@ fn Kernel.show(self, edit tracker: Tracker) {
       some(_) => :orphan
     }
 
-    tracker.observe(test_scope(), origin, Sample { ..process.sample, children })
+    _ = tracker.observe(test_scope(), origin, Sample { ..process.sample, children })
   }
 }
 

@@ -28,8 +28,7 @@ type Watch {
 }
 
 fn Watch.read_harness_shell(edit self, sample: Sample) {
-  if not (scripts.is_shell(sample.arguments) and @tracker.is_harness(sample.id)) { return }
-  if @shells_read.has(sample.arguments) { return }
+  if not scripts.is_shell(sample.arguments) or @shells_read.has(sample.arguments) { return }
   @shells_read.add(sample.arguments)
   @tracker.note_written(redirections.written_for(sample))
 }
@@ -44,8 +43,7 @@ fn Watch.visit(edit self, scope: Scope, origin: Origin, pid: Int) -> (ProcessId,
 
   _ = @resting.swap_remove(pid)
   sample = try procfs.sample(pid)
-  @tracker.observe(scope, origin, sample)
-  @read_harness_shell(sample)
+  if @tracker.observe(scope, origin, sample) is :harness { @read_harness_shell(sample) }
   if rest is some(now) and sample.is_steady { @resting[pid] = now }
   (sample.id, sample.children)
 }
