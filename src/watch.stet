@@ -36,6 +36,13 @@ fn Watch.read_harness_shell(edit self, sample: Sample) {
 // Samples a process, and returns it with its children. Most of a tree is waiting at any moment,
 // and to skip those leaves time to catch the brief ones.
 fn Watch.visit(edit self, scope: Scope, origin: Origin, pid: Int) -> (ProcessId, List<Int>)? {
+  // The tracker is given every sample that's taken, and nothing else.
+  claim before Tracker.observe(_, _, _, given) {
+    last procfs.sample returned some(taken) and identical(taken, given)
+  }
+
+  claim after procfs.sample(_) returned some(_) { Tracker.observe called }
+
   // These are listed first, or a process could wake, change sides and start one under its old role.
   children: List<Int> = if @resting.has(pid) { procfs.read_children(pid) } else { [] }
   rest = procfs.rest(pid)
@@ -106,6 +113,15 @@ pub fn run(
   scope: Scope,
   timing: Timing,
 ) -> (Run, List<Sighting>) {
+  // However the watching ends, the command and what it left running are stopped.
+  claim after Launcher.start returned _ { Job.stop called }
+
+  // What's returned is just what the tracker kept, under this command's name.
+  claim if succeeds { last Tracker.sightings returned seen and result.1 == seen }
+  claim if succeeds {
+    every seen in result.1 { seen.command == command }
+  }
+
   var watch = Watch { tracker: Tracker.new(command) }
 
   // The command's own shell may hand over before a sample sees it.
