@@ -29,6 +29,7 @@ pub fn resolve(path: Str) -> File? {
   id = try identify(path)
   real = io.real_path(anywhere(path)) catch io.Error { reason: :missing, .. } { return none }
 
-  // A descriptor's link in /proc may have turned to another file between those two calls.
-  if identify(path) == id { File { path: real, id } } else { none }
+  // A descriptor's link in /proc may have turned to another file between those two calls, and may
+  // even have turned back since.
+  if identify(real) == id { File { path: real, id } } else { none }
 }

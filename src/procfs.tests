@@ -108,6 +108,12 @@ test "a descriptor that an exec would close is noticed" {
   expect sample(7) == Sample { ..expected_sample(), closed_on_exec: Set.of([3]) }
 }
 
+test "a descriptor that turns to another file and back doesn't mix the two" {
+  add_process()
+  Disk.real_path.answer_next(:ok("/bin/tool"))
+  expect sample(7)?.open == []
+}
+
 test "a hidden process still shows its children" {
   add_process()
   Fs.denied = ["/proc/7/task/7/environ"]
