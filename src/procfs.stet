@@ -22,9 +22,13 @@ pub data Sample {
   closed_on_exec: Set<Int> = Set(),  // No program that it starts inherits these descriptors.
   children: List<Int> = [],
   has_preload: Bool = false,
-  is_steady: Bool = true,   // Its descriptors and children held still, so none was missed.
+  is_steady: Bool = true,  // Its descriptors and children held still, so none was missed.
+  // It's a shell that wasn't asleep, so it may have moved a stream away and back between two reads.
+  is_busy_shell: Bool = false,
   is_hidden: Bool = false,  // The kernel wouldn't show its files, as for a setuid program.
 }
+
+pub fn Sample.has_every_open_file(self) -> Bool { @is_steady and not @is_busy_shell }
 
 // The parts of /proc/PID/stat that tell one program's run from another.
 data Status { name: Text, started: Int, code_start: Text, stack_start: Text }
@@ -207,15 +211,17 @@ fn read_sample(id: ProcessId, name: Str, folder: Str) -> Sample {
 
 // Returns none if the process ended or changed programs meanwhile, since a sample that mixed two
 // programs could put the harness's files under the software's name.
-pub fn sample(pid: Int) -> Sample? {
+pub fn sample(pid: Int, earlier_rest: Rest? = none) -> Sample? {
   id = ProcessId { pid, started: (try read_status("/proc/{pid}")).started }
   (folder, before) = try live_thread(pid)
-  found = read_sample(id, before.name, folder) catch e {
+  var found = read_sample(id, before.name, folder) catch e {
     if read_status(folder) != before { return none }
     if e.reason is not :denied { fail e }
     Sample { id, arguments: [before.name], children: read_children(pid), is_hidden: true }
   }
 
+  found.is_busy_shell =
+    scripts.is_shell(found.arguments) and (earlier_rest is none or rest(pid) != earlier_rest)
   if read_status(folder) == before { found } else { none }
 }
 

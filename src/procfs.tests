@@ -158,3 +158,13 @@ test "a process is at rest until one of its threads runs" {
   put("/proc/7/task/8/stat", stat_line("tool", 4096).replace(") S", ") R"))
   expect rest(7) is none
 }
+
+test "a shell is busy unless it slept through the whole sample" {
+  add_process()
+  put("/proc/7/task/7/cmdline", "sh\0")
+  for thread in [7, 8] { put("/proc/7/task/{thread}/schedstat", "1200 90 5\n") }
+  before = rest(7)
+  expect sample(7, before)?.is_busy_shell == false
+  put("/proc/7/task/7/schedstat", "1300 90 6\n")
+  expect sample(7, each(before, none))?.is_busy_shell == true
+}

@@ -21,7 +21,9 @@ data Role {
   handed_files: Set<FileId> = Set(),
   early_children: Set<Int> = Set(),
   has_harness_preload: Bool = false,
-  is_arriving: Bool = false,  // No steady sample has completed those two sets yet.
+  // No sample has completed those two sets yet.
+  may_hide_files: Bool = false,
+  may_hide_children: Bool = false,
   // What it or its parent had open when last seen in the harness, and so may have redirected.
   held_files: Set<FileId> = Set(),
   // The standard streams that the harness redirected, and the software's copies of them.
@@ -95,7 +97,7 @@ spec fn Role.is_sound(self, harness_files: [FileId]) -> Bool {
   (every id in @held_files { harness_files.has(id) })
     and (every held in @redirections { harness_files.has(held.file.id) })
     and (every held in @left_open { harness_files.has(held.file.id) })
-    and (@user is :software or (@early_children.is_empty() and not @is_arriving))
+    and (@user is :software or (@early_children.is_empty() and not @may_hide_children))
 }
 
 spec fn is_running(side: Side, scope: Scope, sample: Sample) -> Bool {
@@ -290,10 +292,14 @@ fn Tracker.role_in(self, scope: Scope, origin: Origin, sample: Sample) -> Role {
   role.redirections = @next_redirections(before, role, sample)
   role.left_open = next_left_open(before, role.user, sample)
   role.held_files = next_held_files(role, sample)
-  if role.is_arriving {
+  if role.may_hide_files {
     role.handed_files.add_all(files_in(sample.open))
+    role.may_hide_files = not sample.has_every_open_file()
+  }
+
+  if role.may_hide_children {
     role.early_children.extend(sample.children)
-    role.is_arriving = not sample.is_steady
+    role.may_hide_children = not sample.is_steady
   }
 
   role
@@ -326,7 +332,7 @@ fn side_running(scope: Scope, sample: Sample) -> Side? {
 fn next_role(scope: Scope, before: Role, sample: Sample) -> Role {
   // The only way to become the software is to run it, and what it arrives with is then set aside.
   claim if result.user is :software and before.user is not :software {
-    runs(:software, scope, sample) and result.is_arriving
+    runs(:software, scope, sample) and result.may_hide_files and result.may_hide_children
   }
 
   side = side_running(scope, sample)
@@ -335,7 +341,8 @@ fn next_role(scope: Scope, before: Role, sample: Sample) -> Role {
     return Role {
       ..before.changed_to(:software),
       has_harness_preload: sample.has_preload,
-      is_arriving: true,
+      may_hide_files: true,
+      may_hide_children: true,
     }
   }
 
@@ -359,8 +366,12 @@ fn next_left_open(before: Role, user: User, sample: Sample) -> Set<Descriptor> {
 
 // An unsteady sample may have missed a file that was on its way to or from a stream.
 fn next_held_files(role: Role, sample: Sample) -> Set<FileId> {
-  kept = if sample.is_steady { Set<FileId>() } else { role.held_files }
-  if role.user is :harness { kept.union(files_in(sample.open)) } else { kept }
+  if role.user is not :harness {
+    return if role.may_hide_files { role.held_files } else { Set() }
+  }
+
+  shown = files_in(sample.open)
+  if sample.is_steady { shown } else { shown.union(role.held_files) }
 }
 
 // The name by which a shell line would start what this process is running.
@@ -385,7 +396,7 @@ fn Tracker.next_redirections(self, before: Role, role: Role, sample: Sample) -> 
   claim every held in result { @harness_files.has(held.file.id) }
 
   if role.user is :harness { return Set() }
-  is_leaving = before.user is :harness or role.is_arriving
+  is_leaving = before.user is :harness or role.may_hide_files
   found = sample.open.filter(each => {
     (is_leaving and @is_harness_stream(before, sample, each))
       or (before.is_orphaned and @redirections.has(each))

@@ -112,6 +112,17 @@ test "an unsteady sample may have missed what was handed over" {
   expect track([(:shell, running(1, :tool)), later]).users_of(:words) == [:software]
 }
 
+test "a busy shell may have hidden a file that was handed over, but not a child" {
+  tracker = track([
+    (:shell, Sample { ..running(1, :tool), is_busy_shell: true }),
+    (:shell, running(1, :tool, [2]).holding(0, :words)),
+    (under(1), running(2, :helper)),
+  ])
+
+  expect tracker.users_of(:words) == [:unsure(:handed_over)]
+  expect tracker.users_of(:helper) == [:software]
+}
+
 test "a library that the loader had open on arrival still counts" {
   tracker = track([(:shell, running(1, :tool).holding(3, :library).loading(:library))])
   expect tracker.users_of(:library).has(:software)
@@ -189,7 +200,14 @@ test "a script may have set the harness's input aside by the time that it's firs
   set_aside = script.holding(0, :library).holding(11, :words)
   tracker = track([
     redirecting(),
-    (under(1), each(set_aside, Sample { ..script, is_steady: false })),
+    (
+      under(1),
+      each(
+        set_aside,
+        Sample { ..script, is_steady: false },
+        Sample { ..script, is_busy_shell: true },
+      ),
+    ),
     (under(1), set_aside),
     (under(1), script.holding(0, :words)),
   ])

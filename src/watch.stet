@@ -41,7 +41,7 @@ fn Watch.visit(edit self, scope: Scope, origin: Origin, pid: Int) -> (ProcessId,
     last procfs.sample returned some(taken) and identical(taken, given)
   }
 
-  claim after procfs.sample(_) returned some(_) { Tracker.observe called }
+  claim after procfs.sample(_, _) returned some(_) { Tracker.observe called }
 
   // These are listed first, or a process could wake, change sides and start one under its old role.
   children: List<Int> = if @resting.has(pid) { procfs.read_children(pid) } else { [] }
@@ -49,7 +49,7 @@ fn Watch.visit(edit self, scope: Scope, origin: Origin, pid: Int) -> (ProcessId,
   if rest is some(now) and @resting.get(pid) == now { return (now.id, children) }
 
   _ = @resting.swap_remove(pid)
-  sample = try procfs.sample(pid)
+  sample = try procfs.sample(pid, rest)
   if @tracker.observe(scope, origin, sample) is :harness { @read_harness_shell(sample) }
   if rest is some(now) and sample.is_steady { @resting[pid] = now }
   (sample.id, sample.children)

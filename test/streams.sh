@@ -47,3 +47,10 @@ for command in ./check "sh -c 'build/quiet < usr/share/words | cat'"; do
     expect_section 'Seen only in the harness' words
   done
 done
+
+# A busy script moves the harness's input away and back in the middle of a sample.
+write_script build/busy 'i=0' 'while [ $((i += 1)) -lt 3000 ]; do read x < /dev/null; done' 'sleep 0.3' true
+for _ in $(seq 20); do
+  audit 0 'build/busy < usr/share/words'
+  expect_section 'Seen only in the harness' words
+done
