@@ -114,6 +114,14 @@ test "a descriptor that turns to another file and back doesn't mix the two" {
   expect sample(7)?.open == []
 }
 
+test "a sample is unsteady if the children or the descriptors change while it's taken" {
+  add_process()
+  all_numbers: List<Text> = ["3", "4", "5"]
+  listings: List<List<Text>> = each([["7"], ["7"], all_numbers], [["7"], ["7", "8"], ["3"]])
+  for names in listings { Fs.list.answer_next(:ok(names)) }
+  expect sample(7)?.is_steady == false
+}
+
 test "a hidden process still shows its children" {
   add_process()
   Fs.denied = ["/proc/7/task/7/environ"]

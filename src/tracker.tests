@@ -112,6 +112,45 @@ test "an unsteady sample may have missed what was handed over" {
   expect track([(:shell, running(1, :tool)), later]).users_of(:words) == [:software]
 }
 
+test "an unsteady sample may have missed a child that was there on arrival" {
+  tracker = track([
+    (:shell, Sample { ..running(1, :tool), is_steady: false }),
+    (:shell, running(1, :tool, [2])),
+    (under(1), running(2, :helper)),
+  ])
+
+  expect tracker.users_of(:helper) == [:unsure(:early_child)]
+}
+
+test "the harness can't have redirected a file that a steady sample shows it to have closed" {
+  is_steady = each(true, false)
+  tracker = track([
+    redirecting(),
+    (:shell, Sample { ..running(1, :shell), is_steady }),
+    (under(1), running(2, :tool).holding(0, :words)),
+  ])
+
+  expect tracker.users_of(:words).has(:unsure(:handed_over)) == is_steady
+}
+
+test "a file that the software arrived without counts, even at the harness's number for it" {
+  number = each(0, 3)
+  tracker = track([
+    (:shell, running(1, :shell).holding(number, :words)),
+    (under(1), running(2, :tool)),
+    (under(1), running(2, :tool).holding(number, :words)),
+  ])
+
+  expect tracker.users_of(:words) == [:harness, :software]
+}
+
+test "a line of the harness doesn't excuse the same line in the software" {
+  var tracker = track([(:shell, running(1, :tool))])
+  tracker.note_written([Redirection { program: "helper", file: file_of(:words).id }])
+  _ = tracker.observe(test_scope(), under(1), running(2, :helper).holding(0, :words))
+  expect tracker.users_of(:words) == [:software]
+}
+
 test "a busy shell may have hidden a file that was handed over, but not a child" {
   tracker = track([
     (:shell, Sample { ..running(1, :tool), is_busy_shell: true }),

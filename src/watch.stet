@@ -117,7 +117,13 @@ pub fn run(
   claim after Launcher.start returned _ { Job.stop called }
 
   // What's returned is just what the tracker kept, under this command's name.
-  claim if succeeds { last Tracker.sightings returned seen and result.1 == seen }
+  claim if succeeds {
+    last Tracker.sightings(kept) returned seen
+      and result.1 == seen
+      and result.0.saw_software == kept.saw_software
+      and result.0.hidden_programs == kept.hidden_programs.keys()
+  }
+
   claim if succeeds {
     every seen in result.1 { seen.command == command }
   }
