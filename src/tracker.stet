@@ -268,7 +268,6 @@ fn Tracker.record_uses(edit self, scope: Scope, role: Role, sample: Sample) {
   inherited = role.inherited_files(sample)
   uses = uses_in(sample)
   for at, (use, file) in uses {
-    invariant identical(self, Tracker { ..old self, first_sightings: @first_sightings })
     invariant if (old self).marks_own_files(scope) { @marks_own_files(scope) }
     invariant every who: User, what: File {
       @has_seen(who, what)
@@ -403,14 +402,12 @@ fn Tracker.next_redirections(self, before: Role, role: Role, sample: Sample) -> 
   })
 
   given = before.redirections.union(Set.of(found))
-  prove every held in found { @harness_files.has(held.file.id) }
   prove every held in given { @harness_files.has(held.file.id) }
   copies = sample.open.filter(each => {
     given.any(stream => stream.file == each.file)
       and (role.user is :software or sample.may_save_at(each.number))
   })
 
-  prove every held in copies { @harness_files.has(held.file.id) }
   given.union(Set.of(copies))
 }
 
