@@ -4,16 +4,26 @@
 - **How is the harness told from the software?** The spec doesn't say. Here the maintainer names the
   software. Whatever runs one of its programs, or is started by that, is the software, and all else
   is the harness. Where samples can't settle it, the use is shown as unsure.
-- **Who redirected a stream?** Samples don't show it. A file that's on a standard stream when the
-  software is first seen is taken for the harness's, unless a shell's saved copy shows that it
-  replaced its own input. So a script that starts with `exec < file` passes, and so does software
-  that also opens the file that was redirected to it. To doubt those would doubt every redirection.
-  The other way round, the harness's file may be unsure if no process of the harness was seen with
-  it, and the script's first command has a redirection of its own.
+- **Who redirected a stream?** Samples don't show it, and a false pass is worse than a doubt. So a
+  file that's on a stream when the software is first seen is the harness's only on the signs that
+  README.md gives. The price is that a redirection which leaves no sign, such as `tool < $WORDS` in
+  bash, is unsure until that file is named with `--harness`.
+- **May rules 2, 3, 6 and 10 fail where samples can't tell?** They do in these cases. To doubt them
+  would doubt every program of the harness, every stand-in or every redirection.
+  - A launcher that hands over unseen leaves its process in the harness (3 and 10), and a stand-in
+    that does so leaves its process in the software (2).
+  - A file or a child that the software leaves to a stand-in is the harness's, unless a sample saw it
+    with the software first (3 and 10).
+  - The software's own use of a file passes as the harness's if the harness also redirected that file
+    to it. So does one that it puts on a stream before it's first seen, if there's a sign that the
+    harness might have (3 and 10).
+  - Software that hides its files from its start, as a setuid program does, is taken for the harness
+    that started it. If another process showed the software, the run may pass (6).
 - **Do a dependency's own dependencies count?** They do, since the inputs don't say what other
   packages depend on. So does the C library. The witness names the process, which shows who used it.
 
 ## Rules that must always hold
+Rules 2, 3, 6 and 10 are known to fall short in the cases that are listed above.
 1. Every undeclared package comes with a process, a file and the command that exposed it.
 2. Files that only my harness uses never count against my package.
 3. If my software was seen to use a package that I didn't declare, I'm told.
@@ -40,8 +50,14 @@
 - Among `--software` and `--harness` paths the closest one decides, and the harness wins a tie. They
   have to exist at the start. The software's own files are never reported, but a declared package
   that owns one is observed by its use.
-- What the harness redirects to the software's standard streams is the harness's, also in the
-  processes that inherit them. An orphan's stream is unsure unless the software was seen with it.
+- A redirection is looked for in each command, and in the line or the script (up to 100 kB) of each
+  shell that's seen in the harness. Its path has to be written out, and starts from the folder where
+  that shell was first seen. The software is matched by its file's name.
+- Any other descriptor that the harness leaves open is the harness's while it keeps its number. If the
+  software has that file at another number, or an orphan has it, it's unsure.
+- An orphan's stream is unsure unless the software was seen with it, or a line redirects it there.
+- A shell script that the harness starts is treated as newly seen, as to its open files, until a sample
+  finds it asleep. On a kernel that keeps no scheduler counts, that's never.
 - A script is recognized if it was started by its `#!` line, or is the first operand of a common
   interpreter with only simple options. A module that's run by `python -m` isn't.
 - If the software is a script with no `#!` line and has a command of its own, /bin/sh is its

@@ -55,15 +55,17 @@ and so is all that it starts from then on. Everything else is the harness, and s
 coverage tools.
 
 What the harness redirects to the software's standard streams is the harness's, also in the processes
-that inherit them. A redirection that the software makes before it's first seen, as by `exec < file`
-on a script's first line, may be taken for the harness's, unless it has a command of its own.
+that inherit them, and even if the software opens that file too. But the software may redirect a stream
+itself before it's first seen, as by `exec < file` on a script's first line. So the file is unsure
+unless there's a sign that the harness did it: the process that started the software was seen with
+that file open, or a shell line of the harness spells it out, as in `build/tool < /usr/share/words`.
 
 Samples can't always tell the two apart. An unsure use doesn't count against your package, but it's
 no pass either, unless the file is the software's own, or has a declared owner or none at all.
 
 | What's unsure | To settle it |
 |-|-|
-| A file or a child that the software has when it's first seen, since the harness may have left it | Give the software a command of its own with no shell syntax, as in `'build/tool input.txt'`. Then no harness comes between. |
+| A file or a child that the software has when it's first seen, since the harness may have left it | Name it with `--harness` if it's the harness's. Otherwise give the software a command of its own with no shell syntax, as in `'build/tool input.txt'`. Then no harness comes between. |
 | A process whose parent ended before it was seen | If it's the harness's, name its program with `--harness`. Otherwise declare the package. |
 | What the software loads or opens while the harness has set `LD_PRELOAD` or `LD_AUDIT` | Run the software without them. |
 | What a test program uses after it loads the software as a library | Name the test program with `--software`, so that all of that counts. Do the same for one that imports the software as a module. |
@@ -87,20 +89,41 @@ the side that it had, so the answer may be wrong, and may change from run to run
   software's own use of those programs then doesn't count either.
 
 ## What's proved and what's tested
-Proved, of the comparison between the sightings and the declared packages:
+Proved, from the samples to the sightings:
+- Each file in a sample is kept as a sighting, and is never lost. A sighting's process and file come
+  from one sample, of the command that it names.
+- A process becomes the software only by running it. One that isn't the harness's becomes so only by
+  running what `--harness` names. Otherwise a child is on its parent's side, or in doubt.
+- No use by a process of the harness counts or is unsure, and nor does any use of a file that
+  `--harness` names.
+- Every other use counts or is unsure, unless it's of an open or mapped file that the harness was seen
+  with, or that one of its lines redirects. Any other program or script that the software runs counts.
+
+From the sightings to the exit code:
+- Every command's outcome reaches the verdict, and every sighting reaches the comparison with the
+  table's owners, unless its file is in no package and was found to be gone.
 - Every undeclared package has a witness: a sighting of the software using one of its files, with the
   process and the command. No sighting that's the harness's, or unsure, is ever such a witness.
 - If the software was seen using a file that isn't its own and that no declared package owns, all its
   owners are reported as undeclared. If that use is unsure, they're at least reported as unsure.
+- No other package is unsure. Each has an unsure witness, and none is declared or also undeclared.
 - Each declared package is in exactly one of the three lists. It's not observed just if every sighting
   of it, if any, is the harness's. One that's perhaps used has an unsure witness.
+- A file with no owner is listed just if the software surely used it and it isn't the software's own. A
+  package is seen only in the harness just if a file of it outside the software was seen, and every
+  sighting of it is the harness's.
 - The exit code is never 0 while a package is undeclared or unsure, and unsure uses never make it 1.
 - The verdict is clean just if no package is undeclared or unsure, and every command succeeded, showed
   the software and hid nothing of it.
 
 The rest is only tested:
-- Whose a sighting is. Two of its steps are proved, but the whole is tested against a model of fork,
-  exec, redirection and exit with samples at any moments, and on real processes.
-- That symbolic and hard links lead to the same owner.
-- Reading /proc, the report's words, and stopping what a command leaves running. A process that hides
-  its files, as a setuid program does, is tested only on a simulated /proc.
+- That the samples are true, that each process is found under its parent, just when a use is put in
+  doubt, and which of the harness's files the software inherited. The real sampler runs against a model
+  of the kernel whose processes go on between any two reads, and on real processes. The model has no
+  threads, and leaves out the cases that samples can't tell, which NOTES.md lists.
+- Which files `--software`, `--package` and `--harness` name, which script a process is running, and
+  which redirections a line has.
+- That symbolic and hard links lead to the same owner, on drawn layouts and on a real disk.
+- Reading the inputs, finding that a file is gone, and the report's words.
+- Stopping what a command leaves running. It's only proved that this is tried after every command.
+- A process that hides its files, as a setuid program does, and that only on a simulated /proc.
