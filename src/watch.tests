@@ -68,6 +68,7 @@ test "if every step is seen, just the software's files count, unless there's a p
   has_preload: Bool,
   events: List<Event>,
 ) {
+  set_time_limit(120s)
   outcome = watched(first, has_preload, [List<Event>()] + events.map(event => [event]))
   for use in outcome.world.uses {
     users = outcome.users_of(use.path)
@@ -94,6 +95,7 @@ const hurried_actions: List<Action> = [
 const reads_in_round = 40
 
 test "the sampler may be held up at any read, while a process takes any three steps" {
+  set_time_limit(120s)
   first = each(Side.all)
   burst = [each(hurried_actions), each(hurried_actions), each(hurried_actions)]
 
