@@ -51,8 +51,8 @@ Rules 2, 3, 6 and 10 are known to fall short in the cases that are listed above.
   have to exist at the start. The software's own files are never reported, but a declared package
   that owns one is observed by its use.
 - A redirection is looked for in each command, and in the line or the script (up to 100 kB) of each
-  shell that's seen in the harness. Its path has to be written out, and starts from the folder where
-  that shell was first seen. The software is matched by its file's name.
+  shell that's seen in the harness. Its path has to be written out, and starts from any folder where
+  that shell was seen. The software is matched by its file's name.
 - Any other descriptor that the harness leaves open is the harness's while it keeps its number. If the
   software has that file at another number, or an orphan has it, it's unsure.
 - An orphan's stream is unsure unless the software was seen with it, or a line redirects it there.

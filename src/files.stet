@@ -12,6 +12,16 @@ pub data File { path: Text, id: FileId }
 // Paths come from the owner table and from /proc, and may rightly be anywhere.
 pub fn anywhere(path: Str) -> Path { system.any_path(path) }
 
+// These lead to a different file in each process.
+const per_process: List<Text> = ["/dev/std", "/dev/fd/", "/proc/self/", "/proc/thread-self/"]
+
+// Turns a path that another process uses from `folder` into one that we can use. The folder mustn't
+// be a link in /proc, since the runtime refuses a .. after one.
+pub fn path_from(folder: Text?, path: Str) -> Text? {
+  whole = if path.starts_with("/") { "{path}" } else { "{try folder}/{path}" }
+  if per_process.any(start => whole.starts_with(start)) { none } else { whole }
+}
+
 // Returns none unless `path` is a regular file or, with `follow`, a link that leads to one.
 pub fn identify(path: Str, follow: Bool = true) -> FileId? {
   found = try (file_details.metadata(

@@ -14,6 +14,7 @@ pub fn Descriptor.is_stream(self) -> Bool { @number <= 2 }
 pub data Sample {
   id: ProcessId,
   arguments: List<Text> = [],
+  folder: Text? = none,  // Its current folder.
   program: File? = none,
   script: File? = none,     // What the program is interpreting.
   loaded: List<File> = [],  // Mapped as code.
@@ -130,13 +131,25 @@ fn is_virtual(file: File) -> Bool {
   file.path.starts_with("/proc/") or file.path.starts_with("/sys/")
 }
 
+// Returns none if it has been removed, or is out of our reach.
+fn current_folder(folder: Str) -> Text? {
+  link = files.anywhere("{folder}/cwd")
+  io.real_path(link) catch io.Error { reason: :missing | :not_folder | :invalid | :denied, .. } {
+    return none
+  }
+}
+
+fn resolve_from(folder: Text?, path: Str) -> File? {
+  files.resolve(try files.path_from(folder, path))
+}
+
 // A script may have changed folders since it was started, and PWD may be out of date. So both are
 // tried, and there's no answer if they lead to different files.
-fn resolve_script(path: Str, folder: Str, environment: Str) -> File? {
-  if path.starts_with("/") { return files.resolve(path) }
-  from_current = files.resolve("{folder}/cwd/{path}")
-  start = variable(environment, "PWD") else return from_current
-  from_start = files.resolve("{start}/{path}") catch io.Error { reason: :denied, .. } { none }
+fn Sample.resolve_script(self, path: Str, environment: Str) -> File? {
+  from_current = resolve_from(@folder, path)
+  if path.starts_with("/") { return from_current }
+  start = variable(environment, "PWD")
+  from_start = resolve_from(start, path) catch io.Error { reason: :denied, .. } { none }
   match (from_current, from_start) {
     (some(one), some(other)) if one.id != other.id => none
     else => from_current else from_start
@@ -187,7 +200,7 @@ pub fn Sample.may_save_at(self, number: Int) -> Bool {
 }
 
 fn read_sample(id: ProcessId, name: Str, folder: Str) -> Sample {
-  var sample = Sample { id }
+  var sample = Sample { id, folder: current_folder(folder) }
 
   // The sooner after an exec that these are read, the less is in doubt.
   sample.read_open_files_and_children(folder)
@@ -198,7 +211,7 @@ fn read_sample(id: ProcessId, name: Str, folder: Str) -> Sample {
   sample.arguments = parse_arguments(read_text("{folder}/cmdline"))
   sample.program = files.resolve("{folder}/exe")
   if scripts.find(name, sample.arguments) is some(path) {
-    sample.script = resolve_script(path, folder, environment)
+    sample.script = sample.resolve_script(path, environment)
   }
 
   for mapping in parse_maps(read_text("{folder}/maps")) {

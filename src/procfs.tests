@@ -110,6 +110,7 @@ test "a descriptor that an exec would close is noticed" {
 
 test "a descriptor that turns to another file and back doesn't mix the two" {
   add_process()
+  Disk.real_path.answer_next(:failed(:missing))  // The current folder is looked up first.
   Disk.real_path.answer_next(:ok("/bin/tool"))
   expect sample(7)?.open == []
 }

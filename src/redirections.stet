@@ -47,10 +47,10 @@ fn parse(text: Str) -> Set<(Text, Text)> {
 }
 
 // Relative paths start from `folder`. Variables aren't expanded.
-pub fn written_in(text: Str, folder: Str) -> List<Redirection> {
+pub fn written_in(text: Str, folder: Text?) -> List<Redirection> {
   var found = List<Redirection>(), ids = Map<Text, FileId?>()
   for (program, path) in parse(text) {
-    whole = if path.starts_with("/") { path } else { "{folder}/{path}" }
+    whole = files.path_from(folder, path) else continue
 
     // The word may not be a path at all, so no error in looking it up should stop the audit.
     if not ids.has(path) {
@@ -68,8 +68,7 @@ const max_script_bytes = 100_000
 
 // Reads a shell's script, or else the line that's among its arguments.
 pub fn written_for(shell: Sample) -> List<Redirection> {
-  folder = "/proc/{shell.id.pid}/cwd"
-  script = shell.script else return written_in(shell.arguments.join("\n"), folder)
+  script = shell.script else return written_in(shell.arguments.join("\n"), shell.folder)
   contents = io.read(files.anywhere(script.path), max_bytes: max_script_bytes) catch io.Error {
     reason: :missing | :denied | :too_large | :changed,
     ..,
@@ -77,5 +76,5 @@ pub fn written_for(shell: Sample) -> List<Redirection> {
     return []
   }
 
-  written_in(system.decode_file_name(contents), folder)
+  written_in(system.decode_file_name(contents), shell.folder)
 }

@@ -1,4 +1,3 @@
-import file_details
 import system { FakeDisk }
 import ./procfs { ProcessId }
 
@@ -22,14 +21,12 @@ test "another command's redirection isn't the program's" {
 }
 
 test "a shell's redirections come from its script or its line, and start from its folder" {
-  io.make_folders("/proc/7")
   Fs.files["/work/in"] = []
   Fs.files["/run.sh"] = copy "tool < in > missing".bytes
-  file_details.make_symlink("/work", "/proc/7/cwd")
   id = ProcessId { pid: 7, started: 0 }
   shell = each(
-    Sample { id, arguments: ["sh", "-c", "tool < in"] },
-    Sample { id, arguments: ["sh", "/run.sh"], script: files.resolve("/run.sh") },
+    Sample { id, folder: "/work", arguments: ["sh", "-c", "tool < in"] },
+    Sample { id, folder: "/work", arguments: ["sh", "/run.sh"], script: files.resolve("/run.sh") },
   )
 
   file = files.identify("/work/in") else panic("no input")

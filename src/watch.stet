@@ -22,14 +22,16 @@ fn pause(time: Duration) {
 type Watch {
   tracker: Tracker,
   resting: Map<Int, Rest> = Map(),  // By pid, the processes that were asleep for their last sample.
-  shells_read: Set<List<Text>> = Set(),  // By their arguments, which a subshell shares.
+  shells_read: Set<(List<Text>, Text?)> = Set(),  // By arguments and folder.
   rounds: Int = 0,
   had_leftovers: Bool = false,
 }
 
 fn Watch.read_harness_shell(edit self, sample: Sample) {
-  if not scripts.is_shell(sample.arguments) or @shells_read.has(sample.arguments) { return }
-  @shells_read.add(sample.arguments)
+  if not scripts.is_shell(sample.arguments) { return }
+  shell = (sample.arguments, sample.folder)
+  if @shells_read.has(shell) { return }
+  @shells_read.add(shell)
   @tracker.note_written(redirections.written_for(sample))
 }
 
