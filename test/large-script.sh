@@ -11,3 +11,10 @@ expect_seen_after() {
 }
 
 expect_seen_after "$(seq 3000 | sed 's|.*|<li>item& is number&</li>|' | tr -d '\n')"
+
+# Each of these is near the size limit, as one line and as many.
+for piece in 'a& <b&' 'a&>b&;' 'a& <owners' '"a&<b&"'; do
+  for gap in ' ' '\n'; do
+    expect_seen_after "$(seq 6500 | sed "s|.*|$piece|" | tr '\n' "$gap")"
+  done
+done
