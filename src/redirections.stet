@@ -21,10 +21,12 @@ fn split_line(line: Str) -> List<Text>? {
   shlex.split(spaced, skip_comments: true)
 }
 
-// Pairs each redirected path with each other word of its command. Any of those may be the program,
-// since it can follow one such as `env` or `timeout`.
-fn parse(text: Str) -> Set<(Text, Text)> {
-  var found = Set<(Text, Text)>()
+// A command's redirected paths, and its other words. Any of those may be the program, since it can
+// follow one such as `env` or `timeout`.
+data Words { names: List<Text>, paths: List<Text> }
+
+fn parse(text: Str) -> List<Words> {
+  var found = List<Words>()
   for line in text.replace("\\\n", " ").lines() {
     if not arrows.any(arrow => line.contains(arrow)) { continue }
     words = split_line(line) else continue
@@ -39,28 +41,32 @@ fn parse(text: Str) -> Set<(Text, Text)> {
         }
       }
 
-      for path in paths { found.extend(names.map(name => (name, path))) }
+      found.push(Words { names, paths })
     }
   }
 
   found
 }
 
+fn look_up(folder: Text?, path: Str) -> FileId? {
+  whole = try files.path_from(folder, path)
+
+  // The word may not be a path at all, so no error in looking it up should stop the audit.
+  files.identify(whole) catch _ { none }
+}
+
 // Relative paths start from `folder`. Variables aren't expanded.
 pub fn written_in(text: Str, folder: Text?) -> List<Redirection> {
-  var found = List<Redirection>(), ids = Map<Text, FileId?>()
-  for (program, path) in parse(text) {
-    whole = files.path_from(folder, path) else continue
-
-    // The word may not be a path at all, so no error in looking it up should stop the audit.
-    if not ids.has(path) {
-      ids[path] = files.identify(whole) catch _ { none }
+  var found = Set<Redirection>(), ids = Map<Text, FileId?>()
+  for words in parse(text) {
+    // Only real files are paired with names, since a line of HTML seems to redirect thousands.
+    for path in Set.of(words.paths) {
+      file = ids.get_or_insert_by(path, () => look_up(folder, path)) else continue
+      found.extend(words.names.map(program => Redirection { program, file }))
     }
-
-    if ids[path] is some(file) { found.push(Redirection { program, file }) }
   }
 
-  found
+  found.keys()
 }
 
 // No samples are taken while a script is read, so a longer one is passed over.

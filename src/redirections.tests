@@ -4,7 +4,7 @@ import ./procfs { ProcessId }
 with Fs, Disk, FileInfo, FileControl = FakeDisk.new()
 
 fn paths_for_tool(text: Str) -> List<Text> {
-  parse(text).keys().filter(((name, _)) => name == "tool").map(((_, path)) => path)
+  parse(text).filter(words => words.names.has("tool")).flat_map(words => words.paths)
 }
 
 test paths_for_tool {
