@@ -11,12 +11,19 @@ pub data Descriptor { number: Int, file: File }
 
 pub fn Descriptor.is_stream(self) -> Bool { @number <= 2 }
 
+// Tells one run of a script from another. A fork keeps it, and an exec doesn't.
+pub data ScriptRun { written_path: Text, stack_start: Text }
+
+// What an earlier sample of a process, or of its parent, took its script to be.
+pub data KnownScript { run: ScriptRun, file: File? }
+
 pub data Sample {
   id: ProcessId,
   arguments: List<Text> = [],
   folder: Text? = none,  // Its current folder.
   program: File? = none,
-  script: File? = none,     // What the program is interpreting.
+  script: File? = none,  // What the program is interpreting.
+  script_run: ScriptRun? = none,
   loaded: List<File> = [],  // Mapped as code.
   mapped: List<File> = [],  // Mapped in any other way.
   open: List<Descriptor> = [],
@@ -143,11 +150,21 @@ fn resolve_from(folder: Text?, path: Str) -> File? {
   files.resolve(try files.path_from(folder, path))
 }
 
-// A script may have changed folders since it was started, and PWD may be out of date. So both are
-// tried, and there's no answer if they lead to different files.
-fn Sample.resolve_script(self, path: Str, environment: Str) -> File? {
+// A script may have changed folders since it was started, and PWD may be out of date.
+fn Sample.resolve_script(self, run: ScriptRun, environment: Str, known: KnownScript?) -> File? {
+  path = run.written_path
+  if path.starts_with("/") { return resolve_from(@folder, path) }
+
+  // A shell keeps its script open.
+  held = @open.first_where(each => {
+    @may_save_at(each.number) and scripts.file_name(each.file.path) == scripts.file_name(path)
+  })
+
+  if held is some(script) { return script.file }
+  if known is some(earlier) and earlier.run == run { return earlier.file }
+
+  // Both folders are tried, and there's no answer if they lead to different files.
   from_current = resolve_from(@folder, path)
-  if path.starts_with("/") { return from_current }
   start = variable(environment, "PWD")
   from_start = resolve_from(start, path) catch io.Error { reason: :denied, .. } { none }
   match (from_current, from_start) {
@@ -199,7 +216,8 @@ pub fn Sample.may_save_at(self, number: Int) -> Bool {
   number >= first_saved_number and scripts.is_shell(@arguments)
 }
 
-fn read_sample(id: ProcessId, name: Str, folder: Str) -> Sample {
+fn read_sample(id: ProcessId, status: Status, folder: Str, known: KnownScript?) -> Sample {
+  // The folder comes first. If a shell then hasn't opened its script, it hadn't moved either.
   var sample = Sample { id, folder: current_folder(folder) }
 
   // The sooner after an exec that these are read, the less is in doubt.
@@ -210,8 +228,10 @@ fn read_sample(id: ProcessId, name: Str, folder: Str) -> Sample {
   )
   sample.arguments = parse_arguments(read_text("{folder}/cmdline"))
   sample.program = files.resolve("{folder}/exe")
-  if scripts.find(name, sample.arguments) is some(path) {
-    sample.script = sample.resolve_script(path, environment)
+  if scripts.find(status.name, sample.arguments) is some(path) {
+    run = ScriptRun { written_path: path, stack_start: status.stack_start }
+    sample.script = sample.resolve_script(run, environment, known)
+    sample.script_run = run
   }
 
   for mapping in parse_maps(read_text("{folder}/maps")) {
@@ -224,10 +244,10 @@ fn read_sample(id: ProcessId, name: Str, folder: Str) -> Sample {
 
 // Returns none if the process ended or changed programs meanwhile, since a sample that mixed two
 // programs could put the harness's files under the software's name.
-pub fn sample(pid: Int, earlier_rest: Rest? = none) -> Sample? {
+pub fn sample(pid: Int, earlier_rest: Rest? = none, known: KnownScript? = none) -> Sample? {
   id = ProcessId { pid, started: (try read_status("/proc/{pid}")).started }
   (folder, before) = try live_thread(pid)
-  var found = read_sample(id, before.name, folder) catch e {
+  var found = read_sample(id, before, folder, known) catch e {
     if read_status(folder) != before { return none }
     if e.reason is not :denied { fail e }
     Sample { id, arguments: [before.name], children: read_children(pid), is_hidden: true }

@@ -2,7 +2,7 @@
 import error
 import tasks
 import ./launch { Job, Launcher }
-import ./procfs { ProcessId, Rest, Sample }
+import ./procfs { KnownScript, ProcessId, Rest, Sample }
 import ./redirections
 import ./report { Ending, Run }
 import ./scope { Scope }
@@ -23,6 +23,7 @@ type Watch {
   tracker: Tracker,
   resting: Map<Int, Rest> = Map(),  // By pid, the processes that were asleep for their last sample.
   shells_read: Set<(List<Text>, Text?)> = Set(),  // By arguments and folder.
+  known_scripts: Map<Int, KnownScript> = Map(),  // By pid.
   rounds: Int = 0,
   had_leftovers: Bool = false,
 }
@@ -35,6 +36,12 @@ fn Watch.read_harness_shell(edit self, sample: Sample) {
   @tracker.note_written(redirections.written_for(sample))
 }
 
+fn Watch.known_script(self, origin: Origin, pid: Int) -> KnownScript? {
+  if @known_scripts.get(pid) is some(own) { return own }
+  :child_of(parent) = origin else return none
+  @known_scripts.get(parent.pid)
+}
+
 // Samples a process, and returns it with its children. Most of a tree is waiting at any moment,
 // and to skip those leaves time to catch the brief ones.
 fn Watch.visit(edit self, scope: Scope, origin: Origin, pid: Int) -> (ProcessId, List<Int>)? {
@@ -43,7 +50,7 @@ fn Watch.visit(edit self, scope: Scope, origin: Origin, pid: Int) -> (ProcessId,
     last procfs.sample returned some(taken) and identical(taken, given)
   }
 
-  claim after procfs.sample(_, _) returned some(_) { Tracker.observe called }
+  claim after procfs.sample(_, _, _) returned some(_) { Tracker.observe called }
 
   // These are listed first, or a process could wake, change sides and start one under its old role.
   children: List<Int> = if @resting.has(pid) { procfs.read_children(pid) } else { [] }
@@ -51,7 +58,11 @@ fn Watch.visit(edit self, scope: Scope, origin: Origin, pid: Int) -> (ProcessId,
   if rest is some(now) and @resting.get(pid) == now { return (now.id, children) }
 
   _ = @resting.swap_remove(pid)
-  sample = try procfs.sample(pid, rest)
+  sample = try procfs.sample(pid, rest, @known_script(origin, pid))
+  if sample.script_run is some(run) {
+    @known_scripts[pid] = KnownScript { run, file: sample.script }
+  }
+
   if @tracker.observe(scope, origin, sample) is :harness { @read_harness_shell(sample) }
   if rest is some(now) and sample.is_steady { @resting[pid] = now }
   (sample.id, sample.children)
@@ -71,6 +82,7 @@ fn Watch.sample_trees(edit self, scope: Scope, take roots: List<(Origin, Int)>) 
     if not seen.has(id) and not procfs.exists(id) {
       @tracker.forget(id)
       _ = @resting.swap_remove(id.pid)
+      _ = @known_scripts.swap_remove(id.pid)
     }
   }
 
