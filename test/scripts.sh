@@ -27,3 +27,7 @@ for home in build tests; do
     done
   done
 done
+
+# An interpreter's options don't hide its script.
+run_audit 'build/tool pause; sh -o errexit build/job'
+expect_no_pass helper
