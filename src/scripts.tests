@@ -18,3 +18,25 @@ test "a script that's only mentioned isn't running" {
   expect find_in("python3", "python3 -m pytest bin/tool") is none
   expect find_in("pytest", "/usr/bin/python3 /usr/bin/pytest bin/tool") == "/usr/bin/pytest"
 }
+
+// From each interpreter's manual: options that still run the script, and ones that don't.
+table Manual | running: Str                                        | not_running: Str {
+  bash       | "-x,+e,-o pipefail,-euo pipefail,-oe pipefail,-O extglob,-l,--norc,--posix" | "-n,-ec,-s,-o noexec,--version"
+  python3    | "-u,-P,-W error,-Werror,-BX dev,-OO"                | "-c,-m,-Bm,-mpdb,-V,-"
+  perl       | "-w,-T,-Ilib,-I lib,-wIlib,-Mblib,-CS,-d:NYTProf"   | "-c,-e,-wc,-v"
+  ruby       | "-w,-Ilib,-I lib,-rjson,-r json,-W0,--disable-gems" | "-c,-e,-wc"
+  node       | "--no-warnings,--expose-gc,--max-old-space-size=64,-r hook,--import=hook" | "-c,--check,-e,--eval=1"
+}
+
+test "the operand is the script just if every option before it still runs it" {
+  manual = each(Manual.all)
+  running = manual.running.split(',').list()
+  options = running + manual.not_running.split(',').list()
+  for first in options {
+    for second in options {
+      line = "{manual.name} {first} {second} tool -c other"
+      expected: Text? = if running.has(first) and running.has(second) { "tool" } else { none }
+      expect (line, find_in(manual.name, line)) == (line, expected)
+    }
+  }
+}
