@@ -67,7 +67,7 @@ no pass either, unless the file is the software's own, or has a declared owner o
 |-|-|
 | A file or a child that the software has when it's first seen, since the harness may have left it | Name it with `--harness` if it's the harness's. Otherwise give the software a command of its own with no shell syntax, as in `'build/tool input.txt'`. Then no harness comes between. |
 | A process whose parent ended before it was seen | If it's the harness's, name its program with `--harness`. Otherwise declare the package. |
-| What the software loads or opens while the harness has set `LD_PRELOAD` or `LD_AUDIT` | Run the software without them. |
+| What the software loads or opens while the harness has set `LD_PRELOAD` or `LD_AUDIT`, or has its interpreter load a module, as by `perl -M` or `node -r` | Run the software without them. |
 | What a test program uses after it loads the software as a library | Name the test program with `--software`, so that all of that counts. Do the same for one that imports the software as a module. |
 
 Each declared package is in one of three sections. It's "Declared and observed" if the software surely

@@ -89,6 +89,12 @@ fn variable(environment: Str, name: Str) -> Text? {
   none
 }
 
+fn preloads_library(environment: Str) -> Bool {
+  ["LD_PRELOAD", "LD_AUDIT"].any(
+    key => variable(environment, key) is some(value) and not value.is_blank()
+  )
+}
+
 fn read_text(path: Str) -> Text { system.decode_file_name(io.read(files.anywhere(path))) }
 
 fn list_names(folder: Str) -> List<Text> { io.list_names(files.anywhere(folder)) }
@@ -223,10 +229,8 @@ fn read_sample(id: ProcessId, status: Status, folder: Str, known: KnownScript?) 
   // The sooner after an exec that these are read, the less is in doubt.
   sample.read_open_files_and_children(folder)
   environment = read_text("{folder}/environ")
-  sample.has_preload = ["LD_PRELOAD", "LD_AUDIT"].any(
-    key => variable(environment, key) is some(value) and not value.is_blank()
-  )
   sample.arguments = parse_arguments(read_text("{folder}/cmdline"))
+  sample.has_preload = preloads_library(environment) or scripts.preloads_module(sample.arguments)
   sample.program = files.resolve("{folder}/exe")
   if scripts.find(status.name, sample.arguments) is some(path) {
     run = ScriptRun { written_path: path, stack_start: status.stack_start }

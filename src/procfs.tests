@@ -102,6 +102,18 @@ test "a preloaded library is noticed" {
   expect sample(7)?.has_preload == true
 }
 
+test "a module that's loaded before the script counts as a preload" {
+  add_process()
+  (line, expected) = each(
+    ("perl -wMDevel::Cover /bin/tool", true),
+    ("node --require hook /bin/tool", true),
+    ("perl -IModules /bin/tool -M", false),
+  )
+
+  put("/proc/7/task/7/cmdline", line.replace(" ", "\0"))
+  expect sample(7)?.has_preload == expected
+}
+
 test "a descriptor that an exec would close is noticed" {
   add_process()
   put("/proc/7/task/7/fdinfo/3", "pos:\t0\nflags:\t02100000\nmnt_id:\t25\n")

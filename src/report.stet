@@ -116,7 +116,7 @@ table remedy(doubt: Doubt) -> Str {
   :early_child    => "give the software a command of its own, with no shell syntax"
   :orphan         => "name its program with --harness if it's the harness's, or else declare the package"
   :shared_process => "name the test program with --software, so that all it uses counts"
-  :preloaded      => "run the software without LD_PRELOAD and LD_AUDIT"
+  :preloaded      => "run the software without LD_PRELOAD, LD_AUDIT and options that load a module"
 }
 
 fn witness_lines(witness: Evidence) -> List<Text> {

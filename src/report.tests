@@ -62,7 +62,7 @@ test "a report with every section" {
         process: 7 tool 'a b'
         command: make check
         unsure:  the harness preloaded a library, which may be what uses it
-        settle:  run the software without LD_PRELOAD and LD_AUDIT
+        settle:  run the software without LD_PRELOAD, LD_AUDIT and options that load a module
 
     Declared and observed:
       libc

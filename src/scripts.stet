@@ -4,31 +4,60 @@
 // The kernel cuts a process's name to this many bytes.
 const max_name_bytes = 15
 
-const shells: List<Text> = ["sh", "dash", "bash", "ash", "ksh", "zsh"]
-
-// Each interpreter has the one-letter options that take no value and still run the script.
-table plain_options(interpreter: Str) -> Str? {
-  "sh"               => "aefuvx"
-  "python" or "pypy" => "bBdEIOqsSu"
-  "perl"             => "tTwW"
-  "ruby"             => "w"
-  "node" or "nodejs" or "lua" or "luajit" or "php" or "tclsh" => ""
+table family_of(name: Str) -> Str? {
+  "sh" or "dash" or "bash" or "ash" or "ksh" or "zsh" => "sh"
+  "python" or "pypy" => "python"
+  "node" or "nodejs" => "node"
+  "perl" or "ruby" or "lua" or "luajit" or "php" or "tclsh" => name
   else               => none
+}
+
+// Where an option's value is.
+type Value =
+  | absent
+  | attached  // It's the rest of the word.
+  | separate  // It's the next word.
+  | either
+
+// The options with which an interpreter still runs its script.
+table value_of(interpreter: Str, option: Str) -> Value? {
+  "sh"     | "-a" or "-e" or "-f" or "-h" or "-l" or "-m" or "-p" => :absent
+  "sh"     | "-u" or "-v" or "-x" or "-B" or "-C" or "-E" or "-T" => :absent
+  "sh"     | "--login" or "--noprofile" or "--norc" or "--posix" => :absent
+  "sh"     | "-o" or "-O"                             => :separate
+  "python" | "-b" or "-d" or "-q" or "-s" or "-u" or "-v" => :absent
+  "python" | "-B" or "-E" or "-I" or "-O" or "-P" or "-S" => :absent
+  "python" | "-W" or "-X"                             => :either
+  "perl"   | "-t" or "-T" or "-w" or "-W" or "-X"     => :absent
+  "perl"   | "-C" or "-d" or "-m" or "-M"             => :attached
+  "perl"   | "-I"                                     => :either
+  "ruby"   | "-w" or "--disable-gems"                 => :absent
+  "ruby"   | "-W"                                     => :attached
+  "ruby"   | "-E" or "-I" or "-r"                     => :either
+  "node"   | "--enable-source-maps" or "--expose-gc"  => :absent
+  "node"   | "--no-deprecation" or "--no-warnings" or "--trace-warnings" => :absent
+  "node"   | "--max-old-space-size" or "--stack-size" => :attached
+  "node"   | "-r" or "--import" or "--require"        => :either
+  _        | _                                        => none
+}
+
+// These load a module before the script, as a coverage tool does.
+table loads_module(interpreter: Str, option: Str) -> Bool {
+  "perl"           | "-d" or "-m" or "-M"              => true
+  "ruby" or "node" | "-r" or "--import" or "--require" => true
+  _                | _                                 => false
 }
 
 const version_chars = ascii_set("0123456789.")
 
 pub fn file_name(path: Str) -> Str { path.cut_last('/').1 else path }
 
-// Returns the program's name without its version. Every shell is "sh".
-fn family(program: Str) -> Str {
-  name = file_name(program).trim_chars(version_chars)
-  if shells.has(name) { "sh" } else { name }
+// Returns none unless the program is an interpreter. Its name may end with a version.
+fn family(arguments: [Text]) -> Str? {
+  family_of(file_name(try arguments.first()).trim_chars(version_chars))
 }
 
-pub fn is_shell(arguments: [Text]) -> Bool {
-  arguments is [program, ..] and family(program) == "sh"
-}
+pub fn is_shell(arguments: [Text]) -> Bool { family(arguments) == "sh" }
 
 fn is_named_after(name: Str, path: Str) -> Bool {
   file_name(path).bytes.first_items(max_name_bytes) == name.bytes
@@ -42,20 +71,45 @@ fn started_by_kernel(name: Str, arguments: [Text]) -> Text? {
   try arguments[1..].first_items(2).first_where(path => is_named_after(name, path))
 }
 
-// Gives up at any other option, since with `sh -n` or `python -m` the operand isn't what runs.
-fn given_to_interpreter(arguments: [Text]) -> Text? {
-  [interpreter, ..] = arguments else return none
-  allowed = try plain_options(family(interpreter))
-  for argument in arguments[1..] {
-    if argument == "--" { continue }
-    letters = argument.strip_prefix("-") else return argument
-    if letters.is_empty() or not letters.bytes.all(letter => allowed.bytes.has(letter)) { break }
+// Splits a word such as -eo or --require=x into options, and says whether more follows each.
+fn options_in(word: Str) -> List<(Text, Bool)> {
+  if word.starts_with("--") { return [(word.cut('=').0, word.has('='))] }
+  List.filled_by(word.size - 1, at => ("-{Char(word[at + 1])}", at + 2 < word.size))
+}
+
+data Invocation { script: Text, loads_module: Bool }
+
+// Gives up at an unknown option, since with `sh -n` or `python -m` the operand isn't what runs.
+fn given_to_interpreter(arguments: [Text]) -> Invocation? {
+  interpreter = try family(arguments)
+  var values_due = 0, has_module = false
+  for word in arguments[1..] {
+    if values_due > 0 {
+      if word == "noexec" { return none }  // `sh -o noexec` is `sh -n`.
+      values_due -= 1
+      continue
+    }
+
+    if word == "-" { return none }
+    if word == "--" { continue }
+    is_option = word.starts_with("-") or (interpreter == "sh" and word.starts_with("+"))
+    if not is_option { return Invocation { script: word, loads_module: has_module } }
+    for (option, has_more) in options_in(word) {
+      value = try value_of(interpreter, option)
+      if loads_module(interpreter, option) { has_module = true }
+      if value is :attached or (value is :either and has_more) { break }
+      if value is not :absent { values_due += 1 }
+    }
   }
 
   none
 }
 
+pub fn preloads_module(arguments: [Text]) -> Bool {
+  given_to_interpreter(arguments)?.loads_module == true
+}
+
 // Returns the script's path, as it's written in the arguments of the process with this name.
 pub fn find(name: Str, arguments: [Text]) -> Text? {
-  started_by_kernel(name, arguments) else given_to_interpreter(arguments)
+  started_by_kernel(name, arguments) else given_to_interpreter(arguments)?.script
 }
