@@ -54,3 +54,7 @@ for _ in $(seq 20); do
   audit 0 'build/busy < usr/share/words'
   expect_section 'Seen only in the harness' words
 done
+
+# The line may name the software by a link.
+ln -s quiet build/alias
+audit 0 'build/alias < usr/share/words | cat'
