@@ -58,3 +58,9 @@ done
 # The line may name the software by a link.
 ln -s quiet build/alias
 audit 0 'build/alias < usr/share/words | cat'
+ln -s build/alias far-alias
+ln -s build/tool tool-alias
+for software in ./far-alias 'sh far-alias' 'env PATH=".:$PATH" far-alias' './tool-alias pause'; do
+  audit 0 "$software < usr/share/words | cat"
+  expect_section 'Seen only in the harness' words
+done
