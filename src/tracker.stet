@@ -375,7 +375,7 @@ fn next_held_files(role: Role, sample: Sample) -> Set<FileId> {
 
 // The name by which a shell line would start what this process is running.
 fn started_as(sample: Sample) -> Text? {
-  if sample.script is some(script) { return scripts.file_name(script.path) }
+  if sample.script_run is some(run) { return scripts.file_name(run.written_path) }
   scripts.file_name(try sample.arguments.first())
 }
 

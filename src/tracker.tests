@@ -216,7 +216,9 @@ test "a stream is unsure on arrival, unless the harness that started the softwar
 
 test "a stream is the harness's if one of its lines redirects that file to that program" {
   (program, name) = (each("tool", "sort"), each(Name.words, Name.library))
-  arriving = each(running(1, :tool), Sample { ..running(1, :shell), script: file_of(:tool) })
+  script_run = procfs.ScriptRun { written_path: "./tool", stack_start: "1" }
+  script = Sample { ..running(1, :shell), script: file_of(:tool), script_run }
+  arriving = each(running(1, :tool), script)
   var tracker = Tracker.new("make check")
   tracker.note_written([Redirection { program, file: file_of(name).id }])
   _ = tracker.observe(test_scope(), :shell, arriving.holding(0, :words))
