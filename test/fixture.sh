@@ -40,6 +40,14 @@ write_script() {
   chmod +x "$path"
 }
 
+wait_for() {
+  for _ in $(seq 300); do
+    if [ -e "$1" ]; then return; fi
+    sleep 0.1
+  done
+  die "the file $1 never appeared"
+}
+
 # Audits the software in build/, sets $code, and saves what's printed in out and err.
 run_audit() {
   code=0
