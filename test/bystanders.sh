@@ -15,3 +15,16 @@ mkfifo pipe
 audit_after '(cat > out; touch copied) < pipe &' pipe
 wait_for copied
 expect_line "^The software wasn't seen"
+
+# Wherever such a process is, it's neither blamed nor stopped.
+write_script server 'exec 3< usr/share/words' \
+  'for _ in $(seq 300); do [ -e finish ] || sleep 0.1; done' 'touch survived'
+for start in './server &' 'setsid ./server &' '(sleep 0.1; ./server &) &' \
+  'setsid sh -c "sleep 0.1; (./server &); exec timeout 30 cat pipe" &'; do
+  audit_after "$start" out
+  if grep -qE 'words|left processes' out; then die "$start: it was taken for the command's"; fi
+  touch finish
+  wait_for survived
+  : <> pipe  # This ends the last case's cat.
+  rm finish survived
+done
