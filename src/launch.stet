@@ -5,7 +5,10 @@ import io
 import net
 import shlex
 import system
+import tasks
+import unix
 import ./files
+import ./procfs { Membership, ProcessId }
 import ./report { Ending }
 import ./scope { Scope }
 import ./tracker { Origin }
@@ -13,16 +16,29 @@ import ./tracker { Origin }
 // How long a process has to exit by itself once it's told to.
 const grace = 2s
 
-pub type Launcher { output: net.ConnId }
+// A killed process that's still there after this long is out of our reach, as another user's is.
+const kill_limit = 5s
+
+pub type Launcher {
+  output: net.ConnId,
+  // This process, and the children that it was left by a shell which became it.
+  bystanders: List<ProcessId>,
+}
 
 pub fn Launcher.new() -> Launcher {
   // Without this, a daemon would leave our tree of processes, and be neither seen nor stopped.
   if Exec.adopt_orphans() is :failed(cause) { fail error.other("can't adopt orphans: {cause}") }
   :ok(output) = Exec.standard_stream(:error) else fail error.other("can't use standard error")
-  Launcher { output }
+  bystanders = ([Process.pid()] + adopted()).filter_map(pid => procfs.membership(pid)?.id)
+  Launcher { output, bystanders }
 }
 
-pub type Job { child: exec.Child, pub readonly pid: Int, pub readonly origin: Origin }
+pub type Job {
+  child: exec.Child,
+  bystanders: List<ProcessId>,
+  pub readonly pid: Int,
+  pub readonly origin: Origin,
+}
 
 const unquoted_syntax = ascii_set("$`\\|&;<>()\{}*?[]~#!\n")
 const double_quoted_syntax = ascii_set("$`\\")
@@ -87,12 +103,12 @@ pub fn Launcher.start(self, line: Str, scope: Scope) -> Job {
   // If this doesn't start, the shell will either run it or say why it can't.
   if direct_command(line, scope) is some(command) {
     if take exec.start(command, options) is :started(child) {
-      return Job { pid: Exec.pid(child), child, origin: :direct }
+      return Job { pid: Exec.pid(child), child, bystanders: @bystanders, origin: :direct }
     }
   }
 
   match exec.start(shell_command(line), options) {
-    :started(child) => Job { pid: Exec.pid(child), child, origin: :shell }
+    :started(child) => Job { pid: Exec.pid(child), child, bystanders: @bystanders, origin: :shell }
     :not_runnable => fail error.other("can't run /bin/sh")
     :failed(cause) => fail error.other("can't run {line}: {cause}")
   }
@@ -108,12 +124,21 @@ pub fn Job.poll(self) -> Ending? {
   }
 }
 
-// Returns the running processes that have lost their parents.
-pub fn orphans() -> List<Int> {
+fn adopted() -> List<Int> {
   match Exec.adopted() {
     :ok(pids) => pids
     :failed(cause) => fail error.other("can't list orphans: {cause}")
   }
+}
+
+// Returns the command's running processes that have lost their parents. A command has a session of
+// its own, so none of them can be in a bystander's.
+pub fn Job.orphans(self) -> List<Membership> {
+  found = adopted().filter_map(pid => procfs.membership(pid))
+  if found.is_empty() { return [] }
+  others = @bystanders.filter_map(id => procfs.membership(id.pid))
+  sessions = others.filter(other => @bystanders.has(other.id)).map(other => other.session)
+  found.filter(each => not @bystanders.has(each.id) and not sessions.has(each.session))
 }
 
 // Reaps the orphans that have exited, since a test may wait for a pid to vanish. Returns whether
@@ -128,12 +153,29 @@ pub fn reap_orphans() -> Bool {
   not pids.is_empty()
 }
 
+// Signals each orphan once, and those that it leaves in turn. Returns whether all ended in time.
+fn Job.end_by(self, signal: unix.SignalKind, limit: Duration) -> Bool {
+  deadline = Clock.monotonic() + limit
+  var signaled = Set<ProcessId>()
+  loop {
+    orphans = @orphans()
+
+    // One that has just exited may have left children that weren't listed.
+    if not reap_orphans() and orphans.is_empty() { return true }
+    for orphan in orphans {
+      if signaled.has(orphan.id) { continue }
+      signaled.add(orphan.id)
+      _ = Exec.signal_adopted(orphan.id.pid, signal)  // If this fails, it's still there next time.
+    }
+
+    if Clock.monotonic() >= deadline or tasks.sleep(5ms) is not :woke { return false }
+  }
+}
+
 // Ends the command if it's still running, and all that it started.
 pub fn Job.stop(self) {
   _ = exec.stop(@child, :term, grace)
-  exec.stop_adopted(:term, grace) catch cause {
-    fail error.other("can't stop the processes that a command left running: {cause}")
+  if not @end_by(:term, grace) and not @end_by(:kill, kill_limit) {
+    fail error.other("can't stop the processes that a command left running")
   }
-
-  _ = reap_orphans()
 }

@@ -264,6 +264,22 @@ pub fn sample(pid: Int, earlier_rest: Rest? = none, known: KnownScript? = none) 
 
 pub fn exists(id: ProcessId) -> Bool { read_status("/proc/{id.pid}")?.started == id.started }
 
+pub data Membership { id: ProcessId, session: Int }
+
+// Returns none if the process is gone.
+pub fn membership(pid: Int) -> Membership? {
+  folder = "/proc/{pid}"
+  line = try unless_gone(folder, () => read_text("{folder}/stat"))
+  parse_membership(pid, line) else fail io.error(files.anywhere("{folder}/stat"), :unsupported)
+}
+
+fn parse_membership(pid: Int, line: Str) -> Membership? {
+  [_state, _parent, _group, session, ..] =
+    (try line.cut_last(')').1).words().list() else return none
+  id = ProcessId { pid, started: (try parse_status(line)).started }
+  Membership { id, session: try session.to_int() }
+}
+
 // The scheduler's counts for each thread of a sleeping process. While they stay the same it hasn't
 // run, so another sample would show nothing new.
 pub data Rest { id: ProcessId, counts: List<Text> }

@@ -89,15 +89,17 @@ fn Watch.sample_trees(edit self, scope: Scope, take roots: List<(Origin, Int)>) 
   @rounds += 1
 }
 
-fn orphan_roots() -> List<(Origin, Int)> { launch.orphans().map(pid => (Origin.orphan, pid)) }
+fn orphan_roots(job: Job) -> List<(Origin, Int)> {
+  job.orphans().map(orphan => (Origin.orphan, orphan.id.pid))
+}
 
 fn Watch.follow(edit self, job: Job, scope: Scope, timing: Timing) -> Ending {
   deadline = Clock.monotonic() + (timing.timeout else forever)
   loop {
-    @sample_trees(scope, orphan_roots() + [(job.origin, job.pid)])
+    @sample_trees(scope, orphan_roots(job) + [(job.origin, job.pid)])
     _ = launch.reap_orphans()
     if job.poll() is some(ending) {
-      @follow_leftovers(scope, timing.interval)
+      @follow_leftovers(job, scope, timing.interval)
       return ending
     }
 
@@ -107,10 +109,10 @@ fn Watch.follow(edit self, job: Job, scope: Scope, timing: Timing) -> Ending {
   }
 }
 
-fn Watch.follow_leftovers(edit self, scope: Scope, interval: Duration) {
+fn Watch.follow_leftovers(edit self, job: Job, scope: Scope, interval: Duration) {
   deadline = Clock.monotonic() + linger
   while Clock.monotonic() < deadline {
-    roots = orphan_roots()
+    roots = orphan_roots(job)
 
     // One that has just exited may have left children that weren't listed.
     if not launch.reap_orphans() and roots.is_empty() { return }
@@ -118,7 +120,7 @@ fn Watch.follow_leftovers(edit self, scope: Scope, interval: Duration) {
     pause(min(interval, linger))
   }
 
-  @had_leftovers = not launch.orphans().is_empty()
+  @had_leftovers = not job.orphans().is_empty()
 }
 
 pub fn run(
