@@ -1,0 +1,27 @@
+#!/bin/sh
+# A process that's stopped gets one SIGTERM, and time to clean up.
+set -eu
+. "$(dirname "$0")/fixture.sh"
+
+write_script build/tidy 'trap "echo told >> log" TERM' 'sleep 20 &' ': > ready' wait \
+  'sleep 0.3' 'echo cleaned >> log'
+
+expect_cleaned() {
+  touch log
+  [ "$(xargs < log)" = 'told cleaned' ] || die "$1: its log says '$(xargs < log)'"
+  rm log ready
+}
+
+# Sends the audit of the command $2 the signal $1.
+interrupt() {
+  (wait_for ready; kill "-$1" "$(cat pid)") &
+  sh -c 'ulimit -c 0; echo $$ > pid; exec env --default-signal "$@"' - \
+    "$PROGRAM" --owners owners --declared declared --software build "$2" > out 2> err &&
+    die "$1 didn't end the audit"
+  wait $!
+}
+
+audit 3 --timeout 1s 'build/tidy; true'
+expect_cleaned 'a timeout'
+interrupt QUIT 'build/tidy; true'
+expect_cleaned SIGQUIT
