@@ -3,8 +3,8 @@
 set -eu
 . "$(dirname "$0")/fixture.sh"
 
-write_script build/tidy 'trap "echo told >> log" TERM' 'sleep 20 &' ': > ready' wait \
-  'sleep 0.3' 'echo cleaned >> log'
+write_script build/tidy 'trap "echo told >> log" TERM' ': > ready' \
+  'for _ in $(seq 200); do [ -e log ] || sleep 0.1; done' 'sleep 0.3' 'echo cleaned >> log'
 
 expect_cleaned() {
   touch log
@@ -25,3 +25,10 @@ audit 3 --timeout 1s 'build/tidy; true'
 expect_cleaned 'a timeout'
 interrupt QUIT 'build/tidy; true'
 expect_cleaned SIGQUIT
+
+for command in build/tidy 'build/tidy | cat' '(build/tidy &); sleep 20' 'setsid -w build/tidy; true'; do
+  for signal in INT TERM HUP QUIT; do
+    interrupt $signal "$command"
+    expect_cleaned "SIG$signal to $command"
+  done
+done
