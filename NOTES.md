@@ -66,6 +66,6 @@ Rules 2, 3, 6 and 10 are known to fall short in the cases that are listed above.
   they get SIGTERM, and SIGKILL two seconds later.
 - A shell that becomes the audit may leave it children, as bash does for `> >(tee report)`. Those,
   and all else in their sessions or the audit's, are neither watched nor stopped.
-- SIGINT, SIGTERM and SIGHUP stop the command and its processes, and there's no report.
+- SIGINT, SIGTERM, SIGHUP and SIGQUIT stop the command and its processes, and there's no report.
 - Commands have no terminal. Work that they hand to an outside service isn't seen, and paths in a
   container's own mounts aren't translated.

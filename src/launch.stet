@@ -153,17 +153,21 @@ pub fn reap_orphans() -> Bool {
   not pids.is_empty()
 }
 
-// Signals each orphan once, and those that it leaves in turn. Returns whether all ended in time.
+// Signals the command's group, each orphan, and those that they leave in turn. None is told twice,
+// since that may cut its cleanup short. Returns whether all ended in time.
 fn Job.end_by(self, signal: unix.SignalKind, limit: Duration) -> Bool {
   deadline = Clock.monotonic() + limit
+  is_group_signaled =
+    not Exec.has_ended(@child) and Exec.signal(@child, signal, group: true) is :done
   var signaled = Set<ProcessId>()
   loop {
+    has_ended = Exec.has_ended(@child)
     orphans = @orphans()
 
     // One that has just exited may have left children that weren't listed.
-    if not reap_orphans() and orphans.is_empty() { return true }
+    if not reap_orphans() and orphans.is_empty() and has_ended { return true }
     for orphan in orphans {
-      if signaled.has(orphan.id) { continue }
+      if signaled.has(orphan.id) or (is_group_signaled and orphan.group == @pid) { continue }
       signaled.add(orphan.id)
       _ = Exec.signal_adopted(orphan.id.pid, signal)  // If this fails, it's still there next time.
     }
@@ -174,7 +178,6 @@ fn Job.end_by(self, signal: unix.SignalKind, limit: Duration) -> Bool {
 
 // Ends the command if it's still running, and all that it started.
 pub fn Job.stop(self) {
-  _ = exec.stop(@child, :term, grace)
   if not @end_by(:term, grace) and not @end_by(:kill, kill_limit) {
     fail error.other("can't stop the processes that a command left running")
   }

@@ -168,7 +168,7 @@ fn audit(options: Options) -> u8 {
 
 fn main() -> u8 {
   options = cli.read<Options>("depwitness") catch e { return cli.report(e) }
-  (exit_code, received) = sockets.until_signal([:int, :term, :hup], 10s, () => {
+  (exit_code, received) = sockets.until_signal([:int, :term, :hup, :quit], 10s, () => {
     audit(options) catch e {
       if tasks.is_canceled() { 2 } else { io.report(2, "depwitness: {e}") }
     }

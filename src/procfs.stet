@@ -264,7 +264,7 @@ pub fn sample(pid: Int, earlier_rest: Rest? = none, known: KnownScript? = none) 
 
 pub fn exists(id: ProcessId) -> Bool { read_status("/proc/{id.pid}")?.started == id.started }
 
-pub data Membership { id: ProcessId, session: Int }
+pub data Membership { id: ProcessId, group: Int, session: Int }
 
 // Returns none if the process is gone.
 pub fn membership(pid: Int) -> Membership? {
@@ -274,10 +274,9 @@ pub fn membership(pid: Int) -> Membership? {
 }
 
 fn parse_membership(pid: Int, line: Str) -> Membership? {
-  [_state, _parent, _group, session, ..] =
-    (try line.cut_last(')').1).words().list() else return none
+  [_state, _parent, group, session, ..] = (try line.cut_last(')').1).words().list() else return none
   id = ProcessId { pid, started: (try parse_status(line)).started }
-  Membership { id, session: try session.to_int() }
+  Membership { id, group: try group.to_int(), session: try session.to_int() }
 }
 
 // The scheduler's counts for each thread of a sleeping process. While they stay the same it hasn't
