@@ -40,8 +40,9 @@ Rules 2, 3, 6 and 10 are known to fall short in the cases that are listed above.
 - A file with several owners is covered if any one is declared. Otherwise all of them are reported.
 - A package that ships only a symbolic link to a file owns it just if nothing else does.
 - Only regular files count. Folders, pipes, devices, /proc and /sys don't.
-- The table is looked up on the disk once, before the first command. A file that a command installs
-  or replaces has no owner. A table with no installed file at all is refused.
+- A row owns whatever file is in its place, even one that a command installs or replaces. It owns a
+  hard link only if it has had that file from the audit's start to the command's end.
+- A table with no installed file at all is refused.
 - A file that the software uses and no package owns is listed, but doesn't change the exit code. It's
   left out if it's gone by the end of its command.
 - If a package is unsure and a command also failed, the last line gives the doubt as its reason.

@@ -43,3 +43,27 @@ pub fn resolve(path: Str) -> File? {
   // even have turned back since.
   if identify(real) == id { File { path: real, id } } else { none }
 }
+
+// Returns none if the folder isn't there, or is out of our reach.
+pub fn real_folder(path: Str) -> Text? {
+  folder = anywhere(path)
+  io.real_path(folder) catch io.Error { reason: :missing | :not_folder | :invalid | :denied, .. } {
+    return none
+  }
+}
+
+// Returns the path that a File would have if it were put here, whatever is here now.
+pub fn place_of(path: Str) -> Text {
+  var above = path
+  while above.cut_last('/') is (folder, some(_)) {
+    if real_folder("{folder}/") is some(real) { return real.trim_suffix("/") + path[folder.size..] }
+    above = folder
+  }
+
+  path
+}
+
+// A file that can't be looked at is taken to be still there.
+pub fn still_leads_to(path: Str, id: FileId) -> Bool {
+  (identify(path) == id) catch _ { true }
+}

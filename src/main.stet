@@ -8,7 +8,7 @@ import tasks
 import ./files
 import ./findings { Evidence }
 import ./launch { Launcher }
-import ./owners { Owners, Row }
+import ./owners { Owners, Row, Table }
 import ./packages { BadLine }
 import ./report { Run }
 import ./scope { Scope }
@@ -71,7 +71,7 @@ fn is_gone(path: Str) -> Bool {
 
 spec fn keeps_packaged(evidence: [Evidence], seen: [Sighting], located: Owners) -> Bool {
   every sighting in seen {
-    located.of(sighting.file.id).is_empty() or any kept in evidence { kept.sighting == sighting }
+    located.of(sighting.file).is_empty() or any kept in evidence { kept.sighting == sighting }
   }
 }
 
@@ -81,7 +81,7 @@ fn lasting_evidence(located: Owners, seen: [Sighting]) -> List<Evidence> {
   claim if succeeds { keeps_packaged(result, seen, located) }
   claim if succeeds {
     every kept in result {
-      seen.has(kept.sighting) and kept.owners == located.of(kept.sighting.file.id)
+      seen.has(kept.sighting) and kept.owners == located.of(kept.sighting.file)
     }
   }
 
@@ -95,7 +95,7 @@ fn lasting_evidence(located: Owners, seen: [Sighting]) -> List<Evidence> {
 
   var evidence = List<Evidence>()
   for sighting in seen {
-    found = Evidence { owners: located.of(sighting.file.id), sighting }
+    found = Evidence { owners: located.of(sighting.file), sighting }
     is_temporary = found.owners.is_empty() and is_gone(sighting.file.path)
     if not is_temporary { evidence.push(found) }
   }
@@ -103,20 +103,31 @@ fn lasting_evidence(located: Owners, seen: [Sighting]) -> List<Evidence> {
   evidence
 }
 
-fn watch_commands(options: Options, named: Scope, located: Owners) -> (List<Run>, List<Evidence>) {
+fn watch_commands(
+  options: Options,
+  edit named: Scope,
+  listed: Table,
+) -> (List<Run>, List<Evidence>) {
   // No command's outcome is left out, and nor is any packaged file that it showed.
   claim if succeeds { result.0.size == options.commands.size }
   claim if succeeds {
-    every watch.run returned watched {
-      watched is (run, seen) and result.0.has(run) and keeps_packaged(result.1, seen, located)
+    every watch.run returned watched { result.0.has(watched.0) }
+  }
+
+  claim if succeeds {
+    after watch.run returned (_, seen) {
+      any Table.owners_of(_, used) returned located {
+        used == seen.map(sighting => sighting.file) and keeps_packaged(result.1, seen, located)
+      }
     }
   }
 
   // No sighting is made up, and each has the table's owners.
   claim if succeeds {
     every kept in result.1 {
-      kept.owners == located.of(kept.sighting.file.id)
-        and any watch.run returned (_, seen) { seen.has(kept.sighting) }
+      (any Table.owners_of(_, used) returned located {
+        used.has(kept.sighting.file) and kept.owners == located.of(kept.sighting.file)
+      }) and any watch.run returned (_, seen) { seen.has(kept.sighting) }
     }
   }
 
@@ -124,8 +135,9 @@ fn watch_commands(options: Options, named: Scope, located: Owners) -> (List<Run>
   timing = Timing { interval: options.interval, timeout: options.timeout }
   var runs = List<Run>(), evidence = List<Evidence>()
   for command in options.commands {
-    (run, seen) = watch.run(launcher, command, named, timing)
+    (run, seen) = watch.run(launcher, command, edit named, timing)
     runs.push(run)
+    located = listed.owners_of(seen.map(sighting => sighting.file))
     evidence.append(lasting_evidence(located, seen))
   }
 
@@ -150,9 +162,9 @@ fn audit(options: Options) -> u8 {
 
   declared = read_input(options.declared.path(), packages.parse_declared)
   rows = read_input(options.owners.path(), owners.parse)
-  named = build_scope(options, rows)
-  located = Owners.locate(rows)
-  if located.is_empty() {
+  var named = build_scope(options, rows)
+  listed = Table.locate(rows)
+  if not listed.has_installed_file() {
     fail error.other("none of the owner table's files is installed")
   }
 
@@ -160,7 +172,7 @@ fn audit(options: Options) -> u8 {
     fail error.other("this system's /proc doesn't list a process's children")
   }
 
-  (runs, evidence) = watch_commands(options, named, located)
+  (runs, evidence) = watch_commands(options, edit named, listed)
   found = findings.compare(declared, evidence)
   io.write_stdout(report.render(found, runs, options.all))
   report.verdict(found, runs).exit_code

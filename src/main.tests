@@ -44,7 +44,7 @@ test "a file is left out just if it's gone and in no package"
     with Fs, Disk, FileInfo, FileControl = FakeDisk.new() {
   paths: List<Text> = ["/packaged", "/local", "/scratch", "/locked"]
   for path in paths { Fs.files[path] = [] }
-  located = Owners.locate(owners.parse("words /packaged"))
+  located = Table.locate(owners.parse("words /packaged"))
   seen = paths.map(path => {
     file = files.resolve(path) else panic("no file at {path}")
     Sighting { user: :software, use: :opened, file, pid: 7, arguments: ["tool"], command: "make" }
@@ -53,6 +53,7 @@ test "a file is left out just if it's gone and in no package"
   io.remove("/packaged")
   io.remove("/scratch")
   Fs.denied = ["/locked"]
-  expect lasting_evidence(located, seen).map(kept => kept.sighting.file.path)
+  owned = located.owners_of(seen.map(sighting => sighting.file))
+  expect lasting_evidence(owned, seen).map(kept => kept.sighting.file.path)
     == ["/packaged", "/local", "/locked"]
 }

@@ -1,8 +1,9 @@
 // The table of which packages own which files.
 import io
 import system
-import ./files { FileId }
+import ./files { File, FileId }
 import ./packages { BadLine }
+import ./scripts { file_name }
 
 pub data Row { packages: List<Text>, path: Text }
 
@@ -30,35 +31,65 @@ fn parse_row(line: Str) -> Row? {
   Row { packages: names, path: "/{try rest}" }
 }
 
-// Owners are kept by a file's identity, so the spelling of a path can't affect them.
-pub type Owners {
-  of_files: Map<FileId, List<Text>> = Map(),
-  of_links: Map<FileId, List<Text>> = Map(),  // By the file that the link leads to.
+data Entry { row: Row, first_id: FileId? }
+
+// The rows, each with the file that it led to before any command ran.
+pub type Table { entries: List<Entry> }
+
+// What this user can't reach, the commands that she runs can't reach either.
+fn reachable(path: Str, follow: Bool = true) -> FileId? {
+  files.identify(path, follow) catch io.Error { reason: :denied, .. } { none }
 }
 
-// Looks up each row on the disk. Folders, and files that aren't installed, own nothing.
-pub fn Owners.locate(rows: [Row]) -> Owners {
+pub fn Table.locate(rows: [Row]) -> Table {
+  Table { entries: rows.map(row => Entry { first_id: reachable(row.path), row }) }
+}
+
+pub fn Table.has_installed_file(self) -> Bool { @entries.any(entry => entry.first_id is not none) }
+
+// Finds the owners of the files that a command has just used. A row owns what was in its place, and
+// any other name of the file that it has had all along. An identity alone isn't enough, since a
+// command may have replaced the file, and the disk may have given its inode to another.
+pub fn Table.owners_of(self, used: [File]) -> Owners {
+  by_path = used.group_by(file => file.path)
+  by_id = used.group_by(file => file.id)
+  names = Set.of(used.map(file => "{file_name(file.path)}"))
   var owners = Owners {}
-  for row in rows {
-    // What this user can't reach, the commands that she runs can't reach either.
-    owners.add(row) catch io.Error { reason: :denied, .. } {}
+  for entry in @entries {
+    path = entry.row.path
+    same_id: [File] = if entry.first_id is some(id) and by_id.get(id) is some(found) {
+      found
+    } else {
+      []
+    }
+
+    if same_id.is_empty() and not names.has(file_name(path)) { continue }
+
+    target = link_target(path)
+    var owned = same_id.filter(file => files.still_leads_to(path, file.id))
+    if by_path.get(target?.path else files.place_of(path)) is some(placed) { owned.extend(placed) }
+    edit lists = if target is none { owners.of_files } else { owners.of_links }
+    for file in owned {
+      for name in entry.row.packages { lists.get_or_insert(file, []).push_unique(name) }
+    }
   }
 
   owners
 }
 
-fn Owners.add(edit self, row: Row) {
-  if files.identify(row.path, follow: false) is some(id) {
-    for name in row.packages { @of_files.get_or_insert(id, []).push_unique(name) }
-  } else if files.identify(row.path) is some(id) {
-    for name in row.packages { @of_links.get_or_insert(id, []).push_unique(name) }
-  }
+// Returns none unless `path` is a symbolic link to a file.
+fn link_target(path: Str) -> File? {
+  if reachable(path, follow: false) is not none { return none }
+  files.resolve(path) catch io.Error { reason: :denied, .. } { none }
+}
+
+pub type Owners {
+  of_files: Map<File, List<Text>> = Map(),
+  of_links: Map<File, List<Text>> = Map(),  // By the file that the link leads to.
 }
 
 // A package that ships a link to another's file, as a -dev package does, doesn't own that file. A
 // link's package only stands in where the file has no owner.
-pub fn Owners.of(self, id: FileId) -> List<Text> {
-  @of_files.get(id) else @of_links.get(id) else []
+pub fn Owners.of(self, file: File) -> List<Text> {
+  @of_files.get(file) else @of_links.get(file) else []
 }
-
-pub fn Owners.is_empty(self) -> Bool { @of_files.is_empty() and @of_links.is_empty() }

@@ -4,7 +4,8 @@ import system { FakeDisk }
 with Fs, Disk, FileInfo, FileControl = FakeDisk.new()
 
 fn owners_by(rows: Str, path: Str) -> List<Text> {
-  Owners.locate(parse(rows)).of(files.identify(path) else panic("no file at {path}"))
+  file = files.resolve(path) else panic("no file at {path}")
+  Table.locate(parse(rows)).owners_of([file]).of(file)
 }
 
 // Installs one library under all of `library_names`.
@@ -160,7 +161,7 @@ test "in any layout of links, every path to a file gives just that file's owners
     owned.push((package.name, name))
   }
 
-  located = Owners.locate(parse(rows))
+  located = Table.locate(parse(rows))
   for used in layout.names {
     by_any_name = owned.filter(((_, name)) => name.file == used.file)
     by_own_name = by_any_name.filter(((_, name)) => not name.is_symbolic)
@@ -168,7 +169,7 @@ test "in any layout of links, every path to a file gives just that file's owners
     expected = Set.of(deciding.map(((package, _)) => package)).keys()
     for path in layout.paths_to(used) {
       file = files.resolve(path) else panic("no file at {path}")
-      expect located.of(file.id) == expected
+      expect located.owners_of([file]).of(file) == expected
       expect files.identify(path) == file.id
     }
   }

@@ -144,14 +144,6 @@ fn is_virtual(file: File) -> Bool {
   file.path.starts_with("/proc/") or file.path.starts_with("/sys/")
 }
 
-// Returns none if it has been removed, or is out of our reach.
-fn current_folder(folder: Str) -> Text? {
-  link = files.anywhere("{folder}/cwd")
-  io.real_path(link) catch io.Error { reason: :missing | :not_folder | :invalid | :denied, .. } {
-    return none
-  }
-}
-
 fn resolve_from(folder: Text?, path: Str) -> File? {
   files.resolve(try files.path_from(folder, path))
 }
@@ -224,7 +216,7 @@ pub fn Sample.may_save_at(self, number: Int) -> Bool {
 
 fn read_sample(id: ProcessId, status: Status, folder: Str, known: KnownScript?) -> Sample {
   // The folder comes first. If a shell then hasn't opened its script, it hadn't moved either.
-  var sample = Sample { id, folder: current_folder(folder) }
+  var sample = Sample { id, folder: files.real_folder("{folder}/cwd") }
 
   // The sooner after an exec that these are read, the less is in doubt.
   sample.read_open_files_and_children(folder)

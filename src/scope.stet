@@ -9,7 +9,9 @@ pub type Scope {
   // These go by path, since the commands may build a file again, or give its inode to another.
   named_files: Map<Text, Side> = Map(),
   folders: Map<Text, Side> = Map(),  // Each is a real path that ends with a slash.
-  packaged: Set<FileId> = Set(),
+  packaged: Set<Text> = Set(),
+  // A hard link to one of those is known by its identity, while the file is still in this place.
+  packaged_ids: Map<FileId, Text> = Map(),
 }
 
 pub fn Scope.new() -> Scope { Scope {} }
@@ -31,8 +33,20 @@ pub fn Scope.add_file(edit self, side: Side, real_path: Str) { @named_files[real
 pub fn Scope.add_package(edit self, package: Str, rows: [Row]) {
   for row in rows {
     if not row.packages.has(package) { continue }
+    place = files.place_of(row.path)
+    @packaged.add(place)
     id = files.identify(row.path, follow: false) catch io.Error { reason: :denied, .. } { continue }
-    if id is some(found) { @packaged.add(found) }
+    if id is some(found) { @packaged_ids[found] = place }
+  }
+}
+
+// Checks that none of these files only has the inode of a packaged file that has since gone.
+pub fn Scope.forget_replaced(edit self, used: [File]) {
+  for file in used {
+    place = @packaged_ids.get(file.id) else continue
+    if place != file.path and not files.still_leads_to(place, file.id) {
+      _ = @packaged_ids.swap_remove(file.id)
+    }
   }
 }
 
@@ -45,5 +59,5 @@ pub fn Scope.side_of(self, file: File) -> Side? {
     above = folder
   }
 
-  if @packaged.has(file.id) { :software } else { none }
+  if @packaged.has(file.path) or @packaged_ids.has(file.id) { :software } else { none }
 }

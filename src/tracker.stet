@@ -411,7 +411,7 @@ fn Tracker.next_redirections(self, before: Role, role: Role, sample: Sample) -> 
   given.union(Set.of(copies))
 }
 
-fn uses_in(sample: Sample) -> List<(Use, File)> {
+pub fn uses_in(sample: Sample) -> List<(Use, File)> {
   claim every use: Use, file: File { result.has((use, file)) == shows(sample, use, file) }
 
   var found = List<(Use, File)>()

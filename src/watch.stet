@@ -44,7 +44,7 @@ fn Watch.known_script(self, origin: Origin, pid: Int) -> KnownScript? {
 
 // Samples a process, and returns it with its children. Most of a tree is waiting at any moment,
 // and to skip those leaves time to catch the brief ones.
-fn Watch.visit(edit self, scope: Scope, origin: Origin, pid: Int) -> (ProcessId, List<Int>)? {
+fn Watch.visit(edit self, edit scope: Scope, origin: Origin, pid: Int) -> (ProcessId, List<Int>)? {
   // The tracker is given every sample that's taken, and nothing else.
   claim before Tracker.observe(_, _, _, given) {
     last procfs.sample returned some(taken) and identical(taken, given)
@@ -63,16 +63,17 @@ fn Watch.visit(edit self, scope: Scope, origin: Origin, pid: Int) -> (ProcessId,
     @known_scripts[pid] = KnownScript { run, file: sample.script }
   }
 
+  scope.forget_replaced(tracker.uses_in(sample).map(((_, file)) => file))
   if @tracker.observe(scope, origin, sample) is :harness { @read_harness_shell(sample) }
   if rest is some(now) and sample.is_steady { @resting[pid] = now }
   (sample.id, sample.children)
 }
 
 // Samples these processes and their descendants, each parent before its children.
-fn Watch.sample_trees(edit self, scope: Scope, take roots: List<(Origin, Int)>) {
+fn Watch.sample_trees(edit self, edit scope: Scope, take roots: List<(Origin, Int)>) {
   var pending = roots, seen = Set<ProcessId>()
   while pending.pop() is some((origin, pid)) {
-    (id, children) = @visit(scope, origin, pid) else continue
+    (id, children) = @visit(edit scope, origin, pid) else continue
     seen.add(id)
     for child in children { pending.push((:child_of(id), child)) }
   }
@@ -93,13 +94,13 @@ fn orphan_roots(job: Job) -> List<(Origin, Int)> {
   job.orphans().map(orphan => (Origin.orphan, orphan.id.pid))
 }
 
-fn Watch.follow(edit self, job: Job, scope: Scope, timing: Timing) -> Ending {
+fn Watch.follow(edit self, job: Job, edit scope: Scope, timing: Timing) -> Ending {
   deadline = Clock.monotonic() + (timing.timeout else forever)
   loop {
-    @sample_trees(scope, orphan_roots(job) + [(job.origin, job.pid)])
+    @sample_trees(edit scope, orphan_roots(job) + [(job.origin, job.pid)])
     _ = launch.reap_orphans()
     if job.poll() is some(ending) {
-      @follow_leftovers(job, scope, timing.interval)
+      @follow_leftovers(job, edit scope, timing.interval)
       return ending
     }
 
@@ -109,14 +110,14 @@ fn Watch.follow(edit self, job: Job, scope: Scope, timing: Timing) -> Ending {
   }
 }
 
-fn Watch.follow_leftovers(edit self, job: Job, scope: Scope, interval: Duration) {
+fn Watch.follow_leftovers(edit self, job: Job, edit scope: Scope, interval: Duration) {
   deadline = Clock.monotonic() + linger
   while Clock.monotonic() < deadline {
     roots = orphan_roots(job)
 
     // One that has just exited may have left children that weren't listed.
     if not launch.reap_orphans() and roots.is_empty() { return }
-    @sample_trees(scope, roots)
+    @sample_trees(edit scope, roots)
     pause(min(interval, linger))
   }
 
@@ -126,7 +127,7 @@ fn Watch.follow_leftovers(edit self, job: Job, scope: Scope, interval: Duration)
 pub fn run(
   launcher: Launcher,
   command: Str,
-  scope: Scope,
+  edit scope: Scope,
   timing: Timing,
 ) -> (Run, List<Sighting>) {
   // However the watching ends, the command and what it left running are stopped.
@@ -149,7 +150,7 @@ pub fn run(
   // The command's own shell may hand over before a sample sees it.
   watch.tracker.note_written(redirections.written_in(command, "."))
   job = launcher.start(command, scope)
-  ending = watch.follow(job, scope, timing) catch e {
+  ending = watch.follow(job, edit scope, timing) catch e {
     as_cleanup(() => job.stop())
     fail e
   }

@@ -25,7 +25,7 @@ fn watched(first: Side, has_preload: Bool, batches: [List<Event>]) -> Outcome {
     while quiet_rounds < 2 {
       if model.pending.is_empty() { quiet_rounds += 1 }
       roots = model.world.orphans().map(pid => (Origin.orphan, pid)) + [(origin, 1)]
-      with Fs, Disk, FileInfo = edit model { watch.sample_trees(named, roots) }
+      with Fs, Disk, FileInfo = edit model { watch.sample_trees(edit named, roots) }
       model.note_seen(paths_of(watch.tracker.sightings()))
     }
   }
