@@ -72,3 +72,13 @@ expect_line 'incomplete: no sample saw the software running'
 # What a command leaves running is stopped before the next one, even if it ignores SIGTERM.
 audit 0 'build/tool pause; trap "" TERM; sleep 60 & echo $! > pid' 'build/tool pause; ! kill -0 $(cat pid)'
 expect_line 'it left processes running'
+
+# A file that dpkg has moved aside still belongs to its package.
+echo data > usr/share/words.old
+cat >> owners <<END
+diversion by words from: $here/usr/share/words
+diversion by words to: $here/usr/share/words.old
+words, old-words: $here/usr/share/words
+END
+audit 1 'build/tool open usr/share/words.old pause'
+expect_section Undeclared old-words
