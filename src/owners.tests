@@ -174,3 +174,23 @@ test "in any layout of links, every path to a file gives just that file's owners
     }
   }
 }
+
+test "a diverted file belongs to each package that ships it, but for the one that diverted it" (
+  shippers: List<Package>,
+  diverter: Package?,
+  is_remark_first: Bool,
+) {
+  for path in ["/tool", "/tool.old", "/other"] { Fs.files[path] = [] }
+  remark: Text = if diverter is some(package) {
+    "diversion by {package.name}"
+  } else {
+    "local diversion"
+  }
+
+  remarks = "{remark} from: /tool\n{remark} to: /tool.old\n".repeat(2)
+  listed = "z: /other\n" + shippers.map(package => "{package.name}:amd64: /tool\n").join("")
+  rows = if is_remark_first { remarks + listed } else { listed + remarks }
+  names = Set.of(shippers.map(package => "{package.name}")).keys()
+  expect owners_by(rows, "/tool") == names
+  expect owners_by(rows, "/tool.old") == names.filter(name => diverter?.name != name)
+}
