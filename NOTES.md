@@ -39,6 +39,8 @@ Rules 2, 3, 6 and 10 are known to fall short in the cases that are listed above.
 ## Other rules
 - A file with several owners is covered if any one is declared. Otherwise all of them are reported.
 - A package that ships only a symbolic link to a file owns it just if nothing else does.
+- A file that dpkg diverted belongs to the packages that it was diverted from. They and the diverter
+  all own the first path.
 - Only regular files count. Folders, pipes, devices, /proc and /sys don't.
 - A row owns whatever file is in its place, even one that a command installs or replaces. It owns a
   hard link only if it has had that file from the audit's start to the command's end.

@@ -9,10 +9,22 @@ pub data Row { packages: List<Text>, path: Text }
 
 // Reads lines such as `sed /bin/sed`, or `libc6:amd64, libc-bin: /etc` as dpkg prints them.
 pub fn parse(contents: [u8]) -> List<Row> {
+  lines = system.decode_file_name(contents).lines()
   var rows = List<Row>()
-  for index, line in system.decode_file_name(contents).lines() {
+  diversions = parse_diversions(lines)
+  for index, line in lines {
     if line.is_blank() or line.starts_with("#") or is_diversion(line) { continue }
-    rows.push(parse_row(line) else fail BadLine { line_number: index + 1, problem: :not_a_row })
+    row = parse_row(line) else fail BadLine { line_number: index + 1, problem: :not_a_row }
+
+    // The others keep the first path too, since they'd have it if they were installed alone.
+    if diversions.get(row.path) is some(moved) {
+      rows.push(Row {
+        packages: row.packages.filter(name => moved.diverter != name),
+        path: moved.to,
+      })
+    }
+
+    rows.push(row)
   }
 
   rows
@@ -21,6 +33,22 @@ pub fn parse(contents: [u8]) -> List<Row> {
 // dpkg mixes these remarks with its rows.
 fn is_diversion(line: Str) -> Bool {
   line.starts_with("diversion by ") or line.starts_with("local diversion ")
+}
+
+// Every package but the diverter has its file installed at another path.
+data Diversion { diverter: Text?, to: Text }
+
+// Reads each pair of lines such as `diversion by a from: /x` and `diversion by a to: /y`.
+fn parse_diversions(lines: [Str]) -> Map<Text, Diversion> {
+  var by_path = Map<Text, Diversion>()
+  for index, line in lines {
+    if not is_diversion(line) { continue }
+    (remark, some(path)) = line.cut_text(" from: ") else continue
+    to = lines.get(index + 1)?.strip_prefix("{remark} to: ") else continue
+    by_path[path] = Diversion { diverter: remark.strip_prefix("diversion by "), to }
+  }
+
+  by_path
 }
 
 fn parse_row(line: Str) -> Row? {
