@@ -24,3 +24,11 @@ pub data Sighting {
   command: Text,              // The maintainer's command that led to the process.
   is_own_file: Bool = false,  // The file is part of the software.
 }
+
+const max_arguments = 32
+const max_argument_bytes = 256
+
+pub spec fn is_brief(arguments: [Text]) -> Bool {
+  arguments.size <= max_arguments
+    and every argument in arguments { argument.size <= max_argument_bytes }
+}

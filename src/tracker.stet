@@ -88,6 +88,9 @@ pub type Tracker {
       and any sample in @samples { is_from(sighting, sample) }
   }
 
+  // However long a process's command line is, each of its sightings stays small.
+  claim every _, sighting in @first_sightings { sightings.is_brief(sighting.arguments) }
+
   // No descriptor is put down to the harness without a sign that the harness had its file.
   claim every _, role in @roles { role.is_sound(@harness_files) }
   claim every held in @redirections { @harness_files.has(held.file.id) }
