@@ -47,6 +47,7 @@ Rules 2, 3, 6 and 10 are known to fall short in the cases that are listed above.
 - A table with no installed file at all is refused.
 - A file that the software uses and no package owns is listed, but doesn't change the exit code. It's
   left out if it's gone by the end of its command.
+- A witness shows at most 32 of its process's arguments, and 256 bytes of each. `...` marks a cut.
 - If a package is unsure and a command also failed, the last line gives the doubt as its reason.
 - Whatever follows a colon in a package's name, such as `:amd64`, is ignored. Versions and
   alternatives in the declared list are refused.

@@ -20,15 +20,34 @@ pub data Sighting {
   use: Use,
   file: File,
   pid: Int,
-  arguments: List<Text>,      // The process's own command line.
+  arguments: List<Text>,      // The process's own command line, cut short if it's long.
   command: Text,              // The maintainer's command that led to the process.
   is_own_file: Bool = false,  // The file is part of the software.
 }
 
 const max_arguments = 32
 const max_argument_bytes = 256
+const cut_mark = "..."
 
 pub spec fn is_brief(arguments: [Text]) -> Bool {
   arguments.size <= max_arguments
     and every argument in arguments { argument.size <= max_argument_bytes }
 }
+
+// A process may have thousands of files, and name each in its arguments.
+pub fn abridge(arguments: [Text]) -> List<Text> {
+  claim is_brief(result)
+  claim if is_brief(arguments) { result == arguments }
+
+  var kept = arguments.first_items(max_arguments).map(argument => abridge_one(argument))
+  if arguments.size > max_arguments { kept[max_arguments - 1] = cut_mark }
+  kept
+}
+
+fn abridge_one(argument: Str) -> Text {
+  if argument.size <= max_argument_bytes { return argument }
+  argument.first_bytes(max_argument_bytes - cut_mark.size) + cut_mark
+}
+
+expect abridge(["tool", "é".repeat(200)]) == ["tool", "é".repeat(126) + "..."]
+expect abridge(List.filled_by(40, at => "{at}")) == List.filled_by(31, at => "{at}") + ["..."]

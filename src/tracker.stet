@@ -133,7 +133,7 @@ spec fn shows(sample: Sample, use: Use, file: File) -> Bool {
 
 spec fn is_from(sighting: Sighting, sample: Sample) -> Bool {
   sighting.pid == sample.id.pid
-    and sighting.arguments == sample.arguments
+    and sighting.arguments == sightings.abridge(sample.arguments)
     and shows(sample, sighting.use, sighting.file)
 }
 
@@ -449,7 +449,7 @@ fn Tracker.record(edit self, user: User, use: Use, file: File, sample: Sample, i
     use,
     file,
     pid: sample.id.pid,
-    arguments: sample.arguments,
+    arguments: sightings.abridge(sample.arguments),
     command: @command,
     is_own_file,
   }
