@@ -189,3 +189,10 @@ test "a shell is busy unless it slept through the whole sample" {
   put("/proc/7/task/7/schedstat", "1300 90 6\n")
   expect sample(7, each(before, none))?.is_busy_shell == true
 }
+
+test "the kernel's own files aren't dependencies" {
+  add_process()
+  put("/sys/kernel/btf/vmlinux", "")
+  put("/proc/7/task/7/maps", "{maps}\n0-1 r--p 0 0 0 /sys/kernel/btf/vmlinux")
+  expect sample(7) == expected_sample()
+}
