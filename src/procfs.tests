@@ -192,7 +192,12 @@ test "a shell is busy unless it slept through the whole sample" {
 
 test "the kernel's own files aren't dependencies" {
   add_process()
-  put("/sys/kernel/btf/vmlinux", "")
-  put("/proc/7/task/7/maps", "{maps}\n0-1 r--p 0 0 0 /sys/kernel/btf/vmlinux")
+  path = each("/sys/kernel/btf/vmlinux", "/proc/kcore")
+  put(path, "")
+  match each("r--p", "rw-s", "r-xp", "open") {
+    "open" => file_details.make_symlink(files.anywhere(path), "/proc/7/task/7/fd/6")
+    permissions => put("/proc/7/task/7/maps", "{maps}\n0-1 {permissions} 0 0 0 {path}")
+  }
+
   expect sample(7) == expected_sample()
 }
