@@ -232,6 +232,7 @@ fn read_sample(id: ProcessId, status: Status, folder: Str, known: KnownScript?) 
 
   for mapping in parse_maps(read_text("{folder}/maps")) {
     file = File { id: files.identify(mapping.path) else continue, path: mapping.path }
+    if is_virtual(file) { continue }
     if mapping.is_code { sample.loaded.push(file) } else { sample.mapped.push(file) }
   }
 
