@@ -441,3 +441,14 @@ test "if nothing was redirected to the software, nothing is the harness's" (even
   tracker = track_from(running(1, :tool).holding(10, :tool), events)
   expect tracker.sightings().all(each => each.user is not :harness)
 }
+
+test "a descriptor that the harness left open isn't its own once the software has closed it" {
+  tracker = track([
+    (:shell, running(1, :shell).holding(3, :words)),
+    (:shell, running(1, :tool).holding(3, :words)),
+    (:shell, running(1, :tool)),
+    (:shell, running(1, :tool).holding(3, :words)),
+  ])
+
+  expect tracker.users_of(:words) == [:harness, :unsure(:handed_over)]
+}
