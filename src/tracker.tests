@@ -452,3 +452,28 @@ test "a descriptor that the harness left open isn't its own once the software ha
 
   expect tracker.users_of(:words) == [:harness, :unsure(:handed_over)]
 }
+
+type Glimpse = held | closed | unsteady
+
+test "an inherited descriptor is the harness's just until a steady sample lacks it" (
+  glimpses: List<Glimpse>,
+) {
+  var samples: List<(Origin, Sample)> = [
+    (:shell, running(1, :shell).holding(3, :words)),
+    (:shell, running(1, :tool).holding(3, :words)),
+  ]
+
+  closed_at = glimpses.find(:closed) else glimpses.size
+  for at, glimpse in glimpses {
+    seen = Sample { ..running(1, :tool), is_steady: glimpse is not :unsteady }
+    samples.push((:shell, if glimpse is :held { seen.holding(3, :words) } else { seen }))
+
+    // This child was started just before that sample.
+    if at <= closed_at {
+      samples.push((under(1), running(at + 2, :helper).holding(3, :words)))
+    }
+  }
+
+  is_reopened = glimpses[closed_at..].has(:held)
+  expect (track(samples).users_of(:words) != [:harness]) == is_reopened
+}
