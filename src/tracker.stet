@@ -30,6 +30,7 @@ data Role {
   redirections: Set<Descriptor> = Set(),
   // The descriptors that the harness leaves open across an exec, or left open for this process.
   left_open: Set<Descriptor> = Set(),
+  just_closed: Set<Descriptor> = Set(),  // It had these at the sample before, so a new child may.
   is_orphaned: Bool = false,  // It or an ancestor had lost its parent when it was first seen.
 }
 
@@ -45,9 +46,14 @@ fn Role.changed_to(self, user: User) -> Role {
 }
 
 fn Role.for_child(self, pid: Int) -> Role {
-  if @early_children.has(pid) { return @changed_to(:unsure(:early_child)) }
+  left_open = @left_open.union(@just_closed)
+  if @early_children.has(pid) {
+    return Role { ..@changed_to(:unsure(:early_child)), left_open }
+  }
+
   Role {
     ..@changed_to(@user),
+    left_open,
     handed_files: @handed_files,
     has_harness_preload: @has_harness_preload,
   }
@@ -100,6 +106,7 @@ spec fn Role.is_sound(self, harness_files: [FileId]) -> Bool {
   (every id in @held_files { harness_files.has(id) })
     and (every held in @redirections { harness_files.has(held.file.id) })
     and (every held in @left_open { harness_files.has(held.file.id) })
+    and (every held in @just_closed { harness_files.has(held.file.id) })
     and (@user is :software or (@early_children.is_empty() and not @may_hide_children))
 }
 
@@ -293,6 +300,12 @@ fn Tracker.role_in(self, scope: Scope, origin: Origin, sample: Sample) -> Role {
   var role = next_role(scope, before, sample)
   role.redirections = @next_redirections(before, role, sample)
   role.left_open = next_left_open(before, role.user, sample)
+  role.just_closed = if before.user is :harness {
+    Set()
+  } else {
+    before.left_open.difference(role.left_open)
+  }
+
   role.held_files = next_held_files(role, sample)
   if role.may_hide_files {
     role.handed_files.add_all(files_in(sample.open))
@@ -359,7 +372,7 @@ fn next_role(scope: Scope, before: Role, sample: Sample) -> Role {
 fn next_left_open(before: Role, user: User, sample: Sample) -> Set<Descriptor> {
   if user is :harness {
     Set.of(sample.open.filter(each => not sample.closed_on_exec.has(each.number)))
-  } else if before.user is :harness {
+  } else if before.user is :harness or sample.has_every_open_file() {
     Set.of(sample.open.filter(each => before.left_open.has(each)))
   } else {
     before.left_open
