@@ -6,6 +6,7 @@
 #include <stdlib.h>
 #include <string.h>
 #include <sys/mman.h>
+#include <sys/prctl.h>
 #include <unistd.h>
 
 static void check(int ok) { if (!ok) exit(9); }
@@ -36,6 +37,9 @@ int main(int argc, char **argv) {
       pthread_t thread;
       check(pthread_create(&thread, NULL, run, *++word) == 0);
       pthread_exit(NULL);
+    } else if (!strcmp(*word, "drop-rights")) {
+      // The programs that it runs get none of root's capabilities. Other users have none to drop.
+      for (int right = 0; prctl(PR_CAPBSET_DROP, right, 0, 0, 0) == 0; right++) {}
     } else if (!strcmp(*word, "daemonize")) {
       if (fork()) return 0;
       setsid();

@@ -1,0 +1,24 @@
+#!/bin/sh
+# The kernel hides the files of a program that its user can't read, as it does a setuid program's.
+set -eu
+. "$(dirname "$0")/fixture.sh"
+
+cp build/tool build/secret
+cp build/tool usr/bin/agent
+chmod 111 build/secret usr/bin/agent
+if ! usr/bin/runner drop-rights run "! cat build/secret && '$PROGRAM' --help" > /dev/null 2>&1; then
+  echo "needs to run without root's capabilities" > "$SKIP_FILE"
+  exit 0
+fi
+
+export PROGRAM
+audit_without_rights() {
+  COMMAND=$2 usr/bin/runner drop-rights run \
+    '"$PROGRAM" --owners owners --declared declared --software build "$COMMAND" > out 2> err
+    echo $? > code'
+  [ "$(cat code)" = "$1" ] || die "$2: expected exit code $1, but got $(cat code)"
+}
+
+audit_without_rights 0 'build/tool pause; usr/bin/agent open usr/share/words pause'
+audit_without_rights 3 'build/tool pause; build/secret open usr/share/words pause'
+expect_line 'incomplete: the system hid the files of secret'
