@@ -22,3 +22,20 @@ audit_without_rights() {
 audit_without_rights 0 'build/tool pause; usr/bin/agent open usr/share/words pause'
 audit_without_rights 3 'build/tool pause; build/secret open usr/share/words pause'
 expect_line 'incomplete: the system hid the files of secret'
+
+# It's noticed wherever it is in the software, and however it's started.
+mkdir build/deep
+cp build/tool build/deep/a-name-too-long-for-the-kernel
+chmod 111 build/deep/*
+ln -s secret build/alias
+echo "#!$here/usr/bin/hidden-sh" > build/script
+echo 'sleep 0.3; true' >> build/script
+cp /bin/sh usr/bin/hidden-sh
+chmod 111 usr/bin/hidden-sh
+chmod +x build/script
+for command in 'build/deep/* pause' 'build/alias pause' 'cd build; PATH=. secret pause' \
+  'usr/bin/agent run "build/secret pause"' build/script \
+  'install -m 111 build/tool build/new; build/new pause'; do
+  audit_without_rights 3 "build/tool pause; $command"
+  expect_line 'incomplete: the system hid the files of'
+done
