@@ -2,6 +2,7 @@
 import io
 import ./files { File, FileId }
 import ./owners { Row }
+import ./scripts
 
 pub type Side = software | harness
 
@@ -50,14 +51,38 @@ pub fn Scope.forget_replaced(edit self, used: [File]) {
   }
 }
 
-// The closest name decides: the file's own, then each folder above it, and last its package.
 pub fn Scope.side_of(self, file: File) -> Side? {
-  if @named_files.get(file.path) is some(side) { return side }
-  var above: Str = file.path
+  if @side_of_path(file.path) is some(side) { return side }
+  if @packaged_ids.has(file.id) { :software } else { none }
+}
+
+// The closest name decides: the file's own, then each folder above it, and last its package.
+fn Scope.side_of_path(self, path: Str) -> Side? {
+  if @named_files.get(path) is some(side) { return side }
+  var above = path
   while above.cut_last('/') is (folder, some(_)) {
-    if @folders.get(file.path[..folder.size + 1]) is some(side) { return side }
+    if @folders.get(path[..folder.size + 1]) is some(side) { return side }
     above = folder
   }
 
-  if @packaged.has(file.path) or @packaged_ids.has(file.id) { :software } else { none }
+  if @packaged.has(path) { :software } else { none }
+}
+
+// Returns those of these process names that a file of the software would give. A process that hides
+// its files can only be known by its name.
+pub fn Scope.software_among(self, names: [Text]) -> List<Text> {
+  if names.is_empty() { return [] }
+  var paths = @named_files.keys() + @packaged.keys()
+  for folder, side in @folders {
+    if side is :harness or files.real_folder(folder) is none { continue }
+
+    // What this user can't list is passed over.
+    entries = io.walk(files.anywhere(folder), _ => true, on_failure: (_, _) => {})
+    for entry in entries {
+      if entry.stat.kind is not :folder { paths.push(folder + entry.name) }
+    }
+  }
+
+  paths.retain(path => @side_of_path(path) == :software)
+  names.filter(name => paths.any(path => scripts.is_named_after(name, path)))
 }

@@ -55,3 +55,14 @@ test "a package's files are the software, but not its tests or what it links to"
   expect scope.side_at("/bin/sh") is none
   expect scope.side_at("/tests/run") == :harness
 }
+
+test "a process's name is the software's just if one of its files has that name" {
+  install(["/b/deep/tool", "/b/tests/run", "/single", "/bin/packaged", "/bin/sudo"])
+  var scope = Scope.new()
+  scope.add_package("p", owners.parse("p /bin/packaged\nsudo /bin/sudo"))
+  scope.add_path(:software, "/b")
+  scope.add_path(:software, "/single")
+  scope.add_path(:harness, "/b/tests")
+  expect scope.software_among(["tool", "deep", "run", "single", "packaged", "sudo"])
+    == ["tool", "single", "packaged"]
+}

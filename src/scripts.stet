@@ -59,7 +59,7 @@ fn family(arguments: [Text]) -> Str? {
 
 pub fn is_shell(arguments: [Text]) -> Bool { family(arguments) == "sh" }
 
-fn is_named_after(name: Str, path: Str) -> Bool {
+pub fn is_named_after(name: Str, path: Str) -> Bool {
   file_name(path).bytes.first_items(max_name_bytes) == name.bytes
 }
 

@@ -83,6 +83,7 @@ pub type Tracker {
   first_sightings: Map<(User, File), Sighting> = Map(),
   pub readonly saw_software: Bool = false,
   pub readonly hidden_programs: Set<Text> = Set(),    // These may have used files for the software.
+  pub readonly hidden_in_harness: Set<Text> = Set(),  // These may have become the software unseen.
   samples: ProofOnly<List<Sample>> = proof_only([]),  // All that it has observed.
   // The files that a process of the harness was seen with, or that one of its lines redirects.
   harness_files: ProofOnly<List<FileId>> = proof_only([]),
@@ -191,6 +192,12 @@ pub fn Tracker.observe(edit self, scope: Scope, origin: Origin, sample: Sample) 
         or (sample.is_hidden and result is not :harness and sample.arguments.has(name)))
   }
 
+  claim every name: Text {
+    @hidden_in_harness.has(name)
+      == ((old @hidden_in_harness).has(name)
+        or (sample.is_hidden and result is :harness and sample.arguments.has(name)))
+  }
+
   // A file is let off as the software's own just if it's named as that.
   claim if (old self).marks_own_files(scope) { @marks_own_files(scope) }
 
@@ -242,6 +249,7 @@ pub fn Tracker.observe(edit self, scope: Scope, origin: Origin, sample: Sample) 
   }
 
   if sample.is_hidden and role.user is not :harness { @hidden_programs.extend(sample.arguments) }
+  if sample.is_hidden and role.user is :harness { @hidden_in_harness.extend(sample.arguments) }
   prove role.is_sound(@harness_files)
   @record_uses(scope, role, sample)
   whose = role.user

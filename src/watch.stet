@@ -138,7 +138,9 @@ pub fn run(
     last Tracker.sightings(kept) returned seen
       and result.1 == seen
       and result.0.saw_software == kept.saw_software
-      and result.0.hidden_programs == kept.hidden_programs.keys()
+      and last Scope.software_among(_, names) returned suspects
+      and names == kept.hidden_in_harness.keys()
+      and result.0.hidden_programs == kept.hidden_programs.union(Set.of(suspects)).keys()
   }
 
   claim if succeeds {
@@ -156,12 +158,13 @@ pub fn run(
   }
 
   as_cleanup(() => job.stop())
+  suspects = scope.software_among(watch.tracker.hidden_in_harness.keys())
   outcome = Run {
     command,
     ending,
     rounds: watch.rounds,
     saw_software: watch.tracker.saw_software,
-    hidden_programs: watch.tracker.hidden_programs.keys(),
+    hidden_programs: watch.tracker.hidden_programs.union(Set.of(suspects)).keys(),
     had_leftovers: watch.had_leftovers,
   }
 
