@@ -156,6 +156,12 @@ fn audit(options: Options) -> u8 {
       and (last watch_commands returned (watched, _) and watched == outcomes)
   }
 
+  // The report is made from those too.
+  claim before report.render(shown, outcomes, _) {
+    (last findings.compare returned compared and compared == shown)
+      and (last watch_commands returned (watched, _) and watched == outcomes)
+  }
+
   claim if succeeds {
     last report.verdict returned given and result == given.exit_code
   }

@@ -95,6 +95,10 @@ fn orphan_roots(job: Job) -> List<(Origin, Int)> {
 }
 
 fn Watch.follow(edit self, job: Job, edit scope: Scope, timing: Timing) -> Ending {
+  claim if succeeds {
+    result is :timed_out or (last Job.poll returned polled and polled == result)
+  }
+
   deadline = Clock.monotonic() + (timing.timeout else forever)
   loop {
     @sample_trees(edit scope, orphan_roots(job) + [(job.origin, job.pid)])
@@ -132,6 +136,11 @@ pub fn run(
 ) -> (Run, List<Sighting>) {
   // However the watching ends, the command and what it left running are stopped.
   claim after Launcher.start returned _ { Job.stop called }
+
+  // A command that failed can't be passed on as one that succeeded.
+  claim if succeeds {
+    last Watch.follow returned ending and result.0.ending == ending
+  }
 
   // What's returned is just what the tracker kept, under this command's name.
   claim if succeeds {
