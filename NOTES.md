@@ -8,22 +8,41 @@
   file that's on a stream when the software is first seen is the harness's only on the signs that
   README.md gives. The price is that a redirection which leaves no sign, such as `tool < $WORDS` in
   bash, is unsure until that file is named with `--harness`.
-- **May rules 2, 3, 6 and 10 fail where samples can't tell?** They do in these cases. To doubt them
+- **May rules 2, 3 and 10 fail where samples can't tell?** They do in these cases. To doubt them
   would doubt every program of the harness, every stand-in or every redirection.
   - A launcher that hands over unseen leaves its process in the harness (3 and 10), and a stand-in
     that does so leaves its process in the software (2).
   - A file or a child that the software leaves to a stand-in is the harness's, unless a sample saw it
-    with the software first (3 and 10).
+    with the software first (3 and 10). So is an orphan that a subreaper in the harness adopts.
   - The software's own use of a file passes as the harness's if the harness also redirected that file
     to it. So does one that it puts on a stream before it's first seen, if there's a sign that the
     harness might have (3 and 10).
-  - Software that hides its files from its start, as a setuid program does, is taken for the harness
-    that started it. If another process showed the software, the run may pass (6).
+  - A script that has a relative path, and that no shell holds open, is looked for from its folder and
+    from PWD when it's first seen. It's missed if they give different files (3 and 10), and may be
+    mistaken if it has already moved (2).
+  - A file whose name is removed before a sample sees it is missed, even if it's still open (3 and 10).
+- **Should software that's loaded into another program be recognized?** A script that's sourced, a
+  module that's imported or run by `python -m`, and a jar are taken for the harness. That gives exit
+  code 3, unless another process of that command showed the software, and then it may pass (3 and 10).
+  The alternative is to doubt each process that opens one of the software's files, even a linter.
+- **Should `--software` and `--harness` follow links?** They name places. So a hard link from elsewhere
+  to a named file isn't named, nor is the target of a symbolic link in a named folder, and a packaged
+  file that's hard-linked into the software's folder is the software's own. To go by identity would
+  make every program of busybox the harness once one of them is.
+- **Should any hidden process make a run inconclusive?** One that the harness starts does so only if a
+  file of the software has its name. So `sudo` or `ssh-agent` in the tests doesn't, but nor does hidden
+  software that's started under another name (6).
+- **What if the audit is suspended or killed?** After Ctrl-Z its command goes on unwatched, and may
+  pass (6). A limit on the gap between samples would catch that, but would also trip on a busy machine.
+  SIGKILL, or any fatal signal that isn't listed below, leaves the command's descendants running (7).
+- **May a package's name have a colon in it?** What follows one is taken for an architecture, so
+  `Foo::Bar` and `Foo::Baz` are one package. The alternative is a list of architectures.
 - **Do a dependency's own dependencies count?** They do, since the inputs don't say what other
-  packages depend on. So does the C library. The witness names the process, which shows who used it.
+  packages depend on. So does the C library, and so does what an interpreter loads as it starts, such
+  as Python's .pth files. The witness names the process, which shows who used it.
 
 ## Rules that must always hold
-Rules 2, 3, 6 and 10 are known to fall short in the cases that are listed above.
+Rules 2, 3, 6, 7 and 10 are known to fall short in the cases that are listed above.
 1. Every undeclared package comes with a process, a file and the command that exposed it.
 2. Files that only my harness uses never count against my package.
 3. If my software was seen to use a package that I didn't declare, I'm told.
@@ -63,11 +82,13 @@ Rules 2, 3, 6 and 10 are known to fall short in the cases that are listed above.
 - A shell script that the harness starts is treated as newly seen, as to its open files, until a sample
   finds it asleep. On a kernel that keeps no scheduler counts, that's never.
 - A script is recognized if it was started by its `#!` line, or is the first operand of a common
-  interpreter with only simple options. A module that's run by `python -m` isn't.
+  interpreter with only the options that src/scripts.stet lists. One that's given as /dev/stdin or
+  /dev/fd/N isn't.
 - If the software is a script with no `#!` line and has a command of its own, /bin/sh is its
   interpreter.
 - Processes that a command leaves running are watched for one more second. Then, as at `--timeout`,
-  they get SIGTERM, and SIGKILL two seconds later.
+  they get SIGTERM, and SIGKILL two seconds later. SIGTERM goes to the group of a command that's still
+  running, and to any other process once it has lost its parent.
 - A shell that becomes the audit may leave it children, as bash does for `> >(tee report)`. Those,
   and all else in their sessions or the audit's, are neither watched nor stopped.
 - SIGINT, SIGTERM, SIGHUP and SIGQUIT stop the command and its processes, and there's no report.

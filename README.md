@@ -68,7 +68,10 @@ no pass either, unless the file is the software's own, or has a declared owner o
 | A file or a child that the software has when it's first seen, since the harness may have left it | Name it with `--harness` if it's the harness's. Otherwise give the software a command of its own with no shell syntax, as in `'build/tool input.txt'`. Then no harness comes between. |
 | A process whose parent ended before it was seen | If it's the harness's, name its program with `--harness`. Otherwise declare the package. |
 | What the software loads or opens while the harness has set `LD_PRELOAD` or `LD_AUDIT`, or has its interpreter load a module, as by `perl -M` or `node -r` | Run the software without them. |
-| What a test program uses after it loads the software as a library | Name the test program with `--software`, so that all of that counts. Do the same for one that imports the software as a module. |
+| What a test program uses after it loads the software as a library | Name the test program with `--software`, so that all of that counts. |
+
+A program that imports or sources the software, or runs it as `python -m` and `java -jar` do, isn't
+recognized, and stays in the harness. Name that program with `--software`.
 
 Each declared package is in one of three sections. It's "Declared and observed" if the software surely
 used it, "Declared, and perhaps used" if there's just an unsure use, and otherwise "Declared, but not
@@ -94,14 +97,14 @@ Proved, from the samples to the sightings:
   from one sample, of the command that it names.
 - A process becomes the software only by running it. One that isn't the harness's becomes so only by
   running what `--harness` names. Otherwise a child is on its parent's side, or in doubt.
-- No use by a process of the harness counts or is unsure, and nor does any use of a file that
-  `--harness` names.
+- No use by a process of the harness counts, or is unsure unless that process loads the software. Nor
+  does any use of a file that `--harness` names.
 - Every other use counts or is unsure, unless it's of an open or mapped file that the harness was seen
   with, or that one of its lines redirects. Any other program or script that the software runs counts.
 
 From the sightings to the exit code:
-- Every command's outcome reaches the verdict, and every sighting reaches the comparison with the
-  table's owners, unless its file is in no package and was found to be gone.
+- Every command's outcome reaches the verdict and the report. Every sighting reaches the comparison
+  with the owners that were found for it, unless it has none and its file was found to be gone.
 - Every undeclared package has a witness: a sighting of the software using one of its files, with the
   process and the command. No sighting that's the harness's, or unsure, is ever such a witness.
 - If the software was seen using a file that isn't its own and that no declared package owns, all its
@@ -123,7 +126,10 @@ The rest is only tested:
   threads, and leaves out the cases that samples can't tell, which NOTES.md lists.
 - Which files `--software`, `--package` and `--harness` name, which script a process is running, and
   which redirections a line has.
-- That symbolic and hard links lead to the same owner, on drawn layouts and on a real disk.
+- That symbolic and hard links lead to the same owner, on drawn layouts and on a real disk, and who
+  owns a file that was diverted or that a command replaced.
 - Reading the inputs, finding that a file is gone, and the report's words.
-- Stopping what a command leaves running. It's only proved that this is tried after every command.
-- A process that hides its files, as a setuid program does, and that only on a simulated /proc.
+- Stopping what a command leaves running, and nothing else. It's only proved that this is tried after
+  every command.
+- Noticing a process that hides its files, and whether it has the software's name. That's tried on
+  programs that their user can't read, and not on setuid ones.
