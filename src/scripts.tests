@@ -40,3 +40,8 @@ test "the operand is the script just if every option before it still runs it" {
     }
   }
 }
+
+test "a word of any bytes is at worst an unknown option" (letters: Text) {
+  arguments: List<Text> = [each(Manual.all).name, "-é{letters}", "tool"]
+  expect find(arguments[0], arguments) is none
+}
