@@ -1,0 +1,57 @@
+#!/bin/sh
+# An audit that's suspended while it watches a command doesn't pass. The commands send the signals
+# themselves, so that each comes at the same step on a busy machine.
+set -eu
+. "$(dirname "$0")/fixture.sh"
+
+# SIGTSTP does nothing in an orphaned process group, so `timeout` gives the audit one of its own.
+export AUDIT="$PROGRAM"
+write_script start 'echo $$ > pid.new' 'mv pid.new pid' 'exec "$AUDIT" "$@"'
+write_script job 'exec timeout 60 env --default-signal ./start "$@"'
+PROGRAM=./job
+
+write_script suspend 'kill "-$1" "$(cat pid)"' \
+  'while grep -q "^State:.[^T]" "/proc/$(cat pid)/status"; do sleep 0.01; done'
+write_script resume 'kill -CONT "$(cat pid)"'
+write_script build/quiet 'sleep 0.1' true
+
+# Checks all the commands that are marked as suspended.
+expect_suspended() {
+  marked=$(section Commands | awk '/^  [^ ]/ { line = substr($0, 3) } /was suspended/ { print line }')
+  [ "$marked" = "$1" ] || die "expected '$1' to be marked as suspended, but got '$marked'"
+}
+
+# The helper runs unseen. The other commands aren't marked.
+write_script build/late './suspend TSTP' 'usr/bin/helper pause' ./resume true
+audit 3 build/quiet build/late build/quiet
+expect_section Undeclared ''
+expect_section Commands 'build/quiet build/late build/quiet'
+expect_suspended build/late
+[ "$(tail -n 1 out)" = 'Inconclusive: the audit was suspended while it watched a command.' ] ||
+  die "the last line doesn't give the reason"
+
+# The command has ended by the time that the audit is resumed.
+write_script build/late './suspend STOP' 'usr/bin/helper pause' '(sleep 0.3; ./resume) &'
+audit 3 build/late
+expect_suspended build/late
+
+# What was seen still counts.
+write_script build/late 'usr/bin/helper pause' './suspend STOP' ./resume true
+audit 1 build/late
+expect_section Undeclared helper
+expect_suspended build/late
+
+# A suspension while the inputs are read changes nothing. The pipe opens once the audit reads it.
+mv owners rows
+mkfifo owners
+(./suspend STOP; ./resume; cat rows) > owners &
+audit 0 build/quiet
+expect_suspended ''
+wait $!
+mv rows owners
+
+# A long pause between samples is no suspension.
+echo helper > declared
+write_script build/late 'sleep 1' 'usr/bin/helper pause' 'sleep 1' true
+audit 0 --interval 1500ms build/late
+expect_suspended ''
