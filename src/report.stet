@@ -14,6 +14,7 @@ pub data Run {
   saw_software: Bool,
   hidden_programs: List<Text> = [],
   had_leftovers: Bool = false,
+  was_suspended: Bool = false,  // The audit was, so the command went on unwatched.
 }
 
 // Returns the reasons why this run may have missed a dependency that it was meant to show.
@@ -51,7 +52,10 @@ pub fn verdict(found: Findings, runs: [Run]) -> Verdict {
   // A run that saw too little never passes for a clean one, and any other does.
   claim (result is :clean)
     == (found.undeclared.size == 0 and found.unsure.size == 0 and every run in runs {
-      run.ending is :exited(0) and run.saw_software and run.hidden_programs.size == 0
+      run.ending is :exited(0)
+        and run.saw_software
+        and run.hidden_programs.size == 0
+        and not run.was_suspended
     })
 
   if not found.undeclared.is_empty() { return :undeclared }
@@ -69,6 +73,11 @@ pub proof fn exit_code_can_be_trusted(
   spec exit_code = verdict(found, runs).exit_code
 
   claim if exit_code == 0 { found.undeclared.is_empty() and found.unsure.is_empty() }
+
+  // An audit that was suspended while it watched a command never passes.
+  claim every run in runs {
+    if run.was_suspended { exit_code != 0 }
+  }
 
   // After a pass, each packaged file that the software may have used is its own, or declared.
   claim if exit_code == 0 {

@@ -1,5 +1,6 @@
 // Runs one command, and samples its processes until they're done.
 import error
+import sockets { SignalQueue }
 import tasks
 import ./launch { Job, Launcher }
 import ./procfs { KnownScript, ProcessId, Rest, Sample }
@@ -140,6 +141,13 @@ pub fn run(
   // A command that failed can't be passed on as one that succeeded.
   claim if succeeds {
     last Watch.follow returned ending and result.0.ending == ending
+  }
+
+  // A run is marked just if a signal was waiting once all of the watching was over.
+  claim if succeeds {
+    after Watch.follow returned _ {
+      last SignalQueue.next returned signal and result.0.was_suspended == (signal is not none)
+    }
   }
 
   // What's returned is just what the tracker kept, under this command's name.

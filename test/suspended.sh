@@ -41,6 +41,26 @@ audit 1 build/late
 expect_section Undeclared helper
 expect_suspended build/late
 
+# It's noticed by either signal, whatever is running, and whether or not a sample follows.
+for signal in TSTP STOP; do
+  write_script blind "./suspend $signal" 'usr/bin/helper pause' ./resume
+  cp blind build/blind
+  for command in build/blind 'build/blind; build/blind' './blind; build/tool pause' \
+    'build/tool pause; ./blind' 'build/tool pause daemonize run "sleep 0.1; ./blind"' \
+    "build/tool pause daemonize run 'sleep 0.1; ./suspend $signal; sleep 1.2; ./resume'"; do
+    audit 3 "$command" build/quiet
+    expect_suspended "$command"
+  done
+done
+
+# Nothing is watched while what a command left is being stopped, so that marks no command.
+write_script build/lingering 'trap "./suspend STOP; ./resume; touch resumed; exit" TERM' \
+  'for _ in $(seq 200); do sleep 0.1; done'
+write_script build/late 'build/lingering &' 'build/tool pause'
+audit 0 build/late build/quiet
+expect_suspended ''
+wait_for resumed
+
 # A suspension while the inputs are read changes nothing. The pipe opens once the audit reads it.
 mv owners rows
 mkfifo owners
