@@ -32,8 +32,7 @@
 - **Should any hidden process make a run inconclusive?** One that the harness starts does so only if a
   file of the software has its name. So `sudo` or `ssh-agent` in the tests doesn't, but nor does hidden
   software that's started under another name (6).
-- **What if the audit is suspended or killed?** After Ctrl-Z its command goes on unwatched, and may
-  pass (6). A limit on the gap between samples would catch that, but would also trip on a busy machine.
+- **What if the audit is killed?**
   SIGKILL, or any fatal signal that isn't listed below, leaves the command's descendants running (7).
 - **May a package's name have a colon in it?** What follows one is taken for an architecture, so
   `Foo::Bar` and `Foo::Baz` are one package. The alternative is a list of architectures.
@@ -54,6 +53,7 @@ Rules 2, 3, 6, 7 and 10 are known to fall short in the cases that are listed abo
 9. An unsure use never makes a package undeclared, and never gives exit code 1.
 10. A declared package is called not observed only if no sample showed a use of it that was, or may
     have been, the software's.
+11. An audit that was suspended while it watched a command never exits with 0.
 
 ## Other rules
 - A file with several owners is covered if any one is declared. Otherwise all of them are reported.
@@ -67,7 +67,11 @@ Rules 2, 3, 6, 7 and 10 are known to fall short in the cases that are listed abo
 - A file that the software uses and no package owns is listed, but doesn't change the exit code. It's
   left out if it's gone by the end of its command.
 - A witness shows at most 32 of its process's arguments, and 256 bytes of each. `...` marks a cut.
-- If a package is unsure and a command also failed, the last line gives the doubt as its reason.
+- The last line gives one reason for exit code 3: an unsure package, or else a suspension, or else a
+  command that failed or couldn't be watched.
+- Any SIGCONT is taken for a suspension, and nothing else is. It marks a command if it comes while that
+  command, or what it left running, is being watched. What was seen still counts. At any other time,
+  as while the inputs are read or processes are being stopped, it changes nothing.
 - Whatever follows a colon in a package's name, such as `:amd64`, is ignored. Versions and
   alternatives in the declared list are refused.
 - Among `--software` and `--harness` paths the closest one decides, and the harness wins a tie. They

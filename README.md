@@ -46,7 +46,7 @@ Part of the report:
 | 0 | No package is undeclared or unsure, and every command succeeded and could be watched. |
 | 1 | A package is undeclared. |
 | 2 | The audit couldn't run. |
-| 3 | Inconclusive. None is undeclared, but one is unsure, or a command failed, never showed the software or hid its files. |
+| 3 | Inconclusive. None is undeclared, but one is unsure, the audit was suspended (as by Ctrl-Z) while it watched a command, or a command failed, never showed the software or hid its files. |
 
 ## The software and the harness
 A process is the software once a sample sees it running one of the software's programs or scripts,
@@ -117,7 +117,8 @@ From the sightings to the exit code:
   sighting of it is the harness's.
 - The exit code is never 0 while a package is undeclared or unsure, and unsure uses never make it 1.
 - The verdict is clean just if no package is undeclared or unsure, and every command succeeded, showed
-  the software and hid nothing of it.
+  the software, hid nothing of it and isn't marked as suspended. With such a mark, the exit code is
+  never 0.
 
 The rest is only tested:
 - That the samples are true, that each process is found under its parent, just when a use is put in
@@ -129,6 +130,8 @@ The rest is only tested:
 - That symbolic and hard links lead to the same owner, on drawn layouts and on a real disk, and who
   owns a file that was diverted or that a command replaced.
 - Reading the inputs, finding that a file is gone, and the report's words.
+- Noticing a suspension. It's only proved that the audit asks for a signal after it has watched each
+  command, and marks that command just if there was one.
 - Stopping what a command leaves running, and nothing else. It's only proved that this is tried after
   every command.
 - Noticing a process that hides its files, and whether it has the software's name. That's tried on

@@ -20,7 +20,10 @@ pub data Run {
 // Returns the reasons why this run may have missed a dependency that it was meant to show.
 fn Run.gaps(self) -> List<Text> {
   claim result.is_empty()
-    == (@ending is :exited(0) and @saw_software and @hidden_programs.is_empty())
+    == (@ending is :exited(0)
+      and @saw_software
+      and @hidden_programs.is_empty()
+      and not @was_suspended)
 
   var gaps = List<Text>()
   match @ending {
@@ -30,6 +33,7 @@ fn Run.gaps(self) -> List<Text> {
     :timed_out => gaps.push("it ran out of time, and was stopped")
   }
 
+  if @was_suspended { gaps.push("the audit was suspended while it ran") }
   if not @saw_software { gaps.push("no sample saw the software running") }
   for program in @hidden_programs { gaps.push("the system hid the files of {program}") }
   gaps
@@ -39,6 +43,7 @@ pub table Verdict | exit_code: u8 | message: Str {
   clean           | 0             | "The software wasn't seen to use an undeclared package."
   undeclared      | 1             | "The software used undeclared packages."
   unsure          | 3             | "Inconclusive: the software may have used undeclared packages."
+  suspended       | 3             | "Inconclusive: the audit was suspended while it watched a command."
   incomplete      | 3             | "Inconclusive: a command failed or couldn't be watched."
 }
 
@@ -48,6 +53,12 @@ pub fn verdict(found: Findings, runs: [Run]) -> Verdict {
 
   // Doubt is given as the reason just if it's the worst that the report lists.
   claim (result is :unsure) == (found.undeclared.size == 0 and found.unsure.size > 0)
+
+  // After those, a suspension is given as the reason just if there was one.
+  claim (result is :suspended)
+    == (found.undeclared.size == 0
+      and found.unsure.size == 0
+      and any run in runs { run.was_suspended })
 
   // A run that saw too little never passes for a clean one, and any other does.
   claim (result is :clean)
@@ -60,7 +71,8 @@ pub fn verdict(found: Findings, runs: [Run]) -> Verdict {
 
   if not found.undeclared.is_empty() { return :undeclared }
   if not found.unsure.is_empty() { return :unsure }
-  if runs.all(run => run.gaps().is_empty()) { :clean } else { :incomplete }
+  if runs.all(run => run.gaps().is_empty()) { return :clean }
+  if runs.any(run => run.was_suspended) { :suspended } else { :incomplete }
 }
 
 // What a build may conclude from the exit code, in terms of the sightings themselves.

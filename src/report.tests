@@ -115,6 +115,21 @@ test "a run that saw too little isn't clean, and the report says why" {
   expect verdict(comparing([], [seen(:software, "/libz", ["zlib"])]), [run]) == :undeclared
 }
 
+test "a suspension is the reason that's given, unless a package is undeclared or unsure" {
+  run = Run { ..good_run(), ending: :exited(each(0, 2)), was_suspended: true }
+  (user, exit_code, reason) = each(
+    (User.harness, 3, "Inconclusive: the audit was suspended while it watched a command."),
+    (User.unsure(:orphan), 3, "Inconclusive: the software may have used undeclared packages."),
+    (User.software, 1, "The software used undeclared packages."),
+  )
+
+  found = comparing([], [seen(user, "/libz", ["zlib"])])
+  text = render(found, [good_run(), run], shows_all: false)
+  expect text.count("incomplete: the audit was suspended while it ran\n") == 1
+  expect text.ends_with("\n{reason}\n")
+  expect verdict(found, [good_run(), run]).exit_code == exit_code
+}
+
 test "a file's name can't forge a line" {
   found = comparing([], [seen(:software, "/a\nUndeclared:\n", [])])
   expect not render(found, [], shows_all: false).lines().has("Undeclared:")

@@ -168,13 +168,20 @@ pub fn run(
 
   // The command's own shell may hand over before a sample sees it.
   watch.tracker.note_written(redirections.written_in(command, "."))
-  job = launcher.start(command, scope)
-  ending = watch.follow(job, edit scope, timing) catch e {
-    as_cleanup(() => job.stop())
-    fail e
-  }
 
-  as_cleanup(() => job.stop())
+  // SIGSTOP can't be caught, but the SIGCONT that ends a suspension can.
+  (ending, was_suspended) = sockets.receive_signals([:cont], signals => {
+    job = launcher.start(command, scope)
+    ended = watch.follow(job, edit scope, timing) catch e {
+      as_cleanup(() => job.stop())
+      fail e
+    }
+
+    was_resumed = signals.next(wait: 0s) is not none
+    as_cleanup(() => job.stop())
+    (ended, was_resumed)
+  })
+
   suspects = scope.software_among(watch.tracker.hidden_in_harness.keys())
   outcome = Run {
     command,
@@ -183,6 +190,7 @@ pub fn run(
     saw_software: watch.tracker.saw_software,
     hidden_programs: watch.tracker.hidden_programs.union(Set.of(suspects)).keys(),
     had_leftovers: watch.had_leftovers,
+    was_suspended,
   }
 
   (outcome, watch.tracker.sightings())
