@@ -27,8 +27,8 @@ audit 3 build/quiet build/late build/quiet
 expect_section Undeclared ''
 expect_section Commands 'build/quiet build/late build/quiet'
 expect_suspended build/late
-[ "$(tail -n 1 out)" = 'Inconclusive: the audit was suspended while it watched a command.' ] ||
-  die "the last line doesn't give the reason"
+reason='Inconclusive: the audit was suspended while it watched a command.'
+[ "$(tail -n 1 out)" = "$reason" ] || die "the last line doesn't give the reason"
 
 # The command has ended by the time that the audit is resumed.
 write_script build/late './suspend STOP' 'usr/bin/helper pause' '(sleep 0.3; ./resume) &'
@@ -52,6 +52,21 @@ for signal in TSTP STOP; do
     expect_suspended "$command"
   done
 done
+
+# Whatever the audit is in the middle of, a long suspension still ends in a report.
+write_script build/late 'sleep 0.02' 'kill -STOP $PPID' ': > "stopped.$PPID"'
+audits=
+for number in $(seq 40); do
+  "$AUDIT" --owners owners --declared declared --software build --interval 0s build/late \
+    > report.$number 2>&1 &
+  audits="$audits $!"
+  wait_for stopped.$!
+done
+sleep 1.2
+kill -CONT $audits
+wait
+tail -qn 1 report.* | sort -u > out
+[ "$(cat out)" = "$reason" ] || die "a long suspension ended in another way"
 
 # Nothing is watched while what a command left is being stopped, so that marks no command.
 write_script build/lingering 'trap "./suspend STOP; ./resume; touch resumed; exit" TERM' \
