@@ -124,10 +124,35 @@ pub fn Job.poll(self) -> Ending? {
   }
 }
 
+// The runtime gives up on this call and the next two as :busy after a second, even if we spent it
+// suspended. So they're made again.
 fn adopted() -> List<Int> {
-  match Exec.adopted() {
-    :ok(pids) => pids
-    :failed(cause) => fail error.other("can't list orphans: {cause}")
+  loop {
+    match Exec.adopted() {
+      :ok(pids) => return pids
+      :failed(:busy) => continue
+      :failed(cause) => fail error.other("can't list orphans: {cause}")
+    }
+  }
+}
+
+fn unreaped() -> List<Int> {
+  loop {
+    match Exec.unreaped() {
+      :ok(pids) => return pids
+      :failed(:busy) => continue
+      :failed(_) => fail error.other("can't list the orphans that have exited")
+    }
+  }
+}
+
+fn take_adopted(pid: Int) -> exec.Child {
+  loop {
+    match Exec.take_adopted(pid) {
+      :ok(child) => return child
+      :failed(:busy) => continue
+      :failed(_) => fail error.other("can't reap process {pid}")
+    }
   }
 }
 
@@ -144,12 +169,8 @@ pub fn Job.orphans(self) -> List<Membership> {
 // Reaps the orphans that have exited, since a test may wait for a pid to vanish. Returns whether
 // there were any.
 pub fn reap_orphans() -> Bool {
-  :ok(pids) = Exec.unreaped() else fail error.other("can't list the orphans that have exited")
-  for pid in pids {
-    :ok(child) = Exec.take_adopted(pid) else fail error.other("can't reap process {pid}")
-    _ = exec.wait_for_end(child)
-  }
-
+  pids = unreaped()
+  for pid in pids { _ = exec.wait_for_end(take_adopted(pid)) }
   not pids.is_empty()
 }
 
