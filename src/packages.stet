@@ -8,8 +8,23 @@ pub table Problem | message: Str {
   not_a_row       | "expected a package's name and then an absolute path"
 }
 
+const architectures: List<Text> = [
+  "any", "all", "native", "alpha", "amd64", "arm64", "armel", "armhf", "hppa", "i386", "ia64",
+  "loong64", "m68k", "mips", "mips64el", "mipsel", "powerpc", "ppc64", "ppc64el", "riscv64",
+  "s390x", "sh4", "sparc64", "x32",
+]
+
 // Returns the name without the architecture or the colon that dpkg puts after it.
 pub fn bare_name(word: Str) -> Text? {
+  // Nothing else is dropped, so words that differ in anything else are never one package.
+  claim if result is some(name) {
+    word == name
+      or word == name + ":"
+      or (not name.has(':') and any architecture in architectures {
+        word == name + ":" + architecture or word == name + ":" + architecture + ":"
+      })
+  }
+
   name = word.cut(':').0
   if name.is_empty() or name.find_in(not_in_names) is not none { return none }
   name
