@@ -34,8 +34,6 @@
   software that's started under another name (6).
 - **What if the audit is killed?**
   SIGKILL, or any fatal signal that isn't listed below, leaves the command's descendants running (7).
-- **May a package's name have a colon in it?** What follows one is taken for an architecture, so
-  `Foo::Bar` and `Foo::Baz` are one package. The alternative is a list of architectures.
 - **Do a dependency's own dependencies count?** They do, since the inputs don't say what other
   packages depend on. So does the C library, and so does what an interpreter loads as it starts, such
   as Python's .pth files. The witness names the process, which shows who used it.
@@ -54,6 +52,8 @@ Rules 2, 3, 6, 7 and 10 are known to fall short in the cases that are listed abo
 10. A declared package is called not observed only if no sample showed a use of it that was, or may
     have been, the software's.
 11. An audit that was suspended while it watched a command never exits with 0.
+12. Two names are one package only if they're the same once dpkg's colon and a listed architecture are
+    dropped.
 
 ## Other rules
 - A file with several owners is covered if any one is declared. Otherwise all of them are reported.
@@ -72,8 +72,11 @@ Rules 2, 3, 6, 7 and 10 are known to fall short in the cases that are listed abo
 - Any SIGCONT is taken for a suspension, and nothing else is. It marks a command if it comes while that
   command, or what it left running, is being watched. What was seen still counts. At any other time,
   as while the inputs are read or processes are being stopped, it changes nothing.
-- Whatever follows a colon in a package's name, such as `:amd64`, is ignored. Versions and
-  alternatives in the declared list are refused.
+- Colons are part of a name, in the table, the declared list and `--package`. But one at its end is
+  dpkg's, and is dropped. Then, if just one is left and one of these follows it, both are dropped: any,
+  all, native, alpha, amd64, arm64, armel, armhf, hppa, i386, ia64, loong64, m68k, mips, mips64el,
+  mipsel, powerpc, ppc64, ppc64el, riscv64, s390x, sh4, sparc64, x32.
+- A name that starts with a colon is refused, and so are versions and alternatives.
 - Among `--software` and `--harness` paths the closest one decides, and the harness wins a tie. They
   have to exist at the start. The software's own files are never reported, but a declared package
   that owns one is observed by its use.

@@ -41,6 +41,9 @@ Part of the report:
 | `--timeout TIME` | Stops a command that takes longer. |
 | `--all` | Lists every witness, and not just the first for each package. |
 
+A name may have colons, as `Text::CSV` and `org.demo:csv` do. Only the colon that dpkg puts after a name
+is dropped, and an architecture that NOTES.md lists, so `libz1:amd64:` and `libz1:any` are both `libz1`.
+
 | Exit code | |
 |-|-|
 | 0 | No package is undeclared or unsure, and every command succeeded and could be watched. |
@@ -120,6 +123,9 @@ From the sightings to the exit code:
   the software, hid nothing of it and isn't marked as suspended. With such a mark, the exit code is
   never 0.
 
+Of the inputs, it's proved that a word which is read as a package's name loses nothing but dpkg's colon
+and a listed architecture.
+
 The rest is only tested:
 - That the samples are true, that each process is found under its parent, just when a use is put in
   doubt, and which of the harness's files the software inherited. The real sampler runs against a model
@@ -129,7 +135,7 @@ The rest is only tested:
   which redirections a line has.
 - That symbolic and hard links lead to the same owner, on drawn layouts and on a real disk, and who
   owns a file that was diverted or that a command replaced.
-- Reading the inputs, finding that a file is gone, and the report's words.
+- The rest of reading the inputs, finding that a file is gone, and the report's words.
 - Noticing a suspension. It's only proved that the audit asks for a signal after it has watched each
   command, and marks that command just if there was one.
 - Stopping what a command leaves running, and nothing else. It's only proved that this is tried after

@@ -45,10 +45,14 @@ fn parse_diversions(lines: [Str]) -> Map<Text, Diversion> {
     if not is_diversion(line) { continue }
     (remark, some(path)) = line.cut_text(" from: ") else continue
     to = lines.get(index + 1)?.strip_prefix("{remark} to: ") else continue
-    by_path[path] = Diversion { diverter: remark.strip_prefix("diversion by "), to }
+    by_path[path] = Diversion { diverter: parse_diverter(remark), to }
   }
 
   by_path
+}
+
+fn parse_diverter(remark: Str) -> Text? {
+  packages.bare_name(try remark.strip_prefix("diversion by "))
 }
 
 fn parse_row(line: Str) -> Row? {

@@ -194,3 +194,10 @@ test "a diverted file belongs to each package that ships it, but for the one tha
   expect owners_by(rows, "/tool") == names
   expect owners_by(rows, "/tool.old") == names.filter(name => diverter?.name != name)
 }
+
+test "a diverter's name is read as a row's is" {
+  for path in ["/tool", "/tool.old"] { Fs.files[path] = [] }
+  diverter = each("Text::Wrap", "wrap:amd64")
+  remarks = "diversion by {diverter} from: /tool\ndiversion by {diverter} to: /tool.old\n"
+  expect owners_by("{remarks}{diverter}, Text::CSV: /tool", "/tool.old") == ["Text::CSV"]
+}

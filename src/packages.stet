@@ -25,9 +25,10 @@ pub fn bare_name(word: Str) -> Text? {
       })
   }
 
-  name = word.cut(':').0
-  if name.is_empty() or name.find_in(not_in_names) is not none { return none }
-  name
+  name = word.strip_suffix(":") else word
+  (stem, rest) = name.cut(':')
+  if stem.is_empty() or name.find_in(not_in_names) is not none { return none }
+  if rest is some(suffix) and architectures.has(suffix) { stem } else { name }
 }
 
 const not_in_names = ascii_set("()|<>=/, \t")
