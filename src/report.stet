@@ -129,8 +129,10 @@ pub proof fn exit_code_can_be_trusted(
 const not_observed_warning =
   "These may still be needed: samples miss brief uses, and tests don't reach everything."
 
-const launcher_warning =
-  "A launcher that hands over at once may be missed. A command of its own settles that."
+const harness_only_warning: Text =
+  "A launcher that hands over at once may be missed. A command of its own settles that. "
+    + "Software that is sourced or imported is missed. "
+    + "Naming the program that loads it with --software settles that."
 
 table remedy(doubt: Doubt) -> Str {
   :handed_over    => "name the file with --harness if it's the harness's, or else give the software a command of its own"
@@ -214,7 +216,7 @@ pub fn render(found: Findings, runs: [Run], shows_all: Bool) -> Text {
     section("Declared, but not observed", warned_lines(found.not_observed, not_observed_warning)),
     section("Declared, and perhaps used", package_lines(found.perhaps_used, shows_all)),
     section("Declared and observed", name_lines(found.observed)),
-    section("Seen only in the harness", warned_lines(found.harness_only, launcher_warning)),
+    section("Seen only in the harness", warned_lines(found.harness_only, harness_only_warning)),
     section("Commands", runs.flat_map(run_lines)),
   ]
 

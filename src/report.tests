@@ -69,7 +69,7 @@ test "a report with every section" {
 
     Seen only in the harness:
       make
-      (A launcher that hands over at once may be missed. A command of its own settles that.)
+      (A launcher that hands over at once may be missed. A command of its own settles that. Software that is sourced or imported is missed. Naming the program that loads it with --software settles that.)
 
     Commands:
       make check
