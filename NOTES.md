@@ -1,61 +1,59 @@
 # Notes
 
-## Open questions
-- **How is the harness told from the software?** The spec doesn't say. Here the maintainer names the
-  software. Whatever runs one of its programs, or is started by that, is the software, and all else
-  is the harness. Where samples can't settle it, the use is shown as unsure.
-- **Who redirected a stream?** Samples don't show it, and a false pass is worse than a doubt. So a
-  file that's on a stream when the software is first seen is the harness's only on the signs that
-  README.md gives. The price is that a redirection which leaves no sign, such as `tool < $WORDS` in
-  bash, is unsure until that file is named with `--harness`.
-- **May rules 2, 3 and 10 fail where samples can't tell?** They do in these cases. To doubt them
-  would doubt every program of the harness, every stand-in or every redirection.
-  - A launcher that hands over unseen leaves its process in the harness (3 and 10), and a stand-in
-    that does so leaves its process in the software (2).
-  - A file or a child that the software leaves to a stand-in is the harness's, unless a sample saw it
-    with the software first (3 and 10). So is an orphan that a subreaper in the harness adopts.
-  - The software's own use of a file passes as the harness's if the harness also redirected that file
-    to it. So does one that it puts on a stream before it's first seen, if there's a sign that the
-    harness might have (3 and 10).
-  - A script that has a relative path, and that no shell holds open, is looked for from its folder and
-    from PWD when it's first seen. It's missed if they give different files (3 and 10), and may be
-    mistaken if it has already moved (2).
-  - A file whose name is removed before a sample sees it is missed, even if it's still open (3 and 10).
-- **Should software that's loaded into another program be recognized?** A script that's sourced, a
-  module that's imported or run by `python -m`, and a jar are taken for the harness. That gives exit
-  code 3, unless another process of that command showed the software, and then it may pass (3 and 10).
-  The alternative is to doubt each process that opens one of the software's files, even a linter.
-- **Should `--software` and `--harness` follow links?** They name places. So a hard link from elsewhere
-  to a named file isn't named, nor is the target of a symbolic link in a named folder, and a packaged
-  file that's hard-linked into the software's folder is the software's own. To go by identity would
-  make every program of busybox the harness once one of them is.
-- **Should any hidden process make a run inconclusive?** One that the harness starts does so only if a
-  file of the software has its name. So `sudo` or `ssh-agent` in the tests doesn't, but nor does hidden
-  software that's started under another name (6).
-- **What if the audit is killed?**
-  SIGKILL, or any fatal signal that isn't listed below, leaves the command's descendants running (7).
-- **Do a dependency's own dependencies count?** They do, since the inputs don't say what other
-  packages depend on. So does the C library, and so does what an interpreter loads as it starts, such
-  as Python's .pth files. The witness names the process, which shows who used it.
+There are no open questions.
 
 ## Rules that must always hold
-Rules 2, 3, 6, 7 and 10 are known to fall short in the cases that are listed above.
+Each exception is an accepted limit. README.md gives the ways around them.
 1. Every undeclared package comes with a process, a file and the command that exposed it.
-2. Files that only my harness uses never count against my package.
-3. If my software was seen to use a package that I didn't declare, I'm told.
-4. A file has the same owner by whichever link it's reached.
+2. Files that only my harness uses never count against my package. The exceptions are what these use:
+   - A stand-in that the software runs, if it's never recognized.
+   - A stand-in's orphan, if a subreaper in the software adopts it before it's seen.
+   - A script of the harness that's mistaken for one of the software's with the same relative path.
+3. If my software was seen to use a package that I didn't declare, the report tells me, unless that file
+   is the software's own or has a declared owner too. The exceptions are these uses, which pass as the
+   harness's or as no package's:
+   - Any by software that the harness runs, or by what that starts, while it isn't recognized.
+   - Any of a file that `--harness` names.
+   - A file or a child that the software leaves to a stand-in before a sample has seen it.
+   - Any by an orphan that a subreaper in the harness adopts before it's seen.
+   - The software's own use of a file that the harness also redirected to it, or that it puts on a
+     stream before it's first seen while there's a sign that the harness might have.
+   - A file that the harness left open, and that the software opens again at the same number before a
+     sample has seen it closed.
+   - A file whose name is removed before a sample sees it, even if it's still open.
+   - A hard link that rule 4 leaves with no owner.
+4. A file has the same owner by whichever link it's reached. The exception is a file that a command
+   installs, replaces or removes, whose row doesn't own its other hard links.
 5. A dependency that wasn't observed is never called unnecessary.
-6. A run that saw too little never passes for a clean one.
-7. Nothing that my commands started is left running, or blamed on the next command.
+6. A run that saw too little never passes for a clean one. It saw too little if its command failed, ran
+   out of time or never showed the software, if the audit was suspended, or if a process hid its files.
+   The exception is a hidden process of the harness, which matters only if it has the software's name.
+7. Nothing that my commands started is blamed on the next command, or left running. It's left running
+   only in these cases:
+   - The audit is ended at once: by SIGKILL, a second Ctrl-C, or a fatal signal other than SIGINT,
+     SIGTERM, SIGHUP and SIGQUIT.
+   - Five seconds of SIGKILL don't end it, as when it's another user's. The exit code is then 2.
+   - An outside service started it for the command.
 8. The audit never exits with 0 while its report lists a package as undeclared or unsure.
 9. An unsure use never makes a package undeclared, and never gives exit code 1.
 10. A declared package is called not observed only if no sample showed a use of it that was, or may
-    have been, the software's.
+    have been, the software's. The exceptions are the uses that are listed under rule 3.
 11. An audit that was suspended while it watched a command never exits with 0.
 12. Two names are one package only if they're the same once dpkg's colon and a listed architecture are
     dropped.
 
 ## Other rules
+- The maintainer names the software. Whatever runs one of its programs, or is started by that, is the
+  software, and all else is the harness. A redirection with no sign of the harness is unsure, as
+  `tool < $WORDS` in bash is.
+- `--software` and `--harness` name places. So a hard link from elsewhere to a named file isn't named,
+  nor is the target of a symbolic link in a named folder, and a packaged file that's hard-linked into
+  the software's folder is the software's own.
+- The software, or a stand-in, is recognized once a sample shows a process running it from a named
+  place. So it isn't if it hands over first, or if it's sourced, imported or run as `python -m` and
+  `java -jar` do, which samples can't tell from a linter that reads it.
+- A dependency's own dependencies count, since the inputs don't give them. So does the C library, and
+  so does what an interpreter loads as it starts, such as Python's .pth files.
 - A file with several owners is covered if any one is declared. Otherwise all of them are reported.
 - A package that ships only a symbolic link to a file owns it just if nothing else does.
 - A file that dpkg diverted belongs to the packages that it was diverted from. They and the diverter
@@ -91,6 +89,9 @@ Rules 2, 3, 6, 7 and 10 are known to fall short in the cases that are listed abo
 - A script is recognized if it was started by its `#!` line, or is the first operand of a common
   interpreter with only the options that src/scripts.stet lists. One that's given as /dev/stdin or
   /dev/fd/N isn't.
+- A script that has a relative path, and that no shell holds open, is looked for from its folder and
+  from PWD when it's first seen. It isn't recognized if they give different files, and may be mistaken
+  for another if it has already moved.
 - If the software is a script with no `#!` line and has a command of its own, /bin/sh is its
   interpreter.
 - Processes that a command leaves running are watched for one more second. Then, as at `--timeout`,

@@ -26,7 +26,7 @@ Part of the report:
     Seen only in the harness:
       coreutils
       dash
-      (A launcher that hands over at once may be missed. A command of its own settles that.)
+      (A launcher that hands over at once may be missed. A command of its own settles that. Software that is sourced or imported is missed. Naming the program that loads it with --software settles that.)
 
 ## Inputs
 | | |
@@ -73,26 +73,50 @@ no pass either, unless the file is the software's own, or has a declared owner o
 | What the software loads or opens while the harness has set `LD_PRELOAD` or `LD_AUDIT`, or has its interpreter load a module, as by `perl -M` or `node -r` | Run the software without them. |
 | What a test program uses after it loads the software as a library | Name the test program with `--software`, so that all of that counts. |
 
-A program that imports or sources the software, or runs it as `python -m` and `java -jar` do, isn't
-recognized, and stays in the harness. Name that program with `--software`.
+A stand-in that hands over at once, as `exec usr/helper` does, is usually gone before a sample sees it.
+If the software ran it, its helper then counts against your package. Name the helper too, as in
+`--harness usr/helper`, and any program that it hands over to in turn.
 
 Each declared package is in one of three sections. It's "Declared and observed" if the software surely
 used it, "Declared, and perhaps used" if there's just an unsure use, and otherwise "Declared, but not
-observed".
+observed". An unobserved package may well be needed.
 
-A use that starts and ends between two samples is missed, as a file that's read and closed at once
-usually is. So an unobserved package may well be needed.
+## How an audit can pass wrongly
+These are the known ways to get exit code 0 while the software needs a package that you didn't declare.
 
-## Scripts that hand over at once
-A script such as `exec usr/helper` is usually gone before a sample sees it. Its process then stays on
-the side that it had, so the answer may be wrong, and may change from run to run.
-- **A launcher** that the harness runs is missed, so its helper is listed as seen only in the harness,
-  and the audit may pass. Add a command that's just the launcher's path and arguments, as in
-  `'build/launcher input.txt'`, which is the software from its start. It must have no shell syntax,
-  and nothing in front, such as `sh`, `env` or a variable.
-- **A stand-in** that the software runs is missed, so its helper counts against your package. Name
-  the helper too, as in `--harness usr/helper`, and any program that it hands over to in turn. The
-  software's own use of those programs then doesn't count either.
+| No sample shows the use | The way around it |
+|-|-|
+| Your commands never reach it. | Add one that does. |
+| It starts and ends between two samples, as a file that's read and closed at once usually does. A long `--interval` or a busy machine widens that gap, and so does a debugger or a freezer that holds up the audit with no SIGCONT. | None is sure. Use a short interval on a quiet machine, and repeat the use or make it last. |
+| The file's name is removed before a sample sees it, even if it's still open. | None. |
+| A process that a command left running makes it more than a second after the command ends. | Have the command wait for that process. |
+| An outside service does the work, or the file is in a container's own mounts. | Start the service in the command, or run the audit inside the container. |
+| The software hides its files, as a setuid program does, and the harness starts it under a name that none of the software's files has. | Start it under its own name, which makes the audit inconclusive. |
+
+| The use is taken for the harness's | The way around it |
+|-|-|
+| The harness sources or imports the software, or runs it as `python -m` and `java -jar` do. | Name the program that loads it with `--software`. |
+| The harness runs a launcher that hands over before a sample sees it, as `exec usr/helper` often does. | Give it a command of its own. |
+| The harness gives an interpreter the software's script on standard input, as /dev/fd/N, or with an option that src/scripts.stet doesn't list. Or that interpreter isn't listed there. | Start the script by its `#!` line. |
+| The script has a relative path and isn't a shell's, and PWD is stale or the script changes folders before it's seen. | Start it by its absolute path. |
+| The harness runs the software from a place that isn't named: a copy, a hard link, or the target of a symbolic link in a named folder. | Name that file with `--software` too. |
+| The software becomes a stand-in, and leaves it a file or a child that no sample has seen yet. | Audit it without the stand-in too. |
+| A subreaper in the harness adopts the software's orphan before it's seen. | Give the software a command of its own. |
+| The software opens a file that the harness also redirected to it. Or it puts one on a stream before it's first seen, while there's a sign that the harness might have. | Give the software a command of its own, or pipe the file to it. |
+| The software closes a descriptor that the harness left open, and opens that file at the same number before a sample has seen it closed. | Give the software a command of its own. |
+| The software itself needs a file or a program that `--harness` names. | Audit it without that option too. |
+
+| The use isn't put down to the missing package | The way around it |
+|-|-|
+| The table has no row for the file. Or the software uses a copy of it, or a hard link to one that a command installs, replaces or removes. | Read "Used, but in no package", which lists it unless it's gone by the end of its command. |
+| The file is in a folder that `--software` names, if only by a hard link, so it's the software's own. | Name the software more narrowly. |
+| All that the software needs of the package is a folder, a device, or a symbolic link to another package's file. | None. |
+| The file has several owners, and another of them is declared. | Leave just the one that's needed in the table. |
+| Two names differ only by what looks like an architecture, as `demo:all` and `demo:native` do. | Spell them another way in the inputs. |
+
+A command of its own is just the software's path and arguments, as in `'build/launcher input.txt'`, and
+is the software from its start. It must have no shell syntax, and nothing in front, such as `sh`, `env`
+or a variable.
 
 ## What's proved and what's tested
 Proved, from the samples to the sightings:
