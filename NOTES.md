@@ -1,6 +1,8 @@
 # Notes
 
-There are no open questions.
+## Open questions
+- Should the declared list drop a `Depends:` label in front of the field? It's read as a package named
+  `Depends`, as it always was, since rule 15 keeps that answer. So give just the field's value.
 
 ## Rules that must always hold
 Each exception is an accepted limit. README.md gives the ways around them.
@@ -9,9 +11,9 @@ Each exception is an accepted limit. README.md gives the ways around them.
    - A stand-in that the software runs, if it's never recognized.
    - A stand-in's orphan, if a subreaper in the software adopts it before it's seen.
    - A script of the harness that's mistaken for one of the software's with the same relative path.
-3. If my software was seen to use a package that I didn't declare, the report tells me, unless that file
-   is the software's own or has a declared owner too. The exceptions are these uses, which pass as the
-   harness's or as no package's:
+3. If my software was seen to use a package that doesn't count as declared, the report tells me, unless
+   that file is the software's own or has a declared owner too. If it has implied owners, just those are
+   listed. The exceptions are these uses, which pass as the harness's or as no package's:
    - Any by software that the harness runs, or by what that starts, while it isn't recognized.
    - Any of a file that `--harness` names.
    - A file or a child that the software leaves to a stand-in before a sample has seen it.
@@ -36,11 +38,15 @@ Each exception is an accepted limit. README.md gives the ways around them.
    - An outside service started it for the command.
 8. The audit never exits with 0 while its report lists a package as undeclared or unsure.
 9. An unsure use never makes a package undeclared, and never gives exit code 1.
-10. A declared package is called not observed only if no sample showed a use of it that was, or may
-    have been, the software's. The exceptions are the uses that are listed under rule 3.
+10. A declared package is called not observed only if no sample showed a use of it, or of a provider,
+    that was or may have been the software's. The exceptions are the uses that are listed under rule 3.
 11. An audit that was suspended while it watched a command never exits with 0.
 12. Two names are one package only if they're the same once dpkg's colon and a listed architecture are
     dropped.
+13. No package is excused as implied unless a true chain leads to it, with no link that leaves a choice.
+14. What only my harness used, or may have used, never excuses another package. The exceptions are the
+    uses that are listed under rule 2.
+15. Without `--database`, a list of bare names gives the same answers as before there was that option.
 
 ## Other rules
 - The maintainer names the software. Whatever runs one of its programs, or is started by that, is the
@@ -52,9 +58,10 @@ Each exception is an accepted limit. README.md gives the ways around them.
 - The software, or a stand-in, is recognized once a sample shows a process running it from a named
   place. So it isn't if it hands over first, or if it's sourced, imported or run as `python -m` and
   `java -jar` do, which samples can't tell from a linter that reads it.
-- A dependency's own dependencies count, since the inputs don't give them. So does the C library, and
-  so does what an interpreter loads as it starts, such as Python's .pth files.
-- A file with several owners is covered if any one is declared. Otherwise all of them are reported.
+- A dependency's own dependencies count, unless `--database` shows that they're implied. So does the C
+  library, and so does what an interpreter loads as it starts, such as Python's .pth files.
+- A file with several owners is covered if any one is declared or implied. Otherwise all of them are
+  reported.
 - A package that ships only a symbolic link to a file owns it just if nothing else does.
 - A file that dpkg diverted belongs to the packages that it was diverted from. They and the diverter
   all own the first path.
@@ -74,7 +81,19 @@ Each exception is an accepted limit. README.md gives the ways around them.
   dpkg's, and is dropped. Then, if just one is left and one of these follows it, both are dropped: any,
   all, native, alpha, amd64, arm64, armel, armhf, hppa, i386, ia64, loong64, m68k, mips, mips64el,
   mipsel, powerpc, ppc64, ppc64el, riscv64, s390x, sh4, sparc64, x32.
-- A name that starts with a colon is refused, and so are versions and alternatives.
+- A name that starts with a colon is refused. So are versions and choices in the table and `--package`.
+- A name may have one version. Spaces may come before its `<`, `=` or `>`, and it may hold anything but
+  parentheses. Names that `|` joins are a choice even if they're the same name.
+- In the database, a field's name may be in any case, and a line of spaces is blank. A dependency field
+  is read just as the declared list is, comments and all, and every name in Provides is provided.
+- A stanza is checked even if it isn't installed. It's refused unless it has exactly one Package, with
+  one name, since two may be stanzas that ran together. Its other fields may be repeated. It then has
+  all of their dependencies, and counts only if each Status ends in `installed`.
+- A package that `--package` names has to be in the database only if `--declared` is left out.
+- The declared sections list the declared names, and not their providers. "Seen only in the harness"
+  lists the owners of files, but not a declared one whose provider the software may have used.
+- A provider's use is a use of the declared name, but not of that name's files. So it doesn't start a
+  chain at a side of a choice that it provides. A chain may pass through a side that wasn't used.
 - Among `--software` and `--harness` paths the closest one decides, and the harness wins a tie. They
   have to exist at the start. The software's own files are never reported, but a declared package
   that owns one is observed by its use.
