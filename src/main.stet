@@ -18,7 +18,7 @@ import ./watch { Timing }
 // Runs each COMMAND, and compares the packages that the software uses with those it declares.
 data Options {
   owners: cli.File,            // the table of file owners, with a package and a path on each line
-  declared: cli.File,          // the names of the declared packages
+  declared: cli.File,          // the declared packages, as in a Depends field
   package: List<Text>,         // this package's files in the table are the software
   software: List<cli.File>,    // this file or folder is the software
   harness: List<cli.File>,     // this file or folder is the harness, even inside the software
@@ -166,7 +166,7 @@ fn audit(options: Options) -> u8 {
     last report.verdict returned given and result == given.exit_code
   }
 
-  declared = read_input(options.declared.path(), packages.parse_declared)
+  declared = packages.names_in(read_input(options.declared.path(), packages.parse_declared))
   rows = read_input(options.owners.path(), owners.parse)
   var named = build_scope(options, rows)
   listed = Table.locate(rows)

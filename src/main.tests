@@ -7,7 +7,7 @@ fn with_tool(scene: fn()) {
     ("owners", "zlib /here/libz\n"),
     ("foreign", "zlib /elsewhere/libz\n"),
     ("declared", "zlib\n"),
-    ("versions", "sed\nzlib (>= 1)\n"),
+    ("unclosed", "sed\nzlib (>= 1\n"),
     ("libz", ""),
     ("tool", ""),
   ]
@@ -32,7 +32,7 @@ test "a mistake in the inputs is refused before any command runs" with scenarios
       "line 1: expected",
     )
     expect is_refused(
-      "--owners owners --declared versions --software tool make",
+      "--owners owners --declared unclosed --software tool make",
       "line 2: expected",
     )
     expect is_refused("--owners foreign --declared declared --software tool make", "is installed")

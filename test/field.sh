@@ -1,0 +1,17 @@
+#!/bin/sh
+# The declared list takes a Depends field as it's written.
+set -eu
+. "$(dirname "$0")/debian.sh"
+
+printf '%s\n' 'web (>= 2.0-1),' 'mawk |' 'gawk(<< 1:6)' > declared
+audit 0 "$(using web gawk)"
+expect_section 'Declared and observed' 'gawk web'
+expect_section 'Declared, but not observed' mawk
+audit 1 "$(using tls)"
+expect_section Undeclared tls
+
+for list in 'web (>= 2' 'mawk |' 'mawk, | gawk' 'perl(Text::CSV)'; do
+  echo "$list" > declared
+  run_audit 'touch ran'
+  expect_refusal 'declared.*, line 1: '
+done
