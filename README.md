@@ -34,6 +34,7 @@ Part of the report:
 | `COMMAND...` | Shell lines, which are run in turn with no input. Their output goes to standard error. |
 | `--owners FILE` | A line for each file, as in `sed /bin/sed`. What `dpkg -S` prints will do. |
 | `--declared FILE` | Package names, with commas, spaces or line breaks between them. `#` starts a comment. A Depends field's value will do, as in `libc6 (>= 2.34), mawk \| gawk`. Versions are ignored, and each side of a choice is declared. |
+| `--database FILE` | dpkg's status file. With `--package`, you may then leave out `--declared`, and the list is those packages' Depends and Pre-Depends. |
 | `--package NAME` | That package's files in the table are the software. |
 | `--software PATH` | That file or folder is the software, as in `--software build`. |
 | `--harness PATH` | That file or folder is the harness, as in `--harness build/tests`. |

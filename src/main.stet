@@ -5,11 +5,12 @@ import io
 import sockets
 import system
 import tasks
+import ./database { Database }
 import ./files
 import ./findings { Evidence }
 import ./launch { Launcher }
 import ./owners { Owners, Row, Table }
-import ./packages { BadLine }
+import ./packages { BadLine, Dependency }
 import ./report { Run }
 import ./scope { Scope }
 import ./sightings { Sighting }
@@ -18,7 +19,8 @@ import ./watch { Timing }
 // Runs each COMMAND, and compares the packages that the software uses with those it declares.
 data Options {
   owners: cli.File,            // the table of file owners, with a package and a path on each line
-  declared: cli.File,          // the declared packages, as in a Depends field
+  declared: cli.File?,         // the declared packages, as in a Depends field
+  database: cli.File?,         // dpkg's status file, which says what comes with each package
   package: List<Text>,         // this package's files in the table are the software
   software: List<cli.File>,    // this file or folder is the software
   harness: List<cli.File>,     // this file or folder is the harness, even inside the software
@@ -28,7 +30,10 @@ data Options {
   commands: List<Text>,
 }
   where not commands.is_empty(), "give at least one command",
-    not (package.is_empty() and software.is_empty()), "name the software by --software or --package"
+    not (package.is_empty() and software.is_empty()),
+    "name the software by --software or --package",
+    declared is not none or (database is not none and not package.is_empty()),
+    "give --declared, or else both --database and --package"
 
 Options is cli.Cli {
   package as "--package NAME"
@@ -44,10 +49,24 @@ fn read_input<T: Owned>(path: Path, parse: fn([u8]) -> T fails BadLine) -> T {
   }
 }
 
+fn named_packages(options: Options) -> List<Text> {
+  options.package.map(word => {
+    packages.bare_name(word) else fail error.other("{word} isn't a package's name")
+  })
+}
+
+fn read_declared(options: Options, installed: Database) -> List<Dependency> {
+  if options.declared is some(file) { return read_input(file.path(), packages.parse_declared) }
+  named_packages(options).flat_map(name => {
+    package =
+      installed.get(name) else fail error.other("the database has no installed package {name}")
+    package.depends
+  })
+}
+
 fn build_scope(options: Options, rows: [Row]) -> Scope {
   var named = Scope.new()
-  for word in options.package {
-    name = packages.bare_name(word) else fail error.other("{word} isn't a package's name")
+  for name in named_packages(options) {
     if not rows.any(row => row.packages.has(name)) {
       fail error.other("the owner table has no package {name}")
     }
@@ -166,7 +185,13 @@ fn audit(options: Options) -> u8 {
     last report.verdict returned given and result == given.exit_code
   }
 
-  declared = packages.names_in(read_input(options.declared.path(), packages.parse_declared))
+  installed = if options.database is some(file) {
+    read_input(file.path(), database.parse)
+  } else {
+    Database()
+  }
+
+  declared = packages.names_in(read_declared(options, installed))
   rows = read_input(options.owners.path(), owners.parse)
   var named = build_scope(options, rows)
   listed = Table.locate(rows)

@@ -8,6 +8,7 @@ fn with_tool(scene: fn()) {
     ("foreign", "zlib /elsewhere/libz\n"),
     ("declared", "zlib\n"),
     ("unclosed", "sed\nzlib (>= 1\n"),
+    ("status", "Package: sed\n\nPackage: zlib\nStatus: deinstall ok config-files\n"),
     ("libz", ""),
     ("tool", ""),
   ]
@@ -37,6 +38,18 @@ test "a mistake in the inputs is refused before any command runs" with scenarios
     )
     expect is_refused("--owners foreign --declared declared --software tool make", "is installed")
     expect is_refused("{inputs} --software tool make", "doesn't list a process's children")
+  })
+}
+
+test "the declared list may be left out only for packages that the database has" with scenarios {
+  with_tool(() => {
+    inputs = "--owners owners --database status"
+    expect is_refused("--owners owners --package zlib make", "give --declared")
+    expect is_refused("{inputs} --software tool make", "give --declared")
+    expect is_refused("{inputs} --package sed --package zlib make", "no installed package zlib")
+
+    // This gets as far as the simulated machine allows.
+    expect is_refused("{inputs} --declared declared --package zlib make", "a process's children")
   })
 }
 

@@ -9,6 +9,9 @@ pub table Problem | message: Str {
   not_a_version   | "expected parentheses only around a version after a name, as in `sed (>= 4)`"
   not_a_choice    | "expected a name on each side of |"
   not_a_row       | "expected a package's name and then an absolute path"
+  not_a_field     | "expected a field, or an indented line that continues one"
+  no_package      | "expected a Package field in this stanza"
+  second_package  | "expected a blank line between two Package fields"
 }
 
 const architectures: List<Text> = [

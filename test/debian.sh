@@ -9,6 +9,35 @@ for name in plugin web tls base gawk mawk post old crypt docs ksh mpfr sh zip; d
   echo "$name $here/usr/$name" >> owners
 done
 
+# Prints an installed package's stanza, with a line for each other argument.
+stanza() {
+  printf '%s\n' "Package: $1" 'Status: install ok installed'
+  shift
+  printf '%s\n' "$@" ''
+}
+
+{
+  stanza app 'Depends: web (>= 2), mawk | gawk'
+  stanza plugin 'Depends: app'
+  stanza web 'Pre-Depends: zip' 'Recommends: docs' 'Depends: sh | ksh, mailer,' ' tls:any (>= 3)'
+  stanza tls 'Depends: zip, crypt, web'
+  stanza base 'Essential: yes' 'Depends: crypt'
+  stanza gawk 'Provides: awk (= 1)' 'Depends: mpfr'
+  stanza mawk 'Provides: awk'
+  stanza post 'Provides: mailer'
+  printf '%s\n' 'Package: old' 'Essential: yes' 'Status: deinstall ok config-files' ''
+  for name in crypt docs ksh mpfr sh zip; do stanza $name; done
+} > status
+
+# Audits the package app, with these other arguments, and checks that the exit code is $1.
+audit_app() {
+  expected_code=$1
+  shift
+  code=0
+  "$PROGRAM" --owners owners --package app "$@" > out 2> err || code=$?
+  [ $code = "$expected_code" ] || die "$*: expected exit code $expected_code, but got $code"
+}
+
 # Prints a command in which the software opens these files of usr.
 using() { echo "build/tool pause $(printf 'open usr/%s ' "$@")pause"; }
 
