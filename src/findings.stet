@@ -1,4 +1,5 @@
 // Compares what was seen with what was declared.
+import ./needs { Needs }
 import ./sightings { Sighting }
 
 // A sighting, with the packages that own its file.
@@ -18,13 +19,25 @@ pub data Findings {
 
 // The software can't fail to declare itself. A file with several owners is there as long as any one
 // of them is.
-fn Evidence.is_covered(self, declared: Set<Text>) -> Bool {
-  @sighting.is_own_file or @owners.any(owner => declared.has(owner))
+fn Evidence.is_covered(self, covering: Set<Text>) -> Bool {
+  @sighting.is_own_file or @owners.any(owner => covering.has(owner))
 }
 
-// The file is outside the software, and no declared package owns it.
-pub spec fn is_undeclared(seen: Evidence, declared: Set<Text>) -> Bool {
-  not seen.sighting.is_own_file and every owner in seen.owners { not declared.has(owner) }
+// The file is outside the software, and none of these packages owns it.
+spec fn is_uncovered(seen: Evidence, covering: Set<Text>) -> Bool {
+  not seen.sighting.is_own_file and every owner in seen.owners { not covering.has(owner) }
+}
+
+// The file is outside the software, and no owner of it counts as declared.
+pub spec fn is_undeclared(seen: Evidence, needs: Needs) -> Bool {
+  not seen.sighting.is_own_file
+    and every owner in seen.owners { not needs.counts_as_declared(owner) }
+}
+
+// A use of a provider is also a use of the declared name.
+spec fn is_use_of(seen: Evidence, name: Text, needs: Needs) -> Bool {
+  seen.owners.has(name)
+    or (needs.declares(name) and any owner in seen.owners { needs.provides(owner, name) })
 }
 
 // Gives each owner of these files its witnesses, in the order that they were seen.
@@ -71,48 +84,78 @@ fn owners_in(evidence: [Evidence]) -> List<Text> {
   sorted_names(names)
 }
 
-fn uncovered_packages(declared: Set<Text>, evidence: [Evidence]) -> List<Finding> {
+// Returns the owners of these files, and the declared names that they provide.
+fn names_used(needs: Needs, evidence: [Evidence]) -> Set<Text> {
+  claim every name: Text {
+    result.has(name) == any seen in evidence { is_use_of(seen, name, needs) }
+  }
+
+  declared = needs.names()
+  var names = Set<Text>()
+  for owner in owners_in(evidence) {
+    names.add(owner)
+    names.extend(needs.provided_by(owner).filter(name => declared.has(name)))
+  }
+
+  names
+}
+
+fn uses_of(needs: Needs, name: Text, evidence: [Evidence]) -> Finding {
+  proved require needs.declares(name)
+  claim result.package == name
+  claim every seen: Evidence {
+    result.witnesses.has(seen) == (evidence.has(seen) and is_use_of(seen, name, needs))
+  }
+
+  witnesses = evidence.filter(each => {
+    each.owners.has(name) or each.owners.any(owner => needs.provided_by(owner).has(name))
+  })
+
+  Finding { package: name, witnesses }
+}
+
+fn uncovered_packages(covering: Set<Text>, evidence: [Evidence]) -> List<Finding> {
   claim every finding in result {
-    not declared.has(finding.package) and not finding.witnesses.is_empty()
+    not covering.has(finding.package) and not finding.witnesses.is_empty()
   }
 
   claim every finding in result {
     every witness in finding.witnesses {
       evidence.has(witness)
-        and is_undeclared(witness, declared)
+        and is_uncovered(witness, covering)
         and witness.owners.has(finding.package)
     }
   }
 
   claim every seen in evidence {
-    if is_undeclared(seen, declared) {
+    if is_uncovered(seen, covering) {
       every owner in seen.owners {
         any finding in result { finding.package == owner }
       }
     }
   }
 
-  by_package(evidence.filter(each => not each.is_covered(declared)))
+  by_package(evidence.filter(each => not each.is_covered(covering)))
 }
 
-pub fn compare(declared: Set<Text>, evidence: [Evidence]) -> Findings {
+pub fn compare(needs: Needs, evidence: [Evidence]) -> Findings {
   // Every undeclared package has a witness.
   claim every finding in result.undeclared { not finding.witnesses.is_empty() }
 
   // Each witness is a real sighting of the software, and not of the harness, using a file of that
   // package. No declared package is accused.
   claim every finding in result.undeclared {
-    not declared.has(finding.package) and every witness in finding.witnesses {
+    not needs.counts_as_declared(finding.package) and every witness in finding.witnesses {
       evidence.has(witness)
         and witness.sighting.user is :software
-        and is_undeclared(witness, declared)
+        and is_undeclared(witness, needs)
         and witness.owners.has(finding.package)
     }
   }
 
   // If the software used a file that no declared package owns, each of its owners is reported.
   claim every seen in evidence {
-    if seen.sighting.user is :software and is_undeclared(seen, declared) {
+    if seen.sighting.user is :software and is_undeclared(seen, needs) {
       every owner in seen.owners {
         any finding in result.undeclared { finding.package == owner }
       }
@@ -121,7 +164,7 @@ pub fn compare(declared: Set<Text>, evidence: [Evidence]) -> Findings {
 
   // If it may have used one, each of its owners is at least unsure.
   claim every seen in evidence {
-    if seen.sighting.user is :unsure(_) and is_undeclared(seen, declared) {
+    if seen.sighting.user is :unsure(_) and is_undeclared(seen, needs) {
       every owner in seen.owners {
         (any finding in result.undeclared { finding.package == owner })
           or (any finding in result.unsure { finding.package == owner })
@@ -132,7 +175,7 @@ pub fn compare(declared: Set<Text>, evidence: [Evidence]) -> Findings {
   // Nothing else is unsure: no package that's declared or already accused, and none without a real
   // sighting that's in doubt.
   claim every finding in result.unsure {
-    not declared.has(finding.package)
+    not needs.counts_as_declared(finding.package)
       and not finding.witnesses.is_empty()
       and every accused in result.undeclared { accused.package != finding.package }
   }
@@ -141,7 +184,7 @@ pub fn compare(declared: Set<Text>, evidence: [Evidence]) -> Findings {
     every witness in finding.witnesses {
       evidence.has(witness)
         and witness.sighting.user is :unsure(_)
-        and is_undeclared(witness, declared)
+        and is_undeclared(witness, needs)
         and witness.owners.has(finding.package)
     }
   }
@@ -161,29 +204,30 @@ pub fn compare(declared: Set<Text>, evidence: [Evidence]) -> Findings {
     result.harness_only.has(name)
       == ((any seen in evidence { seen.owners.has(name) and not seen.sighting.is_own_file })
         and every seen in evidence {
-          if seen.owners.has(name) { seen.sighting.user is :harness }
+          if is_use_of(seen, name, needs) { seen.sighting.user is :harness }
         })
   }
 
   // A package is called not observed just if it's declared, and any use was surely the harness's.
   claim every name: Text {
     result.not_observed.has(name)
-      == (declared.has(name) and every seen in evidence {
-        if seen.owners.has(name) { seen.sighting.user is :harness }
+      == (needs.declares(name) and every seen in evidence {
+        if is_use_of(seen, name, needs) { seen.sighting.user is :harness }
       })
   }
 
   // It's called observed just if some use was surely the software's.
   claim every name: Text {
     result.observed.has(name)
-      == (declared.has(name)
-        and any seen in evidence { seen.sighting.user is :software and seen.owners.has(name) })
+      == (needs.declares(name) and any seen in evidence {
+        seen.sighting.user is :software and is_use_of(seen, name, needs)
+      })
   }
 
   // The other declared packages are perhaps used, so each is in exactly one of the three lists.
   claim every name: Text {
     (any finding in result.perhaps_used { finding.package == name })
-      == (declared.has(name)
+      == (needs.declares(name)
         and not result.observed.has(name)
         and not result.not_observed.has(name))
   }
@@ -192,17 +236,18 @@ pub fn compare(declared: Set<Text>, evidence: [Evidence]) -> Findings {
     not finding.witnesses.is_empty() and every witness in finding.witnesses {
       evidence.has(witness)
         and witness.sighting.user is :unsure(_)
-        and witness.owners.has(finding.package)
+        and is_use_of(witness, finding.package, needs)
     }
   }
 
   by_software = evidence.filter(each => each.sighting.user is :software)
   in_doubt = evidence.filter(each => each.sighting.user is :unsure(_))
+  declared = needs.names().union(needs.providers())
   undeclared = uncovered_packages(declared, by_software)
   doubted = uncovered_packages(declared, in_doubt)
-  used = owners_in(by_software)
-  perhaps_used = owners_in(in_doubt)
-  names = sorted_names(declared)
+  used = names_used(needs, by_software)
+  perhaps_used = names_used(needs, in_doubt)
+  names = sorted_names(needs.names())
   Findings {
     unsure: doubted.filter(
       finding => not undeclared.any(other => other.package == finding.package)
@@ -210,8 +255,9 @@ pub fn compare(declared: Set<Text>, evidence: [Evidence]) -> Findings {
     undeclared,
     unowned: by_software.filter(each => each.owners.is_empty() and not each.sighting.is_own_file),
     observed: names.filter(name => used.has(name)),
-    perhaps_used: by_package(in_doubt)
-      .filter(finding => declared.has(finding.package) and not used.has(finding.package)),
+    perhaps_used: names
+      .filter(name => perhaps_used.has(name) and not used.has(name))
+      .map(name => uses_of(needs, name, in_doubt)),
     not_observed: names.filter(name => not used.has(name) and not perhaps_used.has(name)),
     harness_only: owners_in(evidence.filter(each => not each.sighting.is_own_file))
       .filter(name => not used.has(name) and not perhaps_used.has(name)),

@@ -1,4 +1,6 @@
+import ./database
 import ./files { File, FileId }
+import ./packages
 import ./sightings { User }
 
 fn seen(user: User, path: Str, owners: [Text]) -> Evidence {
@@ -7,7 +9,9 @@ fn seen(user: User, path: Str, owners: [Text]) -> Evidence {
   Evidence { sighting, owners }
 }
 
-fn declaring(names: [Text]) -> Set<Text> { Set.of(names) }
+fn declaring(entries: [Text], status: Str = "") -> Needs {
+  Needs { declared: packages.parse_declared(entries.join(", ")), installed: database.parse(status) }
+}
 
 test "each package lands in its place" {
   zlib = seen(:software, "/libz", ["zlib"])
@@ -56,6 +60,32 @@ test "the software's own files are never reported, but show that their package w
   expect compare(declaring([]), [own]) == compare(declaring([]), [])
   expect compare(declaring(["tool"]), [own]).not_observed.has("tool")
     == (owners.is_empty() or own.sighting.user is :harness)
+}
+
+const awks = "Package: gawk\nProvides: awk, text-tool\n\nPackage: mawk\nProvides: awk"
+
+test "a provider counts as declared, and its use is a use of the name" {
+  needs = declaring([each("awk", "awk | sed")], awks)
+  sure = compare(needs, [seen(:software, "/gawk", ["gawk"])])
+  expect sure.undeclared.is_empty() and sure.observed == ["awk"]
+
+  mawk = seen(:unsure(:orphan), "/mawk", ["mawk"])
+  doubted = compare(needs, [mawk])
+  expect doubted.unsure.is_empty()
+  expect doubted.perhaps_used == [Finding { package: "awk", witnesses: [mawk] }]
+
+  unused = compare(needs, [seen(:harness, "/gawk", ["gawk"])])
+  expect unused.not_observed.has("awk") and unused.harness_only == ["gawk"]
+}
+
+test "declaring a provider doesn't declare what it provides, or the other providers" {
+  found = compare(declaring(["gawk"], awks), [seen(:software, "/f", ["awk", "mawk"])])
+  expect found.undeclared.map(each => each.package) == ["awk", "mawk"]
+}
+
+test "a declared package isn't only the harness's if the software used its provider" {
+  evidence = [seen(:harness, "/f", ["awk", "text-tool"]), seen(:software, "/gawk", ["gawk"])]
+  expect compare(declaring(["awk"], awks), evidence).harness_only == ["text-tool"]
 }
 
 type Package = a | b | c

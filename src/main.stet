@@ -9,6 +9,7 @@ import ./database { Database }
 import ./files
 import ./findings { Evidence }
 import ./launch { Launcher }
+import ./needs { Needs }
 import ./owners { Owners, Row, Table }
 import ./packages { BadLine, Dependency }
 import ./report { Run }
@@ -191,7 +192,7 @@ fn audit(options: Options) -> u8 {
     Database()
   }
 
-  declared = packages.names_in(read_declared(options, installed))
+  needs = Needs { declared: read_declared(options, installed), installed }
   rows = read_input(options.owners.path(), owners.parse)
   var named = build_scope(options, rows)
   listed = Table.locate(rows)
@@ -204,7 +205,7 @@ fn audit(options: Options) -> u8 {
   }
 
   (runs, evidence) = watch_commands(options, edit named, listed)
-  found = findings.compare(declared, evidence)
+  found = findings.compare(needs, evidence)
   io.write_stdout(report.render(found, runs, options.all))
   report.verdict(found, runs).exit_code
 }

@@ -2,6 +2,7 @@
 import printf
 import shlex
 import ./findings { Evidence, Finding, Findings }
+import ./needs { Needs }
 import ./sightings { Doubt }
 
 pub type Ending = exited(Int) | killed(Int) | timed_out
@@ -76,12 +77,8 @@ pub fn verdict(found: Findings, runs: [Run]) -> Verdict {
 }
 
 // What a build may conclude from the exit code, in terms of the sightings themselves.
-pub proof fn exit_code_can_be_trusted(
-  declared: Set<Text>,
-  evidence: List<Evidence>,
-  runs: List<Run>,
-) {
-  spec found = findings.compare(declared, evidence)
+pub proof fn exit_code_can_be_trusted(needs: Needs, evidence: List<Evidence>, runs: List<Run>) {
+  spec found = findings.compare(needs, evidence)
   spec exit_code = verdict(found, runs).exit_code
 
   claim if exit_code == 0 { found.undeclared.is_empty() and found.unsure.is_empty() }
@@ -95,7 +92,7 @@ pub proof fn exit_code_can_be_trusted(
   claim if exit_code == 0 {
     every seen in evidence {
       if seen.sighting.user is not :harness and not seen.owners.is_empty() {
-        not findings.is_undeclared(seen, declared)
+        not findings.is_undeclared(seen, needs)
       }
     }
   }
@@ -105,7 +102,7 @@ pub proof fn exit_code_can_be_trusted(
     any seen in evidence {
       seen.sighting.user is :software
         and not seen.owners.is_empty()
-        and findings.is_undeclared(seen, declared)
+        and findings.is_undeclared(seen, needs)
     }
   }
 
@@ -114,7 +111,7 @@ pub proof fn exit_code_can_be_trusted(
     any seen in evidence {
       seen.sighting.user is not :harness
         and not seen.owners.is_empty()
-        and findings.is_undeclared(seen, declared)
+        and findings.is_undeclared(seen, needs)
     }
   }
 

@@ -1,4 +1,5 @@
 import ./files { File, FileId }
+import ./packages
 import ./sightings { Sighting, User }
 
 fn seen(user: User, path: Str, owners: [Text]) -> Evidence {
@@ -13,7 +14,7 @@ fn good_run() -> Run {
 }
 
 fn comparing(declared: [Text], evidence: [Evidence]) -> Findings {
-  findings.compare(Set.of(declared), evidence)
+  findings.compare(Needs { declared: packages.parse_declared(declared.join(", ")) }, evidence)
 }
 
 test "a report with every section" {
