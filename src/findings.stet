@@ -242,7 +242,7 @@ pub fn compare(needs: Needs, evidence: [Evidence]) -> Findings {
 
   by_software = evidence.filter(each => each.sighting.user is :software)
   in_doubt = evidence.filter(each => each.sighting.user is :unsure(_))
-  declared = needs.names().union(needs.providers())
+  declared = needs.counted_as_declared()
   undeclared = uncovered_packages(declared, by_software)
   doubted = uncovered_packages(declared, in_doubt)
   used = names_used(needs, by_software)

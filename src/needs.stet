@@ -2,7 +2,11 @@
 import ./database { Database }
 import ./packages { Dependency }
 
-pub data Needs { declared: List<Dependency>, installed: Database = Database() }
+pub data Needs {
+  declared: List<Dependency>,
+  installed: Database = Database(),
+  software: List<Text> = [],  // The packages that --package names.
+}
 
 // The name is in the declared list, perhaps as a side of a choice.
 pub spec fn Needs.declares(self, name: Text) -> Bool {
@@ -28,7 +32,7 @@ pub fn Needs.names(self) -> Set<Text> {
 }
 
 // Returns the packages that provide a declared name.
-pub fn Needs.providers(self) -> Set<Text> {
+fn Needs.providers(self) -> Set<Text> {
   claim every package: Text { result.has(package) == @is_provider(package) }
 
   declared = @names()
@@ -38,6 +42,12 @@ pub fn Needs.providers(self) -> Set<Text> {
   }
 
   providers
+}
+
+pub fn Needs.counted_as_declared(self) -> Set<Text> {
+  claim every package: Text { result.has(package) == @counts_as_declared(package) }
+
+  @names().union(@providers())
 }
 
 pub fn Needs.provided_by(self, package: Text) -> [Text] {
