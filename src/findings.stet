@@ -1,4 +1,5 @@
 // Compares what was seen with what was declared.
+import ./chains { Chain, Chains }
 import ./needs { Needs }
 import ./sightings { Sighting }
 
@@ -7,10 +8,13 @@ pub data Evidence { sighting: Sighting, owners: List<Text> }
 
 pub data Finding { package: Text, witnesses: List<Evidence> }
 
+pub data Implied { finding: Finding, chain: Chain }
+
 pub data Findings {
   undeclared: List<Finding>,
   unsure: List<Finding>,    // Undeclared too, but perhaps only the harness used them.
   unowned: List<Evidence>,  // The software used these files, which are in no package.
+  implied: List<Implied>,
   observed: List<Text>,
   perhaps_used: List<Finding>,  // Declared, and no use was surely the software's.
   not_observed: List<Text>,
@@ -29,9 +33,19 @@ spec fn is_uncovered(seen: Evidence, covering: Set<Text>) -> Bool {
 }
 
 // The file is outside the software, and no owner of it counts as declared.
-pub spec fn is_undeclared(seen: Evidence, needs: Needs) -> Bool {
+spec fn lacks_declared_owner(seen: Evidence, needs: Needs) -> Bool {
   not seen.sighting.is_own_file
     and every owner in seen.owners { not needs.counts_as_declared(owner) }
+}
+
+spec fn surely_used(evidence: [Evidence]) -> [Text] {
+  evidence.filter(each => each.sighting.user is :software).flat_map(each => each.owners)
+}
+
+// Nor is any owner of it implied.
+pub spec fn is_undeclared(seen: Evidence, needs: Needs, evidence: [Evidence]) -> Bool {
+  lacks_declared_owner(seen, needs)
+    and every owner in seen.owners { not chains.has_chain(needs, surely_used(evidence), owner) }
 }
 
 // A use of a provider is also a use of the declared name.
@@ -138,6 +152,14 @@ fn uncovered_packages(covering: Set<Text>, evidence: [Evidence]) -> List<Finding
   by_package(evidence.filter(each => not each.is_covered(covering)))
 }
 
+// Gives each implied owner of these files its chain and its witnesses.
+fn implied_packages(found: Chains, evidence: [Evidence]) -> List<Implied> {
+  reached = found.reached()
+  by_package(evidence.filter(each => each.owners.any(owner => reached.has(owner))))
+    .filter(finding => reached.has(finding.package))
+    .map(finding => Implied { chain: found.to(finding.package), finding })
+}
+
 pub fn compare(needs: Needs, evidence: [Evidence]) -> Findings {
   // Every undeclared package has a witness.
   claim every finding in result.undeclared { not finding.witnesses.is_empty() }
@@ -148,14 +170,14 @@ pub fn compare(needs: Needs, evidence: [Evidence]) -> Findings {
     not needs.counts_as_declared(finding.package) and every witness in finding.witnesses {
       evidence.has(witness)
         and witness.sighting.user is :software
-        and is_undeclared(witness, needs)
+        and is_undeclared(witness, needs, evidence)
         and witness.owners.has(finding.package)
     }
   }
 
-  // If the software used a file that no declared package owns, each of its owners is reported.
+  // If the software used a file with no declared or implied owner, each of its owners is reported.
   claim every seen in evidence {
-    if seen.sighting.user is :software and is_undeclared(seen, needs) {
+    if seen.sighting.user is :software and is_undeclared(seen, needs, evidence) {
       every owner in seen.owners {
         any finding in result.undeclared { finding.package == owner }
       }
@@ -164,7 +186,7 @@ pub fn compare(needs: Needs, evidence: [Evidence]) -> Findings {
 
   // If it may have used one, each of its owners is at least unsure.
   claim every seen in evidence {
-    if seen.sighting.user is :unsure(_) and is_undeclared(seen, needs) {
+    if seen.sighting.user is :unsure(_) and is_undeclared(seen, needs, evidence) {
       every owner in seen.owners {
         (any finding in result.undeclared { finding.package == owner })
           or (any finding in result.unsure { finding.package == owner })
@@ -184,8 +206,35 @@ pub fn compare(needs: Needs, evidence: [Evidence]) -> Findings {
     every witness in finding.witnesses {
       evidence.has(witness)
         and witness.sighting.user is :unsure(_)
-        and is_undeclared(witness, needs)
+        and is_undeclared(witness, needs, evidence)
         and witness.owners.has(finding.package)
+    }
+  }
+
+  // Each implied package has a true chain, and real sightings that may be the software's.
+  claim every each in result.implied {
+    chains.is_chain_to(needs, surely_used(evidence), each.chain.packages, each.finding.package)
+      and not needs.counts_as_declared(each.finding.package)
+      and not each.finding.witnesses.is_empty()
+  }
+
+  claim every each in result.implied {
+    every witness in each.finding.witnesses {
+      evidence.has(witness)
+        and witness.sighting.user is not :harness
+        and lacks_declared_owner(witness, needs)
+        and witness.owners.has(each.finding.package)
+    }
+  }
+
+  // Nothing is excused in silence.
+  claim every seen in evidence {
+    if seen.sighting.user is not :harness and lacks_declared_owner(seen, needs) {
+      every owner in seen.owners {
+        if chains.has_chain(needs, surely_used(evidence), owner) {
+          any each in result.implied { each.finding.package == owner }
+        }
+      }
     }
   }
 
@@ -243,8 +292,10 @@ pub fn compare(needs: Needs, evidence: [Evidence]) -> Findings {
   by_software = evidence.filter(each => each.sighting.user is :software)
   in_doubt = evidence.filter(each => each.sighting.user is :unsure(_))
   declared = needs.counted_as_declared()
-  undeclared = uncovered_packages(declared, by_software)
-  doubted = uncovered_packages(declared, in_doubt)
+  found = chains.find(needs, by_software.flat_map(each => each.owners))
+  covering = found.reached().union(declared)
+  undeclared = uncovered_packages(covering, by_software)
+  doubted = uncovered_packages(covering, in_doubt)
   used = names_used(needs, by_software)
   perhaps_used = names_used(needs, in_doubt)
   names = sorted_names(needs.names())
@@ -254,6 +305,10 @@ pub fn compare(needs: Needs, evidence: [Evidence]) -> Findings {
     ),
     undeclared,
     unowned: by_software.filter(each => each.owners.is_empty() and not each.sighting.is_own_file),
+    implied: implied_packages(
+      found,
+      (by_software + in_doubt).filter(each => not each.is_covered(declared)),
+    ),
     observed: names.filter(name => used.has(name)),
     perhaps_used: names
       .filter(name => perhaps_used.has(name) and not used.has(name))

@@ -37,6 +37,7 @@ test "each package lands in its place" {
     undeclared: [Finding { package: "zlib", witnesses: [zlib] }],
     unsure: [Finding { package: "words", witnesses: [words] }],
     unowned: [local],
+    implied: [],
     observed: ["libc"],
     perhaps_used: [Finding { package: "gzip", witnesses: [gzip] }],
     not_observed: ["curl", "sed"],
@@ -88,13 +89,49 @@ test "a declared package isn't only the harness's if the software used its provi
   expect compare(declaring(["awk"], awks), evidence).harness_only == ["text-tool"]
 }
 
+const linked = """
+  Package: a
+  Depends: b
+
+  Package: b
+  Provides: c
+  Depends: c
+
+  Package: c
+  """
+
+test "an implied owner covers a shared file, and is listed unless another owner is declared" {
+  doubted = seen(:unsure(:orphan), "/shared", ["x", "b"])
+  sure = seen(:software, "/b", ["b"])
+  found = compare(declaring(["a", "y"], linked), [doubted, sure, seen(:software, "/c", ["c", "y"])])
+  expect found.undeclared.is_empty() and found.unsure.is_empty() and found.not_observed == ["a"]
+  expect found.implied.map(each => each.finding)
+    == [Finding { package: "b", witnesses: [sure, doubted] }]
+}
+
+test "only a sure use starts a chain at a side of a choice" {
+  user = each(User.software, User.unsure(:orphan), User.harness)
+  evidence = [seen(:software, "/b", ["b"]), seen(user, "/a", ["a"])]
+  expect compare(declaring(["a | x"], linked), evidence).undeclared.is_empty()
+    == (user is :software)
+}
+
+test "a provider's use doesn't start a chain at the side that it provides" {
+  needs = declaring(["a | x"], "{linked}\n\nPackage: other\nProvides: a")
+  found = compare(needs, [seen(:software, "/other", ["other"]), seen(:software, "/b", ["b"])])
+  expect found.observed == ["a"] and found.undeclared.map(each => each.package) == ["b"]
+}
+
 type Package = a | b | c
 
 test "taking away the harness's sightings changes no verdict" (
   declared: List<Package>,
   uses: List<(User, List<Package>)>,
+  is_choice: Bool,
+  has_database: Bool,
 ) {
-  names = declaring(declared.map(package => "{package.name}"))
+  entries = declared.map(package => package.name + if is_choice { " | x" } else { "" })
+  names = declaring(entries, if has_database { linked } else { "" })
   evidence = uses.map(((user, owners)) => seen(user, "/f", owners.map(owner => "{owner.name}")))
   without_harness = compare(names, evidence.filter(each => each.sighting.user is not :harness))
   expect Findings { ..compare(names, evidence), harness_only: [] } == without_harness

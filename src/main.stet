@@ -192,7 +192,12 @@ fn audit(options: Options) -> u8 {
     Database()
   }
 
-  needs = Needs { declared: read_declared(options, installed), installed }
+  needs = Needs {
+    declared: read_declared(options, installed),
+    installed,
+    software: named_packages(options),
+  }
+
   rows = read_input(options.owners.path(), owners.parse)
   var named = build_scope(options, rows)
   listed = Table.locate(rows)

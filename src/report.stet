@@ -1,7 +1,7 @@
 // Words the findings for the maintainer, and gives the verdict.
 import printf
 import shlex
-import ./findings { Evidence, Finding, Findings }
+import ./findings { Evidence, Finding, Findings, Implied }
 import ./needs { Needs }
 import ./sightings { Doubt }
 
@@ -88,11 +88,12 @@ pub proof fn exit_code_can_be_trusted(needs: Needs, evidence: List<Evidence>, ru
     if run.was_suspended { exit_code != 0 }
   }
 
-  // After a pass, each packaged file that the software may have used is its own, or declared.
+  // After a pass, each packaged file that the software may have used is its own, declared or
+  // implied.
   claim if exit_code == 0 {
     every seen in evidence {
       if seen.sighting.user is not :harness and not seen.owners.is_empty() {
-        not findings.is_undeclared(seen, needs)
+        not findings.is_undeclared(seen, needs, evidence)
       }
     }
   }
@@ -102,7 +103,7 @@ pub proof fn exit_code_can_be_trusted(needs: Needs, evidence: List<Evidence>, ru
     any seen in evidence {
       seen.sighting.user is :software
         and not seen.owners.is_empty()
-        and findings.is_undeclared(seen, needs)
+        and findings.is_undeclared(seen, needs, evidence)
     }
   }
 
@@ -111,7 +112,7 @@ pub proof fn exit_code_can_be_trusted(needs: Needs, evidence: List<Evidence>, ru
     any seen in evidence {
       seen.sighting.user is not :harness
         and not seen.owners.is_empty()
-        and findings.is_undeclared(seen, needs)
+        and findings.is_undeclared(seen, needs, evidence)
     }
   }
 
@@ -156,8 +157,14 @@ fn witness_lines(witness: Evidence) -> List<Text> {
   lines
 }
 
-fn entry_lines(name: Str, witnesses: [Evidence], shows_all: Bool) -> List<Text> {
+fn entry_lines(
+  name: Str,
+  witnesses: [Evidence],
+  shows_all: Bool,
+  notes: [Text] = [],
+) -> List<Text> {
   var lines: List<Text> = ["  {name}"]
+  lines.extend(notes)
   shown = if shows_all { witnesses } else { witnesses.first_items(1) }
   for index, witness in shown {
     if index > 0 { lines.push("") }
@@ -171,6 +178,13 @@ fn entry_lines(name: Str, witnesses: [Evidence], shows_all: Bool) -> List<Text> 
 
 fn package_lines(packages: [Finding], shows_all: Bool) -> List<Text> {
   packages.flat_map(each => entry_lines(each.package, each.witnesses, shows_all))
+}
+
+fn implied_lines(implied: Implied, shows_all: Bool) -> List<Text> {
+  var names = copy implied.chain.packages
+  if not implied.chain.is_declared { names[0].add(" (essential)") }
+  via = "    via:     {names.join(" > ")}"
+  entry_lines(implied.finding.package, implied.finding.witnesses, shows_all, notes: [via])
 }
 
 fn unowned_lines(unowned: [Evidence], shows_all: Bool) -> List<Text> {
@@ -210,6 +224,10 @@ pub fn render(found: Findings, runs: [Run], shows_all: Bool) -> Text {
       package_lines(found.unsure, shows_all),
     ),
     section("Used, but in no package", unowned_lines(found.unowned, shows_all)),
+    section(
+      "Implied by a declared or essential package",
+      found.implied.flat_map(each => implied_lines(each, shows_all)),
+    ),
     section("Declared, but not observed", warned_lines(found.not_observed, not_observed_warning)),
     section("Declared, and perhaps used", package_lines(found.perhaps_used, shows_all)),
     section("Declared and observed", name_lines(found.observed)),

@@ -1,3 +1,4 @@
+import ./database
 import ./files { File, FileId }
 import ./packages
 import ./sightings { Sighting, User }
@@ -13,8 +14,14 @@ fn good_run() -> Run {
   Run { command: "make check", ending: :exited(0), rounds: 12, saw_software: true }
 }
 
-fn comparing(declared: [Text], evidence: [Evidence]) -> Findings {
-  findings.compare(Needs { declared: packages.parse_declared(declared.join(", ")) }, evidence)
+fn comparing(declared: [Text], evidence: [Evidence], status: Str = "") -> Findings {
+  findings.compare(
+    Needs {
+      declared: packages.parse_declared(declared.join(", ")),
+      installed: database.parse(status),
+    },
+    evidence,
+  )
 }
 
 test "a report with every section" {
@@ -28,7 +35,10 @@ test "a report with every section" {
       seen(:software, "/libc", ["libc"]),
       seen(:unsure(:preloaded), "/gzip", ["gzip"]),
       seen(:harness, "/make", ["make"]),
+      seen(:software, "/libssl", ["ssl"]),
+      seen(:software, "/bash", ["bash"]),
     ],
+    "Package: curl\nDepends: ssl\n\nPackage: ssl\n\nPackage: bash\nEssential: yes",
   )
 
   expect render(found, [good_run()], shows_all: false) == """
@@ -50,6 +60,18 @@ test "a report with every section" {
     Used, but in no package:
       /opt/local
         file:    /opt/local (opened)
+        process: 7 tool 'a b'
+        command: make check
+
+    Implied by a declared or essential package:
+      bash
+        via:     bash (essential)
+        file:    /bash (opened)
+        process: 7 tool 'a b'
+        command: make check
+      ssl
+        via:     curl > ssl
+        file:    /libssl (opened)
         process: 7 tool 'a b'
         command: make check
 

@@ -3,9 +3,15 @@
 set -eu
 . "$(dirname "$0")/debian.sh"
 
-audit_app 0 --database status "$(using gawk)"
+audit_app 0 --database status "$(using tls gawk)"
 expect_section 'Declared and observed' gawk
 expect_section 'Declared, but not observed' 'mawk web'
+expect_chain tls 'web > tls'
+
+# No chain goes through the software's own package.
+echo plugin > declared
+audit_app 1 --database status --declared declared "$(using web)"
+expect_section Undeclared web
 
 audit_app 2 'touch ran'
 expect_refusal 'give --declared'

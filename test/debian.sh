@@ -41,6 +41,12 @@ audit_app() {
 # Prints a command in which the software opens these files of usr.
 using() { echo "build/tool pause $(printf 'open usr/%s ' "$@")pause"; }
 
+# Checks that the first line under the implied package $1 gives the chain $2.
+expect_chain() {
+  line=$(section Implied | grep -A1 -x "  $1" | tail -n 1)
+  [ "$line" = "    via:     $2" ] || die "expected $1 via '$2', but got '$line'"
+}
+
 expect_refusal() {
   [ $code = 2 ] || die "expected exit code 2, but got $code"
   grep -q -- "$1" err || die "expected a message like '$1'"
