@@ -39,6 +39,10 @@ spec fn lacks_declared_owner(seen: Evidence, needs: Needs) -> Bool {
 }
 
 spec fn surely_used(evidence: [Evidence]) -> [Text] {
+  claim every name in result {
+    any seen in evidence { seen.sighting.user is :software and seen.owners.has(name) }
+  }
+
   evidence.filter(each => each.sighting.user is :software).flat_map(each => each.owners)
 }
 
@@ -50,6 +54,7 @@ pub spec fn is_undeclared(seen: Evidence, needs: Needs, evidence: [Evidence]) ->
 
 // A use of a provider is also a use of the declared name.
 spec fn is_use_of(seen: Evidence, name: Text, needs: Needs) -> Bool {
+  opaque
   seen.owners.has(name)
     or (needs.declares(name) and any owner in seen.owners { needs.provides(owner, name) })
 }
@@ -105,27 +110,41 @@ fn names_used(needs: Needs, evidence: [Evidence]) -> Set<Text> {
   }
 
   declared = needs.names()
-  var names = Set<Text>()
-  for owner in owners_in(evidence) {
-    names.add(owner)
-    names.extend(needs.provided_by(owner).filter(name => declared.has(name)))
+  owners = owners_in(evidence)
+  provided = owners.flat_map(owner => copy needs.provided_by(owner))
+  prove every name: Text {
+    provided.has(name) == any owner in owners { needs.provides(owner, name) }
   }
 
-  names
+  Set.of(owners + provided.filter(name => declared.has(name)))
 }
 
-fn uses_of(needs: Needs, name: Text, evidence: [Evidence]) -> Finding {
-  proved require needs.declares(name)
-  claim result.package == name
-  claim every seen: Evidence {
-    result.witnesses.has(seen) == (evidence.has(seen) and is_use_of(seen, name, needs))
+// Gives each of these declared names its witnesses.
+fn by_name(needs: Needs, names: [Text], evidence: [Evidence]) -> List<Finding> {
+  proved require every name in names {
+    needs.declares(name) and any seen in evidence { is_use_of(seen, name, needs) }
   }
 
-  witnesses = evidence.filter(each => {
-    each.owners.has(name) or each.owners.any(owner => needs.provided_by(owner).has(name))
-  })
+  claim every name: Text {
+    (any finding in result { finding.package == name }) == names.has(name)
+  }
 
-  Finding { package: name, witnesses }
+  claim every finding in result {
+    not finding.witnesses.is_empty() and every witness in finding.witnesses {
+      evidence.has(witness) and is_use_of(witness, finding.package, needs)
+    }
+  }
+
+  names.map(package => Finding {
+    package,
+    witnesses: evidence.filter(each => each.uses_declared(package, needs)),
+  })
+}
+
+fn Evidence.uses_declared(self, name: Text, needs: Needs) -> Bool {
+  claim if needs.declares(name) { result == is_use_of(self, name, needs) }
+
+  @owners.has(name) or @owners.any(owner => needs.provided_by(owner).has(name))
 }
 
 fn uncovered_packages(covering: Set<Text>, evidence: [Evidence]) -> List<Finding> {
@@ -152,10 +171,39 @@ fn uncovered_packages(covering: Set<Text>, evidence: [Evidence]) -> List<Finding
   by_package(evidence.filter(each => not each.is_covered(covering)))
 }
 
-// Gives each implied owner of these files its chain and its witnesses.
-fn implied_packages(found: Chains, evidence: [Evidence]) -> List<Implied> {
+// Gives each implied owner of these files its chain and its witnesses, unless the file is covered
+// without it.
+fn implied_packages(needs: Needs, found: Chains, evidence: [Evidence]) -> List<Implied> {
+  claim every each in result {
+    found.gives(each.chain, each.finding.package)
+      and not needs.counts_as_declared(each.finding.package)
+      and not each.finding.witnesses.is_empty()
+  }
+
+  claim every each in result {
+    every witness in each.finding.witnesses {
+      evidence.has(witness)
+        and lacks_declared_owner(witness, needs)
+        and witness.owners.has(each.finding.package)
+    }
+  }
+
+  claim every seen in evidence {
+    every owner in seen.owners {
+      if lacks_declared_owner(seen, needs) and found.has(owner) {
+        any each in result { each.finding.package == owner }
+      }
+    }
+  }
+
+  declared = needs.counted_as_declared()
   reached = found.reached()
-  by_package(evidence.filter(each => each.owners.any(owner => reached.has(owner))))
+  prove every seen: Evidence {
+    is_uncovered(seen, declared) == lacks_declared_owner(seen, needs)
+  }
+
+  excused = evidence.filter(each => each.owners.any(owner => reached.has(owner)))
+  uncovered_packages(declared, excused)
     .filter(finding => reached.has(finding.package))
     .map(finding => Implied { chain: found.to(finding.package), finding })
 }
@@ -227,6 +275,14 @@ pub fn compare(needs: Needs, evidence: [Evidence]) -> Findings {
     }
   }
 
+  // What only the harness used, or may have used, never excuses another package.
+  claim every each in result.implied {
+    each.chain.packages.first() is some(start)
+      and (chains.is_named_alone(needs.declared, start)
+        or chains.is_essential(needs, start)
+        or any seen in evidence { seen.sighting.user is :software and seen.owners.has(start) })
+  }
+
   // Nothing is excused in silence.
   claim every seen in evidence {
     if seen.sighting.user is not :harness and lacks_declared_owner(seen, needs) {
@@ -291,13 +347,33 @@ pub fn compare(needs: Needs, evidence: [Evidence]) -> Findings {
 
   by_software = evidence.filter(each => each.sighting.user is :software)
   in_doubt = evidence.filter(each => each.sighting.user is :unsure(_))
-  declared = needs.counted_as_declared()
   found = chains.find(needs, by_software.flat_map(each => each.owners))
-  covering = found.reached().union(declared)
+  covering = found.reached().union(needs.counted_as_declared())
+  prove every name: Text {
+    covering.has(name)
+      == (needs.counts_as_declared(name) or chains.has_chain(needs, surely_used(evidence), name))
+  }
+
+  prove every seen: Evidence {
+    is_uncovered(seen, covering) == is_undeclared(seen, needs, evidence)
+  }
+
   undeclared = uncovered_packages(covering, by_software)
   doubted = uncovered_packages(covering, in_doubt)
   used = names_used(needs, by_software)
   perhaps_used = names_used(needs, in_doubt)
+  prove every name: Text {
+    used.has(name) == any seen in evidence {
+      seen.sighting.user is :software and is_use_of(seen, name, needs)
+    }
+  }
+
+  prove every name: Text {
+    perhaps_used.has(name) == any seen in evidence {
+      seen.sighting.user is :unsure(_) and is_use_of(seen, name, needs)
+    }
+  }
+
   names = sorted_names(needs.names())
   Findings {
     unsure: doubted.filter(
@@ -305,14 +381,13 @@ pub fn compare(needs: Needs, evidence: [Evidence]) -> Findings {
     ),
     undeclared,
     unowned: by_software.filter(each => each.owners.is_empty() and not each.sighting.is_own_file),
-    implied: implied_packages(
-      found,
-      (by_software + in_doubt).filter(each => not each.is_covered(declared)),
-    ),
+    implied: implied_packages(needs, found, by_software + in_doubt),
     observed: names.filter(name => used.has(name)),
-    perhaps_used: names
-      .filter(name => perhaps_used.has(name) and not used.has(name))
-      .map(name => uses_of(needs, name, in_doubt)),
+    perhaps_used: by_name(
+      needs,
+      names.filter(name => perhaps_used.has(name) and not used.has(name)),
+      in_doubt,
+    ),
     not_observed: names.filter(name => not used.has(name) and not perhaps_used.has(name)),
     harness_only: owners_in(evidence.filter(each => not each.sighting.is_own_file))
       .filter(name => not used.has(name) and not perhaps_used.has(name)),

@@ -22,6 +22,7 @@ pub spec fn Needs.is_provider(self, package: Text) -> Bool {
 }
 
 pub spec fn Needs.counts_as_declared(self, package: Text) -> Bool {
+  opaque
   @declares(package) or @is_provider(package)
 }
 

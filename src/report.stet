@@ -78,6 +78,10 @@ pub fn verdict(found: Findings, runs: [Run]) -> Verdict {
 
 // What a build may conclude from the exit code, in terms of the sightings themselves.
 pub proof fn exit_code_can_be_trusted(needs: Needs, evidence: List<Evidence>, runs: List<Run>) {
+  // Otherwise there's no verdict to trust.
+  require findings.compare(needs, evidence) returns _
+  require verdict(findings.compare(needs, evidence), runs) returns _
+
   spec found = findings.compare(needs, evidence)
   spec exit_code = verdict(found, runs).exit_code
 
