@@ -194,7 +194,6 @@ pub fn find(needs: Needs, used: [Text]) -> Chains {
   }
 
   while next < chains.steps.size {
-    invariant 0 <= next <= chains.steps.size
     invariant every name, step in chains.steps { is_true_step(needs, used, step, name) }
     invariant every name, _ in chains.steps { has_chain(needs, used, name) }
     invariant every name: Text {

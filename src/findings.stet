@@ -111,12 +111,18 @@ fn names_used(needs: Needs, evidence: [Evidence]) -> Set<Text> {
 
   declared = needs.names()
   owners = owners_in(evidence)
-  provided = owners.flat_map(owner => copy needs.provided_by(owner))
-  prove every name: Text {
-    provided.has(name) == any owner in owners { needs.provides(owner, name) }
+  var names = Set.of(owners)
+  for at, owner in owners {
+    invariant every name: Text {
+      names.has(name)
+        == (owners.has(name)
+          or (needs.declares(name) and any done in owners[..at] { needs.provides(done, name) }))
+    }
+
+    names.extend(needs.provided_by(owner).filter(name => declared.has(name)))
   }
 
-  Set.of(owners + provided.filter(name => declared.has(name)))
+  names
 }
 
 // Gives each of these declared names its witnesses.

@@ -121,9 +121,6 @@ pub proof fn exit_code_can_be_trusted(needs: Needs, evidence: List<Evidence>, ru
   }
 
   prove if not found.unsure.is_empty() { evidence.has(found.unsure[0].witnesses[0]) }
-  prove every seen in evidence {
-    if not seen.owners.is_empty() { seen.owners.has(seen.owners[0]) }
-  }
 
   prove if exit_code == 1 { evidence.has(found.undeclared[0].witnesses[0]) }
 }
