@@ -7,26 +7,28 @@ owners with the packages that you declared. It's for Linux.
 Build it with `stet build`, which writes tmp/main, and install that as `depwitness`. On Debian:
 
     dpkg -S '*' > owners.txt
-    echo 'libc6, libsqlite3-0, curl' > declared.txt
-    depwitness --owners owners.txt --declared declared.txt --package sqlite3 \
-      '(echo "select 1;"; sleep 1) | sqlite3'
+    depwitness --owners owners.txt --database /var/lib/dpkg/status --package jq \
+      '(echo 1; sleep 1) | jq .'
 
-Part of the report:
+That checks jq against its own Depends field. Part of the report:
 
-    Undeclared:
-      libreadline8
-        file:    /usr/lib/x86_64-linux-gnu/libreadline.so.8.2 (loaded)
-        process: 3467 sqlite3
-        command: (echo "select 1;"; sleep 1) | sqlite3
+    Implied by a declared or essential package:
+      libonig5
+        via:     libjq1 > libonig5
+        file:    /usr/lib/x86_64-linux-gnu/libonig.so.5.3.0 (loaded)
+        process: 3467 jq .
+        command: (echo 1; sleep 1) | jq .
 
-    Declared, but not observed:
-      curl
-      (These may still be needed: samples miss brief uses, and tests don't reach everything.)
+    Declared and observed:
+      libc6
+      libjq1
 
     Seen only in the harness:
       coreutils
       dash
       (A launcher that hands over at once may be missed. A command of its own settles that. Software that is sourced or imported is missed. Naming the program that loads it with --software settles that.)
+
+A package that's neither declared nor implied is listed under "Undeclared", with the same kind of witness.
 
 ## Inputs
 | | |
@@ -34,7 +36,7 @@ Part of the report:
 | `COMMAND...` | Shell lines, which are run in turn with no input. Their output goes to standard error. |
 | `--owners FILE` | A line for each file, as in `sed /bin/sed`. What `dpkg -S` prints will do. |
 | `--declared FILE` | Package names, with commas, spaces or line breaks between them. `#` starts a comment. A Depends field's value will do, as in `libc6 (>= 2.34), mawk \| gawk`. Versions are ignored, and each side of a choice is declared. |
-| `--database FILE` | dpkg's status file. With `--package`, you may then leave out `--declared`, and the list is those packages' Depends and Pre-Depends. |
+| `--database FILE` | dpkg's status file, which says what comes with each package. With `--package`, you may then leave out `--declared`, and the list is those packages' Depends and Pre-Depends. |
 | `--package NAME` | That package's files in the table are the software. |
 | `--software PATH` | That file or folder is the software, as in `--software build`. |
 | `--harness PATH` | That file or folder is the harness, as in `--harness build/tests`. |
@@ -52,6 +54,23 @@ is dropped, and an architecture that NOTES.md lists, so `libz1:amd64:` and `libz
 | 2 | The audit couldn't run. |
 | 3 | Inconclusive. None is undeclared, but one is unsure, the audit was suspended (as by Ctrl-Z) while it watched a command, or a command failed, never showed the software or hid its files. |
 
+## What comes with a declared package
+With `--database`, a package that provides a declared name counts as declared, and a use of it is also a
+use of that name. Any other package is implied if a chain leads to it. A chain starts at one of these:
+- a package that's declared by its own name, outside a choice
+- a side of a declared choice, or a provider, if the software surely used one of its files in any command
+- an essential package.
+
+Each link is a Depends or Pre-Depends entry that names just one installed package. Choices and provided
+names aren't followed, since another machine may choose otherwise. No chain includes a package that
+`--package` names, since its installed dependencies may be out of date.
+
+A file with an implied owner makes no package undeclared or unsure. The report lists that owner with its
+shortest chain. Among equals it prefers a declared start, and then byte order.
+
+Samples can't tell whether your software or a dependency wanted an implied package. So read that section,
+and declare any that your software uses itself, since the dependency may stop bringing it.
+
 ## The software and the harness
 A process is the software once a sample sees it running one of the software's programs or scripts,
 and so is all that it starts from then on. Everything else is the harness, and so is whatever
@@ -65,7 +84,7 @@ unless there's a sign that the harness did it: the process that started the soft
 that file open, or a shell line of the harness spells it out, as in `build/tool < /usr/share/words`.
 
 Samples can't always tell the two apart. An unsure use doesn't count against your package, but it's
-no pass either, unless the file is the software's own, or has a declared owner or none at all.
+no pass either, unless the file is the software's own, or has a declared or implied owner, or none.
 
 | What's unsure | To settle it |
 |-|-|
@@ -79,8 +98,8 @@ If the software ran it, its helper then counts against your package. Name the he
 `--harness usr/helper`, and any program that it hands over to in turn.
 
 Each declared package is in one of three sections. It's "Declared and observed" if the software surely
-used it, "Declared, and perhaps used" if there's just an unsure use, and otherwise "Declared, but not
-observed". An unobserved package may well be needed.
+used it or a provider, "Declared, and perhaps used" if there's just an unsure use, and otherwise
+"Declared, but not observed". An unobserved package may well be needed.
 
 ## How an audit can pass wrongly
 These are the known ways to get exit code 0 while the software needs a package that you didn't declare.
@@ -112,7 +131,10 @@ These are the known ways to get exit code 0 while the software needs a package t
 | The table has no row for the file. Or the software uses a copy of it, or a hard link to one that a command installs, replaces or removes. | Read "Used, but in no package", which lists it unless it's gone by the end of its command. |
 | The file is in a folder that `--software` names, if only by a hard link, so it's the software's own. | Name the software more narrowly. |
 | All that the software needs of the package is a folder, a device, or a symbolic link to another package's file. | None. |
-| The file has several owners, and another of them is declared. | Leave just the one that's needed in the table. |
+| The file has several owners, and another of them is declared or implied. | Leave just the one that's needed in the table. |
+| The software itself needs a package that's implied. | Read "Implied by a declared or essential package", or leave out `--database`. |
+| The software needs one side of a declared choice, or one provider of a declared name, and no other would do. | Run the audit with each of the others installed in its place. |
+| A chain holds for the versions and architectures that are installed here, and not for others that you allow. | Run the audit where those are installed. |
 | Two names differ only by what looks like an architecture, as `demo:all` and `demo:native` do. | Spell them another way in the inputs. |
 
 A command of its own is just the software's path and arguments, as in `'build/launcher input.txt'`, and
@@ -135,14 +157,21 @@ From the sightings to the exit code:
   with the owners that were found for it, unless it has none and its file was found to be gone.
 - Every undeclared package has a witness: a sighting of the software using one of its files, with the
   process and the command. No sighting that's the harness's, or unsure, is ever such a witness.
-- If the software was seen using a file that isn't its own and that no declared package owns, all its
-  owners are reported as undeclared. If that use is unsure, they're at least reported as unsure.
-- No other package is unsure. Each has an unsure witness, and none is declared or also undeclared.
+- If the software was seen using a file that isn't its own, and no owner of it counts as declared or has
+  a true chain, all its owners are reported as undeclared. If that use is unsure, they're at least
+  reported as unsure. No other file is ever a witness against a package.
+- No other package is unsure. Each has an unsure witness, and none counts as declared or is also
+  undeclared.
+- Each package that's listed as implied has a true chain, by the rules above, and doesn't count as
+  declared. Its witnesses are sure or unsure uses of its files, which aren't the software's own and have
+  no declared owner. Every implied owner of such a file is listed.
+- A chain's start is declared outside a choice, is essential, or was surely used by the software. So
+  what only the harness used, or may have used, excuses nothing.
 - Each declared package is in exactly one of the three lists. It's not observed just if every sighting
-  of it, if any, is the harness's. One that's perhaps used has an unsure witness.
+  of it or of a provider, if any, is the harness's. One that's perhaps used has an unsure witness.
 - A file with no owner is listed just if the software surely used it and it isn't the software's own. A
   package is seen only in the harness just if a file of it outside the software was seen, and every
-  sighting of it is the harness's.
+  sighting of it (and of its providers, if it's declared) is the harness's.
 - The exit code is never 0 while a package is undeclared or unsure, and unsure uses never make it 1.
 - The verdict is clean just if no package is undeclared or unsure, and every command succeeded, showed
   the software, hid nothing of it and isn't marked as suspended. With such a mark, the exit code is
@@ -160,7 +189,10 @@ The rest is only tested:
   which redirections a line has.
 - That symbolic and hard links lead to the same owner, on drawn layouts and on a real disk, and who
   owns a file that was diverted or that a command replaced.
-- The rest of reading the inputs, finding that a file is gone, and the report's words.
+- That the chain which is shown is the shortest, and how ties are settled. The search is compared with a
+  model that lists every chain. The order of the packages and their witnesses is only tested too.
+- The rest of reading the inputs, with the declared list, the database and the packages that no chain
+  may include. So are finding that a file is gone, and the report's words.
 - Noticing a suspension. It's only proved that the audit asks for a signal after it has watched each
   command, and marks that command just if there was one.
 - Stopping what a command leaves running, and nothing else. It's only proved that this is tried after
