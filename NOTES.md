@@ -1,8 +1,8 @@
 # Notes
 
 ## Open questions
-- Should the declared list drop a `Depends:` label in front of the field? It's read as a package named
-  `Depends`, as it always was, since rule 15 keeps that answer. So give just the field's value.
+- Should a command pass if only its failed tries showed the software? For now it's inconclusive, by
+  rule 6: the try that succeeded may have skipped the test, so no whole run of the software was watched.
 
 ## Rules that must always hold
 Each exception is an accepted limit. README.md gives the ways around them.
@@ -30,8 +30,10 @@ Each exception is an accepted limit. README.md gives the ways around them.
 6. A run that saw too little never passes for a clean one. It saw too little if its command failed, ran
    out of time or never showed the software, if the audit was suspended, or if a process hid its files.
    The exception is a hidden process of the harness, which matters only if it has the software's name.
-7. Nothing that my commands started is blamed on the next command, or left running. It's left running
-   only in these cases:
+   With `--retries`, the last try has to succeed and show the software. A suspension or a hidden process
+   counts in any try.
+7. Nothing that my commands started is blamed on the next command or try, or left running. It's left
+   running only in these cases:
    - The audit is ended at once: by SIGKILL, a second Ctrl-C, or a fatal signal other than SIGINT,
      SIGTERM, SIGHUP and SIGQUIT.
    - Five seconds of SIGKILL don't end it, as when it's another user's. The exit code is then 2.
@@ -47,6 +49,9 @@ Each exception is an accepted limit. README.md gives the ways around them.
 14. What only my harness used, or may have used, never excuses another package. The exceptions are the
     uses that are listed under rule 2.
 15. Without `--database`, a list of bare names gives the same answers as before there was that option.
+16. With `--retries N`, no command runs more than N + 1 times, or again after it has succeeded.
+17. An audit with a command whose every try failed never exits with 0.
+18. Without `--retries`, every answer is the same as before there was that option.
 
 ## Other rules
 - The maintainer names the software. Whatever runs one of its programs, or is started by that, is the
@@ -67,10 +72,14 @@ Each exception is an accepted limit. README.md gives the ways around them.
   all own the first path.
 - Only regular files count. Folders, pipes, devices, /proc and /sys don't.
 - A row owns whatever file is in its place, even one that a command installs or replaces. It owns a
-  hard link only if it has had that file from the audit's start to the command's end.
+  hard link only if it has had that file from the audit's start to the end of the try that used it.
 - A table with no installed file at all is refused.
 - A file that the software uses and no package owns is listed, but doesn't change the exit code. It's
-  left out if it's gone by the end of its command.
+  left out if it's gone by the end of its command's last try.
+- What a failed try was seen to use counts like any other use. Each try gives its own witnesses, so
+  `--all` may list a file once for each.
+- A command is said to have left processes running if any of its tries did. They're stopped before the
+  next try, and nothing else is cleaned up or waited for.
 - A witness shows at most 32 of its process's arguments, and 256 bytes of each. `...` marks a cut.
 - The last line gives one reason for exit code 3: an unsure package, or else a suspension, or else a
   command that failed or couldn't be watched.
@@ -81,6 +90,7 @@ Each exception is an accepted limit. README.md gives the ways around them.
   dpkg's, and is dropped. Then, if just one is left and one of these follows it, both are dropped: any,
   all, native, alpha, amd64, arm64, armel, armhf, hppa, i386, ia64, loong64, m68k, mips, mips64el,
   mipsel, powerpc, ppc64, ppc64el, riscv64, s390x, sh4, sparc64, x32.
+- A `Depends:` label in the declared list is a package's name, `Depends`. So give just the field's value.
 - A name that starts with a colon is refused. So are versions and choices in the table and `--package`.
 - A name may have one version. Spaces may come before its `<`, `=` or `>`, and it may hold anything but
   parentheses. Names that `|` joins are a choice even if they're the same name.
