@@ -7,15 +7,30 @@ import ./sightings { Doubt }
 
 pub type Ending = exited(Int) | killed(Int) | timed_out
 
-// How one command went, and how well it could be watched.
+// How one command went in all of its tries so far, and how well it could be watched.
 pub data Run {
   command: Text,
-  ending: Ending,
-  rounds: Int,  // How many times its processes were sampled.
-  saw_software: Bool,
+  tries: Int = 1,
+  ending: Ending,      // Of the last try.
+  rounds: Int,         // How many times its processes were sampled.
+  saw_software: Bool,  // In the last try.
+  saw_software_earlier: Bool = false,
   hidden_programs: List<Text> = [],
   had_leftovers: Bool = false,
   was_suspended: Bool = false,  // The audit was, so the command went on unwatched.
+}
+
+// A later try makes up for a failure, but not for what went unwatched, which it may not do again.
+pub fn Run.followed_by(self, next: Run) -> Run {
+  Run {
+    ..next,
+    tries: @tries + next.tries,
+    rounds: @rounds + next.rounds,
+    saw_software_earlier: @saw_software_earlier or @saw_software or next.saw_software_earlier,
+    hidden_programs: Set.of(@hidden_programs + next.hidden_programs).keys(),
+    had_leftovers: @had_leftovers or next.had_leftovers,
+    was_suspended: @was_suspended or next.was_suspended,
+  }
 }
 
 // Returns the reasons why this run may have missed a dependency that it was meant to show.
@@ -35,7 +50,12 @@ fn Run.gaps(self) -> List<Text> {
   }
 
   if @was_suspended { gaps.push("the audit was suspended while it ran") }
-  if not @saw_software { gaps.push("no sample saw the software running") }
+  if not @saw_software and not @saw_software_earlier {
+    gaps.push("no sample saw the software running")
+  } else if not @saw_software and @ending is :exited(0) {
+    gaps.push("no sample saw the software running in the try that succeeded")
+  }
+
   for program in @hidden_programs { gaps.push("the system hid the files of {program}") }
   gaps
 }
@@ -198,7 +218,9 @@ fn unowned_lines(unowned: [Evidence], shows_all: Bool) -> List<Text> {
 }
 
 fn run_lines(run: Run) -> List<Text> {
-  var lines: List<Text> = ["  {run.command}", "    {run.rounds.with_noun("sample", "samples")}"]
+  var count = run.rounds.with_noun("sample", "samples")
+  if run.tries > 1 { count.add(" in {run.tries} tries") }
+  var lines: List<Text> = ["  {run.command}", "    {count}"]
   if run.had_leftovers {
     lines.push("    it left processes running, which were stopped")
   }

@@ -153,6 +153,46 @@ test "a suspension is the reason that's given, unless a package is undeclared or
   expect verdict(found, [good_run(), run]).exit_code == exit_code
 }
 
+fn failed_run(code: Int) -> Run { Run { ..good_run(), ending: :exited(code) } }
+
+test "a command is listed once, with the samples of all its tries" {
+  first = Run { ..failed_run(1), rounds: 2456, had_leftovers: true }
+  run = first.followed_by(Run { ..good_run(), ending: :timed_out }).followed_by(good_run())
+  expect run_lines(run) == [
+    "  make check",
+    "    2,480 samples in 3 tries",
+    "    it left processes running, which were stopped",
+  ]
+
+  expect verdict(comparing([], []), [run]) == :clean
+}
+
+test "if every try fails, just the last one's failure is given" {
+  run = failed_run(4).followed_by(Run { ..failed_run(5), saw_software: each(true, false) })
+  expect run.gaps() == ["it failed with exit code 5"]
+  expect verdict(comparing([], []), [run]) == :incomplete
+}
+
+test "a later try doesn't make up for a suspension or a hidden process" {
+  (first, why) = each(
+    (Run { ..failed_run(1), was_suspended: true }, "the audit was suspended while it ran"),
+    (Run { ..failed_run(1), hidden_programs: ["sudo"] }, "the system hid the files of sudo"),
+  )
+
+  run = first.followed_by(each(first, failed_run(1))).followed_by(good_run())
+  expect run.gaps() == [why]
+  expect verdict(comparing([], []), [run]).exit_code == 3
+}
+
+test "the try that succeeds has to show the software, and no other does" {
+  failed_unseen = Run { ..failed_run(1), saw_software: false }
+  unseen = Run { ..good_run(), saw_software: false }
+  expect failed_unseen.followed_by(good_run()).gaps() == []
+  expect failed_unseen.followed_by(unseen).gaps() == ["no sample saw the software running"]
+  expect failed_run(1).followed_by(failed_unseen).followed_by(unseen).gaps()
+    == ["no sample saw the software running in the try that succeeded"]
+}
+
 test "a file's name can't forge a line" {
   found = comparing([], [seen(:software, "/a\nUndeclared:\n", [])])
   expect not render(found, [], shows_all: false).lines().has("Undeclared:")
