@@ -17,6 +17,8 @@ import ./scope { Scope }
 import ./sightings { Sighting }
 import ./watch { Timing }
 
+type Retries = Int where 0 <= it <= 100
+
 // Runs each COMMAND, and compares the packages that the software uses with those it declares.
 data Options {
   owners: cli.File,            // the table of file owners, with a package and a path on each line
@@ -27,6 +29,7 @@ data Options {
   harness: List<cli.File>,     // this file or folder is the harness, even inside the software
   interval: Duration = 100us,  // the pause between samples
   timeout: Duration?,          // stop a command that takes longer than this
+  retries: Retries = 0,        // run a command that fails again, up to N more times
   all: Bool,                   // list every witness, and not just the first
   commands: List<Text>,
 }
@@ -40,6 +43,7 @@ Options is cli.Cli {
   package as "--package NAME"
   software as "--software PATH"
   harness as "--harness PATH"
+  retries as "--retries N"
   commands as "COMMAND"
 }
 
@@ -123,6 +127,28 @@ fn lasting_evidence(located: Owners, seen: [Sighting]) -> List<Evidence> {
   evidence
 }
 
+// What one try showed, with the owners that its files had before the next could change them.
+data Try { seen: List<Sighting>, located: Owners }
+
+// Runs a command until it succeeds, or has had all of its retries.
+fn watch_tries(
+  launcher: Launcher,
+  command: Str,
+  edit named: Scope,
+  listed: Table,
+  options: Options,
+) -> (Run, List<Try>) {
+  timing = Timing { interval: options.interval, timeout: options.timeout }
+  var so_far: Run? = none, tries = List<Try>()
+  loop {
+    (latest, seen) = watch.run(launcher, command, edit named, timing)
+    tries.push(Try { located: listed.owners_of(seen.map(sighting => sighting.file)), seen })
+    run = if so_far is some(earlier) { earlier.followed_by(latest) } else { latest }
+    if run.ending is :exited(0) or tries.size > options.retries { return (run, tries) }
+    so_far = run
+  }
+}
+
 fn watch_commands(
   options: Options,
   edit named: Scope,
@@ -152,13 +178,13 @@ fn watch_commands(
   }
 
   launcher = Launcher.new()
-  timing = Timing { interval: options.interval, timeout: options.timeout }
   var runs = List<Run>(), evidence = List<Evidence>()
   for command in options.commands {
-    (run, seen) = watch.run(launcher, command, edit named, timing)
+    (run, tries) = watch_tries(launcher, command, edit named, listed, options)
     runs.push(run)
-    located = listed.owners_of(seen.map(sighting => sighting.file))
-    evidence.append(lasting_evidence(located, seen))
+    for each_try in tries {
+      evidence.append(lasting_evidence(each_try.located, each_try.seen))
+    }
   }
 
   (runs, evidence)

@@ -41,6 +41,22 @@ test "a mistake in the inputs is refused before any command runs" with scenarios
   })
 }
 
+test "the number of retries is a whole number from 0 to 100" with scenarios {
+  with_tool(() => {
+    inputs = "--owners owners --declared declared --software tool"
+    for word in ["-1", "101", "1.5", "many", "''", "1e1", "99999999999999999999"] {
+      expect is_refused("{inputs} --retries {word} make", "--retries")
+    }
+
+    // These get as far as the simulated machine allows.
+    for word in ["0", "100"] {
+      expect is_refused("{inputs} --retries {word} make", "a process's children")
+    }
+
+    expect run_command("--help").stdout.contains("--retries N")
+  })
+}
+
 test "the declared list may be left out only for packages that the database has" with scenarios {
   with_tool(() => {
     inputs = "--owners owners --database status"
