@@ -13,14 +13,20 @@ fi
 
 export PROGRAM
 audit_without_rights() {
-  COMMAND=$2 usr/bin/runner drop-rights run \
-    '"$PROGRAM" --owners owners --declared declared --software build "$COMMAND" > out 2> err
+  COMMAND=$2 OPTIONS=${3-} usr/bin/runner drop-rights run \
+    '"$PROGRAM" --owners owners --declared declared --software build $OPTIONS "$COMMAND" > out 2> err
     echo $? > code'
   [ "$(cat code)" = "$1" ] || die "$2: expected exit code $1, but got $(cat code)"
 }
 
 audit_without_rights 0 'build/tool pause; usr/bin/agent open usr/share/words pause'
 audit_without_rights 3 'build/tool pause; build/secret open usr/share/words pause'
+expect_line 'incomplete: the system hid the files of secret'
+
+# A later try doesn't make up for it.
+audit_without_rights 3 'build/tool pause; [ -e tried ] || { : > tried; build/secret pause; false; }' \
+  '--retries 1'
+expect_line 'samples in 2 tries'
 expect_line 'incomplete: the system hid the files of secret'
 
 # It's noticed wherever it is in the software, and however it's started.
