@@ -130,6 +130,21 @@ fn lasting_evidence(located: Owners, seen: [Sighting]) -> List<Evidence> {
 // What one try showed, with the owners that its files had before the next could change them.
 data Try { seen: List<Sighting>, located: Owners }
 
+spec fn Try.was_watched(self) -> Bool {
+  (any Table.owners_of(_, used) returned located {
+    used == @seen.map(sighting => sighting.file) and identical(@located, located)
+  }) and any watch.run returned (_, seen) { @seen == seen }
+}
+
+spec fn keeps_every_try(tries: [Try]) -> Bool {
+  after watch.run returned (_, seen) {
+    any Table.owners_of(_, used) returned located {
+      used == seen.map(sighting => sighting.file)
+        and any kept in tries { kept.seen == seen and identical(kept.located, located) }
+    }
+  }
+}
+
 // Runs a command until it succeeds, or has had all of its retries.
 fn watch_tries(
   launcher: Launcher,
@@ -138,9 +153,64 @@ fn watch_tries(
   listed: Table,
   options: Options,
 ) -> (Run, List<Try>) {
+  // It's never run too often, or again after it has succeeded, and it isn't given up on early.
+  claim watch.run.calls.size <= options.retries + 1
+  claim before watch.run(_, line, _, timing) {
+    line == command
+      and timing.timeout == options.timeout
+      and every watch.run returned earlier { earlier.0.ending is not :exited(0) }
+  }
+
+  claim if succeeds {
+    result.0.tries == watch.run.calls.size
+      and (result.0.ending is :exited(0) or result.0.tries == options.retries + 1)
+  }
+
+  // The last try decides whether it succeeded and showed the software.
+  claim if succeeds {
+    last watch.run returned (latest, _)
+      and result.0.ending == latest.ending
+      and result.0.saw_software == latest.saw_software
+  }
+
+  // A suspension or a hidden process counts in any try, and none is made up.
+  claim if succeeds {
+    every watch.run returned watched { result.0.keeps_blind_spots(watched.0) }
+  }
+
+  claim if succeeds and result.0.was_suspended {
+    any watch.run returned (watched, _) { watched.was_suspended }
+  }
+
+  claim if succeeds {
+    every program in result.0.hidden_programs {
+      any watch.run returned (watched, _) { watched.hidden_programs.has(program) }
+    }
+  }
+
+  // What's returned is just what the tries showed, with the table's owners.
+  claim if succeeds { keeps_every_try(result.1) }
+  claim if succeeds {
+    every kept in result.1 { kept.was_watched() }
+  }
+
   timing = Timing { interval: options.interval, timeout: options.timeout }
   var so_far: Run? = none, tries = List<Try>()
   loop {
+    invariant watch.run.calls.size == tries.size <= options.retries
+    invariant (so_far?.tries else 0) == tries.size
+    invariant every kept in tries { kept.was_watched() }
+    invariant keeps_every_try(tries)
+    invariant every watch.run returned watched {
+      so_far is some(earlier) and earlier.keeps_blind_spots(watched.0)
+    }
+
+    invariant if so_far is some(earlier) {
+      every program in earlier.hidden_programs {
+        any watch.run returned (watched, _) { watched.hidden_programs.has(program) }
+      }
+    }
+
     (latest, seen) = watch.run(launcher, command, edit named, timing)
     tries.push(Try { located: listed.owners_of(seen.map(sighting => sighting.file)), seen })
     run = if so_far is some(earlier) { earlier.followed_by(latest) } else { latest }
@@ -149,15 +219,40 @@ fn watch_tries(
   }
 }
 
+// This waits for the last try, which may clean up after an earlier one.
+fn evidence_of(tries: [Try]) -> List<Evidence> {
+  claim if succeeds {
+    every one in tries { keeps_packaged(result, one.seen, one.located) }
+  }
+
+  claim if succeeds {
+    every kept in result {
+      any one in tries {
+        one.seen.has(kept.sighting) and kept.owners == one.located.of(kept.sighting.file)
+      }
+    }
+  }
+
+  var evidence = List<Evidence>()
+  for one in tries { evidence.append(lasting_evidence(one.located, one.seen)) }
+  evidence
+}
+
 fn watch_commands(
   options: Options,
   edit named: Scope,
   listed: Table,
 ) -> (List<Run>, List<Evidence>) {
-  // No command's outcome is left out, and nor is any packaged file that it showed.
+  // Each command gets one series of tries, in its turn, and nothing is run outside those.
+  claim never uses watch.run except [watch_tries]
+  claim before watch_tries(_, command, _, _, given) {
+    options.commands.get(watch_tries.calls.size) == command and identical(given, options)
+  }
+
+  // No command's outcome is left out, and nor is any packaged file that one of its tries showed.
   claim if succeeds { result.0.size == options.commands.size }
   claim if succeeds {
-    every watch.run returned watched { result.0.has(watched.0) }
+    every watch_tries returned watched { result.0.has(watched.0) }
   }
 
   claim if succeeds {
@@ -182,9 +277,7 @@ fn watch_commands(
   for command in options.commands {
     (run, tries) = watch_tries(launcher, command, edit named, listed, options)
     runs.push(run)
-    for each_try in tries {
-      evidence.append(lasting_evidence(each_try.located, each_try.seen))
-    }
+    evidence.append(evidence_of(tries))
   }
 
   (runs, evidence)

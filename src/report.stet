@@ -20,8 +20,16 @@ pub data Run {
   was_suspended: Bool = false,  // The audit was, so the command went on unwatched.
 }
 
+// Nothing that went unwatched in that try is missing from this run.
+pub spec fn Run.keeps_blind_spots(self, one_try: Run) -> Bool {
+  (not one_try.was_suspended or @was_suspended)
+    and every program in one_try.hidden_programs { @hidden_programs.has(program) }
+}
+
 // A later try makes up for a failure, but not for what went unwatched, which it may not do again.
 pub fn Run.followed_by(self, next: Run) -> Run {
+  claim result.keeps_blind_spots(self) and result.keeps_blind_spots(next)
+
   Run {
     ..next,
     tries: @tries + next.tries,
@@ -110,6 +118,11 @@ pub proof fn exit_code_can_be_trusted(needs: Needs, evidence: List<Evidence>, ru
   // An audit that was suspended while it watched a command never passes.
   claim every run in runs {
     if run.was_suspended { exit_code != 0 }
+  }
+
+  // Nor does one with a command whose last try failed.
+  claim every run in runs {
+    if run.ending is not :exited(0) { exit_code != 0 }
   }
 
   // After a pass, each packaged file that the software may have used is its own, declared or

@@ -135,6 +135,10 @@ pub fn run(
   edit scope: Scope,
   timing: Timing,
 ) -> (Run, List<Sighting>) {
+  // This is one try.
+  claim Launcher.start.calls.size <= 1
+  claim if succeeds { result.0.tries == 1 and result.0.command == command }
+
   // However the watching ends, the command and what it left running are stopped.
   claim after Launcher.start returned _ { Job.stop called }
 
