@@ -41,7 +41,8 @@ A package that's neither declared nor implied is listed under "Undeclared", with
 | `--software PATH` | That file or folder is the software, as in `--software build`. |
 | `--harness PATH` | That file or folder is the harness, as in `--harness build/tests`. |
 | `--interval TIME` | The pause between samples. The default, 0.1ms, keeps about half a core busy. |
-| `--timeout TIME` | Stops a command that takes longer. |
+| `--timeout TIME` | Stops a command that takes longer. Each try gets the whole time. |
+| `--retries N` | Runs a command that fails again, up to N more times. N is from 0 to 100, and is 0 by default. |
 | `--all` | Lists every witness, and not just the first for each package. |
 
 A name may have colons, as `Text::CSV` and `org.demo:csv` do. Only the colon that dpkg puts after a name
@@ -53,6 +54,17 @@ is dropped, and an architecture that NOTES.md lists, so `libz1:amd64:` and `libz
 | 1 | A package is undeclared. |
 | 2 | The audit couldn't run. |
 | 3 | Inconclusive. None is undeclared, but one is unsure, the audit was suspended (as by Ctrl-Z) while it watched a command, or a command failed, never showed the software or hid its files. |
+
+## Flaky commands
+A try fails if it exits with a code other than 0, is killed by a signal or runs out of time. With
+`--retries`, the command is then run again, before the next one. Nothing else brings a retry. The last try
+decides whether the command succeeded, and the report gives no earlier failure. It lists the command once:
+
+    build/tool input.txt
+      2,480 samples in 3 tries
+
+Only the failure is forgiven. What the software used in a failed try still counts, and a suspension or
+hidden files in any try make the audit inconclusive. The try that succeeds has to show the software itself.
 
 ## What comes with a declared package
 With `--database`, a package that provides a declared name counts as declared, and a use of it is also a
@@ -107,6 +119,7 @@ These are the known ways to get exit code 0 while the software needs a package t
 | No sample shows the use | The way around it |
 |-|-|
 | Your commands never reach it. | Add one that does. |
+| A try fails before it gets there, and the retry succeeds by skipping that test or by doing without the package. | Have each try start afresh, or leave out `--retries`. |
 | It starts and ends between two samples, as a file that's read and closed at once usually does. A long `--interval` or a busy machine widens that gap, and so does a debugger or a freezer that holds up the audit with no SIGCONT. | None is sure. Use a short interval on a quiet machine, and repeat the use or make it last. |
 | The file's name is removed before a sample sees it, even if it's still open. | None. |
 | A process that a command left running makes it more than a second after the command ends. | Have the command wait for that process. |
@@ -152,9 +165,16 @@ Proved, from the samples to the sightings:
 - Every other use counts or is unsure, unless it's of an open or mapped file that the harness was seen
   with, or that one of its lines redirects. Any other program or script that the software runs counts.
 
+Of a command's tries:
+- It has at most N + 1 with `--retries N`, and none after one that succeeded. It has all N + 1 unless one
+  succeeds, or the audit ends with no report.
+- Its outcome has the true number of tries, the last one's ending, and whether that one showed the
+  software. It's marked as suspended, or as hiding a program's files, just if one of its tries was.
+- The exit code is never 0 if its last try failed.
+
 From the sightings to the exit code:
-- Every command's outcome reaches the verdict and the report. Every sighting reaches the comparison
-  with the owners that were found for it, unless it has none and its file was found to be gone.
+- Every command's outcome reaches the verdict and the report. Every sighting, from any try, reaches the
+  comparison with the owners that were found for it, unless it has none and its file was found to be gone.
 - Every undeclared package has a witness: a sighting of the software using one of its files, with the
   process and the command. No sighting that's the harness's, or unsure, is ever such a witness.
 - If the software was seen using a file that isn't its own, and no owner of it counts as declared or has
@@ -173,9 +193,9 @@ From the sightings to the exit code:
   package is seen only in the harness just if a file of it outside the software was seen, and every
   sighting of it (and of its providers, if it's declared) is the harness's.
 - The exit code is never 0 while a package is undeclared or unsure, and unsure uses never make it 1.
-- The verdict is clean just if no package is undeclared or unsure, and every command succeeded, showed
-  the software, hid nothing of it and isn't marked as suspended. With such a mark, the exit code is
-  never 0.
+- The verdict is clean just if no package is undeclared or unsure, and every command succeeded and
+  showed the software in its last try, hid nothing of it and isn't marked as suspended. With such a mark,
+  the exit code is never 0.
 
 Of the inputs, it's proved that a word which is read as a package's name loses nothing but dpkg's colon
 and a listed architecture.
@@ -194,8 +214,9 @@ The rest is only tested:
 - The rest of reading the inputs, with the declared list, the database and the packages that no chain
   may include. So are finding that a file is gone, and the report's words.
 - Noticing a suspension. It's only proved that the audit asks for a signal after it has watched each
-  command, and marks that command just if there was one.
-- Stopping what a command leaves running, and nothing else. It's only proved that this is tried after
-  every command.
+  try, and marks that try just if there was one.
+- Stopping what a command leaves running, and nothing else. It's only proved that this is attempted
+  after every try.
+- That a try is stopped when its time is up, and the total of a command's samples.
 - Noticing a process that hides its files, and whether it has the software's name. That's tried on
   programs that their user can't read, and not on setuid ones.
