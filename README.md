@@ -155,68 +155,84 @@ is the software from its start. It must have no shell syntax, and nothing in fro
 or a variable.
 
 ## What's proved and what's tested
-Proved, from the samples to the sightings:
-- Each file in a sample is kept as a sighting, and is never lost. A sighting's process and file come
-  from one sample, of the command that it names.
-- A process becomes the software only by running it. One that isn't the harness's becomes so only by
-  running what `--harness` names. Otherwise a child is on its parent's side, or in doubt.
-- No use by a process of the harness counts, or is unsure unless that process loads the software. Nor
-  does any use of a file that `--harness` names.
-- Every other use counts or is unsure, unless it's of an open or mapped file that the harness was seen
-  with, or that one of its lines redirects. Any other program or script that the software runs counts.
+The proofs start from the samples and from the owners that were found, and end at the findings and the
+verdict. Taking samples, finding owners and printing the report are only tested, so an audit can still
+pass or fail wrongly. REVIEWS.md has cases that were seen.
 
-Of a command's tries:
-- It has at most N + 1 with `--retries N`, and none after one that succeeded. It has all N + 1 unless one
+A *sighting* records that a process used a file, and whether that use is the software's, the harness's
+or unsure. Only the software's uses *count*.
+
+Proved of each sample:
+- Every file in it is kept as a sighting, and no earlier sighting is lost. A sighting's process and file
+  come from one sample, of the command that it names.
+- A process is the software only if it was seen running the software, its parent is the software, or it
+  was started as a command of its own.
+- A process is the harness only if it's a command's shell, its parent is the harness, or it was seen
+  running what `--harness` names.
+- What a process of the harness uses never counts. It isn't unsure either, unless that process loads the
+  software as a library. A file that `--harness` names never counts, and is never unsure.
+- Every other use counts or is unsure. The exception is an open or mapped file that the harness was seen
+  with, or that one of its shell lines redirects.
+- A program or script that the software runs always counts, unless `--harness` names it.
+
+These rules go by process. They don't keep a module that the harness loads into the software's process,
+such as a coverage tool, from making a use count.
+
+Proved of a command's tries:
+- With `--retries N` it has at most N + 1, and none after one that succeeded. It has all N + 1 unless one
   succeeds, or the audit ends with no report.
-- Its outcome has the true number of tries, the last one's ending, and whether that one showed the
+- Its outcome has the true number of tries, how the last one ended, and whether that one showed the
   software. It's marked as suspended, or as hiding a program's files, just if one of its tries was.
-- The exit code is never 0 if its last try failed.
+- Its outcome reaches the verdict and the report. Every sighting from any try is compared with what you
+  declared, if an owner was found for its file.
 
-From the sightings to the exit code:
-- Every command's outcome reaches the verdict and the report. Every sighting, from any try, reaches the
-  comparison with the owners that were found for it, unless it has none and its file was found to be gone.
+Proved of the findings:
 - Every undeclared package has a witness: a sighting of the software using one of its files, with the
-  process and the command. No sighting that's the harness's, or unsure, is ever such a witness.
-- If the software was seen using a file that isn't its own, and no owner of it counts as declared or has
-  a true chain, all its owners are reported as undeclared. If that use is unsure, they're at least
-  reported as unsure. No other file is ever a witness against a package.
-- No other package is unsure. Each has an unsure witness, and none counts as declared or is also
-  undeclared.
-- Each package that's listed as implied has a true chain, by the rules above, and doesn't count as
+  process and the command. A use that's the harness's, or unsure, is never such a witness.
+- Call a file *uncovered* if it isn't the software's own, and no owner of it counts as declared or is
+  implied. If the software was seen using one, all its owners are undeclared. If the use is unsure,
+  they're at least unsure. No other file is ever a witness against a package.
+- Each unsure package has an unsure witness. It doesn't count as declared, and isn't also undeclared.
+- Each package that's listed as implied has a chain that follows the rules above, and doesn't count as
   declared. Its witnesses are sure or unsure uses of its files, which aren't the software's own and have
   no declared owner. Every implied owner of such a file is listed.
-- A chain's start is declared outside a choice, is essential, or was surely used by the software. So
-  what only the harness used, or may have used, excuses nothing.
-- Each declared package is in exactly one of the three lists. It's not observed just if every sighting
-  of it or of a provider, if any, is the harness's. One that's perhaps used has an unsure witness.
-- A file with no owner is listed just if the software surely used it and it isn't the software's own. A
-  package is seen only in the harness just if a file of it outside the software was seen, and every
+- A chain's start is declared outside a choice, is essential, or was surely used by the software. So the
+  harness's uses and unsure ones excuse nothing.
+- Each declared package is in exactly one of the three "Declared" sections. It's not observed just if
+  every sighting of it or of a provider, if any, is the harness's. One that's perhaps used has an unsure
+  witness.
+- A file is listed as in no package only if the software surely used it and it isn't the software's own.
+- A package is seen only in the harness just if a file of it outside the software was seen, and every
   sighting of it (and of its providers, if it's declared) is the harness's.
-- The exit code is never 0 while a package is undeclared or unsure, and unsure uses never make it 1.
-- The verdict is clean just if no package is undeclared or unsure, and every command succeeded and
-  showed the software in its last try, hid nothing of it and isn't marked as suspended. With such a mark,
-  the exit code is never 0.
 
-Of the inputs, it's proved that a word which is read as a package's name loses nothing but dpkg's colon
-and a listed architecture.
+Proved of the exit code that goes with a report:
+- It's 0 just if no package is undeclared or unsure, every command succeeded and showed the software in
+  its last try, and no command is marked as suspended or as hiding files.
+- Unsure uses alone never make it 1.
+
+Of the inputs, it's proved that turning a word into a package's name drops nothing but dpkg's colon and a
+listed architecture.
 
 The rest is only tested:
-- That the samples are true, that each process is found under its parent, just when a use is put in
-  doubt, and which of the harness's files the software inherited. The real sampler runs against a model
-  of the kernel whose processes go on between any two reads, and on real processes. The model has no
-  threads, and leaves out the cases that samples can't tell, which NOTES.md lists.
-- Which files `--software`, `--package` and `--harness` name, which script a process is running, and
-  which redirections a line has.
-- That symbolic and hard links lead to the same owner, on drawn layouts and on a real disk, and who
-  owns a file that was diverted or that a command replaced.
+- That the samples are true, that each process is found under its parent, and that a try's samples all go
+  into one record. Also just when a use is unsure, and which of the harness's files the software
+  inherited. The real sampler runs on real processes, and against a model of the kernel whose processes
+  go on between any two reads. The model has no threads, and leaves out the cases that samples can't
+  tell, which NOTES.md lists.
+- Which files `--software`, `--package` and `--harness` name, which lines are commands of the software's
+  own, which script a process is running, and which redirections a line has.
+- That symbolic and hard links lead to the same owner, on generated layouts and on a real disk, and who
+  owns a file that was diverted or that a command replaced or removed.
+- That each file in no package which the software used is listed, unless it's gone by its command's end.
 - That the chain which is shown is the shortest, and how ties are settled. The search is compared with a
-  model that lists every chain. The order of the packages and their witnesses is only tested too.
-- The rest of reading the inputs, with the declared list, the database and the packages that no chain
-  may include. So are finding that a file is gone, and the report's words.
-- Noticing a suspension. It's only proved that the audit asks for a signal after it has watched each
+  model that lists every chain.
+- The rest of reading the options, the table, the declared list and the database, and of finding the
+  packages that no chain may include.
+- That the report prints every finding, and its words and order.
+- Reading a try's exit code or signal, stopping it when its time is up, and the total of its samples.
+- Noticing a suspension. It's only proved that the audit looks for a signal after it has watched each
   try, and marks that try just if there was one.
 - Stopping what a command leaves running, and nothing else. It's only proved that this is attempted
   after every try.
-- That a try is stopped when its time is up, and the total of a command's samples.
 - Noticing a process that hides its files, and whether it has the software's name. That's tried on
   programs that their user can't read, and not on setuid ones.
