@@ -1,8 +1,7 @@
 # Notes
 
 ## Open questions
-- Should a command pass if only its failed tries showed the software? For now it's inconclusive, by
-  rule 6: the try that succeeded may have skipped the test, so no whole run of the software was watched.
+None.
 
 ## Rules that must always hold
 Each exception is an accepted limit. README.md gives the ways around them.
@@ -30,8 +29,9 @@ Each exception is an accepted limit. README.md gives the ways around them.
 6. A run that saw too little never passes for a clean one. It saw too little if its command failed, ran
    out of time or never showed the software, if the audit was suspended, or if a process hid its files.
    The exception is a hidden process of the harness, which matters only if it has the software's name.
-   With `--retries`, the last try has to succeed and show the software. A suspension or a hidden process
-   counts in any try.
+   With `--retries`, the last try has to succeed and show the software. So a command is inconclusive if
+   only its failed tries showed it, since the retry may have skipped the test. A suspension or a hidden
+   process counts in any try.
 7. Nothing that my commands started is blamed on the next command or try, or left running. It's left
    running only in these cases:
    - The audit is ended at once: by SIGKILL, a second Ctrl-C, or a fatal signal other than SIGINT,
