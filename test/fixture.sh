@@ -32,12 +32,26 @@ die() {
   exit 1
 }
 
-# Writes the shell script $1, with a line for each other argument.
+# Writes the executable file $1, with a line for each other argument.
+write_program() {
+  path=$1
+  shift
+  printf '%s\n' "$@" > "$path"
+  chmod +x "$path"
+}
+
+# Does the same for a shell script.
 write_script() {
   path=$1
   shift
-  printf '%s\n' '#!/bin/sh' "$@" > "$path"
-  chmod +x "$path"
+  write_program "$path" '#!/bin/sh' "$@"
+}
+
+# Skips the test unless each of these programs is installed.
+need() {
+  for program in "$@"; do
+    command -v "$program" > /dev/null || { echo "needs $program" > "$SKIP_FILE"; exit 0; }
+  done
 }
 
 wait_for() {
