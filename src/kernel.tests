@@ -12,6 +12,7 @@ pub type Action =
   | run(Kind)
   | run_script(Kind)
   | set_preload
+  | start_retitling
   | load
   | map
   | open
@@ -35,6 +36,7 @@ data Process {
   open: Map<Int, Open> = Map(),
   has_preload: Bool = false,
   will_preload: Bool = false,  // A process's environment shows a change only after an exec.
+  is_retitling: Bool = false,  // It has another title at each read.
   execs: Int = 0,
   turns: Int = 1,
   unseen: Text? = none,  // It changed sides by running this file, which no sample has shown yet.
@@ -89,6 +91,7 @@ fn World.exec(edit self, edit process: Process, kind: Kind, is_script: Bool) {
   process.has_preload = process.will_preload
   process.loaded = if process.has_preload { [@add_file(:other, :harness)] } else { [] }
   process.mapped = []
+  process.is_retitling = false
   process.execs += 1
 }
 
@@ -107,6 +110,10 @@ fn World.may_run(self, pid: Int, kind: Kind) -> Bool {
   leaves_children =
     kind is :stand_in and process.side is :software and not @children(pid).is_empty()
   process.unseen is none and not leaves_children
+}
+
+fn Process.title(self) -> Text? {
+  if @is_retitling { "item {@turns}" } else { none }
 }
 
 fn Process.free_number(self) -> Int {
@@ -129,6 +136,8 @@ pub fn World.apply(edit self, event: Event) {
       @exec(edit process, kind, is_script: event.action is :run_script(_))
     }
     :set_preload => if process.side is :harness { process.will_preload = true }
+    // No sample can identify a script that replaces its title before it's first seen.
+    :start_retitling => process.is_retitling = process.unseen is none or process.script is none
     :load => process.loaded.push(@add_data(process))
     :map => process.mapped.push(@add_data(process))
     :open | :open_until_exec => {
@@ -165,13 +174,15 @@ fn World.text_at(self, path: Str) -> Text? {
   process = @processes[pid]
   match name {
     "stat" => {
-      title = try (process.script else process.program).cut_last('/').1
+      title = process.title() else try (process.script else process.program).cut_last('/').1
       "{pid} ({title}) S{" 0".repeat(22)} 4096 0 {process.execs}\n"
     }
     "schedstat" => "{process.turns} 0 {process.turns}\n"
     "children" => @children(pid).map(child => "{child} ").join("")
     "environ" => if process.has_preload { "LD_PRELOAD=x.so\0" } else { "" }
-    "cmdline" => if process.script is some(script) {
+    "cmdline" => if process.title() is some(title) {
+      "{title}\0"
+    } else if process.script is some(script) {
       "sh\0{script}\0"
     } else {
       "{process.program}\0"
@@ -213,6 +224,9 @@ fn Kernel.let_processes_run(edit self) {
   }
 
   if not @pending.is_empty() { @pending[0].reads -= 1 }
+  for _, edit process in @world.processes {
+    if process.is_retitling { process.turns += 1 }
+  }
 }
 
 pub fn Kernel.note_seen(edit self, paths: Set<Text>) {

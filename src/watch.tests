@@ -86,6 +86,7 @@ const hurried_actions: List<Action> = [
   :run_script(:software),
   :run(:stand_in),
   :run(:other),
+  :start_retitling,
   :open,
   :redirect_input,
   :exit,
