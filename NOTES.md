@@ -52,6 +52,8 @@ Each exception is an accepted limit. README.md gives the ways around them.
 16. With `--retries N`, no command runs more than N + 1 times, or again after it has succeeded.
 17. An audit with a command whose every try failed never exits with 0.
 18. Without `--retries`, every answer is the same as before there was that option.
+19. A changing title hides neither a process's files nor its children. The exception is a title that's
+    replaced before the first sample, which keeps a script or a hidden program from being recognized.
 
 ## Other rules
 - The maintainer names the software. Whatever runs one of its programs, or is started by that, is the

@@ -45,7 +45,12 @@ data Process {
 // Each file is used once, so it has one true user. A file's inode is its position.
 pub data Use { path: Text, side: Side?, is_preloaded: Bool = false }
 
-pub data World { processes: Map<Int, Process> = Map(), last_pid: Int = 1, uses: List<Use> = [] }
+pub data World {
+  processes: Map<Int, Process> = Map(),
+  last_pid: Int = 1,
+  uses: List<Use> = [],
+  seen: Set<Text> = Set(),
+}
 
 // Starts the command's process: the harness's shell, or else the software by itself.
 pub fn World.new(side: Side, will_preload: Bool) -> World {
@@ -137,7 +142,8 @@ pub fn World.apply(edit self, event: Event) {
     }
     :set_preload => if process.side is :harness { process.will_preload = true }
     // No sample can identify a script that replaces its title before it's first seen.
-    :start_retitling => process.is_retitling = process.unseen is none or process.script is none
+    :start_retitling =>
+      process.is_retitling = process.script is not some(script) or @seen.has(script)
     :load => process.loaded.push(@add_data(process))
     :map => process.mapped.push(@add_data(process))
     :open | :open_until_exec => {
@@ -230,6 +236,7 @@ fn Kernel.let_processes_run(edit self) {
 }
 
 pub fn Kernel.note_seen(edit self, paths: Set<Text>) {
+  @world.seen = paths
   for _, edit process in @world.processes {
     if process.unseen is some(path) and paths.has(path) { process.unseen = none }
   }

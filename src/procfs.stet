@@ -38,11 +38,15 @@ pub data Sample {
 
 pub fn Sample.has_every_open_file(self) -> Bool { @is_steady and not @is_busy_shell }
 
-// The parts of /proc/PID/stat that tell one program's run from another.
-data Status { name: Text, started: Int, code_start: Text, stack_start: Text }
+// Where an exec put a program in memory. This tells one program's run from another, as a name
+// can't, since a process may change that at any time.
+pub data Image { code_start: Text, code_end: Text, stack_start: Text }
+
+// Some fields of /proc/PID/stat.
+data Status { name: Text, started: Int, image: Image }
 
 // There's none during an exec, or once the thread has begun to exit.
-fn Status.has_program(self) -> Bool { @code_start != "0" }
+fn Status.has_program(self) -> Bool { @image.code_start != "0" }
 
 // A process chooses its own name, which may have spaces and parentheses in it.
 fn parse_status(line: Str) -> Status? {
@@ -52,8 +56,11 @@ fn parse_status(line: Str) -> Status? {
   Status {
     name: try head.cut('(').1,
     started: try (try fields.get(22 - field)).to_int(),
-    code_start: try fields.get(26 - field),
-    stack_start: try fields.get(28 - field),
+    image: Image {
+      code_start: try fields.get(26 - field),
+      code_end: try fields.get(27 - field),
+      stack_start: try fields.get(28 - field),
+    },
   }
 }
 
@@ -111,6 +118,10 @@ fn unless_gone<T: Owned>(folder: Str, look: fn() -> T fails io.Error) -> T? {
 fn read_status(folder: Str) -> Status? {
   line = try unless_gone(folder, () => read_text("{folder}/stat"))
   parse_status(line) else fail io.error(files.anywhere("{folder}/stat"), :unsupported)
+}
+
+fn runs_same_program(folder: Str, before: Status) -> Bool {
+  read_status(folder) is some(now) and now.started == before.started and now.image == before.image
 }
 
 fn list_threads(pid: Int) -> List<Text> {
@@ -225,7 +236,7 @@ fn read_sample(id: ProcessId, status: Status, folder: Str, known: KnownScript?) 
   sample.has_preload = preloads_library(environment) or scripts.preloads_module(sample.arguments)
   sample.program = files.resolve("{folder}/exe")
   if scripts.find(status.name, sample.arguments) is some(path) {
-    run = ScriptRun { written_path: path, stack_start: status.stack_start }
+    run = ScriptRun { written_path: path, stack_start: status.image.stack_start }
     sample.script = sample.resolve_script(run, environment, known)
     sample.script_run = run
   }
@@ -245,14 +256,14 @@ pub fn sample(pid: Int, earlier_rest: Rest? = none, known: KnownScript? = none) 
   id = ProcessId { pid, started: (try read_status("/proc/{pid}")).started }
   (folder, before) = try live_thread(pid)
   var found = read_sample(id, before, folder, known) catch e {
-    if read_status(folder) != before { return none }
+    if not runs_same_program(folder, before) { return none }
     if e.reason is not :denied { fail e }
     Sample { id, arguments: [before.name], children: read_children(pid), is_hidden: true }
   }
 
   found.is_busy_shell =
     scripts.is_shell(found.arguments) and (earlier_rest is none or rest(pid) != earlier_rest)
-  if read_status(folder) == before { found } else { none }
+  if runs_same_program(folder, before) { found } else { none }
 }
 
 pub fn exists(id: ProcessId) -> Bool { read_status("/proc/{id.pid}")?.started == id.started }
