@@ -201,3 +201,59 @@ test "the kernel's own files aren't dependencies" {
 
   expect sample(7) == expected_sample()
 }
+
+fn link(name: Str, target: Str) {
+  at = files.anywhere("/proc/7/task/7/{name}")
+  io.remove(at)
+  file_details.make_symlink(files.anywhere(target), at)
+}
+
+fn hold(number: Int, path: Str, closes_on_exec: Bool) {
+  put(path, "")
+  link("fd/{number}", path)
+  put("/proc/7/task/7/fdinfo/{number}", if closes_on_exec { "flags: 02100000" } else { "flags: 0" })
+}
+
+// Bash keeps its script at the highest number that its limit allows, and others at the first that's
+// free. A subshell closes it.
+table Shell     | program: Str | script_number: Int? {
+  bash          | "/bin/bash"  | 255
+  limited_bash  | "/bin/bash"  | 63
+  bash_subshell | "/bin/bash"  | none
+  dash          | "/bin/dash"  | 11
+  dash_subshell | "/bin/dash"  | none
+}
+
+type Number = Int where 10 <= it <= 300 and it != 11 and it != 63 and it != 255
+type SavedNumber = Int where 12 <= it <= 20
+
+// The script opened or inherited this file, or else the shell set it aside from a stream.
+type Namesake = opened(Number) | saved(SavedNumber)
+
+test "a shell's script is the one that it runs, whatever else it holds under that name" (
+  shell: Shell,
+  is_link: Bool,
+  namesakes: List<Namesake>,
+) {
+  add_process()
+  script = if is_link { "/build/real" } else { "/build/sync" }
+  for path in [script, shell.program] { put(path, "") }
+  if is_link { file_details.make_symlink("real", "/build/sync") }
+  link("cwd", "/build")
+  link("exe", shell.program)
+  put("/proc/7/task/7/cmdline", "sh\0./sync\0")
+  if shell.script_number is some(number) {
+    hold(number, script, closes_on_exec: true)
+  } else {
+    put("/proc/7/task/7/stat", stat_line("sh", 4096).replace("4194304", "4194368"))
+  }
+
+  for namesake in namesakes {
+    match namesake {
+      :opened(number) => hold(number, "/lock/sync", closes_on_exec: false)
+      :saved(number) => hold(number, "/logs/sync", closes_on_exec: true)
+    }
+  }
+
+  expect sample(7)?.script == file_at(script)
+}
