@@ -54,6 +54,7 @@ Each exception is an accepted limit. README.md gives the ways around them.
 18. Without `--retries`, every answer is the same as before there was that option.
 19. A changing title hides neither a process's files nor its children. The exception is a title that's
     replaced before the first sample, which keeps a script or a hidden program from being recognized.
+20. A file that a script holds never changes its side by sharing its name.
 
 ## Other rules
 - The maintainer names the software. Whatever runs one of its programs, or is started by that, is the

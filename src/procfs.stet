@@ -12,7 +12,7 @@ pub data Descriptor { number: Int, file: File }
 pub fn Descriptor.is_stream(self) -> Bool { @number <= 2 }
 
 // Tells one run of a script from another. A fork keeps it, and an exec doesn't.
-pub data ScriptRun { written_path: Text, stack_start: Text }
+pub data ScriptRun { written_path: Text, stack_start: Text, start_folder: Text? = none }
 
 // What an earlier sample of a process, or of its parent, took its script to be.
 pub data KnownScript { run: ScriptRun, file: File? }
@@ -43,7 +43,9 @@ pub fn Sample.has_every_open_file(self) -> Bool { @is_steady and not @is_busy_sh
 pub data Image { code_start: Text, code_end: Text, stack_start: Text }
 
 // Some fields of /proc/PID/stat.
-data Status { name: Text, started: Int, image: Image }
+data Status { name: Text, is_fork: Bool, started: Int, image: Image }
+
+const forked_without_exec = 0x40  // This is PF_FORKNOEXEC.
 
 // There's none during an exec, or once the thread has begun to exit.
 fn Status.has_program(self) -> Bool { @image.code_start != "0" }
@@ -55,6 +57,7 @@ fn parse_status(line: Str) -> Status? {
   field = 3  // The number that proc(5) gives to the first of these.
   Status {
     name: try head.cut('(').1,
+    is_fork: ((try (try fields.get(9 - field)).to_int()) & forked_without_exec) != 0,
     started: try (try fields.get(22 - field)).to_int(),
     image: Image {
       code_start: try fields.get(26 - field),
@@ -159,23 +162,31 @@ fn resolve_from(folder: Text?, path: Str) -> File? {
   files.resolve(try files.path_from(folder, path))
 }
 
+// A shell keeps its script open, but a subshell doesn't. What the script opens stays open across
+// an exec, and the streams that the shell sets aside come below bash's script and above another's.
+fn Sample.held_script(self, status: Status) -> File? {
+  if status.is_fork { return none }
+  own = @open.filter(each => @may_save_at(each.number) and @closed_on_exec.has(each.number))
+  is_bash = scripts.file_name(try @program?.path).starts_with("bash")
+  own.min_by(each => if is_bash { -each.number } else { each.number })?.file
+}
+
 // A script may have changed folders since it was started, and PWD may be out of date.
-fn Sample.resolve_script(self, run: ScriptRun, environment: Str, known: KnownScript?) -> File? {
+fn Sample.resolve_script(self, run: ScriptRun, status: Status, known: KnownScript?) -> File? {
+  is_known = known?.run == run
+  if is_known and known?.file is some(earlier) { return earlier }
   path = run.written_path
   if path.starts_with("/") { return resolve_from(@folder, path) }
+  if @held_script(status) is some(held)
+      and scripts.file_name(held.path) == scripts.file_name(path) {
+    return held
+  }
 
-  // A shell keeps its script open.
-  held = @open.first_where(each => {
-    @may_save_at(each.number) and scripts.file_name(each.file.path) == scripts.file_name(path)
-  })
-
-  if held is some(script) { return script.file }
-  if known is some(earlier) and earlier.run == run { return earlier.file }
+  if is_known { return none }
 
   // Both folders are tried, and there's no answer if they lead to different files.
   from_current = resolve_from(@folder, path)
-  start = variable(environment, "PWD")
-  from_start = resolve_from(start, path) catch io.Error { reason: :denied, .. } { none }
+  from_start = resolve_from(run.start_folder, path) catch io.Error { reason: :denied, .. } { none }
   match (from_current, from_start) {
     (some(one), some(other)) if one.id != other.id => none
     else => from_current else from_start
@@ -236,8 +247,13 @@ fn read_sample(id: ProcessId, status: Status, folder: Str, known: KnownScript?) 
   sample.has_preload = preloads_library(environment) or scripts.preloads_module(sample.arguments)
   sample.program = files.resolve("{folder}/exe")
   if scripts.find(status.name, sample.arguments) is some(path) {
-    run = ScriptRun { written_path: path, stack_start: status.image.stack_start }
-    sample.script = sample.resolve_script(run, environment, known)
+    run = ScriptRun {
+      written_path: path,
+      stack_start: status.image.stack_start,
+      start_folder: variable(environment, "PWD"),
+    }
+
+    sample.script = sample.resolve_script(run, status, known)
     sample.script_run = run
   }
 

@@ -65,7 +65,8 @@ fn expected_sample() -> Sample {
 test "a name can't pass for other fields" {
   name = each("tool", "a) R 1 (b", "two\nlines", "")
   image = Image { code_start: "4096", code_end: "94401589267385", stack_start: "140722985159776" }
-  expect parse_status(stat_line(name, 4096)) == Status { name, started: 24686, image }
+  expect parse_status(stat_line(name, 4096))
+    == Status { name, is_fork: false, started: 24686, image }
 }
 
 test "a sample has the program, the mappings, the open files and every thread's children" {
