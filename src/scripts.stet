@@ -1,5 +1,6 @@
 // Finds the script that an interpreter is running. A program that only has a script among its
 // arguments, such as a linter or `timeout`, isn't running it.
+import system
 
 // The kernel cuts a process's name to this many bytes.
 const max_name_bytes = 15
@@ -60,7 +61,7 @@ fn family(arguments: [Text]) -> Str? {
 pub fn is_shell(arguments: [Text]) -> Bool { family(arguments) == "sh" }
 
 pub fn is_named_after(name: Str, path: Str) -> Bool {
-  file_name(path).bytes.first_items(max_name_bytes) == name.bytes
+  system.raw_name_bytes(file_name(path)).first_items(max_name_bytes) == system.raw_name_bytes(name)
 }
 
 // For a #! line, the kernel names the process after the script, and puts the script's path after
