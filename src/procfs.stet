@@ -2,7 +2,7 @@
 import io
 import system
 import ./files { File }
-import ./scripts
+import ./scripts { variable }
 
 // A pid may be used again, but not with the same start time.
 pub data ProcessId { pid: Int, started: Int }
@@ -89,14 +89,6 @@ fn parse_arguments(text: Str) -> List<Text> {
 // Finds a descriptor's flags in its fdinfo.
 fn parse_flags(info: Str) -> Int? {
   (try (try info.cut_text("flags:").1).words().first()).parse_digits(8)
-}
-
-fn variable(environment: Str, name: Str) -> Text? {
-  for entry in environment.split(0) {
-    if entry.cut('=') is (key, some(value)) and key == name { return value }
-  }
-
-  none
 }
 
 fn preloads_library(environment: Str) -> Bool {

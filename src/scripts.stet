@@ -53,6 +53,15 @@ const version_chars = ascii_set("0123456789.")
 
 pub fn file_name(path: Str) -> Str { path.cut_last('/').1 else path }
 
+// Looks a name up in a process's environment, as /proc gives it.
+pub fn variable(environment: Str, name: Str) -> Text? {
+  for entry in environment.split(0) {
+    if entry.cut('=') is (key, some(value)) and key == name { return value }
+  }
+
+  none
+}
+
 // Returns none unless the program is an interpreter. Its name may end with a version.
 fn family(arguments: [Text]) -> Str? {
   family_of(file_name(try arguments.first()).trim_chars(version_chars))
