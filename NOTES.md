@@ -55,6 +55,8 @@ Each exception is an accepted limit. README.md gives the ways around them.
 19. A changing title hides neither a process's files nor its children. The exception is a title that's
     replaced before the first sample, which keeps a script or a hidden program from being recognized.
 20. A file that a script holds never changes its side by sharing its name.
+21. A script of mine that's started by its `#!` line never passes as the harness because of its name, or
+    of that line's options.
 
 ## Other rules
 - The maintainer names the software. Whatever runs one of its programs, or is started by that, is the
@@ -121,6 +123,10 @@ Each exception is an accepted limit. README.md gives the ways around them.
 - A script is recognized if it was started by its `#!` line, or is the first operand of a common
   interpreter with only the options that src/scripts.stet lists. One that's given as /dev/stdin or
   /dev/fd/N isn't.
+- An executable script is taken to be started by its `#!` line if the arguments before it are those that
+  the line gives, even if the harness typed them. They may be just the line's last words, as after
+  `nice`, or come from a shim that keeps the interpreter's name. An interpreter that's a script is
+  running too, and the process is the software if either is.
 - A script that has a relative path, and that no shell holds open, is looked for from its folder and
   from PWD when it's first seen. It isn't recognized if they give different files, and may be mistaken
   for another if it has already moved.

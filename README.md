@@ -89,6 +89,9 @@ and so is all that it starts from then on. Everything else is the harness, and s
 `--harness` names, even if the software runs or reads it. Use that for stand-ins, fixtures and
 coverage tools.
 
+A script that's started by its `#!` line is recognized whatever interpreter and options the line gives,
+directly or through `env`. A program that only reads the script, as a linter does, stays the harness.
+
 What the harness redirects to the software's standard streams is the harness's, also in the processes
 that inherit them, and even if the software opens that file too. But the software may redirect a stream
 itself before it's first seen, as by `exec < file` on a script's first line. So the file is unsure
@@ -121,16 +124,19 @@ These are the known ways to get exit code 0 while the software needs a package t
 | Your commands never reach it. | Add one that does. |
 | A try fails before it gets there, and the retry succeeds by skipping that test or by doing without the package. | Have each try start afresh, or leave out `--retries`. |
 | It starts and ends between two samples, as a file that's read and closed at once usually does. A long `--interval` or a busy machine widens that gap, and so does a debugger or a freezer that holds up the audit with no SIGCONT. | None is sure. Use a short interval on a quiet machine, and repeat the use or make it last. |
+| It's a package's script that your software runs, and it replaces its title before a sample sees it. Its files and children still count. | None. |
 | The file's name is removed before a sample sees it, even if it's still open. | None. |
 | A process that a command left running makes it more than a second after the command ends. | Have the command wait for that process. |
 | An outside service does the work, or the file is in a container's own mounts. | Start the service in the command, or run the audit inside the container. |
-| The software hides its files, as a setuid program does, and the harness starts it under a name that none of the software's files has. | Start it under its own name, which makes the audit inconclusive. |
+| The software hides its files, as a setuid program does, and the harness starts it under a name that none of the software's files has, or it takes one before it's seen. | Give it a command of its own, which makes the audit inconclusive. |
 
 | The use is taken for the harness's | The way around it |
 |-|-|
 | The harness sources or imports the software, or runs it as `python -m` and `java -jar` do. | Name the program that loads it with `--software`. |
 | The harness runs a launcher that hands over before a sample sees it, as `exec usr/helper` often does. | Give it a command of its own. |
 | The harness gives an interpreter the software's script on standard input, as /dev/fd/N, or with an option that src/scripts.stet doesn't list. Or that interpreter isn't listed there. | Start the script by its `#!` line. |
+| A script replaces its title before a sample sees it, as `$0 = "mydaemon"` on its first line may. Nothing then shows which script it is. | Give it a command of its own, or have it wait a moment first. |
+| A script's `#!` line names a wrapper that at once hands over to another program or other options, so it's a launcher. | Give it a command of its own. |
 | The script has a relative path and isn't a shell's, and PWD is stale or the script changes folders before it's seen. | Start it by its absolute path. |
 | The harness runs the software from a place that isn't named: a copy, a hard link, or the target of a symbolic link in a named folder. | Name that file with `--software` too. |
 | The software becomes a stand-in, and leaves it a file or a child that no sample has seen yet. | Audit it without the stand-in too. |

@@ -2,6 +2,7 @@
 import file_details
 import io
 import system
+import unix { Metadata }
 
 // The same for every name of a file, whether by a symbolic link, a hard link or a bind mount.
 pub data FileId { device: Int, inode: Int }
@@ -22,8 +23,7 @@ pub fn path_from(folder: Text?, path: Str) -> Text? {
   if per_process.any(start => whole.starts_with(start)) { none } else { whole }
 }
 
-// Returns none unless `path` is a regular file or, with `follow`, a link that leads to one.
-pub fn identify(path: Str, follow: Bool = true) -> FileId? {
+fn regular_file(path: Str, follow: Bool) -> Metadata? {
   found = try (file_details.metadata(
     anywhere(path),
     follow,
@@ -31,7 +31,25 @@ pub fn identify(path: Str, follow: Bool = true) -> FileId? {
     return none  // A loop of links leads to no file.
   })
 
-  if found.kind is :file { FileId { device: found.device, inode: found.inode } } else { none }
+  if found.kind is :file { found } else { none }
+}
+
+// Returns none unless `path` is a regular file or, with `follow`, a link that leads to one.
+pub fn identify(path: Str, follow: Bool = true) -> FileId? {
+  found = try regular_file(path, follow)
+  FileId { device: found.device, inode: found.inode }
+}
+
+pub fn is_executable(path: Str) -> Bool {
+  regular_file(path, follow: true) is some(found) and (found.mode & 0o111) != 0
+}
+
+// The kernel knows a program's format by this many bytes.
+const header_bytes = 256
+
+pub fn read_header(path: Str) -> List<u8> {
+  file = io.open(anywhere(path))
+  file.read_exact(0, min(file.size(), header_bytes)) else fail file.error(:changed)
 }
 
 // Returns none unless `path` leads to a regular file that still has a name.

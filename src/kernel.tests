@@ -37,6 +37,7 @@ data Process {
   has_preload: Bool = false,
   will_preload: Bool = false,  // A process's environment shows a change only after an exec.
   is_retitling: Bool = false,  // It has another title at each read.
+  is_fork: Bool = false,
   execs: Int = 0,
   turns: Int = 1,
   unseen: Text? = none,  // It changed sides by running this file, which no sample has shown yet.
@@ -97,6 +98,7 @@ fn World.exec(edit self, edit process: Process, kind: Kind, is_script: Bool) {
   process.loaded = if process.has_preload { [@add_file(:other, :harness)] } else { [] }
   process.mapped = []
   process.is_retitling = false
+  process.is_fork = false
   process.execs += 1
 }
 
@@ -135,7 +137,7 @@ pub fn World.apply(edit self, event: Event) {
   match event.action {
     :fork => {
       @last_pid += 1
-      @processes[@last_pid] = Process { ..process, parent: pid, unseen: none }
+      @processes[@last_pid] = Process { ..process, parent: pid, unseen: none, is_fork: true }
     }
     :run(kind) | :run_script(kind) => if @may_run(pid, kind) {
       @exec(edit process, kind, is_script: event.action is :run_script(_))
@@ -181,7 +183,8 @@ fn World.text_at(self, path: Str) -> Text? {
   match name {
     "stat" => {
       title = process.title() else try (process.script else process.program).cut_last('/').1
-      "{pid} ({title}) S{" 0".repeat(22)} 4096 0 {process.execs}\n"
+      flags = if process.is_fork { 0x40 } else { 0 }
+      "{pid} ({title}) S 0 0 0 0 0 {flags}{" 0".repeat(16)} 4096 0 {process.execs}\n"
     }
     "schedstat" => "{process.turns} 0 {process.turns}\n"
     "children" => @children(pid).map(child => "{child} ").join("")

@@ -71,13 +71,12 @@ expect plain_words(each("", "A=1 tool", "tool <x", "tool $A", "tool *", "a\nb", 
 
 fn shell_command(line: Str) -> Command { exec.any_program("/bin/sh", ["-c", "--", line]) }
 
-// The kernel knows a program's format by this many bytes.
-const header_bytes = 256
-
 // The kernel won't run a text file that has no #! line, but a shell takes it for its own script.
 fn is_bare_script(path: Str) -> Bool {
-  file = io.open(files.anywhere(path)) catch io.Error { reason: :denied, .. } { return false }
-  header = file.read_exact(0, min(file.size(), header_bytes)) else return false
+  header = files.read_header(path) catch io.Error { reason: :denied | :changed, .. } {
+    return false
+  }
+
   not header.starts_with("#!") and not header.has(0)
 }
 

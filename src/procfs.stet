@@ -2,7 +2,8 @@
 import io
 import system
 import ./files { File }
-import ./scripts { variable }
+import ./scripts { file_name, variable }
+import ./shebang { Shebang }
 
 // A pid may be used again, but not with the same start time.
 pub data ProcessId { pid: Int, started: Int }
@@ -11,19 +12,26 @@ pub data Descriptor { number: Int, file: File }
 
 pub fn Descriptor.is_stream(self) -> Bool { @number <= 2 }
 
-// Tells one run of a script from another. A fork keeps it, and an exec doesn't.
-pub data ScriptRun { written_path: Text, stack_start: Text, start_folder: Text? = none }
+pub data Script { written_path: Text, file: File }
 
-// What an earlier sample of a process, or of its parent, took its script to be.
-pub data KnownScript { run: ScriptRun, file: File? }
+// What an earlier sample of a process, or of its parent, took its scripts to be.
+pub data KnownScripts {
+  process: ProcessId,
+  image: Image?,
+  arguments: List<Text>,
+  start_folder: Text?,
+  scripts: List<Script>,
+}
 
 pub data Sample {
   id: ProcessId,
   arguments: List<Text> = [],
-  folder: Text? = none,  // Its current folder.
+  folder: Text? = none,        // Its current folder.
+  start_folder: Text? = none,  // Its PWD, which may have been out of date when it started.
+  image: Image? = none,
   program: File? = none,
-  script: File? = none,  // What the program is interpreting.
-  script_run: ScriptRun? = none,
+  // What the program is interpreting, and what that is in turn if it's an interpreter too.
+  scripts: List<Script> = [],
   loaded: List<File> = [],  // Mapped as code.
   mapped: List<File> = [],  // Mapped in any other way.
   open: List<Descriptor> = [],
@@ -37,6 +45,16 @@ pub data Sample {
 }
 
 pub fn Sample.has_every_open_file(self) -> Bool { @is_steady and not @is_busy_shell }
+
+pub fn Sample.known_scripts(self) -> KnownScripts {
+  KnownScripts {
+    process: @id,
+    image: @image,
+    arguments: @arguments,
+    start_folder: @start_folder,
+    scripts: @scripts,
+  }
+}
 
 // Where an exec put a program in memory. This tells one program's run from another, as a name
 // can't, since a process may change that at any time.
@@ -150,8 +168,9 @@ fn is_virtual(file: File) -> Bool {
   file.path.starts_with("/proc/") or file.path.starts_with("/sys/")
 }
 
-fn resolve_from(folder: Text?, path: Str) -> File? {
-  files.resolve(try files.path_from(folder, path))
+fn resolve_from(folder: Text?, path: Str, is_executed: Bool) -> File? {
+  whole = try files.path_from(folder, path)
+  if is_executed and not files.is_executable(whole) { none } else { files.resolve(whole) }
 }
 
 // A shell keeps its script open, but a subshell doesn't. What the script opens stays open across
@@ -159,30 +178,100 @@ fn resolve_from(folder: Text?, path: Str) -> File? {
 fn Sample.held_script(self, status: Status) -> File? {
   if status.is_fork { return none }
   own = @open.filter(each => @may_save_at(each.number) and @closed_on_exec.has(each.number))
-  is_bash = scripts.file_name(try @program?.path).starts_with("bash")
+  is_bash = file_name(try @program?.path).starts_with("bash")
   own.min_by(each => if is_bash { -each.number } else { each.number })?.file
 }
 
-// A script may have changed folders since it was started, and PWD may be out of date.
-fn Sample.resolve_script(self, run: ScriptRun, status: Status, known: KnownScript?) -> File? {
-  is_known = known?.run == run
-  if is_known and known?.file is some(earlier) { return earlier }
-  path = run.written_path
-  if path.starts_with("/") { return resolve_from(@folder, path) }
-  if @held_script(status) is some(held)
-      and scripts.file_name(held.path) == scripts.file_name(path) {
-    return held
+// A script may have changed folders since it was started, and PWD may be out of date. So both are
+// tried, and there's no answer if they lead to different files that could be the script.
+fn Sample.resolve_script(self, path: Str, held: File?, is_executed: Bool) -> File? {
+  if path.starts_with("/") { return resolve_from(@folder, path, is_executed) }
+  if held is some(file) and file_name(file.path) == file_name(path) { return file }
+  from_current = resolve_from(@folder, path, is_executed)
+  if @start_folder == @folder { return from_current }
+  from_start = resolve_from(
+    @start_folder, path, is_executed,
+  ) catch io.Error { reason: :denied, .. } {
+    none
   }
 
-  if is_known { return none }
-
-  // Both folders are tried, and there's no answer if they lead to different files.
-  from_current = resolve_from(@folder, path)
-  from_start = resolve_from(run.start_folder, path) catch io.Error { reason: :denied, .. } { none }
   match (from_current, from_start) {
     (some(one), some(other)) if one.id != other.id => none
     else => from_current else from_start
   }
+}
+
+// The word may not be a path at all, so no error in looking it up should stop the audit.
+fn Sample.executable_at(self, word: Str, held: File?) -> (File, Shebang?)? {
+  {
+    file = try @resolve_script(word, held, is_executed: true)
+    some((file, shebang.parse(files.read_header(file.path))))
+  } catch _ {
+    none
+  }
+}
+
+// An argument is a script if it's a listed interpreter's operand, or if the words before it are
+// what its own #! line gives.
+fn Sample.find_scripts(self, status: Status, environment: Str) -> List<Script> {
+  operand = scripts.operand(@arguments)
+  namesake = scripts.namesake(status.name, @arguments)
+  var found = Map<Int, Script>()  // By position.
+  var latest = 0, held = @held_script(status)
+  for at, word in @arguments {
+    var script: File? = none
+    if operand == at {
+      script = @resolve_script(word, held, is_executed: false)
+      if script is none and namesake == at {
+        script = @resolve_script(word, held, is_executed: true)
+      }
+    } else if latest < at <= latest + shebang.max_words and not word.is_empty() {
+      (file, line) = @executable_at(word, held) else continue
+      follows_line = line is some(own)
+        and (own.starts(@arguments[..at], status.name, environment)
+          or found.any((from, _) => own.leads_to(@arguments[from..at], environment)))
+
+      // The kernel may know a format with no #! line, and an interpreter may overwrite its options.
+      gave_name =
+        namesake == at and found.is_empty() and (line is none or line?.interpreter == @arguments[0])
+      if follows_line or gave_name { script = file }
+    }
+
+    found[at] = Script { written_path: word, file: script else continue }
+    latest = at
+    held = none
+  }
+
+  found.values()
+}
+
+// Scripts are found once in each run of a program, since it may then move or change its title.
+fn Sample.current_scripts(
+  self,
+  status: Status,
+  environment: Str,
+  known: KnownScripts?,
+) -> List<Script> {
+  if known is not some(earlier)
+      or earlier.image != @image
+      or (earlier.process != @id and not status.is_fork) {
+    return @find_scripts(status, environment)
+  }
+
+  // If addresses aren't randomized, an exec may give the same image.
+  if earlier.arguments != @arguments or earlier.start_folder != @start_folder {
+    found = @find_scripts(status, environment)
+    return if found.is_empty() { earlier.scripts } else { found }
+  }
+
+  // A shell may have been seen before it opened its script.
+  if earlier.scripts.is_empty()
+      and @held_script(status) is some(held)
+      and @arguments.any(word => file_name(word) == file_name(held.path)) {
+    return @find_scripts(status, environment)
+  }
+
+  earlier.scripts
 }
 
 const close_on_exec = 0x80000  // This is O_CLOEXEC.
@@ -228,9 +317,9 @@ pub fn Sample.may_save_at(self, number: Int) -> Bool {
   number >= first_saved_number and scripts.is_shell(@arguments)
 }
 
-fn read_sample(id: ProcessId, status: Status, folder: Str, known: KnownScript?) -> Sample {
+fn read_sample(id: ProcessId, status: Status, folder: Str, known: KnownScripts?) -> Sample {
   // The folder comes first. If a shell then hasn't opened its script, it hadn't moved either.
-  var sample = Sample { id, folder: files.real_folder("{folder}/cwd") }
+  var sample = Sample { id, image: status.image, folder: files.real_folder("{folder}/cwd") }
 
   // The sooner after an exec that these are read, the less is in doubt.
   sample.read_open_files_and_children(folder)
@@ -238,17 +327,8 @@ fn read_sample(id: ProcessId, status: Status, folder: Str, known: KnownScript?) 
   sample.arguments = parse_arguments(read_text("{folder}/cmdline"))
   sample.has_preload = preloads_library(environment) or scripts.preloads_module(sample.arguments)
   sample.program = files.resolve("{folder}/exe")
-  if scripts.find(status.name, sample.arguments) is some(path) {
-    run = ScriptRun {
-      written_path: path,
-      stack_start: status.image.stack_start,
-      start_folder: variable(environment, "PWD"),
-    }
-
-    sample.script = sample.resolve_script(run, status, known)
-    sample.script_run = run
-  }
-
+  sample.start_folder = variable(environment, "PWD")
+  sample.scripts = sample.current_scripts(status, environment, known)
   for mapping in parse_maps(read_text("{folder}/maps")) {
     file = File { id: files.identify(mapping.path) else continue, path: mapping.path }
     if is_virtual(file) { continue }
@@ -260,7 +340,7 @@ fn read_sample(id: ProcessId, status: Status, folder: Str, known: KnownScript?) 
 
 // Returns none if the process ended or changed programs meanwhile, since a sample that mixed two
 // programs could put the harness's files under the software's name.
-pub fn sample(pid: Int, earlier_rest: Rest? = none, known: KnownScript? = none) -> Sample? {
+pub fn sample(pid: Int, earlier_rest: Rest? = none, known: KnownScripts? = none) -> Sample? {
   id = ProcessId { pid, started: (try read_status("/proc/{pid}")).started }
   (folder, before) = try live_thread(pid)
   var found = read_sample(id, before, folder, known) catch e {

@@ -8,6 +8,12 @@ fn stat_line(name: Str, code_start: Int) -> Text {
     + "18446744073709551615 {code_start} 94401589267385 140722985159776 0 0 0 0 0 65538\n"
 }
 
+const image = Image {
+  code_start: "4096",
+  code_end: "94401589267385",
+  stack_start: "140722985159776",
+}
+
 const maps = """
   55d0-55d1 r--p 00000000 fe:00 12      /bin/tool
   55d1-55d2 r-xp 00002000 fe:00 12      /bin/tool
@@ -50,10 +56,16 @@ fn add_process() {
 
 fn file_at(path: Str) -> File { files.resolve(path) else panic("no file at {path}") }
 
+fn script_paths(known: KnownScripts? = none) -> List<Text> {
+  found = sample(7, known: known) else panic("no sample")
+  found.scripts.map(script => script.file.path)
+}
+
 fn expected_sample() -> Sample {
   Sample {
     id: ProcessId { pid: 7, started: 24686 },
     arguments: ["tool", "", "a b"],
+    image,
     program: file_at("/bin/tool"),
     loaded: [file_at("/bin/tool")],
     mapped: [file_at("/bin/tool"), file_at("/data/two\nlines x")],
@@ -64,7 +76,6 @@ fn expected_sample() -> Sample {
 
 test "a name can't pass for other fields" {
   name = each("tool", "a) R 1 (b", "two\nlines", "")
-  image = Image { code_start: "4096", code_end: "94401589267385", stack_start: "140722985159776" }
   expect parse_status(stat_line(name, 4096))
     == Status { name, is_fork: false, started: 24686, image }
 }
@@ -162,11 +173,11 @@ test "a script's path starts from the current folder or from PWD, if they don't 
   file_details.make_symlink("/data", "/proc/7/task/7/cwd")
   put("/proc/7/task/7/environ", "PWD=/bin\0")
   put("/proc/7/task/7/cmdline", "sh\0tool\0")
-  expect sample(7)?.script == file_at("/bin/tool")
+  expect script_paths() == ["/bin/tool"]
   put("/data/tool", "")
-  expect sample(7)?.script is none
+  expect script_paths() == []
   put("/proc/7/task/7/environ", "")
-  expect sample(7)?.script == file_at("/data/tool")
+  expect script_paths() == ["/data/tool"]
 }
 
 test "a process is at rest until one of its threads runs" {
@@ -256,5 +267,57 @@ test "a shell's script is the one that it runs, whatever else it holds under tha
     }
   }
 
-  expect sample(7)?.script == file_at(script)
+  expect script_paths() == [script]
+}
+
+fn put_program(path: Str, text: Str) {
+  put(path, text)
+  file_details.chmod(files.anywhere(path), 0o755)
+}
+
+fn set_title(name: Str, line: Str) {
+  put("/proc/7/task/7/stat", stat_line(name, 4096))
+  put("/proc/7/task/7/cmdline", line.replace(" ", "\0"))
+}
+
+test "a process runs the scripts whose #! lines explain its arguments" {
+  add_process()
+  put_program("/build/sync", "#!/bin/env -S awk -f")
+  put_program("/tests/sync", "#!/bin/lint /build/sync")
+  put_program("/tests/case", "#!/build/sync -x")
+  put_program("/build/foreign", "MZ")
+  cases: List<(Text, Text, Text)> = [
+    ("awk", "awk -f /build/sync /tests/case", "/build/sync"),
+    ("awk", "awk -f /data/words /build/sync", ""),
+    ("sync", "/bin/lint /build/sync /tests/sync", "/tests/sync"),
+    ("sync", "/bin/lint ***** /tests/sync", "/tests/sync"),
+    ("sync", "/bin/lint /build/sync", ""),
+    ("words", "/bin/lint /data/words", ""),
+    ("awk", "awk -f /build/sync -x /tests/case", "/build/sync /tests/case"),
+    ("foreign", "/bin/emulator /build/foreign", "/build/foreign"),
+  ]
+
+  (name, line, expected) = each(cases)
+  set_title(name, line)
+  expect script_paths().join(" ") == expected
+}
+
+test "a file that can't be executed isn't taken for a script that was" {
+  add_process()
+  put_program("/build/sync", "#!/bin/perl")
+  put("/lock/sync", "")
+  link("cwd", "/lock")
+  put("/proc/7/task/7/environ", "PWD=/build\0")
+  set_title("sync", "/bin/perl ./sync")
+  expect script_paths() == ["/build/sync"]
+}
+
+test "a script is still known once it has replaced its title, but isn't guessed" {
+  add_process()
+  put_program("/build/sync", "#!/bin/perl")
+  set_title("sync", "/bin/perl /build/sync")
+  known = sample(7)?.known_scripts()
+  set_title("sync", each("mydaemon", "/build/sync"))
+  expect script_paths(known) == ["/build/sync"]
+  expect script_paths() == []
 }

@@ -74,8 +74,8 @@ const max_script_bytes = 100_000
 
 // Reads a shell's script, or else the line that's among its arguments.
 pub fn written_for(shell: Sample) -> List<Redirection> {
-  script = shell.script else return written_in(shell.arguments.join("\n"), shell.folder)
-  contents = io.read(files.anywhere(script.path), max_bytes: max_script_bytes) catch io.Error {
+  script = shell.scripts.first() else return written_in(shell.arguments.join("\n"), shell.folder)
+  contents = io.read(files.anywhere(script.file.path), max_bytes: max_script_bytes) catch io.Error {
     reason: :missing | :denied | :too_large | :changed,
     ..,
   } {

@@ -1,5 +1,5 @@
 import system { FakeDisk }
-import ./procfs { ProcessId }
+import ./procfs { ProcessId, Script }
 
 with Fs, Disk, FileInfo, FileControl = FakeDisk.new()
 
@@ -24,13 +24,18 @@ test "a shell's redirections come from its script or its line, and start from it
   Fs.files["/work/in"] = []
   Fs.files["/run.sh"] = copy "tool < in > missing".bytes
   id = ProcessId { pid: 7, started: 0 }
+  script = Script {
+    written_path: "/run.sh",
+    file: files.resolve("/run.sh") else panic("no script"),
+  }
+
   shell = each(
     Sample { id, folder: "/work", arguments: ["sh", "-c", "tool < in"] },
-    Sample { id, folder: "/work", arguments: ["sh", "/run.sh"], script: files.resolve("/run.sh") },
+    Sample { id, folder: "/work", arguments: ["sh", "/run.sh"], scripts: [script] },
   )
 
   file = files.identify("/work/in") else panic("no input")
   expect written_for(shell) == [Redirection { program: "tool", file }]
   io.remove("/run.sh")
-  expect written_for(shell).is_empty() == (shell.script is not none)
+  expect written_for(shell).is_empty() == not shell.scripts.is_empty()
 }

@@ -74,11 +74,11 @@ pub fn is_named_after(name: Str, path: Str) -> Bool {
 }
 
 // For a #! line, the kernel names the process after the script, and puts the script's path after
-// the interpreter and its one optional argument.
-fn started_by_kernel(name: Str, arguments: [Text]) -> Text? {
+// the interpreter and its one optional argument. Returns the position of such a path.
+pub fn namesake(name: Str, arguments: [Text]) -> Int? {
   [interpreter, ..] = arguments else return none
   if is_named_after(name, interpreter) { return none }
-  try arguments[1..].first_items(2).first_where(path => is_named_after(name, path))
+  1 + try arguments[1..].first_items(2).find_where(path => is_named_after(name, path))
 }
 
 // Splits a word such as -eo or --require=x into options, and says whether more follows each.
@@ -87,13 +87,13 @@ fn options_in(word: Str) -> List<(Text, Bool)> {
   List.filled_by(word.size - 1, at => ("-{Char(word[at + 1])}", at + 2 < word.size))
 }
 
-data Invocation { script: Text, loads_module: Bool }
+data Invocation { script_at: Int, loads_module: Bool }
 
 // Gives up at an unknown option, since with `sh -n` or `python -m` the operand isn't what runs.
 fn given_to_interpreter(arguments: [Text]) -> Invocation? {
   interpreter = try family(arguments)
   var values_due = 0, has_module = false
-  for word in arguments[1..] {
+  for at, word in arguments[1..] {
     if values_due > 0 {
       if word == "noexec" { return none }  // `sh -o noexec` is `sh -n`.
       values_due -= 1
@@ -103,7 +103,10 @@ fn given_to_interpreter(arguments: [Text]) -> Invocation? {
     if word == "-" { return none }
     if word == "--" { continue }
     is_option = word.starts_with("-") or (interpreter == "sh" and word.starts_with("+"))
-    if not is_option { return Invocation { script: word, loads_module: has_module } }
+    if not is_option {
+      return Invocation { script_at: at + 1, loads_module: has_module }
+    }
+
     for (option, has_more) in options_in(word) {
       value = try value_of(interpreter, option)
       if loads_module(interpreter, option) { has_module = true }
@@ -119,7 +122,5 @@ pub fn preloads_module(arguments: [Text]) -> Bool {
   given_to_interpreter(arguments)?.loads_module == true
 }
 
-// Returns the script's path, as it's written in the arguments of the process with this name.
-pub fn find(name: Str, arguments: [Text]) -> Text? {
-  started_by_kernel(name, arguments) else given_to_interpreter(arguments)?.script
-}
+// Returns the position of the script, if the program is a listed interpreter.
+pub fn operand(arguments: [Text]) -> Int? { given_to_interpreter(arguments)?.script_at }

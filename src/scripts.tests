@@ -1,3 +1,7 @@
+fn find(name: Str, arguments: [Text]) -> Text? {
+  arguments[try (operand(arguments) else namesake(name, arguments))]
+}
+
 fn find_in(name: Str, line: Str) -> Text? { find(name, line.words().map(word => "{word}")) }
 
 test "a script is found however it was started" {

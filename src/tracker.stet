@@ -132,7 +132,7 @@ spec fn Tracker.whose_so_far(self, origin: Origin, id: ProcessId) -> User? {
 
 spec fn shows(sample: Sample, use: Use, file: File) -> Bool {
   match use {
-    :executed => sample.program == file or sample.script == file
+    :executed => sample.program == file or any script in sample.scripts { script.file == file }
     :loaded => sample.loaded.has(file)
     :mapped => sample.mapped.has(file)
     :opened => any held in sample.open { held.file == file }
@@ -342,7 +342,7 @@ fn Tracker.first_role(self, origin: Origin, sample: Sample) -> Role {
 
 fn runs(side: Side, scope: Scope, sample: Sample) -> Bool {
   (sample.program is some(program) and scope.side_of(program) == side)
-    or (sample.script is some(script) and scope.side_of(script) == side)
+    or sample.scripts.any(script => scope.side_of(script.file) == side)
 }
 
 // If the software is an interpreter, it's still the software while it runs a test's script.
@@ -399,7 +399,7 @@ fn next_held_files(role: Role, sample: Sample) -> Set<FileId> {
 
 // The name by which a shell line would start what this process is running.
 fn started_as(sample: Sample) -> Text? {
-  if sample.script_run is some(run) { return scripts.file_name(run.written_path) }
+  if sample.scripts.last() is some(script) { return scripts.file_name(script.written_path) }
   scripts.file_name(try sample.arguments.first())
 }
 
@@ -440,7 +440,7 @@ pub fn uses_in(sample: Sample) -> List<(Use, File)> {
 
   var found = List<(Use, File)>()
   if sample.program is some(file) { found.push((:executed, file)) }
-  if sample.script is some(file) { found.push((:executed, file)) }
+  for script in sample.scripts { found.push((:executed, script.file)) }
   for file in sample.loaded { found.push((:loaded, file)) }
   for file in sample.mapped { found.push((:mapped, file)) }
   for each in sample.open { found.push((:opened, each.file)) }

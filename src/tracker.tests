@@ -4,6 +4,10 @@ fn file_of(name: Name) -> File {
   File { path: "/{name.name}", id: FileId { device: 1, inode: Int(name) } }
 }
 
+fn script_of(name: Name) -> procfs.Script {
+  procfs.Script { written_path: "./{name.name}", file: file_of(name) }
+}
+
 fn test_scope() -> Scope {
   var named = Scope.new()
   named.add_file(:software, file_of(:tool).path)
@@ -64,13 +68,13 @@ test "what the software starts is the software, even once it's an orphan" {
 
 test "the software's script needs its interpreter, and a script that it runs is a dependency" {
   tracker = track([
-    (:shell, Sample { ..running(1, :shell), script: file_of(:tool) }),
-    (under(1), Sample { ..running(2, :shell), script: file_of(:helper) }),
+    (:shell, Sample { ..running(1, :shell), scripts: [script_of(:tool)] }),
+    (under(1), Sample { ..running(2, :shell), scripts: [script_of(:helper)] }),
   ])
 
   expect tracker.users_of(:shell) == [:software]
   expect tracker.users_of(:helper) == [:software]
-  expect track([(:shell, Sample { ..running(1, :tool), script: file_of(:stub) })]).saw_software
+  expect track([(:shell, Sample { ..running(1, :tool), scripts: [script_of(:stub)] })]).saw_software
 }
 
 test "a pid that's used again doesn't keep its role" {
@@ -216,8 +220,7 @@ test "a stream is unsure on arrival, unless the harness that started the softwar
 
 test "a stream is the harness's if one of its lines redirects that file to that program" {
   (program, name) = (each("tool", "sort"), each(Name.words, Name.library))
-  script_run = procfs.ScriptRun { written_path: "./tool", stack_start: "1" }
-  script = Sample { ..running(1, :shell), script: file_of(:tool), script_run }
+  script = Sample { ..running(1, :shell), scripts: [script_of(:tool)] }
   arriving = each(running(1, :tool), script)
   var tracker = Tracker.new("make check")
   tracker.note_written([Redirection { program, file: file_of(name).id }])
@@ -237,7 +240,7 @@ test "the input that the harness's shell gave itself is passed on" {
 }
 
 test "a script may have set the harness's input aside by the time that it's first seen" {
-  script = Sample { ..running(2, :shell), arguments: ["sh"], script: file_of(:tool) }
+  script = Sample { ..running(2, :shell), arguments: ["sh"], scripts: [script_of(:tool)] }
   set_aside = script.holding(0, :library).holding(11, :words)
   tracker = track([
     redirecting(),

@@ -3,7 +3,7 @@ import error
 import sockets { SignalQueue }
 import tasks
 import ./launch { Job, Launcher }
-import ./procfs { KnownScript, ProcessId, Rest, Sample }
+import ./procfs { KnownScripts, ProcessId, Rest, Sample }
 import ./redirections
 import ./report { Ending, Run }
 import ./scope { Scope }
@@ -24,7 +24,7 @@ type Watch {
   tracker: Tracker,
   resting: Map<Int, Rest> = Map(),  // By pid, the processes that were asleep for their last sample.
   shells_read: Set<(List<Text>, Text?)> = Set(),  // By arguments and folder.
-  known_scripts: Map<Int, KnownScript> = Map(),  // By pid.
+  known_scripts: Map<Int, KnownScripts> = Map(),  // By pid.
   rounds: Int = 0,
   had_leftovers: Bool = false,
 }
@@ -37,7 +37,7 @@ fn Watch.read_harness_shell(edit self, sample: Sample) {
   @tracker.note_written(redirections.written_for(sample))
 }
 
-fn Watch.known_script(self, origin: Origin, pid: Int) -> KnownScript? {
+fn Watch.earlier_scripts(self, origin: Origin, pid: Int) -> KnownScripts? {
   if @known_scripts.get(pid) is some(own) { return own }
   :child_of(parent) = origin else return none
   @known_scripts.get(parent.pid)
@@ -59,11 +59,8 @@ fn Watch.visit(edit self, edit scope: Scope, origin: Origin, pid: Int) -> (Proce
   if rest is some(now) and @resting.get(pid) == now { return (now.id, children) }
 
   _ = @resting.swap_remove(pid)
-  sample = try procfs.sample(pid, rest, @known_script(origin, pid))
-  if sample.script_run is some(run) {
-    @known_scripts[pid] = KnownScript { run, file: sample.script }
-  }
-
+  sample = try procfs.sample(pid, rest, @earlier_scripts(origin, pid))
+  @known_scripts[pid] = sample.known_scripts()
   scope.forget_replaced(tracker.uses_in(sample).map(((_, file)) => file))
   if @tracker.observe(scope, origin, sample) is :harness { @read_harness_shell(sample) }
   if rest is some(now) and sample.is_steady { @resting[pid] = now }

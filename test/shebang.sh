@@ -53,7 +53,7 @@ while IFS= read -r line; do add_script sync "$line"; done <<'END'
 /usr/bin/env -S -i mawk -v a=${GREETING} ${NOT_SET} -f
 /usr/bin/env -S nice -n 1 mawk -f
 /usr/bin/env -S timeout 60 mawk -f
-/usr/bin/env -S bash -k --noediting
+/usr/bin/env -S bash --noediting -k
 /usr/bin/env wrapped-awk
 usr/bin/wrapped-awk
 /usr/bin/perl -Itests/sync
