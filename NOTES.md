@@ -22,9 +22,13 @@ Each exception is an accepted limit. README.md gives the ways around them.
    - A file that the harness left open, and that the software opens again at the same number before a
      sample has seen it closed.
    - A file whose name is removed before a sample sees it, even if it's still open.
-   - A hard link that rule 4 leaves with no owner.
-4. A file has the same owner by whichever link it's reached. The exception is a file that a command
-   installs, replaces or removes, whose row doesn't own its other hard links.
+   - A file that rule 4 leaves with no owner.
+4. A file has the same owner by whichever link it's reached, and by whichever symbolic link its row
+   reaches it. It keeps the owner that its row gave it when it was used, whatever a command then does to
+   the links and folders on the way. The exceptions:
+   - A file that a command installed or replaced, whose row doesn't own its other hard links.
+   - A file that's moved, or whose row is turned to another, before a sample has seen the use.
+   - A row that a command changes, if it isn't checked while the use lasts.
 5. A dependency that wasn't observed is never called unnecessary.
 6. A run that saw too little never passes for a clean one. It saw too little if its command failed, ran
    out of time or never showed the software, if the audit was suspended, or if a process hid its files.
@@ -77,7 +81,14 @@ Each exception is an accepted limit. README.md gives the ways around them.
   all own the first path.
 - Only regular files count. Folders, pipes, devices, /proc and /sys don't.
 - A row owns whatever file is in its place, even one that a command installs or replaces. It owns a
-  hard link only if it has had that file from the audit's start to the end of the try that used it.
+  hard link only if it led to that file both at the audit's start and during the use.
+- A file has each owner whose row led to it during a use in that try. The harness's uses add no owner to
+  the software's. A file with none gets that of a row which led to it when last checked, and now leads
+  nowhere.
+- When a process is first seen with a file, the rows that are checked are those known to lead to it,
+  those of its name (or of its name up to a dot), and links that ended at its name at the start. Each
+  round of samples also checks the next 8 rows, and the next 8 of those that were missing at the start.
+- A file that's moved while it's in use is another file at its new path, and may be in no package there.
 - A table with no installed file at all is refused.
 - A file that the software uses and no package owns is listed, but doesn't change the exit code. It's
   left out if it's gone by the end of its command's last try.

@@ -148,6 +148,8 @@ These are the known ways to get exit code 0 while the software needs a package t
 | The use isn't put down to the missing package | The way around it |
 |-|-|
 | The table has no row for the file. Or the software uses a copy of it, or a hard link to one that a command installs, replaces or removes. | Read "Used, but in no package", which lists it unless it's gone by the end of its command. |
+| A command moves the file, or points its row at another, between the start of the use and the next sample. Or it both makes and removes the way to the file in that time. | Have the command wait a moment first. |
+| In a large table, a command makes a row's link only just before a brief use, and the file's name doesn't start with the link's. Or it makes a link during the use. Such rows are checked eight at each sample. | Make the link before the audit, even if it leads nowhere yet, or list the file itself. |
 | The file is in a folder that `--software` names, if only by a hard link, so it's the software's own. | Name the software more narrowly. |
 | All that the software needs of the package is a folder, a device, or a symbolic link to another package's file. | None. |
 | The file has several owners, and another of them is declared or implied. | Leave just the one that's needed in the table. |
@@ -228,7 +230,7 @@ The rest is only tested:
 - Which files `--software`, `--package` and `--harness` name, which lines are commands of the software's
   own, which script a process is running, and which redirections a line has.
 - That symbolic and hard links lead to the same owner, on generated layouts and on a real disk, and who
-  owns a file that was diverted or that a command replaced or removed.
+  owns a file that was diverted or that a command replaced or removed, or whose links it changed.
 - That each file in no package which the software used is listed, unless it's gone by its command's end.
 - That the chain which is shown is the shortest, and how ties are settled. The search is compared with a
   model that lists every chain.

@@ -3,6 +3,7 @@ import file_details
 import io
 import system
 import unix { Metadata }
+import ./scripts { file_name }
 
 // The same for every name of a file, whether by a symbolic link, a hard link or a bind mount.
 pub data FileId { device: Int, inode: Int }
@@ -23,25 +24,43 @@ pub fn path_from(folder: Text?, path: Str) -> Text? {
   if per_process.any(start => whole.starts_with(start)) { none } else { whole }
 }
 
-fn regular_file(path: Str, follow: Bool) -> Metadata? {
-  found = try (file_details.metadata(
-    anywhere(path),
-    follow,
-  ) catch io.Error { reason: :invalid, .. } {
-    return none  // A loop of links leads to no file.
-  })
+pub fn metadata(path: Str, follow: Bool) -> Metadata? {
+  file_details.metadata(anywhere(path), follow) catch io.Error { reason: :invalid, .. } {
+    none  // A loop of links leads to no file.
+  }
+}
 
-  if found.kind is :file { found } else { none }
+// Returns none unless it's a regular file.
+pub fn id_of(found: Metadata) -> FileId? {
+  if found.kind is :file { FileId { device: found.device, inode: found.inode } } else { none }
 }
 
 // Returns none unless `path` is a regular file or, with `follow`, a link that leads to one.
-pub fn identify(path: Str, follow: Bool = true) -> FileId? {
-  found = try regular_file(path, follow)
-  FileId { device: found.device, inode: found.inode }
-}
+pub fn identify(path: Str, follow: Bool = true) -> FileId? { id_of(try metadata(path, follow)) }
 
 pub fn is_executable(path: Str) -> Bool {
-  regular_file(path, follow: true) is some(found) and (found.mode & 0o111) != 0
+  metadata(path, follow: true) is some(found) and found.kind is :file and (found.mode & 0o111) != 0
+}
+
+// The kernel follows no more links than this.
+const max_links = 40
+
+// Returns the name at which a chain of symbolic links ends, even if no file is there yet.
+pub fn final_name(link: Str) -> Text {
+  var path = "{link}"
+  for _ in 0..max_links {
+    bytes = file_details.link_target(anywhere(path)) catch io.Error {
+      reason: :missing | :not_folder | :invalid | :denied,
+      ..,
+    } {
+      break
+    }
+
+    target = system.decode_file_name(bytes)
+    path = if target.starts_with("/") { target } else { "{path.cut_last('/').0}/{target}" }
+  }
+
+  file_name(path)
 }
 
 // The kernel knows a program's format by this many bytes.

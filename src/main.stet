@@ -15,7 +15,7 @@ import ./packages { BadLine, Dependency }
 import ./report { Run }
 import ./scope { Scope }
 import ./sightings { Sighting }
-import ./watch { Timing }
+import ./watch { Timing, Try }
 
 type Retries = Int where 0 <= it <= 100
 
@@ -95,7 +95,7 @@ fn is_gone(path: Str) -> Bool {
 
 spec fn keeps_packaged(evidence: [Evidence], seen: [Sighting], located: Owners) -> Bool {
   every sighting in seen {
-    located.of(sighting.file).is_empty() or any kept in evidence { kept.sighting == sighting }
+    located.of(sighting).is_empty() or any kept in evidence { kept.sighting == sighting }
   }
 }
 
@@ -105,7 +105,7 @@ fn lasting_evidence(located: Owners, seen: [Sighting]) -> List<Evidence> {
   claim if succeeds { keeps_packaged(result, seen, located) }
   claim if succeeds {
     every kept in result {
-      seen.has(kept.sighting) and kept.owners == located.of(kept.sighting.file)
+      seen.has(kept.sighting) and kept.owners == located.of(kept.sighting)
     }
   }
 
@@ -119,7 +119,7 @@ fn lasting_evidence(located: Owners, seen: [Sighting]) -> List<Evidence> {
 
   var evidence = List<Evidence>()
   for sighting in seen {
-    found = Evidence { owners: located.of(sighting.file), sighting }
+    found = Evidence { owners: located.of(sighting), sighting }
     is_temporary = found.owners.is_empty() and is_gone(sighting.file.path)
     if not is_temporary { evidence.push(found) }
   }
@@ -127,21 +127,13 @@ fn lasting_evidence(located: Owners, seen: [Sighting]) -> List<Evidence> {
   evidence
 }
 
-// What one try showed, with the owners that its files had before the next could change them.
-data Try { seen: List<Sighting>, located: Owners }
-
-spec fn Try.was_watched(self) -> Bool {
-  (any Table.owners_of(_, used) returned located {
-    used == @seen.map(sighting => sighting.file) and identical(@located, located)
-  }) and any watch.run returned (_, seen) { @seen == seen }
+spec fn was_watched(kept: Try) -> Bool {
+  any watch.run returned (_, shown) { identical(kept, shown) }
 }
 
 spec fn keeps_every_try(tries: [Try]) -> Bool {
-  after watch.run returned (_, seen) {
-    any Table.owners_of(_, used) returned located {
-      used == seen.map(sighting => sighting.file)
-        and any kept in tries { kept.seen == seen and identical(kept.located, located) }
-    }
+  after watch.run returned (_, shown) {
+    any kept in tries { identical(kept, shown) }
   }
 }
 
@@ -150,12 +142,12 @@ fn watch_tries(
   launcher: Launcher,
   command: Str,
   edit named: Scope,
-  listed: Table,
+  edit listed: Table,
   options: Options,
 ) -> (Run, List<Try>) {
   // It's never run too often, or again after it has succeeded, and it isn't given up on early.
   claim watch.run.calls.size <= options.retries + 1
-  claim before watch.run(_, line, _, timing) {
+  claim before watch.run(_, line, _, _, timing) {
     line == command
       and timing.timeout == options.timeout
       and every watch.run returned earlier { earlier.0.ending is not :exited(0) }
@@ -191,7 +183,7 @@ fn watch_tries(
   // What's returned is just what the tries showed, with the table's owners.
   claim if succeeds { keeps_every_try(result.1) }
   claim if succeeds {
-    every kept in result.1 { kept.was_watched() }
+    every kept in result.1 { was_watched(kept) }
   }
 
   timing = Timing { interval: options.interval, timeout: options.timeout }
@@ -199,7 +191,7 @@ fn watch_tries(
   loop {
     invariant watch.run.calls.size == tries.size <= options.retries
     invariant (so_far?.tries else 0) == tries.size
-    invariant every kept in tries { kept.was_watched() }
+    invariant every kept in tries { was_watched(kept) }
     invariant keeps_every_try(tries)
     invariant every watch.run returned watched {
       so_far is some(earlier) and earlier.keeps_blind_spots(watched.0)
@@ -211,8 +203,8 @@ fn watch_tries(
       }
     }
 
-    (latest, seen) = watch.run(launcher, command, edit named, timing)
-    tries.push(Try { located: listed.owners_of(seen.map(sighting => sighting.file)), seen })
+    (latest, shown) = watch.run(launcher, command, edit named, edit listed, timing)
+    tries.push(shown)
     run = if so_far is some(earlier) { earlier.followed_by(latest) } else { latest }
     if run.ending is :exited(0) or tries.size > options.retries { return (run, tries) }
     so_far = run
@@ -228,7 +220,7 @@ fn evidence_of(tries: [Try]) -> List<Evidence> {
   claim if succeeds {
     every kept in result {
       any one in tries {
-        one.seen.has(kept.sighting) and kept.owners == one.located.of(kept.sighting.file)
+        one.seen.has(kept.sighting) and kept.owners == one.located.of(kept.sighting)
       }
     }
   }
@@ -241,7 +233,7 @@ fn evidence_of(tries: [Try]) -> List<Evidence> {
 fn watch_commands(
   options: Options,
   edit named: Scope,
-  listed: Table,
+  edit listed: Table,
 ) -> (List<Run>, List<Evidence>) {
   // Each command gets one series of tries, in its turn, and nothing is run outside those.
   claim never uses watch.run except [watch_tries]
@@ -256,26 +248,22 @@ fn watch_commands(
   }
 
   claim if succeeds {
-    after watch.run returned (_, seen) {
-      any Table.owners_of(_, used) returned located {
-        used == seen.map(sighting => sighting.file) and keeps_packaged(result.1, seen, located)
-      }
-    }
+    after watch.run returned (_, shown) { keeps_packaged(result.1, shown.seen, shown.located) }
   }
 
-  // No sighting is made up, and each has the table's owners.
+  // No sighting is made up, and each has the owners that its own try found.
   claim if succeeds {
     every kept in result.1 {
-      (any Table.owners_of(_, used) returned located {
-        used.has(kept.sighting.file) and kept.owners == located.of(kept.sighting.file)
-      }) and any watch.run returned (_, seen) { seen.has(kept.sighting) }
+      any watch.run returned (_, shown) {
+        shown.seen.has(kept.sighting) and kept.owners == shown.located.of(kept.sighting)
+      }
     }
   }
 
   launcher = Launcher.new()
   var runs = List<Run>(), evidence = List<Evidence>()
   for command in options.commands {
-    (run, tries) = watch_tries(launcher, command, edit named, listed, options)
+    (run, tries) = watch_tries(launcher, command, edit named, edit listed, options)
     runs.push(run)
     evidence.append(evidence_of(tries))
   }
@@ -319,7 +307,7 @@ fn audit(options: Options) -> u8 {
 
   rows = read_input(options.owners.path(), owners.parse)
   var named = build_scope(options, rows)
-  listed = Table.locate(rows)
+  var listed = Table.locate(rows)
   if not listed.has_installed_file() {
     fail error.other("none of the owner table's files is installed")
   }
@@ -328,7 +316,7 @@ fn audit(options: Options) -> u8 {
     fail error.other("this system's /proc doesn't list a process's children")
   }
 
-  (runs, evidence) = watch_commands(options, edit named, listed)
+  (runs, evidence) = watch_commands(options, edit named, edit listed)
   found = findings.compare(needs, evidence)
   io.write_stdout(report.render(found, runs, options.all))
   report.verdict(found, runs).exit_code

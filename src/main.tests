@@ -73,7 +73,7 @@ test "a file is left out just if it's gone and in no package"
     with Fs, Disk, FileInfo, FileControl = FakeDisk.new() {
   paths: List<Text> = ["/packaged", "/local", "/scratch", "/locked"]
   for path in paths { Fs.files[path] = [] }
-  located = Table.locate(owners.parse("words /packaged"))
+  var listed = Table.locate(owners.parse("words /packaged"))
   seen = paths.map(path => {
     file = files.resolve(path) else panic("no file at {path}")
     Sighting { user: :software, use: :opened, file, pid: 7, arguments: ["tool"], command: "make" }
@@ -82,7 +82,12 @@ test "a file is left out just if it's gone and in no package"
   io.remove("/packaged")
   io.remove("/scratch")
   Fs.denied = ["/locked"]
-  owned = located.owners_of(seen.map(sighting => sighting.file))
+  var owned = Owners.new()
+  owned.note(edit listed, 7, owners.Usage {
+    files: seen.map(sighting => sighting.file),
+    is_harness: false,
+  })
+
   expect lasting_evidence(owned, seen).map(kept => kept.sighting.file.path)
     == ["/packaged", "/local", "/locked"]
 }

@@ -3,9 +3,16 @@ import system { FakeDisk }
 
 with Fs, Disk, FileInfo, FileControl = FakeDisk.new()
 
+fn file_at(path: Str) -> File { files.resolve(path) else panic("no file at {path}") }
+
+fn Table.look_up(edit self, file: File) -> List<Text> {
+  @check_rows_for([file])
+  @owners_of(file)
+}
+
 fn owners_by(rows: Str, path: Str) -> List<Text> {
-  file = files.resolve(path) else panic("no file at {path}")
-  Table.locate(parse(rows)).owners_of([file]).of(file)
+  var listed = Table.locate(parse(rows))
+  listed.look_up(file_at(path))
 }
 
 // Installs one library under all of `library_names`.
@@ -161,15 +168,15 @@ test "in any layout of links, every path to a file gives just that file's owners
     owned.push((package.name, name))
   }
 
-  located = Table.locate(parse(rows))
+  var located = Table.locate(parse(rows))
   for used in layout.names {
     by_any_name = owned.filter(((_, name)) => name.file == used.file)
     by_own_name = by_any_name.filter(((_, name)) => not name.is_symbolic)
     deciding = if by_own_name.is_empty() { by_any_name } else { by_own_name }
     expected = Set.of(deciding.map(((package, _)) => package)).keys()
     for path in layout.paths_to(used) {
-      file = files.resolve(path) else panic("no file at {path}")
-      expect located.owners_of([file]).of(file) == expected
+      file = file_at(path)
+      expect located.look_up(file) == expected
       expect files.identify(path) == file.id
     }
   }
@@ -200,4 +207,92 @@ test "a diverter's name is read as a row's is" {
   diverter = each("Text::Wrap", "wrap:amd64")
   remarks = "diversion by {diverter} from: /tool\ndiversion by {diverter} to: /tool.old\n"
   expect owners_by("{remarks}{diverter}, Text::CSV: /tool", "/tool.old") == ["Text::CSV"]
+}
+
+// One round, in which a single process is sampled.
+fn Owners.see(edit self, edit listed: Table, used: [File], is_harness: Bool = false) {
+  gained = listed.sweep()
+  @note(edit listed, 7, Usage { files: used, is_harness })
+  @end_round(edit listed, Set.of([7]), gained)
+}
+
+fn Owners.for_software(self, file: File) -> List<Text> {
+  @of(Sighting { user: :software, use: :opened, file, pid: 7, arguments: [], command: "make" })
+}
+
+fn point(link: Str, target: Str) {
+  io.remove(files.anywhere(link))
+  file_details.make_symlink(files.anywhere(target), files.anywhere(link))
+}
+
+type Stage = one | two
+
+type Change =
+  | point(Package, Stage)
+  | unlink(Package)
+  | install(Stage)
+  | clear(Stage)
+  | use(Stage)
+  | harness_use(Stage)
+
+test "a file has just the owners whose rows led to it while the software used it" (
+  is_row_a_link: Bool,
+  changes: List<Change>,
+) {
+  (in_row, in_link) = if is_row_a_link { ("", "/file") } else { ("/file", "") }
+  var listed = Table.locate(Package.all.map(each => Row {
+    packages: [each.name],
+    path: "/{each.name}{in_row}",
+  }))
+
+  var located = Owners.new(), links = Map<Text, Stage>(), expected = Map<File, Set<Text>>()
+  for change in [Change.install(:one), Change.point(:a, :one)] + changes {
+    match change {
+      :point(package, stage) => {
+        point("/{package.name}", "/{stage.name}{in_link}")
+        links[package.name] = stage
+      }
+      :unlink(package) => {
+        io.remove(files.anywhere("/{package.name}"))
+        _ = links.swap_remove(package.name)
+      }
+      :install(stage) => {
+        io.make_folders(files.anywhere("/{stage.name}"))
+        io.save(files.anywhere("/{stage.name}/file"), "")
+      }
+      :clear(stage) => io.remove_tree(files.anywhere("/{stage.name}"))
+      :use(stage) | :harness_use(stage) => if files.resolve("/{stage.name}/file") is some(file) {
+        located.see(edit listed, [file], is_harness: change is :harness_use(_))
+        edit names = expected.get_or_insert(file, Set())
+        if change is :use(_) {
+          names.extend(links.keys().filter(name => links[name] == stage))
+        }
+      }
+    }
+
+    located.see(edit listed, [])
+  }
+
+  for file, names in expected { expect Set.of(located.for_software(file)) == names }
+}
+
+test "a row gives its owner to a file that it lost just before the first sample" {
+  install_library()
+  var listed = Table.locate(parse("zlib /lib/libz.so.1")), located = Owners.new()
+  file = file_at("/lib/libz.so.1")
+  io.remove(each("/lib", "/usr/lib/libz.so.1"))
+  located.see(edit listed, [file])
+  expect located.for_software(file) == ["zlib"]
+}
+
+test "in a large table, a new link is found at once by its name, or else while the use lasts" {
+  (name, is_new, rounds) = each(("libq.so.1", true, 1), ("other", false, 1), ("other", true, 13))
+  if not is_new { point("/{name}", "libq.so.1.2") }
+  var listed = Table.locate(parse("absent /absent\n".repeat(100) + "libq /{name}"))
+  var located = Owners.new()
+  io.save("/libq.so.1.2", "")
+  point("/{name}", "libq.so.1.2")
+  file = file_at("/libq.so.1.2")
+  for _ in 0..rounds { located.see(edit listed, [file]) }
+  expect located.for_software(file) == ["libq"]
 }

@@ -3,6 +3,7 @@ import error
 import sockets { SignalQueue }
 import tasks
 import ./launch { Job, Launcher }
+import ./owners { Owners, Table, Usage }
 import ./procfs { KnownScripts, ProcessId, Rest, Sample }
 import ./redirections
 import ./report { Ending, Run }
@@ -22,10 +23,12 @@ fn pause(time: Duration) {
 
 type Watch {
   tracker: Tracker,
+  located: Owners = Owners.new(),
   resting: Map<Int, Rest> = Map(),  // By pid, the processes that were asleep for their last sample.
   shells_read: Set<(List<Text>, Text?)> = Set(),  // By arguments and folder.
   known_scripts: Map<Int, KnownScripts> = Map(),  // By pid.
   rounds: Int = 0,
+  sweep_time: Duration = 0s,  // How long the last sweep of the owner table took.
   had_leftovers: Bool = false,
 }
 
@@ -45,13 +48,29 @@ fn Watch.earlier_scripts(self, origin: Origin, pid: Int) -> KnownScripts? {
 
 // Samples a process, and returns it with its children. Most of a tree is waiting at any moment,
 // and to skip those leaves time to catch the brief ones.
-fn Watch.visit(edit self, edit scope: Scope, origin: Origin, pid: Int) -> (ProcessId, List<Int>)? {
+fn Watch.visit(
+  edit self,
+  edit scope: Scope,
+  edit listed: Table,
+  origin: Origin,
+  pid: Int,
+) -> (ProcessId, List<Int>)? {
   // The tracker is given every sample that's taken, and nothing else.
   claim before Tracker.observe(_, _, _, given) {
     last procfs.sample returned some(taken) and identical(taken, given)
   }
 
   claim after procfs.sample(_, _, _) returned some(_) { Tracker.observe called }
+
+  // Each sample's owners are looked up before the next is taken, under the side that it was given.
+  claim if succeeds {
+    after Tracker.observe(_, _, _, given) returned user {
+      any Owners.note(_, _, _, usage) returned _ {
+        usage.files == tracker.uses_in(given).map(((_, file)) => file)
+          and usage.is_harness == (user is :harness)
+      }
+    }
+  }
 
   // These are listed first, or a process could wake, change sides and start one under its old role.
   children: List<Int> = if @resting.has(pid) { procfs.read_children(pid) } else { [] }
@@ -61,17 +80,29 @@ fn Watch.visit(edit self, edit scope: Scope, origin: Origin, pid: Int) -> (Proce
   _ = @resting.swap_remove(pid)
   sample = try procfs.sample(pid, rest, @earlier_scripts(origin, pid))
   @known_scripts[pid] = sample.known_scripts()
-  scope.forget_replaced(tracker.uses_in(sample).map(((_, file)) => file))
-  if @tracker.observe(scope, origin, sample) is :harness { @read_harness_shell(sample) }
+  files = tracker.uses_in(sample).map(((_, file)) => file)
+  scope.forget_replaced(files)
+  is_harness = @tracker.observe(scope, origin, sample) is :harness
+  @located.note(edit listed, pid, Usage { files, is_harness })
+  if is_harness { @read_harness_shell(sample) }
   if rest is some(now) and sample.is_steady { @resting[pid] = now }
   (sample.id, sample.children)
 }
 
 // Samples these processes and their descendants, each parent before its children.
-fn Watch.sample_trees(edit self, edit scope: Scope, take roots: List<(Origin, Int)>) {
+fn Watch.sample_trees(
+  edit self,
+  edit scope: Scope,
+  edit listed: Table,
+  take roots: List<(Origin, Int)>,
+) {
+  started = Clock.monotonic()
+  gained = listed.sweep()
+  @sweep_time = Clock.monotonic() - started
+
   var pending = roots, seen = Set<ProcessId>()
   while pending.pop() is some((origin, pid)) {
-    (id, children) = @visit(edit scope, origin, pid) else continue
+    (id, children) = @visit(edit scope, edit listed, origin, pid) else continue
     seen.add(id)
     for child in children { pending.push((:child_of(id), child)) }
   }
@@ -85,53 +116,73 @@ fn Watch.sample_trees(edit self, edit scope: Scope, take roots: List<(Origin, In
     }
   }
 
+  @located.end_round(edit listed, Set.of(seen.keys().map(id => id.pid)), gained)
   @rounds += 1
 }
+
+// The sweep is part of the interval, so that it doesn't widen the gap between samples.
+fn Watch.idle_time(self, interval: Duration) -> Duration { max(interval - @sweep_time, 0s) }
 
 fn orphan_roots(job: Job) -> List<(Origin, Int)> {
   job.orphans().map(orphan => (Origin.orphan, orphan.id.pid))
 }
 
-fn Watch.follow(edit self, job: Job, edit scope: Scope, timing: Timing) -> Ending {
+fn Watch.follow(
+  edit self,
+  job: Job,
+  edit scope: Scope,
+  edit listed: Table,
+  timing: Timing,
+) -> Ending {
   claim if succeeds {
     result is :timed_out or (last Job.poll returned polled and polled == result)
   }
 
   deadline = Clock.monotonic() + (timing.timeout else forever)
   loop {
-    @sample_trees(edit scope, orphan_roots(job) + [(job.origin, job.pid)])
+    @sample_trees(edit scope, edit listed, orphan_roots(job) + [(job.origin, job.pid)])
     _ = launch.reap_orphans()
     if job.poll() is some(ending) {
-      @follow_leftovers(job, edit scope, timing.interval)
+      @follow_leftovers(job, edit scope, edit listed, timing.interval)
       return ending
     }
 
     left = deadline - Clock.monotonic()
     if left <= 0s { return :timed_out }
-    pause(min(timing.interval, left))
+    pause(min(@idle_time(timing.interval), left))
   }
 }
 
-fn Watch.follow_leftovers(edit self, job: Job, edit scope: Scope, interval: Duration) {
+fn Watch.follow_leftovers(
+  edit self,
+  job: Job,
+  edit scope: Scope,
+  edit listed: Table,
+  interval: Duration,
+) {
   deadline = Clock.monotonic() + linger
   while Clock.monotonic() < deadline {
     roots = orphan_roots(job)
 
     // One that has just exited may have left children that weren't listed.
     if not launch.reap_orphans() and roots.is_empty() { return }
-    @sample_trees(edit scope, roots)
-    pause(min(interval, linger))
+    @sample_trees(edit scope, edit listed, roots)
+    pause(min(@idle_time(interval), linger))
   }
 
   @had_leftovers = not job.orphans().is_empty()
 }
 
+// What one try showed, with the owners that its files had when they were used.
+pub data Try { seen: List<Sighting>, located: Owners }
+
 pub fn run(
   launcher: Launcher,
   command: Str,
   edit scope: Scope,
+  edit listed: Table,
   timing: Timing,
-) -> (Run, List<Sighting>) {
+) -> (Run, Try) {
   // This is one try.
   claim Launcher.start.calls.size <= 1
   claim if succeeds { result.0.tries == 1 and result.0.command == command }
@@ -154,7 +205,7 @@ pub fn run(
   // What's returned is just what the tracker kept, under this command's name.
   claim if succeeds {
     last Tracker.sightings(kept) returned seen
-      and result.1 == seen
+      and result.1.seen == seen
       and result.0.saw_software == kept.saw_software
       and last Scope.software_among(_, names) returned suspects
       and names == kept.hidden_in_harness.keys()
@@ -162,10 +213,13 @@ pub fn run(
   }
 
   claim if succeeds {
-    every seen in result.1 { seen.command == command }
+    every seen in result.1.seen { seen.command == command }
   }
 
   var watch = Watch { tracker: Tracker.new(command) }
+
+  // What the last try removed as it ended wasn't lost during this one.
+  _ = listed.sweep()
 
   // The command's own shell may hand over before a sample sees it.
   watch.tracker.note_written(redirections.written_in(command, "."))
@@ -173,7 +227,7 @@ pub fn run(
   // SIGSTOP can't be caught, but the SIGCONT that ends a suspension can.
   (ending, was_suspended) = sockets.receive_signals([:cont], signals => {
     job = launcher.start(command, scope)
-    ended = watch.follow(job, edit scope, timing) catch e {
+    ended = watch.follow(job, edit scope, edit listed, timing) catch e {
       as_cleanup(() => job.stop())
       fail e
     }
@@ -194,5 +248,5 @@ pub fn run(
     was_suspended,
   }
 
-  (outcome, watch.tracker.sightings())
+  (outcome, Try { seen: watch.tracker.sightings(), located: watch.located })
 }

@@ -18,6 +18,7 @@ fn watched(first: Side, has_preload: Bool, batches: [List<Event>]) -> Outcome {
     named.add_path(:harness, "/stand_in")
   }
 
+  var listed = Table.locate([])
   origin: Origin = if first is :software { :direct } else { :shell }
   for batch in batches {
     model.pending = batch
@@ -25,7 +26,7 @@ fn watched(first: Side, has_preload: Bool, batches: [List<Event>]) -> Outcome {
     while quiet_rounds < 2 {
       if model.pending.is_empty() { quiet_rounds += 1 }
       roots = model.world.orphans().map(pid => (Origin.orphan, pid)) + [(origin, 1)]
-      with Fs, Disk, FileInfo = edit model { watch.sample_trees(edit named, roots) }
+      with Fs, Disk, FileInfo = edit model { watch.sample_trees(edit named, edit listed, roots) }
       model.note_seen(paths_of(watch.tracker.sightings()))
     }
   }
