@@ -11,7 +11,9 @@ pub type Action =
   | fork
   | run(Kind)
   | run_script(Kind)
+  | run_perl(Kind)
   | set_preload
+  | set_module
   | start_retitling
   | load
   | map
@@ -36,7 +38,11 @@ data Process {
   open: Map<Int, Open> = Map(),
   has_preload: Bool = false,
   will_preload: Bool = false,  // A process's environment shows a change only after an exec.
-  is_retitling: Bool = false,  // It has another title at each read.
+  is_perl: Bool = false,
+  module: Side? = none,  // Whose module PERL5OPT loads.
+  next_module: Side? = none,
+  shares_module: Bool = false,  // It's the software, and it or an ancestor loaded the harness's.
+  is_retitling: Bool = false,   // It has another title at each read.
   is_fork: Bool = false,
   execs: Int = 0,
   turns: Int = 1,
@@ -68,10 +74,16 @@ fn World.add_file(edit self, kind: Kind, side: Side, is_preloaded: Bool = false)
 }
 
 fn World.add_data(edit self, user: Process) -> Text {
-  @add_file(:other, user.side, user.has_preload)
+  @add_file(:other, user.side, user.has_preload or user.shares_module)
 }
 
-fn World.exec(edit self, edit process: Process, kind: Kind, is_script: Bool) {
+fn World.exec(
+  edit self,
+  edit process: Process,
+  kind: Kind,
+  is_script: Bool,
+  is_perl: Bool = false,
+) {
   side: Side = match kind {
     :software => :software
     :stand_in => :harness
@@ -97,6 +109,14 @@ fn World.exec(edit self, edit process: Process, kind: Kind, is_script: Bool) {
   process.has_preload = process.will_preload
   process.loaded = if process.has_preload { [@add_file(:other, :harness)] } else { [] }
   process.mapped = []
+  process.is_perl = is_perl
+
+  // Whatever a stand-in passes on is the harness's choice.
+  if side is :harness and process.next_module is not none { process.next_module = side }
+  process.module = process.next_module
+  loads_harness_module = is_perl and process.module == :harness
+  process.shares_module = side is :software and (process.shares_module or loads_harness_module)
+  if loads_harness_module { process.loaded.push(@add_file(:other, :harness)) }
   process.is_retitling = false
   process.is_fork = false
   process.execs += 1
@@ -142,6 +162,10 @@ pub fn World.apply(edit self, event: Event) {
     :run(kind) | :run_script(kind) => if @may_run(pid, kind) {
       @exec(edit process, kind, is_script: event.action is :run_script(_))
     }
+    :run_perl(kind) => if @may_run(pid, kind) {
+      @exec(edit process, kind, is_script: true, is_perl: true)
+    }
+    :set_module => process.next_module = process.side
     :set_preload => if process.side is :harness { process.will_preload = true }
     // No sample can identify a script that replaces its title before it's first seen.
     :start_retitling =>
@@ -188,11 +212,15 @@ fn World.text_at(self, path: Str) -> Text? {
     }
     "schedstat" => "{process.turns} 0 {process.turns}\n"
     "children" => @children(pid).map(child => "{child} ").join("")
-    "environ" => if process.has_preload { "LD_PRELOAD=x.so\0" } else { "" }
+    "environ" => {
+      var text = if process.module is some(side) { "PERL5OPT=-M{side.name}\0" } else { "" }
+      if process.has_preload { text.add("LD_PRELOAD=x.so\0") }
+      text
+    }
     "cmdline" => if process.title() is some(title) {
       "{title}\0"
     } else if process.script is some(script) {
-      "sh\0{script}\0"
+      "{if process.is_perl { "perl" } else { "sh" }}\0{script}\0"
     } else {
       "{process.program}\0"
     }

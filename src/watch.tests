@@ -64,6 +64,17 @@ test "whenever the reads fall, no file lands on the wrong side, and none that la
   expect outcome.missed() == []
 }
 
+fn Outcome.expect_true_users(self) {
+  for use in @world.uses {
+    users = @users_of(use.path)
+    if use.side == :harness {
+      expect users.all(user => user is :harness | :unsure(:preloaded))
+    } else {
+      expect users.has(if use.is_preloaded { :unsure(:preloaded) } else { :software })
+    }
+  }
+}
+
 test "if every step is seen, just the software's files count, unless there's a preload" (
   first: Side,
   has_preload: Bool,
@@ -71,14 +82,7 @@ test "if every step is seen, just the software's files count, unless there's a p
 ) {
   set_time_limit(120s)
   outcome = watched(first, has_preload, [List<Event>()] + events.map(event => [event]))
-  for use in outcome.world.uses {
-    users = outcome.users_of(use.path)
-    if use.side == :harness {
-      expect users.all(user => user is :harness | :unsure(:preloaded))
-    } else {
-      expect users.has(if use.is_preloaded { :unsure(:preloaded) } else { :software })
-    }
-  }
+  outcome.expect_true_users()
 }
 
 const hurried_actions: List<Action> = [
@@ -111,4 +115,29 @@ test "the sampler may be held up at any read, while a process takes any three st
       expect (reads, outcome.blamed(), outcome.excused(), outcome.missed()) == (reads, [], [], [])
     }
   }
+}
+
+const module_actions: List<Action> = [
+  :set_module,
+  :run(:software),
+  :run(:stand_in),
+  :run_perl(:software),
+  :run_perl(:other),
+]
+
+test "whoever sets a module and whatever then runs, just the harness's puts uses in doubt" {
+  first = each(Side.all)
+  actions = [
+    :set_module,
+    each(module_actions),
+    each(module_actions),
+    each(module_actions),
+    Action.load,
+  ]
+  outcome = watched(
+    first,
+    has_preload: false,
+    [List<Event>()] + actions.map(action => [Event { reads: 0, process: 0, action }]),
+  )
+  outcome.expect_true_users()
 }
