@@ -10,6 +10,8 @@ Each exception is an accepted limit. README.md gives the ways around them.
    - A stand-in that the software runs, if it's never recognized.
    - A stand-in's orphan, if a subreaper in the software adopts it before it's seen.
    - A script of the harness that's mistaken for one of the software's with the same relative path.
+   - A module that the harness loads into the software, other than by LD_PRELOAD, LD_AUDIT, or an option
+     of perl, ruby or node on its command line or in PERL5OPT, RUBYOPT or NODE_OPTIONS.
 3. If my software was seen to use a package that doesn't count as declared, the report tells me, unless
    that file is the software's own or has a declared owner too. If it has implied owners, just those are
    listed. The exceptions are these uses, which pass as the harness's or as no package's:
@@ -141,6 +143,10 @@ Each exception is an accepted limit. README.md gives the ways around them.
 - A script that has a relative path, and that no shell holds open, is looked for from its folder and
   from PWD when it's first seen. It isn't recognized if they give different files, and may be mistaken
   for another if it has already moved.
+- A module in PERL5OPT, RUBYOPT or NODE_OPTIONS is the harness's if it was there when the software was
+  first seen or, in a command of its own, when the audit was started. It puts in doubt what that
+  interpreter loads or opens, however late the software starts it, and what that one's children do, as
+  it would on the command line. A module that the software adds is its own. Perl loads none in taint mode.
 - If the software is a script with no `#!` line and has a command of its own, /bin/sh is its
   interpreter.
 - Processes that a command leaves running are watched for one more second. Then, as at `--timeout`,

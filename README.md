@@ -105,8 +105,13 @@ no pass either, unless the file is the software's own, or has a declared or impl
 |-|-|
 | A file or a child that the software has when it's first seen, since the harness may have left it | Name it with `--harness` if it's the harness's. Otherwise give the software a command of its own with no shell syntax, as in `'build/tool input.txt'`. Then no harness comes between. |
 | A process whose parent ended before it was seen | If it's the harness's, name its program with `--harness`. Otherwise declare the package. |
-| What the software loads or opens while the harness has set `LD_PRELOAD` or `LD_AUDIT`, or has its interpreter load a module, as by `perl -M` or `node -r` | Run the software without them. |
+| What the software loads or opens while the harness has set `LD_PRELOAD` or `LD_AUDIT`, or has its interpreter load a module, as by `perl -M` or `node -r`, on its command line or in `PERL5OPT`, `RUBYOPT` or `NODE_OPTIONS` | Run the software without them. |
 | What a test program uses after it loads the software as a library | Name the test program with `--software`, so that all of that counts. |
+
+Any other way of loading a module is a limit: what the module uses then counts against your package.
+That goes for Python's `sitecustomize`, `BASH_ENV`, `JAVA_TOOL_OPTIONS` and settings files, and for those
+three variables if the interpreter is embedded or renamed. Run the software without the module, or name
+its files with `--harness`.
 
 A stand-in that hands over at once, as `exec usr/helper` does, is usually gone before a sample sees it.
 If the software ran it, its helper then counts against your package. Name the helper too, as in

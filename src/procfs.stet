@@ -2,7 +2,7 @@
 import io
 import system
 import ./files { File }
-import ./scripts { file_name, variable }
+import ./scripts { Module, file_name, variable }
 import ./shebang { Shebang }
 
 // A pid may be used again, but not with the same start time.
@@ -38,6 +38,8 @@ pub data Sample {
   closed_on_exec: Set<Int> = Set(),  // No program that it starts inherits these descriptors.
   children: List<Int> = [],
   has_preload: Bool = false,
+  // What its variables would have an interpreter load, or none if its title has overwritten them.
+  modules: Set<Module>? = Set<Module>(),
   is_steady: Bool = true,  // Its descriptors and children held still, so none was missed.
   // It's a shell that wasn't asleep, so it may have moved a stream away and back between two reads.
   is_busy_shell: Bool = false,
@@ -114,6 +116,15 @@ fn preloads_library(environment: Str) -> Bool {
     key => variable(environment, key) is some(value) and not value.is_blank()
   )
 }
+
+// Perl pads a title with spaces, up to the end of the environment.
+fn parse_modules(environment: Str) -> Set<Module>? {
+  if environment.split(0).any(entry => entry.starts_with(" ")) { return none }
+  scripts.modules_in(environment)
+}
+
+// Every command inherits these from the audit.
+pub fn own_modules() -> Set<Module> { scripts.modules_in(read_text("/proc/self/environ")) }
 
 fn read_text(path: Str) -> Text { system.decode_file_name(io.read(files.anywhere(path))) }
 
@@ -326,6 +337,7 @@ fn read_sample(id: ProcessId, status: Status, folder: Str, known: KnownScripts?)
   environment = read_text("{folder}/environ")
   sample.arguments = parse_arguments(read_text("{folder}/cmdline"))
   sample.has_preload = preloads_library(environment) or scripts.preloads_module(sample.arguments)
+  sample.modules = parse_modules(environment)
   sample.program = files.resolve("{folder}/exe")
   sample.start_folder = variable(environment, "PWD")
   sample.scripts = sample.current_scripts(status, environment, known)

@@ -1,5 +1,6 @@
 // Finds the script that an interpreter is running. A program that only has a script among its
 // arguments, such as a linter or `timeout`, isn't running it.
+import shlex
 import system
 
 // The kernel cuts a process's name to this many bytes.
@@ -39,14 +40,16 @@ table value_of(interpreter: Str, option: Str) -> Value? {
   "node"   | "--no-deprecation" or "--no-warnings" or "--trace-warnings" => :absent
   "node"   | "--max-old-space-size" or "--stack-size" => :attached
   "node"   | "-r" or "--import" or "--require"        => :either
+  "node"   | "--experimental-loader" or "--loader"    => :either
   _        | _                                        => none
 }
 
 // These load a module before the script, as a coverage tool does.
 table loads_module(interpreter: Str, option: Str) -> Bool {
-  "perl"           | "-d" or "-m" or "-M"              => true
-  "ruby" or "node" | "-r" or "--import" or "--require" => true
-  _                | _                                 => false
+  "perl"           | "-d" or "-m" or "-M"                  => true
+  "ruby" or "node" | "-r" or "--import" or "--require"     => true
+  "node"           | "--experimental-loader" or "--loader" => true
+  _                | _                                     => false
 }
 
 const version_chars = ascii_set("0123456789.")
@@ -63,7 +66,7 @@ pub fn variable(environment: Str, name: Str) -> Text? {
 }
 
 // Returns none unless the program is an interpreter. Its name may end with a version.
-fn family(arguments: [Text]) -> Str? {
+fn family(arguments: [Text]) -> Text? {
   family_of(file_name(try arguments.first()).trim_chars(version_chars))
 }
 
@@ -87,12 +90,12 @@ fn options_in(word: Str) -> List<(Text, Bool)> {
   List.filled_by(word.size - 1, at => ("-{Char(word[at + 1])}", at + 2 < word.size))
 }
 
-data Invocation { script_at: Int, loads_module: Bool }
+data Invocation { script_at: Int, options: List<Text> }
 
 // Gives up at an unknown option, since with `sh -n` or `python -m` the operand isn't what runs.
 fn given_to_interpreter(arguments: [Text]) -> Invocation? {
   interpreter = try family(arguments)
-  var values_due = 0, has_module = false
+  var values_due = 0, options = List<Text>()
   for at, word in arguments[1..] {
     if values_due > 0 {
       if word == "noexec" { return none }  // `sh -o noexec` is `sh -n`.
@@ -103,13 +106,11 @@ fn given_to_interpreter(arguments: [Text]) -> Invocation? {
     if word == "-" { return none }
     if word == "--" { continue }
     is_option = word.starts_with("-") or (interpreter == "sh" and word.starts_with("+"))
-    if not is_option {
-      return Invocation { script_at: at + 1, loads_module: has_module }
-    }
+    if not is_option { return Invocation { script_at: at + 1, options } }
 
     for (option, has_more) in options_in(word) {
       value = try value_of(interpreter, option)
-      if loads_module(interpreter, option) { has_module = true }
+      options.push(option)
       if value is :attached or (value is :either and has_more) { break }
       if value is not :absent { values_due += 1 }
     }
@@ -118,8 +119,74 @@ fn given_to_interpreter(arguments: [Text]) -> Invocation? {
   none
 }
 
+fn options_given(arguments: [Text]) -> List<Text> {
+  given_to_interpreter(arguments)?.options else []
+}
+
 pub fn preloads_module(arguments: [Text]) -> Bool {
-  given_to_interpreter(arguments)?.loads_module == true
+  interpreter = family(arguments) else return false
+  options_given(arguments).any(option => loads_module(interpreter, option))
+}
+
+// A module that a variable has an interpreter load.
+pub data Module { interpreter: Text, name: Text }
+
+const option_variables: List<(Text, Text)> = [
+  ("perl", "PERL5OPT"),
+  ("ruby", "RUBYOPT"),
+  ("node", "NODE_OPTIONS"),
+]
+
+pub fn modules_in(environment: Str) -> Set<Module> {
+  var found = Set<Module>()
+  for (interpreter, key) in option_variables {
+    text = variable(environment, key) else continue
+    names = module_names(interpreter, option_words(interpreter, text))
+    found.extend(names.map(name => Module { interpreter, name }))
+  }
+
+  found
+}
+
+// Node allows quotes. Perl needs no dashes, and Ruby doesn't need the first.
+fn option_words(interpreter: Str, text: Str) -> List<Text> {
+  if interpreter == "node" and shlex.split(text) is some(words) { return words }
+  if interpreter == "perl" and text.trim_start().starts_with("-T") { return [] }
+  var words = text.words().map(word => "{word}")
+  for at, edit word in words {
+    if not word.starts_with("-") and (at == 0 or interpreter == "perl") { word.insert(0, "-") }
+  }
+
+  words
+}
+
+// An unknown option is passed over, since it can't change which script runs.
+fn module_names(interpreter: Str, words: [Text]) -> List<Text> {
+  var names = List<Text>()
+  for at, word in words {
+    if not word.starts_with("-") { continue }
+    for (option, has_more) in options_in(word) {
+      value = value_of(interpreter, option)
+      if loads_module(interpreter, option) {
+        rest = word.cut_text(option[1..]).1?.trim_prefix("=")
+        name: Text? = if has_more or value == :attached { rest } else { words.get(at + 1) }
+        if name is some(given) { names.push(given) }
+      }
+
+      // Perl reads just one option from each word.
+      if interpreter == "perl" or value is some(:attached | :either) { break }
+    }
+  }
+
+  names
+}
+
+// Returns the interpreter whose variable a process heeds. Perl doesn't in taint mode.
+pub fn variable_reader(program: Text?, arguments: [Text]) -> Text? {
+  interpreter = try (family(arguments) else family([try program]))
+  is_tainted =
+    interpreter == "perl" and options_given(arguments).any(option => option is "-t" | "-T")
+  if is_tainted { none } else { interpreter }
 }
 
 // Returns the position of the script, if the program is a listed interpreter.

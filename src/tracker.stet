@@ -3,7 +3,7 @@ import ./files { File, FileId }
 import ./procfs { Descriptor, ProcessId, Sample }
 import ./redirections { Redirection }
 import ./scope { Scope, Side }
-import ./scripts
+import ./scripts { Module }
 import ./sightings { Sighting, Use, User }
 
 // Where a process was found.
@@ -21,6 +21,8 @@ data Role {
   handed_files: Set<FileId> = Set(),
   early_children: Set<Int> = Set(),
   has_harness_preload: Bool = false,
+  // Those in its variables that the harness may have put there.
+  harness_modules: Set<Module> = Set(),
   // No sample has completed those two sets yet.
   may_hide_files: Bool = false,
   may_hide_children: Bool = false,
@@ -38,6 +40,7 @@ data Role {
 fn Role.changed_to(self, user: User) -> Role {
   Role {
     user,
+    harness_modules: @harness_modules,
     held_files: @held_files,
     redirections: @redirections,
     left_open: @left_open,
@@ -77,6 +80,8 @@ fn files_in(open: [Descriptor]) -> Set<FileId> { Set.of(open.map(each => each.fi
 
 pub type Tracker {
   command: Text,
+  first_modules: Set<Module>,  // Those in the variables that the command was started with.
+  has_harness: Bool = true,    // A command of its own has none until it runs a stand-in.
   roles: Map<ProcessId, Role> = Map(),
   redirections: Set<Descriptor> = Set(),  // All that the software got, which an orphan may inherit.
   written: Set<Redirection> = Set(),      // The harness's shell lines ask for these.
@@ -153,7 +158,9 @@ spec fn Tracker.marks_own_files(self, scope: Scope) -> Bool {
   every _, seen in @first_sightings { seen.is_own_file == (scope.side_of(seen.file) == :software) }
 }
 
-pub fn Tracker.new(command: Str) -> Tracker { Tracker { command } }
+pub fn Tracker.new(command: Str, first_modules: Set<Module> = Set()) -> Tracker {
+  Tracker { command, first_modules }
+}
 
 pub fn Tracker.note_written(edit self, found: [Redirection]) {
   claim identical(self, Tracker { ..old self, written: @written, harness_files: @harness_files })
@@ -239,7 +246,9 @@ pub fn Tracker.observe(edit self, scope: Scope, origin: Origin, sample: Sample) 
 
   role = @role_in(scope, origin, sample)
   @samples = proof_only(@samples + [sample])
+  if origin is :direct and not @roles.has(sample.id) { @has_harness = false }
   if role.user is :harness {
+    @has_harness = true
     @harness_files = proof_only(@harness_files + sample.open.map(each => each.file.id))
   }
 
@@ -314,6 +323,11 @@ fn Tracker.role_in(self, scope: Scope, origin: Origin, sample: Sample) -> Role {
     before.left_open.difference(role.left_open)
   }
 
+  role.harness_modules = @next_harness_modules(before, sample)
+  if role.user is :software and loads_any(role.harness_modules, sample) {
+    role.has_harness_preload = true
+  }
+
   role.held_files = next_held_files(role, sample)
   if role.may_hide_files {
     role.handed_files.add_all(files_in(sample.open))
@@ -330,14 +344,34 @@ fn Tracker.role_in(self, scope: Scope, origin: Origin, sample: Sample) -> Role {
 
 fn Tracker.first_role(self, origin: Origin, sample: Sample) -> Role {
   match origin {
-    :shell => Role { user: :harness }
-    :orphan => Role { user: :unsure(:orphan), is_orphaned: true }
-    :direct => Role { user: :software, has_harness_preload: sample.has_preload }
+    :shell => Role { user: :harness, harness_modules: @first_modules }
+    :orphan => Role { user: :unsure(:orphan), is_orphaned: true, harness_modules: @first_modules }
+    :direct => Role {
+      user: :software,
+      has_harness_preload: sample.has_preload,
+      harness_modules: @first_modules,
+    }
     :child_of(id) => {
       parent = @roles.get(id) else panic("a parent is observed before its children")
       parent.for_child(sample.id.pid)
     }
   }
+}
+
+// A module that appears after the software was first seen is the software's own.
+fn Tracker.next_harness_modules(self, before: Role, sample: Sample) -> Set<Module> {
+  shown = sample.modules else return before.harness_modules
+  if before.user is :software or not @has_harness {
+    shown.intersection(before.harness_modules)
+  } else {
+    shown
+  }
+}
+
+fn loads_any(modules: Set<Module>, sample: Sample) -> Bool {
+  modules.any(
+    each => scripts.variable_reader(sample.program?.path, sample.arguments) == each.interpreter
+  )
 }
 
 fn runs(side: Side, scope: Scope, sample: Sample) -> Bool {

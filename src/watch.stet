@@ -216,7 +216,7 @@ pub fn run(
     every seen in result.1.seen { seen.command == command }
   }
 
-  var watch = Watch { tracker: Tracker.new(command) }
+  var watch = Watch { tracker: Tracker.new(command, procfs.own_modules()) }
 
   // What the last try removed as it ended wasn't lost during this one.
   _ = listed.sweep()
