@@ -229,10 +229,20 @@ pub type Owners {
   found: Map<(File, Bool), List<Text>> = Map(),
   latest: Map<Int, Usage> = Map(),  // By pid.
 }
+  // Whatever becomes of a row, a file never loses an owner that it was given.
+  claim every method { @keeps_all_of(old self) }
 
 pub fn Owners.new() -> Owners { Owners {} }
 
+spec fn Owners.keeps_all_of(self, earlier: Owners) -> Bool {
+  every key, names in earlier.found {
+    @found.has(key) and every name in names { @found[key].has(name) }
+  }
+}
+
 fn Owners.look_up(edit self, edit listed: Table, used: [File], is_harness: Bool) {
+  claim @keeps_all_of(old self)
+
   listed.check_rows_for(used)
   for file in used {
     for name in listed.owners_of(file) {

@@ -176,6 +176,8 @@ fn Watch.follow_leftovers(
 // What one try showed, with the owners that its files had when they were used.
 pub data Try { seen: List<Sighting>, located: Owners }
 
+fn Watch.as_try(self) -> Try { Try { seen: @tracker.sightings(), located: @located } }
+
 pub fn run(
   launcher: Launcher,
   command: Str,
@@ -210,6 +212,10 @@ pub fn run(
       and last Scope.software_among(_, names) returned suspects
       and names == kept.hidden_in_harness.keys()
       and result.0.hidden_programs == kept.hidden_programs.union(Set.of(suspects)).keys()
+  }
+
+  claim if succeeds {
+    last Watch.as_try(kept) returned _ and identical(result.1.located, kept.located)
   }
 
   claim if succeeds {
@@ -248,5 +254,5 @@ pub fn run(
     was_suspended,
   }
 
-  (outcome, Try { seen: watch.tracker.sightings(), located: watch.located })
+  (outcome, watch.as_try())
 }
