@@ -10,6 +10,7 @@ Each exception is an accepted limit. README.md gives the ways around them.
    - A stand-in that the software runs, if it's never recognized.
    - A stand-in's orphan, if a subreaper in the software adopts it before it's seen.
    - A script of the harness that's mistaken for one of the software's with the same relative path.
+   - A program whose name and arguments are just what would start a script by its `#!` line.
    - A module that the harness loads into the software, other than by LD_PRELOAD, LD_AUDIT, or an option
      of perl, ruby or node on its command line or in PERL5OPT, RUBYOPT or NODE_OPTIONS.
 3. If my software was seen to use a package that doesn't count as declared, the report tells me, unless

@@ -90,7 +90,8 @@ and so is all that it starts from then on. Everything else is the harness, and s
 coverage tools.
 
 A script that's started by its `#!` line is recognized whatever interpreter and options the line gives,
-directly or through `env`. A program that only reads the script, as a linter does, stays the harness.
+directly or through `env`. A program that only reads the script, as a linter does, stays the harness,
+unless it has the very name and options with which that line ends.
 
 What the harness redirects to the software's standard streams is the harness's, also in the processes
 that inherit them, and even if the software opens that file too. But the software may redirect a stream
@@ -142,7 +143,7 @@ These are the known ways to get exit code 0 while the software needs a package t
 | The harness gives an interpreter the software's script on standard input, as /dev/fd/N, or with an option that src/scripts.stet doesn't list. Or that interpreter isn't listed there. | Start the script by its `#!` line. |
 | A script replaces its title before a sample sees it, as `$0 = "mydaemon"` on its first line may. Nothing then shows which script it is. | Give it a command of its own, or have it wait a moment first. |
 | A script's `#!` line names a wrapper that at once hands over to another program or other options, so it's a launcher. | Give it a command of its own. |
-| The script has a relative path and isn't a shell's, and PWD is stale or the script changes folders before it's seen. | Start it by its absolute path. |
+| The script has a relative path, no shell is seen holding it open, and PWD is stale or the script changes folders before it's seen. | Start it by its absolute path. |
 | The harness runs the software from a place that isn't named: a copy, a hard link, or the target of a symbolic link in a named folder. | Name that file with `--software` too. |
 | The software becomes a stand-in, and leaves it a file or a child that no sample has seen yet. | Audit it without the stand-in too. |
 | A subreaper in the harness adopts the software's orphan before it's seen. | Give the software a command of its own. |
@@ -196,6 +197,8 @@ Proved of a command's tries:
   succeeds, or the audit ends with no report.
 - Its outcome has the true number of tries, how the last one ended, and whether that one showed the
   software. It's marked as suspended, or as hiding a program's files, just if one of its tries was.
+- An owner that a try has found for a file stays in its record, whatever later lookups find. Finding the
+  right one is only tested.
 - Its outcome reaches the verdict and the report. Every sighting from any try is compared with what you
   declared, if an owner was found for its file.
 
@@ -233,7 +236,8 @@ The rest is only tested:
   go on between any two reads. The model has no threads, and leaves out the cases that samples can't
   tell, which NOTES.md lists.
 - Which files `--software`, `--package` and `--harness` name, which lines are commands of the software's
-  own, which script a process is running, and which redirections a line has.
+  own, which scripts a process is running, which modules the harness has it load, and which
+  redirections a line has.
 - That symbolic and hard links lead to the same owner, on generated layouts and on a real disk, and who
   owns a file that was diverted or that a command replaced or removed, or whose links it changed.
 - That each file in no package which the software used is listed, unless it's gone by its command's end.

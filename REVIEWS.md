@@ -1,4 +1,6 @@
 # Reviews
+Bugs 1, 2, 4, 8, 9, 10 and 12 have since been fixed, but for the last row of bug 4, which README.md gives
+as a limit.
 
 ## 2027-01-08, at 08c331c
 I ran the built program on Debian's real owner table and status file, and on small made-up ones. I tried
