@@ -46,9 +46,3 @@ expect_chain() {
   line=$(section Implied | grep -A1 -x "  $1" | tail -n 1)
   [ "$line" = "    via:     $2" ] || die "expected $1 via '$2', but got '$line'"
 }
-
-expect_refusal() {
-  [ $code = 2 ] || die "expected exit code 2, but got $code"
-  grep -q -- "$1" err || die "expected a message like '$1'"
-  [ ! -e ran ] || die "a command was run"
-}

@@ -19,6 +19,28 @@ audit_two_tries 0 'build/tool pause open usr/share/words pause' 'build/tool paus
 expect_section 'Declared and observed' words
 : > declared
 
+# Each try gives its own witness.
+flaky='build/tool pause open usr/share/words pause; [ -e tried ] || { : > tried; false; }'
+witness="    file:    $here/usr/share/words (opened)
+    process: PID build/tool pause open usr/share/words pause
+    command: $flaky"
+rm tried
+audit 1 --retries 1 "$flaky"
+expect_section_text Undeclared <<END
+  words
+$witness
+    and 1 more, which --all lists
+END
+rm tried
+audit 1 --retries 1 --all "$flaky"
+expect_section_text Undeclared <<END
+  words
+$witness
+
+$witness
+END
+[ "$(grep '^    process: ' out | sort -u | wc -l)" = 2 ] || die "the witnesses have the same pid"
+
 # Each try starts in the harness.
 audit_two_tries 0 'build/tool pause' 'usr/bin/runner open usr/share/words pause; build/tool pause'
 

@@ -76,13 +76,21 @@ audit() {
   [ $code = "$expected_code" ] || die "$*: expected exit code $expected_code, but got $code"
 }
 
-# Prints the section whose title begins with $1.
-section() { awk -v title="$1" '/^[^ ]/ { inside = index($0, title) == 1 } inside && /^ /' out; }
+# Prints the section whose title begins with $1, without that title or the blank line at its end.
+section() {
+  awk -v title="$1" '/^[^ ]/ { inside = index($0, title) == 1; next } inside' out | sed '$d'
+}
 
 # Checks all the names in that section.
 expect_section() {
   names=$(section "$1" | awk '/^  [^ (]/ { printf "%s%s", gap, $1; gap = " " }')
   [ "$names" = "$2" ] || die "expected '$2' under $1, but got '$names'"
+}
+
+# Checks that the whole section is just what's on standard input, with PID for each process's number.
+expect_section_text() {
+  section "$1" | sed 's/process: [0-9]*/process: PID/' > section
+  diff - section || die "the section $1 isn't as expected"
 }
 
 # Checks that the package $1 is undeclared or unsure, with the exit code for that.
@@ -95,6 +103,16 @@ expect_no_pass() {
 }
 
 expect_line() { grep -qE -- "$1" out || die "expected a line like '$1'"; }
+
+expect_last_line() { [ "$(tail -n 1 out)" = "$1" ] || die "expected the last line to be '$1'"; }
+
+# Checks that an audit of `touch ran` was refused with a message like $1.
+expect_refusal() {
+  [ $code = 2 ] || die "expected exit code 2, but got $code"
+  grep -q -- "$1" err || die "expected a message like '$1'"
+  [ ! -s out ] || die "a refused audit gave a report"
+  [ ! -e ran ] || die "a command was run"
+}
 
 expect_launcher_warning() {
   section 'Seen only in the harness' | tail -n 1 | grep -q 'launcher .* command of its own' ||

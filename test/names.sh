@@ -27,3 +27,7 @@ echo "libz1:amd64, libz1:i386: $here/usr/bin/helper" > owners
 echo libz1:any > declared
 audit 0 build/first
 expect_section 'Declared and observed' libz1
+
+# A version is no part of a name.
+run_audit --package words=1 'touch ran'
+expect_refusal "isn't a package's name"
