@@ -3,13 +3,14 @@ import file_details
 import io
 import system
 import unix { Metadata }
-import ./scripts { file_name }
 
 // The same for every name of a file, whether by a symbolic link, a hard link or a bind mount.
 pub data FileId { device: Int, inode: Int }
 
 // A regular file. Its path is absolute and has no symbolic links.
 pub data File { path: Text, id: FileId }
+
+pub fn file_name(path: Str) -> Str { path.cut_last('/').1 else path }
 
 // Paths come from the owner table and from /proc, and may rightly be anywhere.
 pub fn anywhere(path: Str) -> Path { system.any_path(path) }

@@ -2,9 +2,8 @@
 import io
 import system
 import unix { Metadata }
-import ./files { File, FileId }
+import ./files { File, FileId, file_name }
 import ./packages { BadLine }
-import ./scripts { file_name }
 import ./sightings { Sighting }
 
 pub data Row { packages: List<Text>, path: Text }

@@ -1,9 +1,10 @@
 // Takes a sample of one process from /proc, while it goes on running.
 import io
 import system
-import ./files { File }
-import ./scripts { Module, file_name, variable }
+import ./files { File, file_name }
+import ./scripts { Module, variable }
 import ./shebang { Shebang }
+import ./statuses { Image, Status }
 
 // A pid may be used again, but not with the same start time.
 pub data ProcessId { pid: Int, started: Int }
@@ -55,35 +56,6 @@ pub fn Sample.known_scripts(self) -> KnownScripts {
     arguments: @arguments,
     start_folder: @start_folder,
     scripts: @scripts,
-  }
-}
-
-// Where an exec put a program in memory. This tells one program's run from another, as a name
-// can't, since a process may change that at any time.
-pub data Image { code_start: Text, code_end: Text, stack_start: Text }
-
-// Some fields of /proc/PID/stat.
-data Status { name: Text, is_fork: Bool, started: Int, image: Image }
-
-const forked_without_exec = 0x40  // This is PF_FORKNOEXEC.
-
-// There's none during an exec, or once the thread has begun to exit.
-fn Status.has_program(self) -> Bool { @image.code_start != "0" }
-
-// A process chooses its own name, which may have spaces and parentheses in it.
-fn parse_status(line: Str) -> Status? {
-  (head, rest) = line.cut_last(')')
-  fields = (try rest).words().list()
-  field = 3  // The number that proc(5) gives to the first of these.
-  Status {
-    name: try head.cut('(').1,
-    is_fork: ((try (try fields.get(9 - field)).to_int()) & forked_without_exec) != 0,
-    started: try (try fields.get(22 - field)).to_int(),
-    image: Image {
-      code_start: try fields.get(26 - field),
-      code_end: try fields.get(27 - field),
-      stack_start: try fields.get(28 - field),
-    },
   }
 }
 
@@ -141,7 +113,7 @@ fn unless_gone<T: Owned>(folder: Str, look: fn() -> T fails io.Error) -> T? {
 
 fn read_status(folder: Str) -> Status? {
   line = try unless_gone(folder, () => read_text("{folder}/stat"))
-  parse_status(line) else fail io.error(files.anywhere("{folder}/stat"), :unsupported)
+  statuses.parse(line) else fail io.error(files.anywhere("{folder}/stat"), :unsupported)
 }
 
 fn runs_same_program(folder: Str, before: Status) -> Bool {
@@ -372,15 +344,9 @@ pub data Membership { id: ProcessId, group: Int, session: Int }
 
 // Returns none if the process is gone.
 pub fn membership(pid: Int) -> Membership? {
-  folder = "/proc/{pid}"
-  line = try unless_gone(folder, () => read_text("{folder}/stat"))
-  parse_membership(pid, line) else fail io.error(files.anywhere("{folder}/stat"), :unsupported)
-}
-
-fn parse_membership(pid: Int, line: Str) -> Membership? {
-  [_state, _parent, group, session, ..] = (try line.cut_last(')').1).words().list() else return none
-  id = ProcessId { pid, started: (try parse_status(line)).started }
-  Membership { id, group: try group.to_int(), session: try session.to_int() }
+  status = try read_status("/proc/{pid}")
+  id = ProcessId { pid, started: status.started }
+  Membership { id, group: status.group, session: status.session }
 }
 
 // The scheduler's counts for each thread of a sleeping process. While they stay the same it hasn't
@@ -392,8 +358,7 @@ pub fn rest(pid: Int) -> Rest? {
   var counts = List<Text>()
   for thread in list_threads(pid) {
     folder = "/proc/{pid}/task/{thread}"
-    line = try unless_gone(folder, () => read_text("{folder}/stat"))
-    if (try line.cut_last(')').1).starts_with(" R") { return none }
+    if (try read_status(folder)).is_running { return none }
     count = try unless_gone(folder, () => read_text("{folder}/schedstat"))
     if count.starts_with("0 ") { return none }
     counts.push(count)

@@ -6,7 +6,6 @@ import shlex
 import system
 import ./files { FileId }
 import ./procfs { Sample }
-import ./scripts
 
 // A command that names this program puts this file on one of its streams.
 pub data Redirection { program: Text, file: FileId }
@@ -37,7 +36,7 @@ fn parse(text: Str) -> List<Words> {
         if at > 0 and arrows.has(command[at - 1]) {
           paths.push(word)
         } else {
-          names.push(scripts.file_name(word))
+          names.push(files.file_name(word))
         }
       }
 

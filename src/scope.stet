@@ -2,7 +2,7 @@
 import io
 import ./files { File, FileId }
 import ./owners { Row }
-import ./scripts
+import ./statuses
 
 pub type Side = software | harness
 
@@ -84,5 +84,5 @@ pub fn Scope.software_among(self, names: [Text]) -> List<Text> {
   }
 
   paths.retain(path => @side_of_path(path) == :software)
-  names.filter(name => paths.any(path => scripts.is_named_after(name, path)))
+  names.filter(name => paths.any(path => statuses.is_named_after(name, path)))
 }

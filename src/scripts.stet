@@ -1,10 +1,8 @@
 // Finds the script that an interpreter is running. A program that only has a script among its
 // arguments, such as a linter or `timeout`, isn't running it.
 import shlex
-import system
-
-// The kernel cuts a process's name to this many bytes.
-const max_name_bytes = 15
+import ./files { file_name }
+import ./statuses { is_named_after }
 
 table family_of(name: Str) -> Str? {
   "sh" or "dash" or "bash" or "ash" or "ksh" or "zsh" => "sh"
@@ -54,8 +52,6 @@ table loads_module(interpreter: Str, option: Str) -> Bool {
 
 const version_chars = ascii_set("0123456789.")
 
-pub fn file_name(path: Str) -> Str { path.cut_last('/').1 else path }
-
 // Looks a name up in a process's environment, as /proc gives it.
 pub fn variable(environment: Str, name: Str) -> Text? {
   for entry in environment.split(0) {
@@ -71,10 +67,6 @@ fn family(arguments: [Text]) -> Text? {
 }
 
 pub fn is_shell(arguments: [Text]) -> Bool { family(arguments) == "sh" }
-
-pub fn is_named_after(name: Str, path: Str) -> Bool {
-  system.raw_name_bytes(file_name(path)).first_items(max_name_bytes) == system.raw_name_bytes(name)
-}
 
 // For a #! line, the kernel names the process after the script, and puts the script's path after
 // the interpreter and its one optional argument. Returns the position of such a path.

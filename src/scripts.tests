@@ -50,12 +50,6 @@ test "a word of any bytes is at worst an unknown option" (letters: Text) {
   expect find(arguments[0], arguments) is none
 }
 
-test "a name is matched even if the kernel cuts it inside a character" {
-  name = system.decode_file_name("синхронизация".bytes[..15])
-  expect is_named_after(name, "build/синхронизация")
-  expect not is_named_after(name, "build/синхрон")
-}
-
 fn names_in(environment: Str) -> Text {
   modules_in(environment).keys().map(each => "{each.interpreter}:{each.name}").join(",")
 }

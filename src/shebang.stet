@@ -1,6 +1,8 @@
 // Reads a script's #! line, and tells which command lines can come of it.
 import system
-import ./scripts { file_name, variable }
+import ./files { file_name }
+import ./scripts { variable }
+import ./statuses { is_named_after }
 
 // The kernel reads no more of the line than this.
 const max_line_bytes = 255
@@ -26,7 +28,7 @@ pub fn Shebang.starts(self, given: [Text], process_name: Str, environment: Str) 
     // A shim hands over to a program of its own name, and `env -a` replaces the first argument.
     [word, ..] = command else return false
     is_namesake = program.starts_with("/") and file_name(program) == file_name(word)
-    (is_namesake or scripts.is_named_after(process_name, word)) and fits(command[1..], given[1..])
+    (is_namesake or is_named_after(process_name, word)) and fits(command[1..], given[1..])
   })
 }
 

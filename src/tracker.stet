@@ -433,8 +433,8 @@ fn next_held_files(role: Role, sample: Sample) -> Set<FileId> {
 
 // The name by which a shell line would start what this process is running.
 fn started_as(sample: Sample) -> Text? {
-  if sample.scripts.last() is some(script) { return scripts.file_name(script.written_path) }
-  scripts.file_name(try sample.arguments.first())
+  if sample.scripts.last() is some(script) { return files.file_name(script.written_path) }
+  files.file_name(try sample.arguments.first())
 }
 
 // The software may have redirected a stream itself before it was first seen. So there has to be a
