@@ -103,7 +103,7 @@ Each exception is an accepted limit. README.md gives the ways around them.
 
 ### Recognizing a script
 - A script that wasn't started by its `#!` line is recognized if it's the first operand of a common
-  interpreter with only the options that src/scripts.stet lists.
+  interpreter with only the options that src/interpreters.stet lists.
 - An executable script is taken to be started by its `#!` line if the arguments before it are those that
   the line gives, even if the harness typed them. They may be just the line's last words, as after
   `nice`, or come from a shim that keeps the interpreter's name. An interpreter that's a script is

@@ -140,7 +140,7 @@ These are the known ways to get exit code 0 while the software needs a package t
 |-|-|
 | The harness sources or imports the software, or runs it as `python -m` and `java -jar` do. | Name the program that loads it with `--software`. |
 | The harness runs a launcher that hands over before a sample sees it, as `exec usr/helper` often does. | Give it a command of its own. |
-| The harness gives an interpreter the software's script on standard input, as /dev/fd/N, or with an option that src/scripts.stet doesn't list. Or that interpreter isn't listed there. | Start the script by its `#!` line. |
+| The harness gives an interpreter the software's script on standard input, as /dev/fd/N, or with an option that src/interpreters.stet doesn't list. Or that interpreter isn't listed there. | Start the script by its `#!` line. |
 | A script replaces its title before a sample sees it, as `$0 = "mydaemon"` on its first line may. Nothing then shows which script it is. | Give it a command of its own, or have it wait a moment first. |
 | A script's `#!` line names a wrapper that at once hands over to another program or other options, so it's a launcher. | Give it a command of its own. |
 | The script has a relative path, no shell is seen holding it open, and PWD is stale or the script changes folders before it's seen. | Start it by its absolute path. |

@@ -8,8 +8,9 @@ import system
 import tasks
 import unix
 import ./files
-import ./procfs { Membership, ProcessId }
+import ./procfs { Membership }
 import ./report { Ending }
+import ./samples { ProcessId }
 import ./scope { Scope }
 import ./tracker { Origin }
 

@@ -1,63 +1,13 @@
 // Takes a sample of one process from /proc, while it goes on running.
 import io
 import system
-import ./files { File, file_name }
-import ./scripts { Module, variable }
-import ./shebang { Shebang }
-import ./statuses { Image, Status }
-
-// A pid may be used again, but not with the same start time.
-pub data ProcessId { pid: Int, started: Int }
-
-pub data Descriptor { number: Int, file: File }
-
-pub fn Descriptor.is_stream(self) -> Bool { @number <= 2 }
-
-pub data Script { written_path: Text, file: File }
-
-// What an earlier sample of a process, or of its parent, took its scripts to be.
-pub data KnownScripts {
-  process: ProcessId,
-  image: Image?,
-  arguments: List<Text>,
-  start_folder: Text?,
-  scripts: List<Script>,
-}
-
-pub data Sample {
-  id: ProcessId,
-  arguments: List<Text> = [],
-  folder: Text? = none,        // Its current folder.
-  start_folder: Text? = none,  // Its PWD, which may have been out of date when it started.
-  image: Image? = none,
-  program: File? = none,
-  // What the program is interpreting, and what that is in turn if it's an interpreter too.
-  scripts: List<Script> = [],
-  loaded: List<File> = [],  // Mapped as code.
-  mapped: List<File> = [],  // Mapped in any other way.
-  open: List<Descriptor> = [],
-  closed_on_exec: Set<Int> = Set(),  // No program that it starts inherits these descriptors.
-  children: List<Int> = [],
-  has_preload: Bool = false,
-  // What its variables would have an interpreter load, or none if its title has overwritten them.
-  modules: Set<Module>? = Set<Module>(),
-  is_steady: Bool = true,  // Its descriptors and children held still, so none was missed.
-  // It's a shell that wasn't asleep, so it may have moved a stream away and back between two reads.
-  is_busy_shell: Bool = false,
-  is_hidden: Bool = false,  // The kernel wouldn't show its files, as for a setuid program.
-}
-
-pub fn Sample.has_every_open_file(self) -> Bool { @is_steady and not @is_busy_shell }
-
-pub fn Sample.known_scripts(self) -> KnownScripts {
-  KnownScripts {
-    process: @id,
-    image: @image,
-    arguments: @arguments,
-    start_folder: @start_folder,
-    scripts: @scripts,
-  }
-}
+import ./files { File }
+import ./interpreters
+import ./preloads { preloads_library, preloads_module }
+import ./samples { Descriptor, Module, ProcessId, Sample }
+import ./scripts { KnownScripts }
+import ./statuses { Status }
+import ./variables { variable }
 
 data Mapping { path: Text, is_code: Bool }
 
@@ -83,20 +33,8 @@ fn parse_flags(info: Str) -> Int? {
   (try (try info.cut_text("flags:").1).words().first()).parse_digits(8)
 }
 
-fn preloads_library(environment: Str) -> Bool {
-  ["LD_PRELOAD", "LD_AUDIT"].any(
-    key => variable(environment, key) is some(value) and not value.is_blank()
-  )
-}
-
-// Perl pads a title with spaces, up to the end of the environment.
-fn parse_modules(environment: Str) -> Set<Module>? {
-  if environment.split(0).any(entry => entry.starts_with(" ")) { return none }
-  scripts.modules_in(environment)
-}
-
 // Every command inherits these from the audit.
-pub fn own_modules() -> Set<Module> { scripts.modules_in(read_text("/proc/self/environ")) }
+pub fn own_modules() -> Set<Module> { preloads.modules_in(read_text("/proc/self/environ")) }
 
 fn read_text(path: Str) -> Text { system.decode_file_name(io.read(files.anywhere(path))) }
 
@@ -151,112 +89,6 @@ fn is_virtual(file: File) -> Bool {
   file.path.starts_with("/proc/") or file.path.starts_with("/sys/")
 }
 
-fn resolve_from(folder: Text?, path: Str, is_executed: Bool) -> File? {
-  whole = try files.path_from(folder, path)
-  if is_executed and not files.is_executable(whole) { none } else { files.resolve(whole) }
-}
-
-// A shell keeps its script open, but a subshell doesn't. What the script opens stays open across
-// an exec, and the streams that the shell sets aside come below bash's script and above another's.
-fn Sample.held_script(self, status: Status) -> File? {
-  if status.is_fork { return none }
-  own = @open.filter(each => @may_save_at(each.number) and @closed_on_exec.has(each.number))
-  is_bash = file_name(try @program?.path).starts_with("bash")
-  own.min_by(each => if is_bash { -each.number } else { each.number })?.file
-}
-
-// A script may have changed folders since it was started, and PWD may be out of date. So both are
-// tried, and there's no answer if they lead to different files that could be the script.
-fn Sample.resolve_script(self, path: Str, held: File?, is_executed: Bool) -> File? {
-  if path.starts_with("/") { return resolve_from(@folder, path, is_executed) }
-  if held is some(file) and file_name(file.path) == file_name(path) { return file }
-  from_current = resolve_from(@folder, path, is_executed)
-  if @start_folder == @folder { return from_current }
-  from_start = resolve_from(
-    @start_folder, path, is_executed,
-  ) catch io.Error { reason: :denied, .. } {
-    none
-  }
-
-  match (from_current, from_start) {
-    (some(one), some(other)) if one.id != other.id => none
-    else => from_current else from_start
-  }
-}
-
-// The word may not be a path at all, so no error in looking it up should stop the audit.
-fn Sample.executable_at(self, word: Str, held: File?) -> (File, Shebang?)? {
-  {
-    file = try @resolve_script(word, held, is_executed: true)
-    some((file, shebang.parse(files.read_header(file.path))))
-  } catch _ {
-    none
-  }
-}
-
-// An argument is a script if it's a listed interpreter's operand, or if the words before it are
-// what its own #! line gives.
-fn Sample.find_scripts(self, status: Status, environment: Str) -> List<Script> {
-  operand = scripts.operand(@arguments)
-  namesake = scripts.namesake(status.name, @arguments)
-  var found = Map<Int, Script>()  // By position.
-  var latest = 0, held = @held_script(status)
-  for at, word in @arguments {
-    var script: File? = none
-    if operand == at {
-      script = @resolve_script(word, held, is_executed: false)
-      if script is none and namesake == at {
-        script = @resolve_script(word, held, is_executed: true)
-      }
-    } else if latest < at <= latest + shebang.max_words and not word.is_empty() {
-      (file, line) = @executable_at(word, held) else continue
-      follows_line = line is some(own)
-        and (own.starts(@arguments[..at], status.name, environment)
-          or found.any((from, _) => own.leads_to(@arguments[from..at], environment)))
-
-      // The kernel may know a format with no #! line, and an interpreter may overwrite its options.
-      gave_name =
-        namesake == at and found.is_empty() and (line is none or line?.interpreter == @arguments[0])
-      if follows_line or gave_name { script = file }
-    }
-
-    found[at] = Script { written_path: word, file: script else continue }
-    latest = at
-    held = none
-  }
-
-  found.values()
-}
-
-// Scripts are found once in each run of a program, since it may then move or change its title.
-fn Sample.current_scripts(
-  self,
-  status: Status,
-  environment: Str,
-  known: KnownScripts?,
-) -> List<Script> {
-  if known is not some(earlier)
-      or earlier.image != @image
-      or (earlier.process != @id and not status.is_fork) {
-    return @find_scripts(status, environment)
-  }
-
-  // If addresses aren't randomized, an exec may give the same image.
-  if earlier.arguments != @arguments or earlier.start_folder != @start_folder {
-    found = @find_scripts(status, environment)
-    return if found.is_empty() { earlier.scripts } else { found }
-  }
-
-  // A shell may have been seen before it opened its script.
-  if earlier.scripts.is_empty()
-      and @held_script(status) is some(held)
-      and @arguments.any(word => file_name(word) == file_name(held.path)) {
-    return @find_scripts(status, environment)
-  }
-
-  earlier.scripts
-}
-
 const close_on_exec = 0x80000  // This is O_CLOEXEC.
 
 fn is_closed_on_exec(folder: Str, number: Int) -> Bool {
@@ -269,35 +101,31 @@ fn is_closed_on_exec(folder: Str, number: Int) -> Bool {
   (flags & close_on_exec) != 0
 }
 
-fn Sample.read_open_files_and_children(edit self, folder: Str) {
+fn read_open_files_and_children(edit sample: Sample, folder: Str) {
   // The children come first, so that a file which was opened for one of them isn't missed.
-  @children = read_children(@id.pid)
+  sample.children = read_children(sample.id.pid)
   numbers = list_names("{folder}/fd")
   for digits in numbers {
     number = digits.to_int() else panic("a descriptor is named by its number")
     found = files.resolve("{folder}/fd/{digits}") catch io.Error { reason: :denied, .. } {
       // This is how a descriptor that's closed in the middle of a lookup fails. A hidden process
       // fails at its environment too.
-      @is_steady = false
+      sample.is_steady = false
       continue
     }
 
     held = Descriptor { number, file: found else continue }
     if is_virtual(held.file) { continue }
-    if not held.is_stream() and is_closed_on_exec(folder, number) { @closed_on_exec.add(number) }
-    @open.push(held)
+    if not held.is_stream() and is_closed_on_exec(folder, number) {
+      sample.closed_on_exec.add(number)
+    }
+
+    sample.open.push(held)
   }
 
-  if list_names("{folder}/fd") != numbers or read_children(@id.pid) != @children {
-    @is_steady = false
+  if list_names("{folder}/fd") != numbers or read_children(sample.id.pid) != sample.children {
+    sample.is_steady = false
   }
-}
-
-// While a shell redirects a stream for one command, it saves the old one at this number or above.
-const first_saved_number = 10
-
-pub fn Sample.may_save_at(self, number: Int) -> Bool {
-  number >= first_saved_number and scripts.is_shell(@arguments)
 }
 
 fn read_sample(id: ProcessId, status: Status, folder: Str, known: KnownScripts?) -> Sample {
@@ -305,14 +133,14 @@ fn read_sample(id: ProcessId, status: Status, folder: Str, known: KnownScripts?)
   var sample = Sample { id, image: status.image, folder: files.real_folder("{folder}/cwd") }
 
   // The sooner after an exec that these are read, the less is in doubt.
-  sample.read_open_files_and_children(folder)
+  read_open_files_and_children(edit sample, folder)
   environment = read_text("{folder}/environ")
   sample.arguments = parse_arguments(read_text("{folder}/cmdline"))
-  sample.has_preload = preloads_library(environment) or scripts.preloads_module(sample.arguments)
-  sample.modules = parse_modules(environment)
+  sample.has_preload = preloads_library(environment) or preloads_module(sample.arguments)
+  sample.modules = preloads.modules_unless_overwritten(environment)
   sample.program = files.resolve("{folder}/exe")
   sample.start_folder = variable(environment, "PWD")
-  sample.scripts = sample.current_scripts(status, environment, known)
+  sample.scripts = scripts.current_scripts(sample, status, environment, known)
   for mapping in parse_maps(read_text("{folder}/maps")) {
     file = File { id: files.identify(mapping.path) else continue, path: mapping.path }
     if is_virtual(file) { continue }
@@ -334,7 +162,7 @@ pub fn sample(pid: Int, earlier_rest: Rest? = none, known: KnownScripts? = none)
   }
 
   found.is_busy_shell =
-    scripts.is_shell(found.arguments) and (earlier_rest is none or rest(pid) != earlier_rest)
+    interpreters.is_shell(found.arguments) and (earlier_rest is none or rest(pid) != earlier_rest)
   if runs_same_program(folder, before) { found } else { none }
 }
 

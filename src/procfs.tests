@@ -260,7 +260,7 @@ test "a script is still known once it has replaced its title, but isn't guessed"
   add_process()
   put_program("/build/sync", "#!/bin/perl")
   set_title("sync", "/bin/perl /build/sync")
-  known = sample(7)?.known_scripts()
+  known = sample(7).map(KnownScripts.of)
   set_title("sync", each("mydaemon", "/build/sync"))
   expect script_paths(known) == ["/build/sync"]
   expect script_paths() == []

@@ -5,7 +5,7 @@ import io
 import shlex
 import system
 import ./files { FileId }
-import ./procfs { Sample }
+import ./samples { Sample }
 
 // A command that names this program puts this file on one of its streams.
 pub data Redirection { program: Text, file: FileId }

@@ -1,5 +1,5 @@
 import system { FakeDisk }
-import ./procfs { ProcessId, Script }
+import ./samples { ProcessId, Script }
 
 with Fs, Disk, FileInfo, FileControl = FakeDisk.new()
 

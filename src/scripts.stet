@@ -1,185 +1,144 @@
-// Finds the script that an interpreter is running. A program that only has a script among its
+// Finds the scripts that a process is running. A program that only has a script among its
 // arguments, such as a linter or `timeout`, isn't running it.
-import shlex
-import ./files { file_name }
-import ./statuses { is_named_after }
+import io
+import ./files { File, file_name }
+import ./interpreters
+import ./samples { ProcessId, Sample, Script }
+import ./shebang { Shebang }
+import ./statuses { Image, Status, is_named_after }
 
-table family_of(name: Str) -> Str? {
-  "sh" or "dash" or "bash" or "ash" or "ksh" or "zsh" => "sh"
-  "python" or "pypy" => "python"
-  "node" or "nodejs" => "node"
-  "perl" or "ruby" or "lua" or "luajit" or "php" or "tclsh" => name
-  else               => none
+// What an earlier sample of a process, or of its parent, took its scripts to be.
+pub data KnownScripts {
+  process: ProcessId,
+  image: Image?,
+  arguments: List<Text>,
+  start_folder: Text?,
+  scripts: List<Script>,
 }
 
-// Where an option's value is.
-type Value =
-  | absent
-  | attached  // It's the rest of the word.
-  | separate  // It's the next word.
-  | either
-
-// The options with which an interpreter still runs its script.
-table value_of(interpreter: Str, option: Str) -> Value? {
-  "sh"     | "-a" or "-e" or "-f" or "-h" or "-l" or "-m" or "-p" => :absent
-  "sh"     | "-u" or "-v" or "-x" or "-B" or "-C" or "-E" or "-T" => :absent
-  "sh"     | "--login" or "--noprofile" or "--norc" or "--posix" => :absent
-  "sh"     | "-o" or "-O"                             => :separate
-  "python" | "-b" or "-d" or "-q" or "-s" or "-u" or "-v" => :absent
-  "python" | "-B" or "-E" or "-I" or "-O" or "-P" or "-S" => :absent
-  "python" | "-W" or "-X"                             => :either
-  "perl"   | "-t" or "-T" or "-w" or "-W" or "-X"     => :absent
-  "perl"   | "-C" or "-d" or "-m" or "-M"             => :attached
-  "perl"   | "-I"                                     => :either
-  "ruby"   | "-w" or "--disable-gems"                 => :absent
-  "ruby"   | "-W"                                     => :attached
-  "ruby"   | "-E" or "-I" or "-r"                     => :either
-  "node"   | "--enable-source-maps" or "--expose-gc"  => :absent
-  "node"   | "--no-deprecation" or "--no-warnings" or "--trace-warnings" => :absent
-  "node"   | "--max-old-space-size" or "--stack-size" => :attached
-  "node"   | "-r" or "--import" or "--require"        => :either
-  "node"   | "--experimental-loader" or "--loader"    => :either
-  _        | _                                        => none
-}
-
-// These load a module before the script, as a coverage tool does.
-table loads_module(interpreter: Str, option: Str) -> Bool {
-  "perl"           | "-d" or "-m" or "-M"                  => true
-  "ruby" or "node" | "-r" or "--import" or "--require"     => true
-  "node"           | "--experimental-loader" or "--loader" => true
-  _                | _                                     => false
-}
-
-const version_chars = ascii_set("0123456789.")
-
-// Looks a name up in a process's environment, as /proc gives it.
-pub fn variable(environment: Str, name: Str) -> Text? {
-  for entry in environment.split(0) {
-    if entry.cut('=') is (key, some(value)) and key == name { return value }
+pub fn KnownScripts.of(sample: Sample) -> KnownScripts {
+  KnownScripts {
+    process: sample.id,
+    image: sample.image,
+    arguments: sample.arguments,
+    start_folder: sample.start_folder,
+    scripts: sample.scripts,
   }
-
-  none
 }
-
-// Returns none unless the program is an interpreter. Its name may end with a version.
-fn family(arguments: [Text]) -> Text? {
-  family_of(file_name(try arguments.first()).trim_chars(version_chars))
-}
-
-pub fn is_shell(arguments: [Text]) -> Bool { family(arguments) == "sh" }
 
 // For a #! line, the kernel names the process after the script, and puts the script's path after
 // the interpreter and its one optional argument. Returns the position of such a path.
-pub fn namesake(name: Str, arguments: [Text]) -> Int? {
+fn namesake(name: Str, arguments: [Text]) -> Int? {
   [interpreter, ..] = arguments else return none
   if is_named_after(name, interpreter) { return none }
   1 + try arguments[1..].first_items(2).find_where(path => is_named_after(name, path))
 }
 
-// Splits a word such as -eo or --require=x into options, and says whether more follows each.
-fn options_in(word: Str) -> List<(Text, Bool)> {
-  if word.starts_with("--") { return [(word.cut('=').0, word.has('='))] }
-  List.filled_by(word.size - 1, at => ("-{Char(word[at + 1])}", at + 2 < word.size))
+fn resolve_from(folder: Text?, path: Str, is_executed: Bool) -> File? {
+  whole = try files.path_from(folder, path)
+  if is_executed and not files.is_executable(whole) { none } else { files.resolve(whole) }
 }
 
-data Invocation { script_at: Int, options: List<Text> }
+// A shell keeps its script open, but a subshell doesn't. What the script opens stays open across
+// an exec, and the streams that the shell sets aside come below bash's script and above another's.
+fn held_script(sample: Sample, status: Status) -> File? {
+  if status.is_fork { return none }
+  own = sample.open.filter(
+    each => sample.may_save_at(each.number) and sample.closed_on_exec.has(each.number)
+  )
+  is_bash = file_name(try sample.program?.path).starts_with("bash")
+  own.min_by(each => if is_bash { -each.number } else { each.number })?.file
+}
 
-// Gives up at an unknown option, since with `sh -n` or `python -m` the operand isn't what runs.
-fn given_to_interpreter(arguments: [Text]) -> Invocation? {
-  interpreter = try family(arguments)
-  var values_due = 0, options = List<Text>()
-  for at, word in arguments[1..] {
-    if values_due > 0 {
-      if word == "noexec" { return none }  // `sh -o noexec` is `sh -n`.
-      values_due -= 1
-      continue
-    }
-
-    if word == "-" { return none }
-    if word == "--" { continue }
-    is_option = word.starts_with("-") or (interpreter == "sh" and word.starts_with("+"))
-    if not is_option { return Invocation { script_at: at + 1, options } }
-
-    for (option, has_more) in options_in(word) {
-      value = try value_of(interpreter, option)
-      options.push(option)
-      if value is :attached or (value is :either and has_more) { break }
-      if value is not :absent { values_due += 1 }
-    }
+// A script may have changed folders since it was started, and PWD may be out of date. So both are
+// tried, and there's no answer if they lead to different files that could be the script.
+fn resolve_script(sample: Sample, path: Str, held: File?, is_executed: Bool) -> File? {
+  if path.starts_with("/") { return resolve_from(sample.folder, path, is_executed) }
+  if held is some(file) and file_name(file.path) == file_name(path) { return file }
+  from_current = resolve_from(sample.folder, path, is_executed)
+  if sample.start_folder == sample.folder { return from_current }
+  from_start = resolve_from(
+    sample.start_folder, path, is_executed,
+  ) catch io.Error { reason: :denied, .. } {
+    none
   }
 
-  none
-}
-
-fn options_given(arguments: [Text]) -> List<Text> {
-  given_to_interpreter(arguments)?.options else []
-}
-
-pub fn preloads_module(arguments: [Text]) -> Bool {
-  interpreter = family(arguments) else return false
-  options_given(arguments).any(option => loads_module(interpreter, option))
-}
-
-// A module that a variable has an interpreter load.
-pub data Module { interpreter: Text, name: Text }
-
-const option_variables: List<(Text, Text)> = [
-  ("perl", "PERL5OPT"),
-  ("ruby", "RUBYOPT"),
-  ("node", "NODE_OPTIONS"),
-]
-
-pub fn modules_in(environment: Str) -> Set<Module> {
-  var found = Set<Module>()
-  for (interpreter, key) in option_variables {
-    text = variable(environment, key) else continue
-    names = module_names(interpreter, option_words(interpreter, text))
-    found.extend(names.map(name => Module { interpreter, name }))
+  match (from_current, from_start) {
+    (some(one), some(other)) if one.id != other.id => none
+    else => from_current else from_start
   }
-
-  found
 }
 
-// Node allows quotes. Perl needs no dashes, and Ruby doesn't need the first.
-fn option_words(interpreter: Str, text: Str) -> List<Text> {
-  if interpreter == "node" and shlex.split(text) is some(words) { return words }
-  if interpreter == "perl" and text.trim_start().starts_with("-T") { return [] }
-  var words = text.words().map(word => "{word}")
-  for at, edit word in words {
-    if not word.starts_with("-") and (at == 0 or interpreter == "perl") { word.insert(0, "-") }
+// The word may not be a path at all, so no error in looking it up should stop the audit.
+fn executable_at(sample: Sample, word: Str, held: File?) -> (File, Shebang?)? {
+  {
+    file = try resolve_script(sample, word, held, is_executed: true)
+    some((file, shebang.parse(files.read_header(file.path))))
+  } catch _ {
+    none
   }
-
-  words
 }
 
-// An unknown option is passed over, since it can't change which script runs.
-fn module_names(interpreter: Str, words: [Text]) -> List<Text> {
-  var names = List<Text>()
-  for at, word in words {
-    if not word.starts_with("-") { continue }
-    for (option, has_more) in options_in(word) {
-      value = value_of(interpreter, option)
-      if loads_module(interpreter, option) {
-        rest = word.cut_text(option[1..]).1?.trim_prefix("=")
-        name: Text? = if has_more or value == :attached { rest } else { words.get(at + 1) }
-        if name is some(given) { names.push(given) }
+// An argument is a script if it's a listed interpreter's operand, or if the words before it are
+// what its own #! line gives.
+fn find_scripts(sample: Sample, status: Status, environment: Str) -> List<Script> {
+  operand = interpreters.operand(sample.arguments)
+  named_at = namesake(status.name, sample.arguments)
+  var found = Map<Int, Script>()  // By position.
+  var latest = 0, held = held_script(sample, status)
+  for at, word in sample.arguments {
+    var script: File? = none
+    if operand == at {
+      script = resolve_script(sample, word, held, is_executed: false)
+      if script is none and named_at == at {
+        script = resolve_script(sample, word, held, is_executed: true)
       }
+    } else if latest < at <= latest + shebang.max_words and not word.is_empty() {
+      (file, line) = executable_at(sample, word, held) else continue
+      follows_line = line is some(own)
+        and (own.starts(sample.arguments[..at], status.name, environment)
+          or found.any((from, _) => own.leads_to(sample.arguments[from..at], environment)))
 
-      // Perl reads just one option from each word.
-      if interpreter == "perl" or value is some(:attached | :either) { break }
+      // The kernel may know a format with no #! line, and an interpreter may overwrite its options.
+      gave_name = named_at == at
+        and found.is_empty()
+        and (line is none or line?.interpreter == sample.arguments[0])
+      if follows_line or gave_name { script = file }
     }
+
+    found[at] = Script { written_path: word, file: script else continue }
+    latest = at
+    held = none
   }
 
-  names
+  found.values()
 }
 
-// Returns the interpreter whose variable a process heeds. Perl doesn't in taint mode.
-pub fn variable_reader(program: Text?, arguments: [Text]) -> Text? {
-  interpreter = try (family(arguments) else family([try program]))
-  is_tainted =
-    interpreter == "perl" and options_given(arguments).any(option => option is "-t" | "-T")
-  if is_tainted { none } else { interpreter }
-}
+// Scripts are found once in each run of a program, since it may then move or change its title.
+pub fn current_scripts(
+  sample: Sample,
+  status: Status,
+  environment: Str,
+  known: KnownScripts?,
+) -> List<Script> {
+  if known is not some(earlier)
+      or earlier.image != sample.image
+      or (earlier.process != sample.id and not status.is_fork) {
+    return find_scripts(sample, status, environment)
+  }
 
-// Returns the position of the script, if the program is a listed interpreter.
-pub fn operand(arguments: [Text]) -> Int? { given_to_interpreter(arguments)?.script_at }
+  // If addresses aren't randomized, an exec may give the same image.
+  if earlier.arguments != sample.arguments or earlier.start_folder != sample.start_folder {
+    found = find_scripts(sample, status, environment)
+    return if found.is_empty() { earlier.scripts } else { found }
+  }
+
+  // A shell may have been seen before it opened its script.
+  if earlier.scripts.is_empty()
+      and held_script(sample, status) is some(held)
+      and sample.arguments.any(word => file_name(word) == file_name(held.path)) {
+    return find_scripts(sample, status, environment)
+  }
+
+  earlier.scripts
+}

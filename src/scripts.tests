@@ -1,3 +1,6 @@
+import ./interpreters { operand }
+import ./manuals { Manual }
+
 fn find(name: Str, arguments: [Text]) -> Text? {
   arguments[try (operand(arguments) else namesake(name, arguments))]
 }
@@ -23,15 +26,6 @@ test "a script that's only mentioned isn't running" {
   expect find_in("pytest", "/usr/bin/python3 /usr/bin/pytest bin/tool") == "/usr/bin/pytest"
 }
 
-// From each interpreter's manual: options that still run the script, and ones that don't.
-table Manual | running: Str                                        | not_running: Str {
-  bash       | "-x,+e,-o pipefail,-euo pipefail,-oe pipefail,-O extglob,-l,--norc,--posix" | "-n,-ec,-s,-o noexec,--version"
-  python3    | "-u,-P,-W error,-Werror,-BX dev,-OO"                | "-c,-m,-Bm,-mpdb,-V,-"
-  perl       | "-w,-T,-Ilib,-I lib,-wIlib,-Mblib,-CS,-d:NYTProf"   | "-c,-e,-wc,-v"
-  ruby       | "-w,-Ilib,-I lib,-rjson,-r json,-W0,--disable-gems" | "-c,-e,-wc"
-  node       | "--no-warnings,--expose-gc,--max-old-space-size=64,-r hook,--import=hook" | "-c,--check,-e,--eval=1"
-}
-
 test "the operand is the script just if every option before it still runs it" {
   manual = each(Manual.all)
   running = manual.running.split(',').list()
@@ -48,36 +42,4 @@ test "the operand is the script just if every option before it still runs it" {
 test "a word of any bytes is at worst an unknown option" (letters: Text) {
   arguments: List<Text> = [each(Manual.all).name, "-é{letters}", "tool"]
   expect find(arguments[0], arguments) is none
-}
-
-fn names_in(environment: Str) -> Text {
-  modules_in(environment).keys().map(each => "{each.interpreter}:{each.name}").join(",")
-}
-
-test names_in {
-  "PERL5OPT=-Itests -MCover=a\t-mB"                       => "perl:Cover=a,perl:B"
-  "PERL5OPT=w MCover -d:Prof"                             => "perl:Cover,perl::Prof"
-  "PERL5OPT=-w -IModules -wMCover -r"                     => ""
-  "PERL5OPT=-T -MCover"                                   => ""
-  "RUBYOPT=--yjit -dwrcover -r json"                      => "ruby:cover,ruby:json"
-  "RUBYOPT=rcover"                                        => "ruby:cover"
-  "RUBYOPT=-Isrc -I root -W:no-deprecated --enable=frozen-string-literal" => ""
-  `NODE_OPTIONS=--inspect "--require" "a b" -r c`         => "node:a b,node:c"
-  "NODE_OPTIONS=--import=a --loader b"                    => "node:a,node:b"
-  `NODE_OPTIONS=--title "a -r b" --max-old-space-size=64` => ""
-  "OLD_PERL5OPT=-MCover\0RUBYOPT="                        => ""
-}
-
-test "an option loads a module in a variable just if it does on the command line" {
-  (manual, key) =
-    each((Manual.perl, "PERL5OPT"), (Manual.ruby, "RUBYOPT"), (Manual.node, "NODE_OPTIONS"))
-  for options in manual.running.split(',') {
-    arguments = "{manual.name} {options} tool".words().map(word => "{word}")
-    expect (options, names_in("{key}={options}") != "") == (options, preloads_module(arguments))
-  }
-}
-
-test "a variable of any bytes has at most its own interpreter's modules" (text: Text) {
-  (interpreter, key) = each(option_variables)
-  expect modules_in("{key}={text.cut(0).0}").all(found => found.interpreter == interpreter)
 }

@@ -1,8 +1,8 @@
 // Reads a script's #! line, and tells which command lines can come of it.
 import system
 import ./files { file_name }
-import ./scripts { variable }
 import ./statuses { is_named_after }
+import ./variables { variable }
 
 // The kernel reads no more of the line than this.
 const max_line_bytes = 255

@@ -1,9 +1,9 @@
 // Decides, from the samples of one command's processes, on whose behalf each file was used.
 import ./files { File, FileId }
-import ./procfs { Descriptor, ProcessId, Sample }
+import ./preloads
 import ./redirections { Redirection }
+import ./samples { Descriptor, Module, ProcessId, Sample }
 import ./scope { Scope, Side }
-import ./scripts { Module }
 import ./sightings { Sighting, Use, User }
 
 // Where a process was found.
@@ -370,7 +370,7 @@ fn Tracker.next_harness_modules(self, before: Role, sample: Sample) -> Set<Modul
 
 fn loads_any(modules: Set<Module>, sample: Sample) -> Bool {
   modules.any(
-    each => scripts.variable_reader(sample.program?.path, sample.arguments) == each.interpreter
+    each => preloads.variable_reader(sample.program?.path, sample.arguments) == each.interpreter
   )
 }
 

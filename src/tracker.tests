@@ -4,8 +4,8 @@ fn file_of(name: Name) -> File {
   File { path: "/{name.name}", id: FileId { device: 1, inode: Int(name) } }
 }
 
-fn script_of(name: Name) -> procfs.Script {
-  procfs.Script { written_path: "./{name.name}", file: file_of(name) }
+fn script_of(name: Name) -> samples.Script {
+  samples.Script { written_path: "./{name.name}", file: file_of(name) }
 }
 
 fn test_scope() -> Scope {

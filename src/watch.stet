@@ -2,13 +2,15 @@
 import error
 import sockets { SignalQueue }
 import tasks
+import ./interpreters
 import ./launch { Job, Launcher }
 import ./owners { Owners, Table, Usage }
-import ./procfs { KnownScripts, ProcessId, Rest, Sample }
+import ./procfs { Rest }
 import ./redirections
 import ./report { Ending, Run }
+import ./samples { ProcessId, Sample }
 import ./scope { Scope }
-import ./scripts
+import ./scripts { KnownScripts }
 import ./sightings { Sighting }
 import ./tracker { Origin, Tracker }
 
@@ -33,7 +35,7 @@ type Watch {
 }
 
 fn Watch.read_harness_shell(edit self, sample: Sample) {
-  if not scripts.is_shell(sample.arguments) { return }
+  if not interpreters.is_shell(sample.arguments) { return }
   shell = (sample.arguments, sample.folder)
   if @shells_read.has(shell) { return }
   @shells_read.add(shell)
@@ -79,7 +81,7 @@ fn Watch.visit(
 
   _ = @resting.swap_remove(pid)
   sample = try procfs.sample(pid, rest, @earlier_scripts(origin, pid))
-  @known_scripts[pid] = sample.known_scripts()
+  @known_scripts[pid] = KnownScripts.of(sample)
   files = tracker.uses_in(sample).map(((_, file)) => file)
   scope.forget_replaced(files)
   is_harness = @tracker.observe(scope, origin, sample) is :harness
