@@ -140,7 +140,7 @@ fn read_sample(id: ProcessId, status: Status, folder: Str, known: KnownScripts?)
   sample.modules = preloads.modules_unless_overwritten(environment)
   sample.program = files.resolve("{folder}/exe")
   sample.start_folder = variable(environment, "PWD")
-  sample.scripts = scripts.current_scripts(sample, status, environment, known)
+  sample.scripts = scripts.running_in(sample, status, environment, known)
   for mapping in parse_maps(read_text("{folder}/maps")) {
     file = File { id: files.identify(mapping.path) else continue, path: mapping.path }
     if is_virtual(file) { continue }

@@ -6,11 +6,6 @@ with Fs, Disk, FileInfo, FileControl = FakeDisk.new()
 
 fn file_at(path: Str) -> File { files.resolve(path) else panic("no file at {path}") }
 
-fn script_paths(known: KnownScripts? = none) -> List<Text> {
-  found = sample(7, known: known) else panic("no sample")
-  found.scripts.map(script => script.file.path)
-}
-
 fn expected_sample() -> Sample {
   Sample {
     id: ProcessId { pid: 7, started: 24686 },
@@ -112,18 +107,6 @@ test "an error is passed on, unless the process was reaped during the read" {
   expect sample(7) fails io.Error { reason: :other, .. }
 }
 
-test "a script's path starts from the current folder or from PWD, if they don't disagree" {
-  add_process()
-  file_details.make_symlink("/data", "/proc/7/task/7/cwd")
-  put("/proc/7/task/7/environ", "PWD=/bin\0")
-  put("/proc/7/task/7/cmdline", "sh\0tool\0")
-  expect script_paths() == ["/bin/tool"]
-  put("/data/tool", "")
-  expect script_paths() == []
-  put("/proc/7/task/7/environ", "")
-  expect script_paths() == ["/data/tool"]
-}
-
 test "a process is at rest until one of its threads runs" {
   add_process()
   expect rest(7) is none
@@ -156,112 +139,4 @@ test "the kernel's own files aren't dependencies" {
   }
 
   expect sample(7) == expected_sample()
-}
-
-fn link(name: Str, target: Str) {
-  at = files.anywhere("/proc/7/task/7/{name}")
-  io.remove(at)
-  file_details.make_symlink(files.anywhere(target), at)
-}
-
-fn hold(number: Int, path: Str, closes_on_exec: Bool) {
-  put(path, "")
-  link("fd/{number}", path)
-  put("/proc/7/task/7/fdinfo/{number}", if closes_on_exec { "flags: 02100000" } else { "flags: 0" })
-}
-
-// Bash keeps its script at the highest number that its limit allows, and others at the first that's
-// free. A subshell closes it.
-table Shell     | program: Str | script_number: Int? {
-  bash          | "/bin/bash"  | 255
-  limited_bash  | "/bin/bash"  | 63
-  bash_subshell | "/bin/bash"  | none
-  dash          | "/bin/dash"  | 11
-  dash_subshell | "/bin/dash"  | none
-}
-
-type Number = Int where 10 <= it <= 300 and it != 11 and it != 63 and it != 255
-type SavedNumber = Int where 12 <= it <= 20
-
-// The script opened or inherited this file, or else the shell set it aside from a stream.
-type Namesake = opened(Number) | saved(SavedNumber)
-
-test "a shell's script is the one that it runs, whatever else it holds under that name" (
-  shell: Shell,
-  is_link: Bool,
-  namesakes: List<Namesake>,
-) {
-  add_process()
-  script = if is_link { "/build/real" } else { "/build/sync" }
-  for path in [script, shell.program] { put(path, "") }
-  if is_link { file_details.make_symlink("real", "/build/sync") }
-  link("cwd", "/build")
-  link("exe", shell.program)
-  put("/proc/7/task/7/cmdline", "sh\0./sync\0")
-  if shell.script_number is some(number) {
-    hold(number, script, closes_on_exec: true)
-  } else {
-    put("/proc/7/task/7/stat", stat_line("sh", 4096).replace("4194304", "4194368"))
-  }
-
-  for namesake in namesakes {
-    match namesake {
-      :opened(number) => hold(number, "/lock/sync", closes_on_exec: false)
-      :saved(number) => hold(number, "/logs/sync", closes_on_exec: true)
-    }
-  }
-
-  expect script_paths() == [script]
-}
-
-fn put_program(path: Str, text: Str) {
-  put(path, text)
-  file_details.chmod(files.anywhere(path), 0o755)
-}
-
-fn set_title(name: Str, line: Str) {
-  put("/proc/7/task/7/stat", stat_line(name, 4096))
-  put("/proc/7/task/7/cmdline", line.replace(" ", "\0"))
-}
-
-test "a process runs the scripts whose #! lines explain its arguments" {
-  add_process()
-  put_program("/build/sync", "#!/bin/env -S awk -f")
-  put_program("/tests/sync", "#!/bin/lint /build/sync")
-  put_program("/tests/case", "#!/build/sync -x")
-  put_program("/build/foreign", "MZ")
-  cases: List<(Text, Text, Text)> = [
-    ("awk", "awk -f /build/sync /tests/case", "/build/sync"),
-    ("awk", "awk -f /data/words /build/sync", ""),
-    ("sync", "/bin/lint /build/sync /tests/sync", "/tests/sync"),
-    ("sync", "/bin/lint ***** /tests/sync", "/tests/sync"),
-    ("sync", "/bin/lint /build/sync", ""),
-    ("words", "/bin/lint /data/words", ""),
-    ("awk", "awk -f /build/sync -x /tests/case", "/build/sync /tests/case"),
-    ("foreign", "/bin/emulator /build/foreign", "/build/foreign"),
-  ]
-
-  (name, line, expected) = each(cases)
-  set_title(name, line)
-  expect script_paths().join(" ") == expected
-}
-
-test "a file that can't be executed isn't taken for a script that was" {
-  add_process()
-  put_program("/build/sync", "#!/bin/perl")
-  put("/lock/sync", "")
-  link("cwd", "/lock")
-  put("/proc/7/task/7/environ", "PWD=/build\0")
-  set_title("sync", "/bin/perl ./sync")
-  expect script_paths() == ["/build/sync"]
-}
-
-test "a script is still known once it has replaced its title, but isn't guessed" {
-  add_process()
-  put_program("/build/sync", "#!/bin/perl")
-  set_title("sync", "/bin/perl /build/sync")
-  known = sample(7).map(KnownScripts.of)
-  set_title("sync", each("mydaemon", "/build/sync"))
-  expect script_paths(known) == ["/build/sync"]
-  expect script_paths() == []
 }

@@ -38,6 +38,8 @@ pub fn Shebang.leads_to(self, given: [Text], environment: Str) -> Bool {
   [program, ..] = given else return false
   for command in @commands(environment) {
     for at, word in command {
+      // A last word may be an option's value, as in `uv run --with black`. No later word would have
+      // to fit, so `black script`, which only reads the script, would seem to run it.
       if 0 < at == command.size - 1 and may_take_value(command[at - 1]) { continue }
       if is_found_at(word, program, environment) and fits(command[at + 1..], given[1..]) {
         return true
