@@ -29,7 +29,7 @@ data Role {
   // What it or its parent had open when last seen in the harness, and so may have redirected.
   held_files: Set<FileId> = Set(),
   // The standard streams that the harness redirected, and the software's copies of them.
-  redirections: Set<Descriptor> = Set(),
+  streams: Set<Descriptor> = Set(),
   // The descriptors that the harness leaves open across an exec, or left open for this process.
   left_open: Set<Descriptor> = Set(),
   just_closed: Set<Descriptor> = Set(),  // It had these at the sample before, so a new child may.
@@ -42,7 +42,7 @@ fn Role.changed_to(self, user: User) -> Role {
     user,
     harness_modules: @harness_modules,
     held_files: @held_files,
-    redirections: @redirections,
+    streams: @streams,
     left_open: @left_open,
     is_orphaned: @is_orphaned,
   }
@@ -63,7 +63,7 @@ fn Role.for_child(self, pid: Int) -> Role {
 }
 
 fn Role.is_from_harness(self, held: Descriptor) -> Bool {
-  @redirections.has(held) or @left_open.has(held)
+  @streams.has(held) or @left_open.has(held)
 }
 
 // Returns the files that the process got from the harness, and can't have opened itself as well.
@@ -83,8 +83,9 @@ pub type Tracker {
   first_modules: Set<Module>,  // Those in the variables that the command was started with.
   has_harness: Bool = true,    // A command of its own has none until it runs a stand-in.
   roles: Map<ProcessId, Role> = Map(),
-  redirections: Set<Descriptor> = Set(),  // All that the software got, which an orphan may inherit.
-  written: Set<Redirection> = Set(),      // The harness's shell lines ask for these.
+  // All that the software got, which an orphan may inherit.
+  given_streams: Set<Descriptor> = Set(),
+  redirections: Set<Redirection> = Set(),  // The harness's shell lines ask for these.
   first_sightings: Map<(User, File), Sighting> = Map(),
   pub readonly saw_software: Bool = false,
   pub readonly hidden_programs: Set<Text> = Set(),    // These may have used files for the software.
@@ -105,12 +106,12 @@ pub type Tracker {
 
   // No descriptor is put down to the harness without a sign that the harness had its file.
   claim every _, role in @roles { role.is_sound(@harness_files) }
-  claim every held in @redirections { @harness_files.has(held.file.id) }
-  claim every redirection in @written { @harness_files.has(redirection.file) }
+  claim every held in @given_streams { @harness_files.has(held.file.id) }
+  claim every redirection in @redirections { @harness_files.has(redirection.file) }
 
 spec fn Role.is_sound(self, harness_files: [FileId]) -> Bool {
   (every id in @held_files { harness_files.has(id) })
-    and (every held in @redirections { harness_files.has(held.file.id) })
+    and (every held in @streams { harness_files.has(held.file.id) })
     and (every held in @left_open { harness_files.has(held.file.id) })
     and (every held in @just_closed { harness_files.has(held.file.id) })
     and (@user is :software or (@early_children.is_empty() and not @may_hide_children))
@@ -162,12 +163,17 @@ pub fn Tracker.new(command: Str, first_modules: Set<Module> = Set()) -> Tracker 
   Tracker { command, first_modules }
 }
 
-pub fn Tracker.note_written(edit self, found: [Redirection]) {
-  claim identical(self, Tracker { ..old self, written: @written, harness_files: @harness_files })
+pub fn Tracker.note_redirections(edit self, found: [Redirection]) {
+  claim identical(self, Tracker {
+    ..old self,
+    redirections: @redirections,
+    harness_files: @harness_files,
+  })
+
   claim @harness_files == old @harness_files + found.map(each => each.file)
 
   @harness_files = proof_only(@harness_files + found.map(each => each.file))
-  @written.extend(found)
+  @redirections.extend(found)
 }
 
 // Returns whose the process is. A parent's sample has to be given before its children's.
@@ -254,7 +260,7 @@ pub fn Tracker.observe(edit self, scope: Scope, origin: Origin, sample: Sample) 
 
   if role.user is :software {
     @saw_software = true
-    @redirections.add_all(role.redirections)
+    @given_streams.add_all(role.streams)
   }
 
   if sample.is_hidden and role.user is not :harness { @hidden_programs.extend(sample.arguments) }
@@ -315,7 +321,7 @@ fn Tracker.role_in(self, scope: Scope, origin: Origin, sample: Sample) -> Role {
 
   before = @roles.get(sample.id) else @first_role(origin, sample)
   var role = next_role(scope, before, sample)
-  role.redirections = @next_redirections(before, role, sample)
+  role.streams = @next_streams(before, role, sample)
   role.left_open = next_left_open(before, role.user, sample)
   role.just_closed = if before.user is :harness {
     Set()
@@ -443,11 +449,11 @@ fn Tracker.is_harness_stream(self, before: Role, sample: Sample, held: Descripto
   if not held.is_stream() and not sample.may_save_at(held.number) { return false }
   before.held_files.has(held.file.id)
     or (started_as(sample) is some(program)
-      and @written.has(Redirection { program, file: held.file.id }))
+      and @redirections.has(Redirection { program, file: held.file.id }))
 }
 
 // A process may have the harness's streams until it has left the harness. Later ones are its own.
-fn Tracker.next_redirections(self, before: Role, role: Role, sample: Sample) -> Set<Descriptor> {
+fn Tracker.next_streams(self, before: Role, role: Role, sample: Sample) -> Set<Descriptor> {
   proved require before.is_sound(@harness_files)
 
   claim every held in result { @harness_files.has(held.file.id) }
@@ -456,10 +462,10 @@ fn Tracker.next_redirections(self, before: Role, role: Role, sample: Sample) -> 
   is_leaving = before.user is :harness or role.may_hide_files
   found = sample.open.filter(each => {
     (is_leaving and @is_harness_stream(before, sample, each))
-      or (before.is_orphaned and @redirections.has(each))
+      or (before.is_orphaned and @given_streams.has(each))
   })
 
-  given = before.redirections.union(Set.of(found))
+  given = before.streams.union(Set.of(found))
   prove every held in given { @harness_files.has(held.file.id) }
   copies = sample.open.filter(each => {
     given.any(stream => stream.file == each.file)

@@ -150,7 +150,7 @@ test "a file that the software arrived without counts, even at the harness's num
 
 test "a line of the harness doesn't excuse the same line in the software" {
   var tracker = track([(:shell, running(1, :tool))])
-  tracker.note_written([Redirection { program: "helper", file: file_of(:words).id }])
+  tracker.note_redirections([Redirection { program: "helper", file: file_of(:words).id }])
   _ = tracker.observe(test_scope(), under(1), running(2, :helper).holding(0, :words))
   expect tracker.users_of(:words) == [:software]
 }
@@ -223,7 +223,7 @@ test "a stream is the harness's if one of its lines redirects that file to that 
   script = Sample { ..running(1, :shell), scripts: [script_of(:tool)] }
   arriving = each(running(1, :tool), script)
   var tracker = Tracker.new("make check")
-  tracker.note_written([Redirection { program, file: file_of(name).id }])
+  tracker.note_redirections([Redirection { program, file: file_of(name).id }])
   _ = tracker.observe(test_scope(), :shell, arriving.holding(0, :words))
   user: User = if program == "tool" and name is :words { :harness } else { :unsure(:handed_over) }
   expect tracker.users_of(:words) == [user]
@@ -414,7 +414,7 @@ test "if samples miss nothing, just the software's files count" (events: List<Ev
 fn track_from(start: Sample, events: [Event]) -> Tracker {
   var kernel = Kernel { processes: [Process { sample: start, parent: none, is_software: true }] }
   var tracker = Tracker.new("make check")
-  tracker.note_written([Redirection { program: "tool", file: file_of(:words).id }])
+  tracker.note_redirections([Redirection { program: "tool", file: file_of(:words).id }])
   for event in events {
     before = kernel
     kernel.apply(event)

@@ -39,7 +39,7 @@ fn Watch.read_harness_shell(edit self, sample: Sample) {
   shell = (sample.arguments, sample.folder)
   if @shells_read.has(shell) { return }
   @shells_read.add(shell)
-  @tracker.note_written(redirections.written_for(sample))
+  @tracker.note_redirections(redirections.written_for(sample))
 }
 
 fn Watch.earlier_scripts(self, origin: Origin, pid: Int) -> KnownScripts? {
@@ -230,7 +230,7 @@ pub fn run(
   _ = listed.sweep()
 
   // The command's own shell may hand over before a sample sees it.
-  watch.tracker.note_written(redirections.written_in(command, "."))
+  watch.tracker.note_redirections(redirections.written_in(command, "."))
 
   // SIGSTOP can't be caught, but the SIGCONT that ends a suspension can.
   (ending, was_suspended) = sockets.receive_signals([:cont], signals => {
