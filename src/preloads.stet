@@ -1,8 +1,45 @@
-// Finds the code that's loaded into a process before its own, as a coverage tool is.
+// Finds the code that's loaded into a process before its own, as a coverage tool is, and tells
+// whether the harness put it there.
 import shlex
 import ./interpreters { family, options_given, options_in, value_of }
-import ./samples { Module }
+import ./samples { Module, Sample }
+import ./sightings { Transition }
 import ./variables { variable }
+
+// What's remembered of the code that the harness may have a process load.
+pub type HarnessCode {
+  // Those in its variables that the harness may have put there. They wait for their interpreter.
+  modules: Set<Module>,
+  // It's the software, and it or an ancestor in the software has loaded some of that code.
+  pub readonly is_loaded: Bool = false,
+}
+
+// Takes the modules in the variables that the command was started with.
+pub fn HarnessCode.new(modules: Set<Module>) -> HarnessCode { HarnessCode { modules } }
+
+// `has_harness` is false in a command of its own that hasn't run a stand-in.
+pub fn HarnessCode.next(
+  self,
+  transition: Transition,
+  has_harness: Bool,
+  sample: Sample,
+) -> HarnessCode {
+  // A module or a preload that appears after the software was first seen is the software's own.
+  may_be_set_by_harness = has_harness and transition.before is not :software
+  modules = match sample.modules {
+    none => @modules
+    some(shown) => if may_be_set_by_harness { shown } else { shown.intersection(@modules) }
+  }
+
+  if transition.now is not :software { return HarnessCode { modules } }
+  is_first_seen = transition.before is not :software or transition.is_direct_start
+  came_loaded = if is_first_seen { sample.has_preload } else { @is_loaded }
+  HarnessCode { is_loaded: came_loaded or loads_any(modules, sample), modules }
+}
+
+fn loads_any(modules: Set<Module>, sample: Sample) -> Bool {
+  modules.any(each => variable_reader(sample.program?.path, sample.arguments) == each.interpreter)
+}
 
 pub fn preloads_library(environment: Str) -> Bool {
   ["LD_PRELOAD", "LD_AUDIT"].any(
@@ -80,7 +117,7 @@ fn module_names(interpreter: Str, words: [Text]) -> List<Text> {
 }
 
 // Returns the interpreter whose variable a process heeds. Perl doesn't in taint mode.
-pub fn variable_reader(program: Text?, arguments: [Text]) -> Text? {
+fn variable_reader(program: Text?, arguments: [Text]) -> Text? {
   interpreter = try (family(arguments) else family([try program]))
   is_tainted =
     interpreter == "perl" and options_given(arguments).any(option => option is "-t" | "-T")

@@ -1,5 +1,5 @@
 // What one look at a process showed.
-import ./files { File }
+import ./files { File, FileId }
 import ./interpreters
 import ./statuses { Image }
 
@@ -9,6 +9,8 @@ pub data ProcessId { pid: Int, started: Int }
 pub data Descriptor { number: Int, file: File }
 
 pub fn Descriptor.is_stream(self) -> Bool { @number <= 2 }
+
+pub fn files_in(open: [Descriptor]) -> Set<FileId> { Set.of(open.map(each => each.file.id)) }
 
 pub data Script { written_path: Text, file: File }
 

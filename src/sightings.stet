@@ -12,6 +12,13 @@ pub table Doubt  | explanation: Str {
 
 pub type User = software | harness | unsure(Doubt)
 
+// Whose a process was before a sample, and whose that sample shows it to be.
+pub data Transition {
+  before: User,
+  now: User,
+  is_direct_start: Bool,  // It's the first sample of a command of its own.
+}
+
 // From the most telling kind of use to the least.
 pub type Use = executed | loaded | mapped | opened
 

@@ -1,10 +1,12 @@
 // Decides, from the samples of one command's processes, on whose behalf each file was used.
+import ./arrivals { Arrival }
 import ./files { File, FileId }
-import ./preloads
+import ./inheritance { Inheritance, StreamSigns }
+import ./preloads { HarnessCode }
 import ./redirections { Redirection }
-import ./samples { Descriptor, Module, ProcessId, Sample }
+import ./samples { Module, ProcessId, Sample }
 import ./scope { Scope, Side }
-import ./sightings { Sighting, Use, User }
+import ./sightings { Sighting, Transition, Use, User }
 
 // Where a process was found.
 pub type Origin =
@@ -16,76 +18,29 @@ pub type Origin =
 // What's remembered of a process between samples, since its ancestors may be gone by the next.
 data Role {
   user: User,
-  // An exec keeps a process's open files and children. So those that it has when it's first seen
-  // as the software may be left from its time in the harness.
-  handed_files: Set<FileId> = Set(),
-  early_children: Set<Int> = Set(),
-  has_harness_preload: Bool = false,
-  // Those in its variables that the harness may have put there.
-  harness_modules: Set<Module> = Set(),
-  // No sample has completed those two sets yet.
-  may_hide_files: Bool = false,
-  may_hide_children: Bool = false,
-  // What it or its parent had open when last seen in the harness, and so may have redirected.
-  held_files: Set<FileId> = Set(),
-  // The standard streams that the harness redirected, and the software's copies of them.
-  streams: Set<Descriptor> = Set(),
-  // The descriptors that the harness leaves open across an exec, or left open for this process.
-  left_open: Set<Descriptor> = Set(),
-  just_closed: Set<Descriptor> = Set(),  // It had these at the sample before, so a new child may.
-  is_orphaned: Bool = false,  // It or an ancestor had lost its parent when it was first seen.
+  arrival: Arrival = Arrival {},
+  inheritance: Inheritance = Inheritance {},
+  harness_code: HarnessCode,
 }
 
-// Whoever a process is put down to, its descriptors came from the same place.
-fn Role.changed_to(self, user: User) -> Role {
-  Role {
-    user,
-    harness_modules: @harness_modules,
-    held_files: @held_files,
-    streams: @streams,
-    left_open: @left_open,
-    is_orphaned: @is_orphaned,
-  }
-}
-
+// A child that was there on arrival may be from its parent's time in the harness. Either way, its
+// descriptors and its variables came from the same place.
 fn Role.for_child(self, pid: Int) -> Role {
-  left_open = @left_open.union(@just_closed)
-  if @early_children.has(pid) {
-    return Role { ..@changed_to(:unsure(:early_child)), left_open }
-  }
-
+  is_early = @arrival.early_children.has(pid)
   Role {
-    ..@changed_to(@user),
-    left_open,
-    handed_files: @handed_files,
-    has_harness_preload: @has_harness_preload,
+    user: if is_early { :unsure(:early_child) } else { @user },
+    arrival: if is_early { Arrival {} } else { @arrival.for_child() },
+    inheritance: @inheritance.for_child(),
+    harness_code: @harness_code,
   }
 }
-
-fn Role.is_from_harness(self, held: Descriptor) -> Bool {
-  @streams.has(held) or @left_open.has(held)
-}
-
-// Returns the files that the process got from the harness, and can't have opened itself as well.
-fn Role.inherited_files(self, sample: Sample) -> Set<FileId> {
-  claim every id in result {
-    any held in sample.open { held.file.id == id and @is_from_harness(held) }
-  }
-
-  given = files_in(sample.open.filter(each => @is_from_harness(each)))
-  given.difference(files_in(sample.open.filter(each => not @is_from_harness(each))))
-}
-
-fn files_in(open: [Descriptor]) -> Set<FileId> { Set.of(open.map(each => each.file.id)) }
 
 pub type Tracker {
   command: Text,
   first_modules: Set<Module>,  // Those in the variables that the command was started with.
   has_harness: Bool = true,    // A command of its own has none until it runs a stand-in.
   roles: Map<ProcessId, Role> = Map(),
-  // All that the software got, which an orphan may inherit.
-  given_streams: Set<Descriptor> = Set(),
-  redirections: Set<Redirection> = Set(),  // The harness's shell lines ask for these.
+  signs: StreamSigns = StreamSigns {},
   first_sightings: Map<(User, File), Sighting> = Map(),
   pub readonly saw_software: Bool = false,
   pub readonly hidden_programs: Set<Text> = Set(),    // These may have used files for the software.
@@ -106,15 +61,13 @@ pub type Tracker {
 
   // No descriptor is put down to the harness without a sign that the harness had its file.
   claim every _, role in @roles { role.is_sound(@harness_files) }
-  claim every held in @given_streams { @harness_files.has(held.file.id) }
-  claim every redirection in @redirections { @harness_files.has(redirection.file) }
+  claim every held in @signs.given { @harness_files.has(held.file.id) }
+  claim every redirection in @signs.redirections { @harness_files.has(redirection.file) }
 
 spec fn Role.is_sound(self, harness_files: [FileId]) -> Bool {
-  (every id in @held_files { harness_files.has(id) })
-    and (every held in @streams { harness_files.has(held.file.id) })
-    and (every held in @left_open { harness_files.has(held.file.id) })
-    and (every held in @just_closed { harness_files.has(held.file.id) })
-    and (@user is :software or (@early_children.is_empty() and not @may_hide_children))
+  @inheritance.is_within(harness_files)
+    and (@user is :software
+      or (@arrival.early_children.is_empty() and not @arrival.may_hide_children))
 }
 
 spec fn is_running(side: Side, scope: Scope, sample: Sample) -> Bool {
@@ -164,16 +117,13 @@ pub fn Tracker.new(command: Str, first_modules: Set<Module> = Set()) -> Tracker 
 }
 
 pub fn Tracker.note_redirections(edit self, found: [Redirection]) {
-  claim identical(self, Tracker {
-    ..old self,
-    redirections: @redirections,
-    harness_files: @harness_files,
-  })
+  claim identical(self, Tracker { ..old self, signs: @signs, harness_files: @harness_files })
 
+  claim identical(@signs.given, old @signs.given)
   claim @harness_files == old @harness_files + found.map(each => each.file)
 
   @harness_files = proof_only(@harness_files + found.map(each => each.file))
-  @redirections.extend(found)
+  @signs.redirections.extend(found)
 }
 
 // Returns whose the process is. A parent's sample has to be given before its children's.
@@ -250,9 +200,12 @@ pub fn Tracker.observe(edit self, scope: Scope, origin: Origin, sample: Sample) 
     if (old self).has_seen(user, file) { @has_seen(user, file) }
   }
 
-  role = @role_in(scope, origin, sample)
+  is_direct_start = origin is :direct and not @roles.has(sample.id)
+  before = @roles.get(sample.id) else @first_role(origin, sample.id.pid)
+  prove before.user == earlier or (earlier == :software and before.user is :unsure(_))
+  role = @next_role(scope, before, is_direct_start, sample)
   @samples = proof_only(@samples + [sample])
-  if origin is :direct and not @roles.has(sample.id) { @has_harness = false }
+  if is_direct_start { @has_harness = false }
   if role.user is :harness {
     @has_harness = true
     @harness_files = proof_only(@harness_files + sample.open.map(each => each.file.id))
@@ -260,7 +213,7 @@ pub fn Tracker.observe(edit self, scope: Scope, origin: Origin, sample: Sample) 
 
   if role.user is :software {
     @saw_software = true
-    @given_streams.add_all(role.streams)
+    @signs.given.add_all(role.inheritance.streams)
   }
 
   if sample.is_hidden and role.user is not :harness { @hidden_programs.extend(sample.arguments) }
@@ -278,13 +231,13 @@ pub fn Tracker.observe(edit self, scope: Scope, origin: Origin, sample: Sample) 
 }
 
 spec fn user_in(scope: Scope, role: Role, sample: Sample, use: Use, file: File) -> User {
-  user_of(role, scope.side_of(file), role.inherited_files(sample), use, file.id)
+  user_of(role, scope.side_of(file), role.inheritance.inherited_files(sample), use, file.id)
 }
 
 fn Tracker.record_uses(edit self, scope: Scope, role: Role, sample: Sample) {
   proved require @samples.has(sample) and role.is_sound(@harness_files)
 
-  claim every id in role.inherited_files(sample) { @harness_files.has(id) }
+  claim every id in role.inheritance.inherited_files(sample) { @harness_files.has(id) }
   claim identical(self, Tracker { ..old self, first_sightings: @first_sightings })
   claim if (old self).marks_own_files(scope) { @marks_own_files(scope) }
   claim every use: Use, file: File {
@@ -298,7 +251,7 @@ fn Tracker.record_uses(edit self, scope: Scope, role: Role, sample: Sample) {
       })
   }
 
-  inherited = role.inherited_files(sample)
+  inherited = role.inheritance.inherited_files(sample)
   uses = uses_in(sample)
   for at, (use, file) in uses {
     invariant if (old self).marks_own_files(scope) { @marks_own_files(scope) }
@@ -315,72 +268,64 @@ fn Tracker.record_uses(edit self, scope: Scope, role: Role, sample: Sample) {
   }
 }
 
-fn Tracker.role_in(self, scope: Scope, origin: Origin, sample: Sample) -> Role {
-  claim if result.user is not :harness { result.is_sound(@harness_files) }
-  claim result.is_sound(@harness_files + sample.open.map(each => each.file.id))
+// The role that a process has before its first sample.
+fn Tracker.first_role(self, origin: Origin, pid: Int) -> Role {
+  claim result.is_sound(@harness_files)
 
-  before = @roles.get(sample.id) else @first_role(origin, sample)
-  var role = next_role(scope, before, sample)
-  role.streams = @next_streams(before, role, sample)
-  role.left_open = next_left_open(before, role.user, sample)
-  role.just_closed = if before.user is :harness {
-    Set()
-  } else {
-    before.left_open.difference(role.left_open)
-  }
-
-  role.harness_modules = @next_harness_modules(before, sample)
-  if role.user is :software and loads_any(role.harness_modules, sample) {
-    role.has_harness_preload = true
-  }
-
-  role.held_files = next_held_files(role, sample)
-  if role.may_hide_files {
-    role.handed_files.add_all(files_in(sample.open))
-    role.may_hide_files = not sample.has_every_open_file()
-  }
-
-  if role.may_hide_children {
-    role.early_children.extend(sample.children)
-    role.may_hide_children = not sample.is_steady
-  }
-
-  role
-}
-
-fn Tracker.first_role(self, origin: Origin, sample: Sample) -> Role {
   match origin {
-    :shell => Role { user: :harness, harness_modules: @first_modules }
-    :orphan => Role { user: :unsure(:orphan), is_orphaned: true, harness_modules: @first_modules }
-    :direct => Role {
-      user: :software,
-      has_harness_preload: sample.has_preload,
-      harness_modules: @first_modules,
+    :shell => Role { user: :harness, harness_code: HarnessCode.new(@first_modules) }
+    :direct => Role { user: :software, harness_code: HarnessCode.new(@first_modules) }
+    :orphan => Role {
+      user: :unsure(:orphan),
+      inheritance: Inheritance { is_orphaned: true },
+      harness_code: HarnessCode.new(@first_modules),
     }
     :child_of(id) => {
       parent = @roles.get(id) else panic("a parent is observed before its children")
-      parent.for_child(sample.id.pid)
+      parent.for_child(pid)
     }
   }
 }
 
-// A module that appears after the software was first seen is the software's own.
-fn Tracker.next_harness_modules(self, before: Role, sample: Sample) -> Set<Module> {
-  shown = sample.modules else return before.harness_modules
-  if before.user is :software or not @has_harness {
-    shown.intersection(before.harness_modules)
-  } else {
-    shown
+// The user is decided first. Each other part follows from that, the role before and the sample, so
+// their order doesn't matter.
+fn Tracker.next_role(
+  self,
+  scope: Scope,
+  before: Role,
+  is_direct_start: Bool,
+  sample: Sample,
+) -> Role {
+  proved require before.is_sound(@harness_files)
+
+  claim result.user == next_user(scope, before.user, sample)
+  claim if result.user is not :harness { result.is_sound(@harness_files) }
+  claim result.is_sound(@harness_files + sample.open.map(each => each.file.id))
+
+  // The only way to become the software is to run it, and what it arrives with is then set aside,
+  // until a sample has shown all of that.
+  claim if result.user is :software and before.user is not :software {
+    runs(:software, scope, sample)
+      and (every held in sample.open { result.arrival.handed_files.has(held.file.id) })
+      and (every child in sample.children { result.arrival.early_children.has(child) })
+      and (result.arrival.may_hide_files or sample.has_every_open_file())
+      and (result.arrival.may_hide_children or sample.is_steady)
+  }
+
+  user = next_user(scope, before.user, sample)
+  transition = Transition { before: before.user, now: user, is_direct_start }
+  is_arriving = before.arrival.takes_files(transition)
+  Role {
+    user,
+    arrival: before.arrival.next(transition, sample),
+    inheritance: before.inheritance.next(transition, is_arriving, @signs, sample),
+    harness_code: before.harness_code.next(transition, @has_harness, sample),
   }
 }
 
-fn loads_any(modules: Set<Module>, sample: Sample) -> Bool {
-  modules.any(
-    each => preloads.variable_reader(sample.program?.path, sample.arguments) == each.interpreter
-  )
-}
-
 fn runs(side: Side, scope: Scope, sample: Sample) -> Bool {
+  claim result == is_running(side, scope, sample)
+
   (sample.program is some(program) and scope.side_of(program) == side)
     or sample.scripts.any(script => scope.side_of(script.file) == side)
 }
@@ -391,88 +336,12 @@ fn side_running(scope: Scope, sample: Sample) -> Side? {
   if runs(:harness, scope, sample) { :harness } else { none }
 }
 
-// A process keeps its role through other programs, until it runs one that the maintainer named.
-fn next_role(scope: Scope, before: Role, sample: Sample) -> Role {
-  // The only way to become the software is to run it, and what it arrives with is then set aside.
-  claim if result.user is :software and before.user is not :software {
-    runs(:software, scope, sample) and result.may_hide_files and result.may_hide_children
-  }
-
+// A process stays whose it was through other programs, until it runs one that the maintainer named.
+fn next_user(scope: Scope, before: User, sample: Sample) -> User {
   side = side_running(scope, sample)
-  if before.user is :software and side != :harness { return before }
-  if side == :software {
-    return Role {
-      ..before.changed_to(:software),
-      has_harness_preload: sample.has_preload,
-      may_hide_files: true,
-      may_hide_children: true,
-    }
-  }
-
-  if sample.loaded.any(file => scope.side_of(file) == :software) {
-    return before.changed_to(:unsure(:shared_process))
-  }
-
-  if side == :harness { before.changed_to(:harness) } else { before }
-}
-
-// These go by number too, since the software may open a file that the harness also has open.
-fn next_left_open(before: Role, user: User, sample: Sample) -> Set<Descriptor> {
-  if user is :harness {
-    Set.of(sample.open.filter(each => not sample.closed_on_exec.has(each.number)))
-  } else if before.user is :harness or sample.has_every_open_file() {
-    Set.of(sample.open.filter(each => before.left_open.has(each)))
-  } else {
-    before.left_open
-  }
-}
-
-// An unsteady sample may have missed a file that was on its way to or from a stream.
-fn next_held_files(role: Role, sample: Sample) -> Set<FileId> {
-  if role.user is not :harness {
-    return if role.may_hide_files { role.held_files } else { Set() }
-  }
-
-  shown = files_in(sample.open)
-  if sample.is_steady { shown } else { shown.union(role.held_files) }
-}
-
-// The name by which a shell line would start what this process is running.
-fn started_as(sample: Sample) -> Text? {
-  if sample.scripts.last() is some(script) { return files.file_name(script.written_path) }
-  files.file_name(try sample.arguments.first())
-}
-
-// The software may have redirected a stream itself before it was first seen. So there has to be a
-// sign that the harness did it.
-fn Tracker.is_harness_stream(self, before: Role, sample: Sample, held: Descriptor) -> Bool {
-  if not held.is_stream() and not sample.may_save_at(held.number) { return false }
-  before.held_files.has(held.file.id)
-    or (started_as(sample) is some(program)
-      and @redirections.has(Redirection { program, file: held.file.id }))
-}
-
-// A process may have the harness's streams until it has left the harness. Later ones are its own.
-fn Tracker.next_streams(self, before: Role, role: Role, sample: Sample) -> Set<Descriptor> {
-  proved require before.is_sound(@harness_files)
-
-  claim every held in result { @harness_files.has(held.file.id) }
-
-  if role.user is :harness { return Set() }
-  is_leaving = before.user is :harness or role.may_hide_files
-  found = sample.open.filter(each => {
-    (is_leaving and @is_harness_stream(before, sample, each))
-      or (before.is_orphaned and @given_streams.has(each))
-  })
-
-  given = before.streams.union(Set.of(found))
-  prove every held in given { @harness_files.has(held.file.id) }
-  copies = sample.open.filter(each => {
-    given.any(stream => stream.file == each.file)
-      and (role.user is :software or sample.may_save_at(each.number))
-  })
-
-  given.union(Set.of(copies))
+  if side == :software or (before is :software and side is none) { return :software }
+  if sample.loaded.any(file => scope.side_of(file) == :software) { return :unsure(:shared_process) }
+  if side == :harness { :harness } else { before }
 }
 
 pub fn uses_in(sample: Sample) -> List<(Use, File)> {
@@ -490,14 +359,16 @@ pub fn uses_in(sample: Sample) -> List<(Use, File)> {
 fn user_of(role: Role, side: Side?, inherited: Set<FileId>, use: Use, file: FileId) -> User {
   // Nothing counts but what the software's own process uses, and not a file that it was handed.
   claim if result is :software { role.user is :software }
-  claim if role.handed_files.has(file) and use is :opened | :mapped { result is not :software }
+  claim if role.arrival.handed_files.has(file) and use is :opened | :mapped {
+    result is not :software
+  }
 
   if side == :harness or (use is :opened | :mapped and inherited.has(file)) { return :harness }
   if role.user is not :software or use is :executed { return role.user }
 
   // The loader has each library open for a moment, so one that's loaded wasn't handed over.
-  if use is not :loaded and role.handed_files.has(file) { return :unsure(:handed_over) }
-  if role.has_harness_preload { :unsure(:preloaded) } else { :software }
+  if use is not :loaded and role.arrival.handed_files.has(file) { return :unsure(:handed_over) }
+  if role.harness_code.is_loaded { :unsure(:preloaded) } else { :software }
 }
 
 // Keeps one sighting of each file by each user: the first of the most telling kind.

@@ -1,11 +1,13 @@
+import ./samples { Descriptor, Script }
+
 type Name = shell | tool | own_library | stub | helper | library | words
 
 fn file_of(name: Name) -> File {
   File { path: "/{name.name}", id: FileId { device: 1, inode: Int(name) } }
 }
 
-fn script_of(name: Name) -> samples.Script {
-  samples.Script { written_path: "./{name.name}", file: file_of(name) }
+fn script_of(name: Name) -> Script {
+  Script { written_path: "./{name.name}", file: file_of(name) }
 }
 
 fn test_scope() -> Scope {
