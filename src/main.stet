@@ -10,7 +10,9 @@ import ./files
 import ./findings { Evidence }
 import ./launch { Launcher }
 import ./needs { Needs }
-import ./owners { Owners, Row, Table }
+import ./owner_rows { Row }
+import ./owner_table { Table }
+import ./owners { Owners }
 import ./packages { BadLine, Dependency }
 import ./report { Run }
 import ./scope { Scope }
@@ -305,7 +307,7 @@ fn audit(options: Options) -> u8 {
     software: named_packages(options),
   }
 
-  rows = read_input(options.owners.path(), owners.parse)
+  rows = read_input(options.owners.path(), owner_rows.parse)
   var named = build_scope(options, rows)
   var listed = Table.locate(rows)
   if not listed.has_installed_file() {

@@ -1,6 +1,7 @@
 // The simulated machine has no processes to sample, so the scripts in test/ run real commands.
 import system { FakeDisk }
 import server/scenarios { CommandResult, run_command }
+import ./owner_rows
 
 fn with_tool(scene: fn()) {
   inputs: List<(Str, [u8])> = [
@@ -73,7 +74,7 @@ test "a file is left out just if it's gone and in no package"
     with Fs, Disk, FileInfo, FileControl = FakeDisk.new() {
   paths: List<Text> = ["/packaged", "/local", "/scratch", "/locked"]
   for path in paths { Fs.files[path] = [] }
-  var listed = Table.locate(owners.parse("words /packaged"))
+  var listed = Table.locate(owner_rows.parse("words /packaged"))
   seen = paths.map(path => {
     file = files.resolve(path) else panic("no file at {path}")
     Sighting { user: :software, use: :opened, file, pid: 7, arguments: ["tool"], command: "make" }

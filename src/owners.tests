@@ -1,213 +1,10 @@
 import file_details
+import io
 import system { FakeDisk }
+import ./helpers { file_at, install_library }
+import ./owner_rows { Row }
 
 with Fs, Disk, FileInfo, FileControl = FakeDisk.new()
-
-fn file_at(path: Str) -> File { files.resolve(path) else panic("no file at {path}") }
-
-fn Table.look_up(edit self, file: File) -> List<Text> {
-  @check_rows_for([file])
-  @owners_of(file)
-}
-
-fn owners_by(rows: Str, path: Str) -> List<Text> {
-  var listed = Table.locate(parse(rows))
-  listed.look_up(file_at(path))
-}
-
-// Installs one library under all of `library_names`.
-fn install_library() {
-  io.make_folders("/usr/lib")
-  io.save("/usr/lib/libz.so.1", "code")
-  file_details.make_symlink("usr/lib", "/lib")
-  file_details.make_symlink("libz.so.1", "/usr/lib/libz.so")
-  file_details.make_hard_link("/usr/lib/libz.so.1", "/usr/lib/hard.so")
-}
-
-const library_names: List<Text> = [
-  "/usr/lib/libz.so.1",
-  "/lib/libz.so.1",
-  "/lib/libz.so",
-  "/usr/lib/hard.so",
-  "/lib/../lib//hard.so",
-]
-
-test "rows are read as dpkg, rpm and pacman print them" {
-  text = "# owners\nsed /bin/sed\n\na:amd64, b: /x: y/z\ndiversion by c from: /d\nc\t/a b\r\n"
-  expect parse(text) == [
-    Row { packages: ["sed"], path: "/bin/sed" },
-    Row { packages: ["a", "b"], path: "/x: y/z" },
-    Row { packages: ["c"], path: "/a b" },
-  ]
-}
-
-test "a row needs a package and then an absolute path" {
-  line = each("/bin/sed", "sed", "sed bin/sed", "/bin/sed sed", " /bin/sed", ": /x", "a /\0")
-  expect parse("ok /ok\n{line}") fails BadLine { line_number: 2, problem: :not_a_row }
-}
-
-test "a path that isn't UTF-8 keeps its bytes" {
-  path: List<u8> = ['/', 0xff]
-  expect system.raw_name_bytes(parse(concat(["a ", path]))[0].path) == path
-}
-
-test "every name of a file has the owner that's listed for any of them" {
-  install_library()
-  listed = library_names[each(0..library_names.size)]
-  for used in library_names { expect owners_by("zlib {listed}", used) == ["zlib"] }
-}
-
-test "a link's package doesn't take a file from its owner" {
-  install_library()
-  rows =
-    each("zlib-dev /lib/libz.so\nzlib /lib/libz.so.1", "zlib /lib/libz.so.1\nzlib-dev /lib/libz.so")
-
-  for used in library_names { expect owners_by(rows, used) == ["zlib"] }
-}
-
-test "a file may have several owners, each listed once" {
-  install_library()
-  rows = "a /lib/libz.so.1\nb, a: /usr/lib/hard.so"
-  expect owners_by(rows, "/lib/libz.so") == ["a", "b"]
-}
-
-test "folders, missing files and broken links own nothing" {
-  install_library()
-  file_details.make_symlink("loop", "/loop")
-  file_details.make_symlink("nowhere", "/broken")
-  rows = "a /usr/lib\nb /lib\nc /gone\nd /loop\ne /broken\nf /lib/libz.so.1/below"
-  expect owners_by(rows, "/lib/libz.so").is_empty()
-}
-
-// A layout is built a name at a time, so each name's file is known without following a link. The
-// numbers choose among the folders and the names that are there so far.
-type Step =
-  | folder(u8)
-  | folder_link(u8, u8, Spelling)
-  | file(u8)
-  | hard_link(u8, u8)
-  | file_link(u8, u8, Spelling)
-
-type Spelling = absolute | relative
-type Steps = List<Step> where it.size <= 16
-type Package = a | b | c
-
-data Folder { path: Text, real_path: Text }
-data Name { real_folder: Text, name: Text, file: Int, is_symbolic: Bool }
-
-fn Name.path(self) -> Text { "{@real_folder}/{@name}" }
-
-data Layout { folders: List<Folder>, names: List<Name> }
-
-fn pick<T: Copy>(items: [T], choice: u8) -> T { items[Int(choice) % items.size] }
-
-fn make_link(target: Str, spelling: Spelling, real_folder: Str, name: Str) {
-  written = match spelling {
-    :absolute => "{target}"
-    :relative => ".{"/..".repeat(real_folder.count("/"))}{target}"
-  }
-
-  file_details.make_symlink(files.anywhere(written), files.anywhere("{real_folder}/{name}"))
-}
-
-fn Layout.add(edit self, number: Int, step: Step) {
-  parent = match step {
-    :folder(n) | :folder_link(n, _, _) | :file(n) | :hard_link(n, _) | :file_link(n, _, _) =>
-      pick(@folders, n)
-  }
-
-  added = Name {
-    real_folder: parent.real_path,
-    name: "n{number}",
-    file: number,
-    is_symbolic: false,
-  }
-
-  path = "{parent.path}/{added.name}"
-  match step {
-    :folder(_) => {
-      io.make_folders(files.anywhere(added.path()))
-      @folders.push(Folder { path, real_path: added.path() })
-    }
-    :folder_link(_, choice, spelling) => {
-      target = pick(@folders, choice)
-      make_link("{target.real_path}/", spelling, added.real_folder, added.name)
-      @folders.push(Folder { path, real_path: target.real_path })
-    }
-    :file(_) => {
-      io.save(files.anywhere(added.path()), "")
-      @names.push(added)
-    }
-    :hard_link(_, choice) => {
-      target = pick(@names.filter(each => not each.is_symbolic), choice)
-      file_details.make_hard_link(files.anywhere(target.path()), files.anywhere(added.path()))
-      @names.push(Name { ..added, file: target.file })
-    }
-    :file_link(_, choice, spelling) => {
-      target = pick(@names, choice)
-      make_link(target.path(), spelling, added.real_folder, added.name)
-      @names.push(Name { ..added, file: target.file, is_symbolic: true })
-    }
-  }
-}
-
-fn Layout.paths_to(self, name: Name) -> List<Text> {
-  @folders.filter(each => each.real_path == name.real_folder).map(each => "{each.path}/{name.name}")
-}
-
-test "in any layout of links, every path to a file gives just that file's owners" (
-  steps: Steps,
-  listed: List<(Package, u8, u8)>,
-) {
-  var layout = Layout { folders: [Folder { path: "", real_path: "" }], names: [] }
-  for number, step in [Step.file(0)] + steps { layout.add(number, step) }
-  var rows = "", owned = List<(Text, Name)>()
-  for (package, name_choice, path_choice) in listed {
-    name = pick(layout.names, name_choice)
-    rows.add("{package.name} {pick(layout.paths_to(name), path_choice)}\n")
-    owned.push((package.name, name))
-  }
-
-  var located = Table.locate(parse(rows))
-  for used in layout.names {
-    by_any_name = owned.filter(((_, name)) => name.file == used.file)
-    by_own_name = by_any_name.filter(((_, name)) => not name.is_symbolic)
-    deciding = if by_own_name.is_empty() { by_any_name } else { by_own_name }
-    expected = Set.of(deciding.map(((package, _)) => package)).keys()
-    for path in layout.paths_to(used) {
-      file = file_at(path)
-      expect located.look_up(file) == expected
-      expect files.identify(path) == file.id
-    }
-  }
-}
-
-test "a diverted file belongs to each package that ships it, but for the one that diverted it" (
-  shippers: List<Package>,
-  diverter: Package?,
-  is_remark_first: Bool,
-) {
-  for path in ["/tool", "/tool.old", "/other"] { Fs.files[path] = [] }
-  remark: Text = if diverter is some(package) {
-    "diversion by {package.name}"
-  } else {
-    "local diversion"
-  }
-
-  remarks = "{remark} from: /tool\n{remark} to: /tool.old\n".repeat(2)
-  listed = "z: /other\n" + shippers.map(package => "{package.name}:amd64: /tool\n").join("")
-  rows = if is_remark_first { remarks + listed } else { listed + remarks }
-  names = Set.of(shippers.map(package => "{package.name}")).keys()
-  expect owners_by(rows, "/tool") == names
-  expect owners_by(rows, "/tool.old") == names.filter(name => diverter?.name != name)
-}
-
-test "a diverter's name is read as a row's is" {
-  for path in ["/tool", "/tool.old"] { Fs.files[path] = [] }
-  diverter = each("Text::Wrap", "wrap:amd64")
-  remarks = "diversion by {diverter} from: /tool\ndiversion by {diverter} to: /tool.old\n"
-  expect owners_by("{remarks}{diverter}, Text::CSV: /tool", "/tool.old") == ["Text::CSV"]
-}
 
 // One round, in which a single process is sampled.
 fn Owners.see(edit self, edit listed: Table, used: [File], is_harness: Bool = false) {
@@ -225,6 +22,7 @@ fn point(link: Str, target: Str) {
   file_details.make_symlink(files.anywhere(target), files.anywhere(link))
 }
 
+type Package = a | b | c
 type Stage = one | two
 
 type Change =
@@ -278,7 +76,7 @@ test "a file has just the owners whose rows led to it while the software used it
 
 test "a row gives its owner to a file that it lost just before the first sample" {
   install_library()
-  var listed = Table.locate(parse("zlib /lib/libz.so.1")), located = Owners.new()
+  var listed = Table.locate(owner_rows.parse("zlib /lib/libz.so.1")), located = Owners.new()
   file = file_at("/lib/libz.so.1")
   io.remove(each("/lib", "/usr/lib/libz.so.1"))
   located.see(edit listed, [file])
@@ -288,7 +86,7 @@ test "a row gives its owner to a file that it lost just before the first sample"
 test "in a large table, a new link is found at once by its name, or else while the use lasts" {
   (name, is_new, rounds) = each(("libq.so.1", true, 1), ("other", false, 1), ("other", true, 13))
   if not is_new { point("/{name}", "libq.so.1.2") }
-  var listed = Table.locate(parse("absent /absent\n".repeat(100) + "libq /{name}"))
+  var listed = Table.locate(owner_rows.parse("absent /absent\n".repeat(100) + "libq /{name}"))
   var located = Owners.new()
   io.save("/libq.so.1.2", "")
   point("/{name}", "libq.so.1.2")

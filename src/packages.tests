@@ -1,4 +1,4 @@
-import ./owners
+import ./owner_rows
 
 const listed_architectures = """
   any all native alpha amd64 arm64 armel armhf hppa i386 ia64 loong64 m68k mips mips64el mipsel
@@ -7,7 +7,7 @@ const listed_architectures = """
 
 // Returns the names that the declared list and the owner table make of a word.
 fn readings(word: Str) -> List<Text> {
-  names_in(parse_declared(word)).keys() + owners.parse("{word} /file")[0].packages
+  names_in(parse_declared(word)).keys() + owner_rows.parse("{word} /file")[0].packages
 }
 
 test "each listed architecture is dropped, and so is dpkg's colon" {

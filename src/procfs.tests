@@ -1,10 +1,9 @@
 import file_details
 import system { FakeDisk }
 import ./fake_proc { add_process, image, maps, put, stat_line }
+import ./helpers { file_at }
 
 with Fs, Disk, FileInfo, FileControl = FakeDisk.new()
-
-fn file_at(path: Str) -> File { files.resolve(path) else panic("no file at {path}") }
 
 fn expected_sample() -> Sample {
   Sample {

@@ -1,7 +1,7 @@
 // Which files the maintainer has named as her software, and which as her harness.
 import io
 import ./files { File, FileId }
-import ./owners { Row }
+import ./owner_rows { Row }
 import ./statuses
 
 pub type Side = software | harness

@@ -1,5 +1,6 @@
 import file_details
 import system { FakeDisk }
+import ./owner_rows
 
 with Fs, Disk, FileInfo, FileControl = FakeDisk.new()
 
@@ -48,7 +49,8 @@ test "a package's files are the software, but not its tests or what it links to"
   install(["/bin/tool", "/bin/sh", "/tests/run"])
   file_details.make_symlink("sh", "/bin/tool-sh")
   var scope = Scope.new()
-  rows = owners.parse("tool /bin/tool\ntool /bin/tool-sh\ntool /tests/run\ntool /bin\ndash /bin/sh")
+  rows =
+    owner_rows.parse("tool /bin/tool\ntool /bin/tool-sh\ntool /tests/run\ntool /bin\ndash /bin/sh")
   scope.add_package("tool", rows)
   scope.add_path(:harness, "/tests")
   expect scope.side_at("/bin/tool") == :software
@@ -59,7 +61,7 @@ test "a package's files are the software, but not its tests or what it links to"
 test "a process's name is the software's just if one of its files has that name" {
   install(["/b/deep/tool", "/b/tests/run", "/single", "/bin/packaged", "/bin/sudo"])
   var scope = Scope.new()
-  scope.add_package("p", owners.parse("p /bin/packaged\nsudo /bin/sudo"))
+  scope.add_package("p", owner_rows.parse("p /bin/packaged\nsudo /bin/sudo"))
   scope.add_path(:software, "/b")
   scope.add_path(:software, "/single")
   scope.add_path(:harness, "/b/tests")

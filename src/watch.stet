@@ -4,7 +4,8 @@ import sockets { SignalQueue }
 import tasks
 import ./interpreters
 import ./launch { Job, Launcher }
-import ./owners { Owners, Table, Usage }
+import ./owner_table { Table }
+import ./owners { Owners, Usage }
 import ./procfs { Rest }
 import ./redirections
 import ./report { Ending, Run }
