@@ -95,19 +95,19 @@ fn is_gone(path: Str) -> Bool {
   id is none
 }
 
-spec fn keeps_packaged(evidence: [Evidence], seen: [Sighting], located: Owners) -> Bool {
+spec fn keeps_packaged(evidence: [Evidence], seen: [Sighting], owners: Owners) -> Bool {
   every sighting in seen {
-    located.of(sighting).is_empty() or any kept in evidence { kept.sighting == sighting }
+    owners.of(sighting).is_empty() or any kept in evidence { kept.sighting == sighting }
   }
 }
 
 // Gives each sighting its owners. A file in no package that's gone by the end of its command was
 // only temporary, and is left out.
-fn lasting_evidence(located: Owners, seen: [Sighting]) -> List<Evidence> {
-  claim if succeeds { keeps_packaged(result, seen, located) }
+fn lasting_evidence(owners: Owners, seen: [Sighting]) -> List<Evidence> {
+  claim if succeeds { keeps_packaged(result, seen, owners) }
   claim if succeeds {
     every kept in result {
-      seen.has(kept.sighting) and kept.owners == located.of(kept.sighting)
+      seen.has(kept.sighting) and kept.owners == owners.of(kept.sighting)
     }
   }
 
@@ -121,7 +121,7 @@ fn lasting_evidence(located: Owners, seen: [Sighting]) -> List<Evidence> {
 
   var evidence = List<Evidence>()
   for sighting in seen {
-    found = Evidence { owners: located.of(sighting), sighting }
+    found = Evidence { owners: owners.of(sighting), sighting }
     is_temporary = found.owners.is_empty() and is_gone(sighting.file.path)
     if not is_temporary { evidence.push(found) }
   }
@@ -216,19 +216,19 @@ fn watch_tries(
 // This waits for the last try, which may clean up after an earlier one.
 fn evidence_of(tries: [Try]) -> List<Evidence> {
   claim if succeeds {
-    every one in tries { keeps_packaged(result, one.seen, one.located) }
+    every one in tries { keeps_packaged(result, one.seen, one.owners) }
   }
 
   claim if succeeds {
     every kept in result {
       any one in tries {
-        one.seen.has(kept.sighting) and kept.owners == one.located.of(kept.sighting)
+        one.seen.has(kept.sighting) and kept.owners == one.owners.of(kept.sighting)
       }
     }
   }
 
   var evidence = List<Evidence>()
-  for one in tries { evidence.append(lasting_evidence(one.located, one.seen)) }
+  for one in tries { evidence.append(lasting_evidence(one.owners, one.seen)) }
   evidence
 }
 
@@ -250,14 +250,14 @@ fn watch_commands(
   }
 
   claim if succeeds {
-    after watch.run returned (_, shown) { keeps_packaged(result.1, shown.seen, shown.located) }
+    after watch.run returned (_, shown) { keeps_packaged(result.1, shown.seen, shown.owners) }
   }
 
   // No sighting is made up, and each has the owners that its own try found.
   claim if succeeds {
     every kept in result.1 {
       any watch.run returned (_, shown) {
-        shown.seen.has(kept.sighting) and kept.owners == shown.located.of(kept.sighting)
+        shown.seen.has(kept.sighting) and kept.owners == shown.owners.of(kept.sighting)
       }
     }
   }

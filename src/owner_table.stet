@@ -19,7 +19,7 @@ pub type Table {
   by_name: Map<Text, List<Int>> = Map(),
   missing: List<Int> = [],  // These led nowhere at the start, so a command may install them.
   sweeps: Int = 0,
-  gained: Set<FileId> = Set(),  // The files that a row has come to lead to since the last sweep.
+  gained: Set<FileId> = Set(),  // The files that a row has come to lead to in this round.
   // The rows that lost their files in this round, as they were.
   just_lost: Map<Int, Entry> = Map(),
 }
@@ -93,9 +93,8 @@ fn Table.check(edit self, at: Int) {
 const rows_per_sweep = 8
 
 // Checks the next few rows, and the next few missing ones, since any may have become a link to a
-// file of another name. Returns the files that have gained a row. This begins a round of samples.
-pub fn Table.sweep(edit self) -> Set<FileId> {
-  @just_lost.clear()
+// file of another name.
+fn Table.sweep(edit self) {
   var due = Set<Int>()
   for turn in @sweeps * rows_per_sweep..(@sweeps + 1) * rows_per_sweep {
     if not @entries.is_empty() { due.add(turn % @entries.size) }
@@ -104,6 +103,19 @@ pub fn Table.sweep(edit self) -> Set<FileId> {
 
   @sweeps += 1
   for at in due { @check(at) }
+}
+
+// Catches up with what the last try did as it ended, so that it isn't taken for this one's doing.
+pub fn Table.begin_try(edit self) {
+  @sweep()
+  @just_lost.clear()
+  @gained.clear()
+}
+
+// Begins a round of samples. Returns the files that have gained a row since the last one began.
+pub fn Table.begin_round(edit self) -> Set<FileId> {
+  @just_lost.clear()
+  @sweep()
   replace(edit @gained, Set())
 }
 
@@ -113,18 +125,21 @@ fn likely_names(file: File) -> List<Text> {
   List.filled_by(parts.size, last => parts[..last + 1].join("."))
 }
 
+// Thousands of rows may have one name. More than this are checked only for a file that needs an
+// owner.
+const max_cheap_namesakes = 8
+
 // Checks the rows that are likely to lead to these files.
 pub fn Table.check_rows_for(edit self, used: [File]) {
   known = Set.of(used.flat_map(file => @by_id.get(file.id) else []))
   for at in known { @check(at) }
 
-  // Thousands of rows may have one name, so those are checked only for a file that needs an owner.
   var names = Set<Text>()
   for file in used {
     is_owned = @rows_of(file).any(entry => not entry.is_link)
     for name in likely_names(file) {
       rows = @by_name.get(name) else continue
-      if rows.size <= rows_per_sweep or not is_owned { names.add(name) }
+      if rows.size <= max_cheap_namesakes or not is_owned { names.add(name) }
     }
   }
 

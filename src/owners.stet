@@ -1,20 +1,25 @@
 // Records the owners that files had while one try's processes were using them.
-import ./files { File, FileId }
+import io
+import ./files { File }
 import ./owner_table { Table }
-import ./sightings { Sighting }
+import ./scope { Side }
+import ./sightings { Sighting, User }
+
+// A use that's unsure may be the software's.
+pub fn side_for(user: User) -> Side {
+  if user is :harness { :harness } else { :software }
+}
 
 // The files that a sample of one process showed.
-pub data Usage { files: List<File>, is_harness: Bool }
+pub data Usage { files: List<File>, side: Side }
 
 pub type Owners {
   // The harness's are kept apart, since it may use a file after it has changed the links to it.
-  found: Map<(File, Bool), List<Text>> = Map(),
+  found: Map<(File, Side), List<Text>> = Map(),
   latest: Map<Int, Usage> = Map(),  // By pid.
 }
   // Whatever becomes of a row, a file never loses an owner that it was given.
   claim every method { @keeps_all_of(old self) }
-
-pub fn Owners.new() -> Owners { Owners {} }
 
 spec fn Owners.keeps_all_of(self, earlier: Owners) -> Bool {
   every key, names in earlier.found {
@@ -22,14 +27,26 @@ spec fn Owners.keeps_all_of(self, earlier: Owners) -> Bool {
   }
 }
 
-fn Owners.look_up(edit self, edit listed: Table, used: [File], is_harness: Bool) {
-  claim @keeps_all_of(old self)
+pub fn Owners.begin_try(edit listed: Table) -> Owners {
+  listed.begin_try()
+  Owners {}
+}
 
-  listed.check_rows_for(used)
-  for file in used {
-    for name in listed.owners_of(file) {
-      @found.get_or_insert((file, is_harness), []).push_unique(name)
-    }
+// Keeps the owners up to date through one round of samples. `take_samples` gives each sample to
+// `note`, and returns the pids of all the processes that it found.
+pub fn Owners.during_round<E>(
+  edit self,
+  edit listed: Table,
+  take_samples: fn(edit Owners, edit Table) -> Set<Int> fails E,
+) {
+  gained = listed.begin_round()
+  pids = take_samples(edit self, edit listed)
+  @latest.retain((pid, _) => pids.has(pid))
+
+  // Of the files that gained a row before this round, those still in use gain an owner.
+  if gained.is_empty() { return }
+  for usage in @latest.values() {
+    @look_up(edit listed, usage.files.filter(file => gained.has(file.id)), usage.side)
   }
 }
 
@@ -38,26 +55,25 @@ pub fn Owners.note(edit self, edit listed: Table, pid: Int, take usage: Usage) {
   var begun = Set<File>()
   match @latest.get(pid) {
     some(before) if before == usage => return
-    some(before) if before.is_harness == usage.is_harness =>
+    some(before) if before.side == usage.side =>
       begun = Set.of(usage.files).difference(Set.of(before.files))
     else => begun = Set.of(usage.files)
   }
 
-  @look_up(edit listed, begun.keys(), usage.is_harness)
+  @look_up(edit listed, begun.keys(), usage.side)
   @latest[pid] = usage
 }
 
-// Ends a round of samples. Of the files that gained a row before it, those still in use gain an
-// owner.
-pub fn Owners.end_round(edit self, edit listed: Table, pids_seen: Set<Int>, gained: Set<FileId>) {
-  @latest.retain((pid, _) => pids_seen.has(pid))
-  if gained.is_empty() { return }
-  for usage in @latest.values() {
-    @look_up(edit listed, usage.files.filter(file => gained.has(file.id)), usage.is_harness)
+fn Owners.look_up(edit self, edit listed: Table, used: [File], side: Side) {
+  claim @keeps_all_of(old self)
+
+  listed.check_rows_for(used)
+  for file in used {
+    for name in listed.owners_of(file) { @found.get_or_insert((file, side), []).push_unique(name) }
   }
 }
 
 // What the software inherits from the harness may have been seen only in the software's process.
 pub fn Owners.of(self, seen: Sighting) -> List<Text> {
-  @found.get((seen.file, seen.user is :harness)) else @found.get((seen.file, false)) else []
+  @found.get((seen.file, side_for(seen.user))) else @found.get((seen.file, :software)) else []
 }

@@ -7,10 +7,11 @@ import ./owner_rows { Row }
 with Fs, Disk, FileInfo, FileControl = FakeDisk.new()
 
 // One round, in which a single process is sampled.
-fn Owners.see(edit self, edit listed: Table, used: [File], is_harness: Bool = false) {
-  gained = listed.sweep()
-  @note(edit listed, 7, Usage { files: used, is_harness })
-  @end_round(edit listed, Set.of([7]), gained)
+fn Owners.see(edit self, edit listed: Table, used: [File], side: Side = :software) {
+  @during_round(edit listed, (edit owners, edit rows) => {
+    owners.note(edit rows, 7, Usage { files: used, side })
+    Set.of([7])
+  })
 }
 
 fn Owners.for_software(self, file: File) -> List<Text> {
@@ -43,7 +44,9 @@ test "a file has just the owners whose rows led to it while the software used it
     path: "/{each.name}{in_row}",
   }))
 
-  var located = Owners.new(), links = Map<Text, Stage>(), expected = Map<File, Set<Text>>()
+  var owners = Owners.begin_try(edit listed)
+  var links = Map<Text, Stage>()
+  var expected = Map<File, Set<Text>>()
   for change in [Change.install(:one), Change.point(:a, :one)] + changes {
     match change {
       :point(package, stage) => {
@@ -60,7 +63,7 @@ test "a file has just the owners whose rows led to it while the software used it
       }
       :clear(stage) => io.remove_tree(files.anywhere("/{stage.name}"))
       :use(stage) | :harness_use(stage) => if files.resolve("/{stage.name}/file") is some(file) {
-        located.see(edit listed, [file], is_harness: change is :harness_use(_))
+        owners.see(edit listed, [file], if change is :use(_) { :software } else { :harness })
         edit names = expected.get_or_insert(file, Set())
         if change is :use(_) {
           names.extend(links.keys().filter(name => links[name] == stage))
@@ -68,29 +71,40 @@ test "a file has just the owners whose rows led to it while the software used it
       }
     }
 
-    located.see(edit listed, [])
+    owners.see(edit listed, [])
   }
 
-  for file, names in expected { expect Set.of(located.for_software(file)) == names }
+  for file, names in expected { expect Set.of(owners.for_software(file)) == names }
 }
 
 test "a row gives its owner to a file that it lost just before the first sample" {
   install_library()
-  var listed = Table.locate(owner_rows.parse("zlib /lib/libz.so.1")), located = Owners.new()
+  var listed = Table.locate(owner_rows.parse("zlib /lib/libz.so.1"))
+  var owners = Owners.begin_try(edit listed)
   file = file_at("/lib/libz.so.1")
   io.remove(each("/lib", "/usr/lib/libz.so.1"))
-  located.see(edit listed, [file])
-  expect located.for_software(file) == ["zlib"]
+  owners.see(edit listed, [file])
+  expect owners.for_software(file) == ["zlib"]
+}
+
+test "a row gives no owner to a file that it lost before the try" {
+  install_library()
+  var listed = Table.locate(owner_rows.parse("zlib /lib/libz.so.1"))
+  file = file_at("/lib/libz.so.1")
+  io.remove("/lib")
+  var owners = Owners.begin_try(edit listed)
+  owners.see(edit listed, [file])
+  expect owners.for_software(file) == []
 }
 
 test "in a large table, a new link is found at once by its name, or else while the use lasts" {
-  (name, is_new, rounds) = each(("libq.so.1", true, 1), ("other", false, 1), ("other", true, 13))
+  (name, is_new, rounds) = each(("libq.so.1", true, 1), ("other", false, 1), ("other", true, 12))
   if not is_new { point("/{name}", "libq.so.1.2") }
   var listed = Table.locate(owner_rows.parse("absent /absent\n".repeat(100) + "libq /{name}"))
-  var located = Owners.new()
+  var owners = Owners.begin_try(edit listed)
   io.save("/libq.so.1.2", "")
   point("/{name}", "libq.so.1.2")
   file = file_at("/libq.so.1.2")
-  for _ in 0..rounds { located.see(edit listed, [file]) }
-  expect located.for_software(file) == ["libq"]
+  for _ in 0..rounds { owners.see(edit listed, [file]) }
+  expect owners.for_software(file) == ["libq"]
 }

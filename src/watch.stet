@@ -5,7 +5,7 @@ import tasks
 import ./interpreters
 import ./launch { Job, Launcher }
 import ./owner_table { Table }
-import ./owners { Owners, Usage }
+import ./owners { Owners, Usage, side_for }
 import ./procfs { Rest }
 import ./redirections
 import ./report { Ending, Run }
@@ -24,18 +24,14 @@ fn pause(time: Duration) {
   if tasks.sleep(time) is not :woke { fail error.other("interrupted") }
 }
 
-type Watch {
+type Sampler {
   tracker: Tracker,
-  located: Owners = Owners.new(),
   resting: Map<Int, Rest> = Map(),  // By pid, the processes that were asleep for their last sample.
   shells_read: Set<(List<Text>, Text?)> = Set(),  // By arguments and folder.
   known_scripts: Map<Int, KnownScripts> = Map(),  // By pid.
-  rounds: Int = 0,
-  sweep_time: Duration = 0s,  // How long the last sweep of the owner table took.
-  had_leftovers: Bool = false,
 }
 
-fn Watch.read_harness_shell(edit self, sample: Sample) {
+fn Sampler.read_harness_shell(edit self, sample: Sample) {
   if not interpreters.is_shell(sample.arguments) { return }
   shell = (sample.arguments, sample.folder)
   if @shells_read.has(shell) { return }
@@ -43,7 +39,7 @@ fn Watch.read_harness_shell(edit self, sample: Sample) {
   @tracker.note_redirections(redirections.written_for(sample))
 }
 
-fn Watch.earlier_scripts(self, origin: Origin, pid: Int) -> KnownScripts? {
+fn Sampler.earlier_scripts(self, origin: Origin, pid: Int) -> KnownScripts? {
   if @known_scripts.get(pid) is some(own) { return own }
   :child_of(parent) = origin else return none
   @known_scripts.get(parent.pid)
@@ -51,9 +47,10 @@ fn Watch.earlier_scripts(self, origin: Origin, pid: Int) -> KnownScripts? {
 
 // Samples a process, and returns it with its children. Most of a tree is waiting at any moment,
 // and to skip those leaves time to catch the brief ones.
-fn Watch.visit(
+fn Sampler.visit(
   edit self,
   edit scope: Scope,
+  edit owners: Owners,
   edit listed: Table,
   origin: Origin,
   pid: Int,
@@ -70,7 +67,7 @@ fn Watch.visit(
     after Tracker.observe(_, _, _, given) returned user {
       any Owners.note(_, _, _, usage) returned _ {
         usage.files == tracker.uses_in(given).map(((_, file)) => file)
-          and usage.is_harness == (user is :harness)
+          and (usage.side is :harness) == (user is :harness)
       }
     }
   }
@@ -85,27 +82,25 @@ fn Watch.visit(
   @known_scripts[pid] = KnownScripts.of(sample)
   files = tracker.uses_in(sample).map(((_, file)) => file)
   scope.forget_replaced(files)
-  is_harness = @tracker.observe(scope, origin, sample) is :harness
-  @located.note(edit listed, pid, Usage { files, is_harness })
-  if is_harness { @read_harness_shell(sample) }
+  user = @tracker.observe(scope, origin, sample)
+  owners.note(edit listed, pid, Usage { files, side: side_for(user) })
+  if user is :harness { @read_harness_shell(sample) }
   if rest is some(now) and sample.is_steady { @resting[pid] = now }
   (sample.id, sample.children)
 }
 
-// Samples these processes and their descendants, each parent before its children.
-fn Watch.sample_trees(
+// Samples these processes and their descendants, each parent before its children. Returns the pids
+// of those that it found.
+fn Sampler.sample_trees(
   edit self,
   edit scope: Scope,
+  edit owners: Owners,
   edit listed: Table,
   take roots: List<(Origin, Int)>,
-) {
-  started = Clock.monotonic()
-  gained = listed.sweep()
-  @sweep_time = Clock.monotonic() - started
-
+) -> Set<Int> {
   var pending = roots, seen = Set<ProcessId>()
   while pending.pop() is some((origin, pid)) {
-    (id, children) = @visit(edit scope, edit listed, origin, pid) else continue
+    (id, children) = @visit(edit scope, edit owners, edit listed, origin, pid) else continue
     seen.add(id)
     for child in children { pending.push((:child_of(id), child)) }
   }
@@ -119,7 +114,24 @@ fn Watch.sample_trees(
     }
   }
 
-  @located.end_round(edit listed, Set.of(seen.keys().map(id => id.pid)), gained)
+  Set.of(seen.keys().map(id => id.pid))
+}
+
+type Watch {
+  sampler: Sampler,
+  owners: Owners,
+  rounds: Int = 0,
+  sweep_time: Duration = 0s,  // How long the last sweep of the owner table took.
+  had_leftovers: Bool = false,
+}
+
+fn Watch.take_round(edit self, edit scope: Scope, edit listed: Table, roots: List<(Origin, Int)>) {
+  started = Clock.monotonic()
+  @owners.during_round(edit listed, (edit owners, edit swept) => {
+    @sweep_time = Clock.monotonic() - started
+    @sampler.sample_trees(edit scope, edit owners, edit swept, roots)
+  })
+
   @rounds += 1
 }
 
@@ -143,7 +155,7 @@ fn Watch.follow(
 
   deadline = Clock.monotonic() + (timing.timeout else forever)
   loop {
-    @sample_trees(edit scope, edit listed, orphan_roots(job) + [(job.origin, job.pid)])
+    @take_round(edit scope, edit listed, orphan_roots(job) + [(job.origin, job.pid)])
     _ = launch.reap_orphans()
     if job.poll() is some(ending) {
       @follow_leftovers(job, edit scope, edit listed, timing.interval)
@@ -169,7 +181,7 @@ fn Watch.follow_leftovers(
 
     // One that has just exited may have left children that weren't listed.
     if not launch.reap_orphans() and roots.is_empty() { return }
-    @sample_trees(edit scope, edit listed, roots)
+    @take_round(edit scope, edit listed, roots)
     pause(min(@idle_time(interval), linger))
   }
 
@@ -177,9 +189,9 @@ fn Watch.follow_leftovers(
 }
 
 // What one try showed, with the owners that its files had when they were used.
-pub data Try { seen: List<Sighting>, located: Owners }
+pub data Try { seen: List<Sighting>, owners: Owners }
 
-fn Watch.as_try(self) -> Try { Try { seen: @tracker.sightings(), located: @located } }
+fn Watch.as_try(self) -> Try { Try { seen: @sampler.tracker.sightings(), owners: @owners } }
 
 pub fn run(
   launcher: Launcher,
@@ -218,20 +230,20 @@ pub fn run(
   }
 
   claim if succeeds {
-    last Watch.as_try(kept) returned _ and identical(result.1.located, kept.located)
+    last Watch.as_try(kept) returned _ and identical(result.1.owners, kept.owners)
   }
 
   claim if succeeds {
     every seen in result.1.seen { seen.command == command }
   }
 
-  var watch = Watch { tracker: Tracker.new(command, procfs.own_modules()) }
-
-  // What the last try removed as it ended wasn't lost during this one.
-  _ = listed.sweep()
+  var watch = Watch {
+    sampler: Sampler { tracker: Tracker.new(command, procfs.own_modules()) },
+    owners: Owners.begin_try(edit listed),
+  }
 
   // The command's own shell may hand over before a sample sees it.
-  watch.tracker.note_redirections(redirections.written_in(command, "."))
+  watch.sampler.tracker.note_redirections(redirections.written_in(command, "."))
 
   // SIGSTOP can't be caught, but the SIGCONT that ends a suspension can.
   (ending, was_suspended) = sockets.receive_signals([:cont], signals => {
@@ -246,13 +258,13 @@ pub fn run(
     (ended, was_resumed)
   })
 
-  suspects = scope.software_among(watch.tracker.hidden_in_harness.keys())
+  suspects = scope.software_among(watch.sampler.tracker.hidden_in_harness.keys())
   outcome = Run {
     command,
     ending,
     rounds: watch.rounds,
-    saw_software: watch.tracker.saw_software,
-    hidden_programs: watch.tracker.hidden_programs.union(Set.of(suspects)).keys(),
+    saw_software: watch.sampler.tracker.saw_software,
+    hidden_programs: watch.sampler.tracker.hidden_programs.union(Set.of(suspects)).keys(),
     had_leftovers: watch.had_leftovers,
     was_suspended,
   }

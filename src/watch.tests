@@ -12,13 +12,18 @@ fn paths_of(seen: [Sighting]) -> Set<Text> { Set.of(seen.map(each => each.file.p
 // Samples until each batch of events is over, and then twice more while its processes rest.
 fn watched(first: Side, has_preload: Bool, batches: [List<Event>]) -> Outcome {
   var model = Kernel { world: World.new(first, has_preload) }
-  var watch = Watch { tracker: Tracker.new("make check") }, named = Scope.new()
+  var named = Scope.new()
   with Disk, FileInfo = edit model {
     named.add_path(:software, "/software")
     named.add_path(:harness, "/stand_in")
   }
 
   var listed = Table.locate([])
+  var watch = Watch {
+    sampler: Sampler { tracker: Tracker.new("make check") },
+    owners: Owners.begin_try(edit listed),
+  }
+
   origin: Origin = if first is :software { :direct } else { :shell }
   for batch in batches {
     model.pending = batch
@@ -26,12 +31,12 @@ fn watched(first: Side, has_preload: Bool, batches: [List<Event>]) -> Outcome {
     while quiet_rounds < 2 {
       if model.pending.is_empty() { quiet_rounds += 1 }
       roots = model.world.orphans().map(pid => (Origin.orphan, pid)) + [(origin, 1)]
-      with Fs, Disk, FileInfo = edit model { watch.sample_trees(edit named, edit listed, roots) }
-      model.note_seen(paths_of(watch.tracker.sightings()))
+      with Fs, Disk, FileInfo = edit model { watch.take_round(edit named, edit listed, roots) }
+      model.note_seen(paths_of(watch.sampler.tracker.sightings()))
     }
   }
 
-  Outcome { world: model.world, seen: watch.tracker.sightings() }
+  Outcome { world: model.world, seen: watch.sampler.tracker.sightings() }
 }
 
 fn Outcome.users_of(self, path: Str) -> List<User> {
