@@ -9,10 +9,10 @@ import tasks
 import unix
 import ./files
 import ./procfs { Membership }
-import ./report { Ending }
 import ./samples { ProcessId }
 import ./scope { Scope }
 import ./tracker { Origin }
+import ./tries { Ending }
 
 // How long a process has to exit by itself once it's told to.
 const grace = 2s

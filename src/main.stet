@@ -14,10 +14,11 @@ import ./owner_rows { Row }
 import ./owner_table { Table }
 import ./owners { Owners }
 import ./packages { BadLine, Dependency }
-import ./report { Run }
+import ./report
 import ./scope { Scope }
 import ./sightings { Sighting }
-import ./watch { Timing, Try }
+import ./tries { Outcome, Try }
+import ./watch { Timing }
 
 type Retries = Int where 0 <= it <= 100
 
@@ -129,14 +130,15 @@ fn lasting_evidence(owners: Owners, seen: [Sighting]) -> List<Evidence> {
   evidence
 }
 
-spec fn was_watched(kept: Try) -> Bool {
-  any watch.run returned (_, shown) { identical(kept, shown) }
-}
-
-spec fn keeps_every_try(tries: [Try]) -> Bool {
-  after watch.run returned (_, shown) {
-    any kept in tries { identical(kept, shown) }
-  }
+// These are just the tries that were made.
+spec fn were_watched(tries: [Try]) -> Bool {
+  tries.size == watch.run.calls.size
+    and (every kept in tries {
+      any watch.run returned made { identical(kept, made) }
+    })
+    and after watch.run returned made {
+      any kept in tries { identical(kept, made) }
+    }
 }
 
 // Runs a command until it succeeds, or has had all of its retries.
@@ -146,70 +148,35 @@ fn watch_tries(
   edit named: Scope,
   edit listed: Table,
   options: Options,
-) -> (Run, List<Try>) {
+) -> List<Try> {
   // It's never run too often, or again after it has succeeded, and it isn't given up on early.
   claim watch.run.calls.size <= options.retries + 1
   claim before watch.run(_, line, _, _, timing) {
     line == command
       and timing.timeout == options.timeout
-      and every watch.run returned earlier { earlier.0.ending is not :exited(0) }
+      and every watch.run returned earlier { earlier.ending is not :exited(0) }
   }
 
   claim if succeeds {
-    result.0.tries == watch.run.calls.size
-      and (result.0.ending is :exited(0) or result.0.tries == options.retries + 1)
+    last watch.run returned latest
+      and (latest.ending is :exited(0) or watch.run.calls.size == options.retries + 1)
   }
 
-  // The last try decides whether it succeeded and showed the software.
+  // What's returned is just what the tries showed, and ends with the last.
+  claim if succeeds { were_watched(result) }
   claim if succeeds {
-    last watch.run returned (latest, _)
-      and result.0.ending == latest.ending
-      and result.0.saw_software == latest.saw_software
-  }
-
-  // A suspension or a hidden process counts in any try, and none is made up.
-  claim if succeeds {
-    every watch.run returned watched { result.0.keeps_blind_spots(watched.0) }
-  }
-
-  claim if succeeds and result.0.was_suspended {
-    any watch.run returned (watched, _) { watched.was_suspended }
-  }
-
-  claim if succeeds {
-    every program in result.0.hidden_programs {
-      any watch.run returned (watched, _) { watched.hidden_programs.has(program) }
-    }
-  }
-
-  // What's returned is just what the tries showed, with the table's owners.
-  claim if succeeds { keeps_every_try(result.1) }
-  claim if succeeds {
-    every kept in result.1 { was_watched(kept) }
+    last watch.run returned latest and result.last() is some(kept) and identical(kept, latest)
   }
 
   timing = Timing { interval: options.interval, timeout: options.timeout }
-  var so_far: Run? = none, tries = List<Try>()
+  var tries = List<Try>()
   loop {
-    invariant watch.run.calls.size == tries.size <= options.retries
-    invariant (so_far?.tries else 0) == tries.size
-    invariant every kept in tries { was_watched(kept) }
-    invariant keeps_every_try(tries)
-    invariant every watch.run returned watched {
-      so_far is some(earlier) and earlier.keeps_blind_spots(watched.0)
-    }
+    invariant were_watched(tries) and tries.size <= options.retries
 
-    invariant if so_far is some(earlier) {
-      every program in earlier.hidden_programs {
-        any watch.run returned (watched, _) { watched.hidden_programs.has(program) }
-      }
-    }
-
-    (latest, shown) = watch.run(launcher, command, edit named, edit listed, timing)
-    tries.push(shown)
-    run = if so_far is some(earlier) { earlier.followed_by(latest) } else { latest }
-    if run.ending is :exited(0) or tries.size > options.retries { return (run, tries) }
-    so_far = run
+    latest = watch.run(launcher, command, edit named, edit listed, timing)
+    has_succeeded = latest.ending is :exited(0)
+    tries.push(latest)
+    if has_succeeded or tries.size > options.retries { return tries }
   }
 }
 
@@ -232,11 +199,9 @@ fn evidence_of(tries: [Try]) -> List<Evidence> {
   evidence
 }
 
-fn watch_commands(
-  options: Options,
-  edit named: Scope,
-  edit listed: Table,
-) -> (List<Run>, List<Evidence>) {
+data Observations { outcomes: List<Outcome>, evidence: List<Evidence> }
+
+fn watch_commands(options: Options, edit named: Scope, edit listed: Table) -> Observations {
   // Each command gets one series of tries, in its turn, and nothing is run outside those.
   claim never uses watch.run except [watch_tries]
   claim before watch_tries(_, command, _, _, given) {
@@ -244,51 +209,53 @@ fn watch_commands(
   }
 
   // No command's outcome is left out, and nor is any packaged file that one of its tries showed.
-  claim if succeeds { result.0.size == options.commands.size }
+  claim if succeeds { result.outcomes.size == options.commands.size }
   claim if succeeds {
-    every watch_tries returned watched { result.0.has(watched.0) }
+    every watch_tries returned tries {
+      any outcome in result.outcomes { outcome.sums_up(tries) }
+    }
   }
 
   claim if succeeds {
-    after watch.run returned (_, shown) { keeps_packaged(result.1, shown.seen, shown.owners) }
+    after watch.run returned shown { keeps_packaged(result.evidence, shown.seen, shown.owners) }
   }
 
   // No sighting is made up, and each has the owners that its own try found.
   claim if succeeds {
-    every kept in result.1 {
-      any watch.run returned (_, shown) {
+    every kept in result.evidence {
+      any watch.run returned shown {
         shown.seen.has(kept.sighting) and kept.owners == shown.owners.of(kept.sighting)
       }
     }
   }
 
   launcher = Launcher.new()
-  var runs = List<Run>(), evidence = List<Evidence>()
+  var outcomes = List<Outcome>(), evidence = List<Evidence>()
   for command in options.commands {
-    (run, tries) = watch_tries(launcher, command, edit named, edit listed, options)
-    runs.push(run)
+    tries = watch_tries(launcher, command, edit named, edit listed, options)
+    outcomes.push(Outcome.of(tries))
     evidence.append(evidence_of(tries))
   }
 
-  (runs, evidence)
+  Observations { outcomes, evidence }
 }
 
 fn audit(options: Options) -> u8 {
   // What's compared is just what the commands showed.
   claim before findings.compare(_, evidence) {
-    last watch_commands returned (_, seen) and seen == evidence
+    last watch_commands returned observed and observed.evidence == evidence
   }
 
   // The exit code is the verdict on that comparison, and on all of the runs.
   claim before report.verdict(judged, outcomes) {
     (last findings.compare returned compared and compared == judged)
-      and (last watch_commands returned (watched, _) and watched == outcomes)
+      and (last watch_commands returned observed and observed.outcomes == outcomes)
   }
 
   // The report is made from those too.
   claim before report.render(shown, outcomes, _) {
     (last findings.compare returned compared and compared == shown)
-      and (last watch_commands returned (watched, _) and watched == outcomes)
+      and (last watch_commands returned observed and observed.outcomes == outcomes)
   }
 
   claim if succeeds {
@@ -318,10 +285,10 @@ fn audit(options: Options) -> u8 {
     fail error.other("this system's /proc doesn't list a process's children")
   }
 
-  (runs, evidence) = watch_commands(options, edit named, edit listed)
-  found = findings.compare(needs, evidence)
-  io.write_stdout(report.render(found, runs, options.all))
-  report.verdict(found, runs).exit_code
+  observed = watch_commands(options, edit named, edit listed)
+  found = findings.compare(needs, observed.evidence)
+  io.write_stdout(report.render(found, observed.outcomes, options.all))
+  report.verdict(found, observed.outcomes).exit_code
 }
 
 fn main() -> u8 {

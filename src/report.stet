@@ -4,67 +4,32 @@ import shlex
 import ./findings { Evidence, Finding, Findings, Implied }
 import ./needs { Needs }
 import ./sightings { Doubt }
+import ./tries { Outcome }
 
-pub type Ending = exited(Int) | killed(Int) | timed_out
-
-// How one command went in all of its tries so far, and how well it could be watched.
-pub data Run {
-  command: Text,
-  tries: Int = 1,
-  ending: Ending,      // Of the last try.
-  rounds: Int,         // How many times its processes were sampled.
-  saw_software: Bool,  // In the last try.
-  saw_software_earlier: Bool = false,
-  hidden_programs: List<Text> = [],
-  had_leftovers: Bool = false,
-  was_suspended: Bool = false,  // The audit was, so the command went on unwatched.
-}
-
-// Nothing that went unwatched in that try is missing from this run.
-pub spec fn Run.keeps_blind_spots(self, one_try: Run) -> Bool {
-  (not one_try.was_suspended or @was_suspended)
-    and every program in one_try.hidden_programs { @hidden_programs.has(program) }
-}
-
-// A later try makes up for a failure, but not for what went unwatched, which it may not do again.
-pub fn Run.followed_by(self, next: Run) -> Run {
-  claim result.keeps_blind_spots(self) and result.keeps_blind_spots(next)
-
-  Run {
-    ..next,
-    tries: @tries + next.tries,
-    rounds: @rounds + next.rounds,
-    saw_software_earlier: @saw_software_earlier or @saw_software or next.saw_software_earlier,
-    hidden_programs: Set.of(@hidden_programs + next.hidden_programs).keys(),
-    had_leftovers: @had_leftovers or next.had_leftovers,
-    was_suspended: @was_suspended or next.was_suspended,
-  }
-}
-
-// Returns the reasons why this run may have missed a dependency that it was meant to show.
-fn Run.gaps(self) -> List<Text> {
+// Returns the reasons why this command may have missed a dependency that it was meant to show.
+fn gaps_in(outcome: Outcome) -> List<Text> {
   claim result.is_empty()
-    == (@ending is :exited(0)
-      and @saw_software
-      and @hidden_programs.is_empty()
-      and not @was_suspended)
+    == (outcome.ending is :exited(0)
+      and outcome.saw_software
+      and outcome.hidden_programs.is_empty()
+      and not outcome.was_suspended)
 
   var gaps = List<Text>()
-  match @ending {
+  match outcome.ending {
     :exited(0) => {}
     :exited(code) => gaps.push("it failed with exit code {code}")
     :killed(signal) => gaps.push("it was killed by signal {signal}")
     :timed_out => gaps.push("it ran out of time, and was stopped")
   }
 
-  if @was_suspended { gaps.push("the audit was suspended while it ran") }
-  if not @saw_software and not @saw_software_earlier {
+  if outcome.was_suspended { gaps.push("the audit was suspended while it ran") }
+  if not outcome.saw_software and not outcome.saw_software_earlier {
     gaps.push("no sample saw the software running")
-  } else if not @saw_software and @ending is :exited(0) {
+  } else if not outcome.saw_software and outcome.ending is :exited(0) {
     gaps.push("no sample saw the software running in the try that succeeded")
   }
 
-  for program in @hidden_programs { gaps.push("the system hid the files of {program}") }
+  for program in outcome.hidden_programs { gaps.push("the system hid the files of {program}") }
   gaps
 }
 
@@ -76,7 +41,7 @@ pub table Verdict | exit_code: u8 | message: Str {
   incomplete      | 3             | "Inconclusive: a command failed or couldn't be watched."
 }
 
-pub fn verdict(found: Findings, runs: [Run]) -> Verdict {
+pub fn verdict(found: Findings, outcomes: [Outcome]) -> Verdict {
   // Only an undeclared package fails the audit. One that wasn't observed never does.
   claim (result is :undeclared) == (found.undeclared.size > 0)
 
@@ -87,42 +52,46 @@ pub fn verdict(found: Findings, runs: [Run]) -> Verdict {
   claim (result is :suspended)
     == (found.undeclared.size == 0
       and found.unsure.size == 0
-      and any run in runs { run.was_suspended })
+      and any outcome in outcomes { outcome.was_suspended })
 
-  // A run that saw too little never passes for a clean one, and any other does.
+  // An audit that saw too little never passes for a clean one, and any other does.
   claim (result is :clean)
-    == (found.undeclared.size == 0 and found.unsure.size == 0 and every run in runs {
-      run.ending is :exited(0)
-        and run.saw_software
-        and run.hidden_programs.size == 0
-        and not run.was_suspended
+    == (found.undeclared.size == 0 and found.unsure.size == 0 and every outcome in outcomes {
+      outcome.ending is :exited(0)
+        and outcome.saw_software
+        and outcome.hidden_programs.size == 0
+        and not outcome.was_suspended
     })
 
   if not found.undeclared.is_empty() { return :undeclared }
   if not found.unsure.is_empty() { return :unsure }
-  if runs.all(run => run.gaps().is_empty()) { return :clean }
-  if runs.any(run => run.was_suspended) { :suspended } else { :incomplete }
+  if outcomes.all(outcome => gaps_in(outcome).is_empty()) { return :clean }
+  if outcomes.any(outcome => outcome.was_suspended) { :suspended } else { :incomplete }
 }
 
 // What a build may conclude from the exit code, in terms of the sightings themselves.
-pub proof fn exit_code_can_be_trusted(needs: Needs, evidence: List<Evidence>, runs: List<Run>) {
+pub proof fn exit_code_can_be_trusted(
+  needs: Needs,
+  evidence: List<Evidence>,
+  outcomes: List<Outcome>,
+) {
   // Otherwise there's no verdict to trust.
   require findings.compare(needs, evidence) returns _
-  require verdict(findings.compare(needs, evidence), runs) returns _
+  require verdict(findings.compare(needs, evidence), outcomes) returns _
 
   spec found = findings.compare(needs, evidence)
-  spec exit_code = verdict(found, runs).exit_code
+  spec exit_code = verdict(found, outcomes).exit_code
 
   claim if exit_code == 0 { found.undeclared.is_empty() and found.unsure.is_empty() }
 
   // An audit that was suspended while it watched a command never passes.
-  claim every run in runs {
-    if run.was_suspended { exit_code != 0 }
+  claim every outcome in outcomes {
+    if outcome.was_suspended { exit_code != 0 }
   }
 
   // Nor does one with a command whose last try failed.
-  claim every run in runs {
-    if run.ending is not :exited(0) { exit_code != 0 }
+  claim every outcome in outcomes {
+    if outcome.ending is not :exited(0) { exit_code != 0 }
   }
 
   // After a pass, each packaged file that the software may have used is its own, declared or
@@ -145,7 +114,7 @@ pub proof fn exit_code_can_be_trusted(needs: Needs, evidence: List<Evidence>, ru
   }
 
   // A sound package passes, whatever its harness used, if every command went well.
-  claim if (every run in runs { run.gaps().is_empty() }) and exit_code != 0 {
+  claim if (every outcome in outcomes { gaps_in(outcome).is_empty() }) and exit_code != 0 {
     any seen in evidence {
       seen.sighting.user is not :harness
         and not seen.owners.is_empty()
@@ -230,15 +199,15 @@ fn unowned_lines(unowned: [Evidence], shows_all: Bool) -> List<Text> {
   by_path.keys().sorted().flat_map(path => entry_lines(path, by_path[path], shows_all))
 }
 
-fn run_lines(run: Run) -> List<Text> {
-  var count = run.rounds.with_noun("sample", "samples")
-  if run.tries > 1 { count.add(" in {run.tries} tries") }
-  var lines: List<Text> = ["  {run.command}", "    {count}"]
-  if run.had_leftovers {
+fn outcome_lines(outcome: Outcome) -> List<Text> {
+  var count = outcome.rounds.with_noun("sample", "samples")
+  if outcome.tries > 1 { count.add(" in {outcome.tries} tries") }
+  var lines: List<Text> = ["  {outcome.command}", "    {count}"]
+  if outcome.had_leftovers {
     lines.push("    it left processes running, which were stopped")
   }
 
-  for gap in run.gaps() { lines.push("    incomplete: {gap}") }
+  for gap in gaps_in(outcome) { lines.push("    incomplete: {gap}") }
   lines
 }
 
@@ -252,7 +221,7 @@ fn section(title: Str, lines: [Text]) -> List<Text> {
   if lines.is_empty() { [] } else { ["{title}:"] + lines + [""] }
 }
 
-pub fn render(found: Findings, runs: [Run], shows_all: Bool) -> Text {
+pub fn render(found: Findings, outcomes: [Outcome], shows_all: Bool) -> Text {
   sections = [
     section("Undeclared", package_lines(found.undeclared, shows_all)),
     section(
@@ -268,7 +237,7 @@ pub fn render(found: Findings, runs: [Run], shows_all: Bool) -> Text {
     section("Declared, and perhaps used", package_lines(found.perhaps_used, shows_all)),
     section("Declared and observed", name_lines(found.observed)),
     section("Seen only in the harness", warned_lines(found.harness_only, harness_only_warning)),
-    section("Commands", runs.flat_map(run_lines)),
+    section("Commands", outcomes.flat_map(outcome_lines)),
   ]
 
   // The commands choose their own names and arguments, which mustn't forge a line of the report.
@@ -277,5 +246,5 @@ pub fn render(found: Findings, runs: [Run], shows_all: Bool) -> Text {
     for line in lines { text.add("{printf.replace_control_chars(line)}\n") }
   }
 
-  text + "{verdict(found, runs).message}\n"
+  text + "{verdict(found, outcomes).message}\n"
 }

@@ -1,7 +1,10 @@
 import ./database
 import ./files { File, FileId }
+import ./owner_table { Table }
+import ./owners { Owners }
 import ./packages
 import ./sightings { Sighting, User }
+import ./tries { Try }
 
 fn seen(user: User, path: Str, owners: [Text]) -> Evidence {
   file = File { path, id: FileId { device: 1, inode: 1 } }
@@ -10,9 +13,22 @@ fn seen(user: User, path: Str, owners: [Text]) -> Evidence {
   Evidence { sighting, owners }
 }
 
-fn good_run() -> Run {
-  Run { command: "make check", ending: :exited(0), rounds: 12, saw_software: true }
+fn good_try() -> Try {
+  var listed = Table.locate([])
+  owners = Owners.begin_try(edit listed)
+  Try {
+    command: "make check",
+    ending: :exited(0),
+    rounds: 12,
+    saw_software: true,
+    seen: [],
+    owners,
+  }
 }
+
+fn failed_try(code: Int) -> Try { Try { ..good_try(), ending: :exited(code) } }
+
+fn good_outcome() -> Outcome { Outcome.of([good_try()]) }
 
 fn comparing(declared: [Text], evidence: [Evidence], status: Str = "") -> Findings {
   findings.compare(
@@ -41,7 +57,7 @@ test "a report with every section" {
     "Package: curl\nDepends: ssl\n\nPackage: ssl\n\nPackage: bash\nEssential: yes",
   )
 
-  expect render(found, [good_run()], shows_all: false) == """
+  expect render(found, [good_outcome()], shows_all: false) == """
     Undeclared:
       zlib
         file:    /libz (opened)
@@ -101,45 +117,46 @@ test "a report with every section" {
     The software used undeclared packages.
 
     """
-  expect render(found, [good_run()], shows_all: true).contains("file:    /libz-data (opened)")
+  expect render(found, [good_outcome()], shows_all: true).contains("file:    /libz-data (opened)")
 }
 
 test "an unobserved package doesn't spoil the verdict" {
-  expect verdict(comparing(["curl"], []), [good_run()]) == :clean
+  expect verdict(comparing(["curl"], []), [good_outcome()]) == :clean
 }
 
 test "an unsure package makes the audit inconclusive, unless another is undeclared" {
   words = seen(:unsure(each(Doubt.all)), "/words", ["words"])
-  run = each(good_run(), Run { ..good_run(), ending: :exited(2) })
-  text = render(comparing([], [words]), [run], shows_all: false)
+  outcome = each(good_outcome(), Outcome { ..good_outcome(), ending: :exited(2) })
+  text = render(comparing([], [words]), [outcome], shows_all: false)
   expect text.ends_with("\nInconclusive: the software may have used undeclared packages.\n")
   expect text.contains("\n    settle:  ")
-  expect verdict(comparing([], [words]), [run]).exit_code == 3
-  expect verdict(comparing([], [words, seen(:software, "/libz", ["zlib"])]), [run]).exit_code == 1
+  expect verdict(comparing([], [words]), [outcome]).exit_code == 3
+  expect verdict(comparing([], [words, seen(:software, "/libz", ["zlib"])]), [outcome]).exit_code
+    == 1
 }
 
 test "an unsure use of a file with a declared owner, or with none, still passes" {
   owners: List<Text> = each([], ["words"], ["other", "words"])
   found = comparing(["words"], [seen(:unsure(:orphan), "/words", owners)])
-  expect verdict(found, [good_run()]) == :clean
+  expect verdict(found, [good_outcome()]) == :clean
 }
 
 test "a run that saw too little isn't clean, and the report says why" {
-  (run, why) = each(
-    (Run { ..good_run(), ending: :exited(2) }, "it failed with exit code 2"),
-    (Run { ..good_run(), ending: :killed(11) }, "it was killed by signal 11"),
-    (Run { ..good_run(), ending: :timed_out }, "it ran out of time, and was stopped"),
-    (Run { ..good_run(), saw_software: false }, "no sample saw the software running"),
-    (Run { ..good_run(), hidden_programs: ["sudo"] }, "the system hid the files of sudo"),
+  (outcome, why) = each(
+    (Outcome { ..good_outcome(), ending: :exited(2) }, "it failed with exit code 2"),
+    (Outcome { ..good_outcome(), ending: :killed(11) }, "it was killed by signal 11"),
+    (Outcome { ..good_outcome(), ending: :timed_out }, "it ran out of time, and was stopped"),
+    (Outcome { ..good_outcome(), saw_software: false }, "no sample saw the software running"),
+    (Outcome { ..good_outcome(), hidden_programs: ["sudo"] }, "the system hid the files of sudo"),
   )
 
-  expect verdict(comparing([], []), [good_run(), run]) == :incomplete
-  expect render(comparing([], []), [run], shows_all: false).contains("incomplete: {why}\n")
-  expect verdict(comparing([], [seen(:software, "/libz", ["zlib"])]), [run]) == :undeclared
+  expect verdict(comparing([], []), [good_outcome(), outcome]) == :incomplete
+  expect render(comparing([], []), [outcome], shows_all: false).contains("incomplete: {why}\n")
+  expect verdict(comparing([], [seen(:software, "/libz", ["zlib"])]), [outcome]) == :undeclared
 }
 
 test "a suspension is the reason that's given, unless a package is undeclared or unsure" {
-  run = Run { ..good_run(), ending: :exited(each(0, 2)), was_suspended: true }
+  outcome = Outcome { ..good_outcome(), ending: :exited(each(0, 2)), was_suspended: true }
   (user, exit_code, reason) = each(
     (User.harness, 3, "Inconclusive: the audit was suspended while it watched a command."),
     (User.unsure(:orphan), 3, "Inconclusive: the software may have used undeclared packages."),
@@ -147,49 +164,47 @@ test "a suspension is the reason that's given, unless a package is undeclared or
   )
 
   found = comparing([], [seen(user, "/libz", ["zlib"])])
-  text = render(found, [good_run(), run], shows_all: false)
+  text = render(found, [good_outcome(), outcome], shows_all: false)
   expect text.count("incomplete: the audit was suspended while it ran\n") == 1
   expect text.ends_with("\n{reason}\n")
-  expect verdict(found, [good_run(), run]).exit_code == exit_code
+  expect verdict(found, [good_outcome(), outcome]).exit_code == exit_code
 }
 
-fn failed_run(code: Int) -> Run { Run { ..good_run(), ending: :exited(code) } }
-
 test "a command is listed once, with the samples of all its tries" {
-  first = Run { ..failed_run(1), rounds: 2456, had_leftovers: true }
-  run = first.followed_by(Run { ..good_run(), ending: :timed_out }).followed_by(good_run())
-  expect run_lines(run) == [
+  first = Try { ..failed_try(1), rounds: 2456, had_leftovers: true }
+  outcome = Outcome.of([first, Try { ..good_try(), ending: :timed_out }, good_try()])
+  expect outcome_lines(outcome) == [
     "  make check",
     "    2,480 samples in 3 tries",
     "    it left processes running, which were stopped",
   ]
 
-  expect verdict(comparing([], []), [run]) == :clean
+  expect verdict(comparing([], []), [outcome]) == :clean
 }
 
 test "if every try fails, just the last one's failure is given" {
-  run = failed_run(4).followed_by(Run { ..failed_run(5), saw_software: each(true, false) })
-  expect run.gaps() == ["it failed with exit code 5"]
-  expect verdict(comparing([], []), [run]) == :incomplete
+  outcome = Outcome.of([failed_try(4), Try { ..failed_try(5), saw_software: each(true, false) }])
+  expect gaps_in(outcome) == ["it failed with exit code 5"]
+  expect verdict(comparing([], []), [outcome]) == :incomplete
 }
 
 test "a later try doesn't make up for a suspension or a hidden process" {
   (first, why) = each(
-    (Run { ..failed_run(1), was_suspended: true }, "the audit was suspended while it ran"),
-    (Run { ..failed_run(1), hidden_programs: ["sudo"] }, "the system hid the files of sudo"),
+    (Try { ..failed_try(1), was_suspended: true }, "the audit was suspended while it ran"),
+    (Try { ..failed_try(1), hidden_programs: ["sudo"] }, "the system hid the files of sudo"),
   )
 
-  run = first.followed_by(each(first, failed_run(1))).followed_by(good_run())
-  expect run.gaps() == [why]
-  expect verdict(comparing([], []), [run]).exit_code == 3
+  outcome = Outcome.of([first, each(first, failed_try(1)), good_try()])
+  expect gaps_in(outcome) == [why]
+  expect verdict(comparing([], []), [outcome]).exit_code == 3
 }
 
 test "the try that succeeds has to show the software, and no other does" {
-  failed_unseen = Run { ..failed_run(1), saw_software: false }
-  unseen = Run { ..good_run(), saw_software: false }
-  expect failed_unseen.followed_by(good_run()).gaps() == []
-  expect failed_unseen.followed_by(unseen).gaps() == ["no sample saw the software running"]
-  expect failed_run(1).followed_by(failed_unseen).followed_by(unseen).gaps()
+  failed_unseen = Try { ..failed_try(1), saw_software: false }
+  unseen = Try { ..good_try(), saw_software: false }
+  expect gaps_in(Outcome.of([failed_unseen, good_try()])) == []
+  expect gaps_in(Outcome.of([failed_unseen, unseen])) == ["no sample saw the software running"]
+  expect gaps_in(Outcome.of([failed_try(1), failed_unseen, unseen]))
     == ["no sample saw the software running in the try that succeeded"]
 }
 

@@ -1,4 +1,4 @@
-// Runs one command, and samples its processes until they're done.
+// Makes one try of a command, and samples its processes until they're done.
 import error
 import sockets { SignalQueue }
 import tasks
@@ -8,12 +8,12 @@ import ./owner_table { Table }
 import ./owners { Owners, Usage, side_for }
 import ./procfs { Rest }
 import ./redirections
-import ./report { Ending, Run }
 import ./samples { ProcessId, Sample }
 import ./scope { Scope }
 import ./scripts { KnownScripts }
 import ./sightings { Sighting }
 import ./tracker { Origin, Tracker }
+import ./tries { Ending, Try }
 
 // How long to go on watching what a command leaves running, such as a daemon that it has started.
 const linger = 1s
@@ -188,10 +188,21 @@ fn Watch.follow_leftovers(
   @had_leftovers = not job.orphans().is_empty()
 }
 
-// What one try showed, with the owners that its files had when they were used.
-pub data Try { seen: List<Sighting>, owners: Owners }
-
-fn Watch.as_try(self) -> Try { Try { seen: @sampler.tracker.sightings(), owners: @owners } }
+fn Watch.as_try(self, command: Str, scope: Scope, ending: Ending, was_suspended: Bool) -> Try {
+  kept = @sampler.tracker
+  suspects = scope.software_among(kept.hidden_in_harness.keys())
+  Try {
+    command,
+    ending,
+    rounds: @rounds,
+    saw_software: kept.saw_software,
+    hidden_programs: kept.hidden_programs.union(Set.of(suspects)).keys(),
+    had_leftovers: @had_leftovers,
+    was_suspended,
+    seen: kept.sightings(),
+    owners: @owners,
+  }
+}
 
 pub fn run(
   launcher: Launcher,
@@ -199,42 +210,42 @@ pub fn run(
   edit scope: Scope,
   edit listed: Table,
   timing: Timing,
-) -> (Run, Try) {
+) -> Try {
   // This is one try.
   claim Launcher.start.calls.size <= 1
-  claim if succeeds { result.0.tries == 1 and result.0.command == command }
+  claim if succeeds { result.command == command }
 
   // However the watching ends, the command and what it left running are stopped.
   claim after Launcher.start returned _ { Job.stop called }
 
   // A command that failed can't be passed on as one that succeeded.
   claim if succeeds {
-    last Watch.follow returned ending and result.0.ending == ending
+    last Watch.follow returned ending and result.ending == ending
   }
 
-  // A run is marked just if a signal was waiting once all of the watching was over.
+  // A try is marked just if a signal was waiting once all of the watching was over.
   claim if succeeds {
     after Watch.follow returned _ {
-      last SignalQueue.next returned signal and result.0.was_suspended == (signal is not none)
+      last SignalQueue.next returned signal and result.was_suspended == (signal is not none)
     }
   }
 
   // What's returned is just what the tracker kept, under this command's name.
   claim if succeeds {
     last Tracker.sightings(kept) returned seen
-      and result.1.seen == seen
-      and result.0.saw_software == kept.saw_software
+      and result.seen == seen
+      and result.saw_software == kept.saw_software
       and last Scope.software_among(_, names) returned suspects
       and names == kept.hidden_in_harness.keys()
-      and result.0.hidden_programs == kept.hidden_programs.union(Set.of(suspects)).keys()
+      and result.hidden_programs == kept.hidden_programs.union(Set.of(suspects)).keys()
   }
 
   claim if succeeds {
-    last Watch.as_try(kept) returned _ and identical(result.1.owners, kept.owners)
+    last Watch.as_try(kept, _, _, _, _) returned _ and identical(result.owners, kept.owners)
   }
 
   claim if succeeds {
-    every seen in result.1.seen { seen.command == command }
+    every seen in result.seen { seen.command == command }
   }
 
   var watch = Watch {
@@ -258,16 +269,5 @@ pub fn run(
     (ended, was_resumed)
   })
 
-  suspects = scope.software_among(watch.sampler.tracker.hidden_in_harness.keys())
-  outcome = Run {
-    command,
-    ending,
-    rounds: watch.rounds,
-    saw_software: watch.sampler.tracker.saw_software,
-    hidden_programs: watch.sampler.tracker.hidden_programs.union(Set.of(suspects)).keys(),
-    had_leftovers: watch.had_leftovers,
-    was_suspended,
-  }
-
-  (outcome, watch.as_try())
+  watch.as_try(command, scope, ending, was_suspended)
 }
