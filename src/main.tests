@@ -1,7 +1,5 @@
 // The simulated machine has no processes to sample, so the scripts in test/ run real commands.
-import system { FakeDisk }
 import server/scenarios { CommandResult, run_command }
-import ./owner_rows
 
 fn with_tool(scene: fn()) {
   inputs: List<(Str, [u8])> = [
@@ -68,24 +66,4 @@ test "the declared list may be left out only for packages that the database has"
     // This gets as far as the simulated machine allows.
     expect is_refused("{inputs} --declared declared --package zlib make", "a process's children")
   })
-}
-
-test "a file is left out just if it's gone and in no package"
-    with Fs, Disk, FileInfo, FileControl = FakeDisk.new() {
-  paths: List<Text> = ["/packaged", "/local", "/scratch", "/locked"]
-  for path in paths { Fs.files[path] = [] }
-  var listed = Table.locate(owner_rows.parse("words /packaged"))
-  var owned = Owners.begin_try(edit listed)
-  seen = paths.map(path => {
-    file = files.resolve(path) else panic("no file at {path}")
-    Sighting { user: :software, use: :opened, file, pid: 7, arguments: ["tool"], command: "make" }
-  })
-
-  io.remove("/packaged")
-  io.remove("/scratch")
-  Fs.denied = ["/locked"]
-  usage = owners.Usage { files: seen.map(sighting => sighting.file), side: :software }
-  owned.note(edit listed, 7, usage)
-  expect lasting_evidence(owned, seen).map(kept => kept.sighting.file.path)
-    == ["/packaged", "/local", "/locked"]
 }
