@@ -1,26 +1,23 @@
 import random
 import ./database
-import ./packages
+import ./helpers { declaring }
 
-fn needing(declared: Str, stanzas: [Text], software: [Text] = []) -> Needs {
-  status = stanzas.map(stanza => "Package: {stanza}\n\n").join("")
-  Needs { declared: packages.parse_declared(declared), installed: database.parse(status), software }
-}
+fn status_of(stanzas: [Text]) -> Text { stanzas.map(stanza => "Package: {stanza}\n\n").join("") }
 
 test "a tie goes by the whole chain, and not by its last link" {
-  needs = needing("b, a", ["a\nDepends: y", "b\nDepends: x", "x\nDepends: z", "y\nDepends: z", "z"])
-  expect find(needs, []).to("z").packages == ["a", "y", "z"]
+  status = status_of(["a\nDepends: y", "b\nDepends: x", "x\nDepends: z", "y\nDepends: z", "z"])
+  expect find(declaring(["b", "a"], status), []).to("z").packages == ["a", "y", "z"]
 }
 
 test "a tie goes by the names' bytes, even if they aren't UTF-8" {
   odd = system.decode_file_name([0x80])
   stanzas: List<Text> = ["é\nDepends: z", "{odd}\nDepends: z", "z"]
-  installed = database.parse(system.raw_name_bytes("Package: " + stanzas.join("\n\nPackage: ")))
+  installed = database.parse(system.raw_name_bytes(status_of(stanzas)))
   declared = ["é", odd].map(name => Dependency { names: [name] })
   expect find(Needs { declared, installed }, []).to("z").packages == [odd, "z"]
 }
 
-// A slow model, from the ticket's words. It lists every chain, and then picks the best.
+// A slow model of README.md's rules for chains. It lists every chain, and then picks the best.
 type Name = a | b | c | d | e | f
 
 data Entry { first: Name, other: Name? }
@@ -46,7 +43,8 @@ fn World.needs(self) -> Needs {
       + "Provides: {stanza.provides?.name else ""}"
   })
 
-  needing(spelled(@declared), texts, if @software is some(own) { ["{own.name}"] } else { [] })
+  software: List<Text> = if @software is some(own) { ["{own.name}"] } else { [] }
+  declaring([spelled(@declared)], status_of(texts), software)
 }
 
 fn World.lists(self, name: Name?) -> Bool {

@@ -1,17 +1,5 @@
-import ./database
-import ./files { File, FileId }
-import ./packages
+import ./helpers { declaring, seen }
 import ./sightings { User }
-
-fn seen(user: User, path: Str, owners: [Text]) -> Evidence {
-  file = File { path, id: FileId { device: 1, inode: 1 } }
-  sighting = Sighting { user, use: :opened, file, pid: 7, arguments: ["tool"], command: "make" }
-  Evidence { sighting, owners }
-}
-
-fn declaring(entries: [Text], status: Str = "") -> Needs {
-  Needs { declared: packages.parse_declared(entries.join(", ")), installed: database.parse(status) }
-}
 
 test "each package lands in its place" {
   zlib = seen(:software, "/libz", ["zlib"])

@@ -1,5 +1,7 @@
 // A model of the kernel, which knows who really ran and opened each file. It answers the sampler's
-// reads of /proc, and its processes go on running between any two of them.
+// reads of /proc, and its processes go on running between any two of them. So watch.tests can check
+// the sampler and the tracker together, on samples that a process changes under. It has stand-ins,
+// scripts, preloads and titles, which the smaller model in tracker.tests doesn't.
 import system { At }
 import unix { Metadata }
 import ./scope { Side }

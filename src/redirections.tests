@@ -1,4 +1,5 @@
 import system { FakeDisk }
+import ./helpers { file_at }
 import ./samples { ProcessId, Script }
 
 with Fs, Disk, FileInfo, FileControl = FakeDisk.new()
@@ -24,11 +25,7 @@ test "a shell's redirections come from its script or its line, and start from it
   Fs.files["/work/in"] = []
   Fs.files["/run.sh"] = copy "tool < in > missing".bytes
   id = ProcessId { pid: 7, started: 0 }
-  script = Script {
-    written_path: "/run.sh",
-    file: files.resolve("/run.sh") else panic("no script"),
-  }
-
+  script = Script { written_path: "/run.sh", file: file_at("/run.sh") }
   shell = each(
     Sample { id, folder: "/work", arguments: ["sh", "-c", "tool < in"] },
     Sample { id, folder: "/work", arguments: ["sh", "/run.sh"], scripts: [script] },

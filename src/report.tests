@@ -1,17 +1,9 @@
-import ./database
-import ./files { File, FileId }
+import ./findings { compare }
+import ./helpers { declaring, seen }
 import ./owner_table { Table }
 import ./owners { Owners }
-import ./packages
-import ./sightings { Sighting, User }
+import ./sightings { User }
 import ./tries { Try }
-
-fn seen(user: User, path: Str, owners: [Text]) -> Evidence {
-  file = File { path, id: FileId { device: 1, inode: 1 } }
-  arguments: List<Text> = ["tool", "a b"]
-  sighting = Sighting { user, use: :opened, file, pid: 7, arguments, command: "make check" }
-  Evidence { sighting, owners }
-}
 
 fn good_try() -> Try {
   var listed = Table.locate([])
@@ -30,32 +22,19 @@ fn failed_try(code: Int) -> Try { Try { ..good_try(), ending: :exited(code) } }
 
 fn good_outcome() -> Outcome { Outcome.of([good_try()]) }
 
-fn comparing(declared: [Text], evidence: [Evidence], status: Str = "") -> Findings {
-  findings.compare(
-    Needs {
-      declared: packages.parse_declared(declared.join(", ")),
-      installed: database.parse(status),
-    },
-    evidence,
-  )
-}
-
 test "a report with every section" {
-  found = comparing(
-    ["curl", "gzip", "libc"],
-    [
-      seen(:software, "/libz", ["zlib"]),
-      seen(:software, "/libz-data", ["zlib"]),
-      seen(:unsure(:handed_over), "/words", ["words"]),
-      seen(:software, "/opt/local", []),
-      seen(:software, "/libc", ["libc"]),
-      seen(:unsure(:preloaded), "/gzip", ["gzip"]),
-      seen(:harness, "/make", ["make"]),
-      seen(:software, "/libssl", ["ssl"]),
-      seen(:software, "/bash", ["bash"]),
-    ],
-    "Package: curl\nDepends: ssl\n\nPackage: ssl\n\nPackage: bash\nEssential: yes",
-  )
+  status = "Package: curl\nDepends: ssl\n\nPackage: ssl\n\nPackage: bash\nEssential: yes"
+  found = compare(declaring(["curl", "gzip", "libc"], status), [
+    seen(:software, "/libz", ["zlib"]),
+    seen(:software, "/libz-data", ["zlib"]),
+    seen(:unsure(:handed_over), "/words", ["words"]),
+    seen(:software, "/opt/local", []),
+    seen(:software, "/libc", ["libc"]),
+    seen(:unsure(:preloaded), "/gzip", ["gzip"]),
+    seen(:harness, "/make", ["make"]),
+    seen(:software, "/libssl", ["ssl"]),
+    seen(:software, "/bash", ["bash"]),
+  ])
 
   expect render(found, [good_outcome()], shows_all: false) == """
     Undeclared:
@@ -121,23 +100,24 @@ test "a report with every section" {
 }
 
 test "an unobserved package doesn't spoil the verdict" {
-  expect verdict(comparing(["curl"], []), [good_outcome()]) == :clean
+  expect verdict(compare(declaring(["curl"]), []), [good_outcome()]) == :clean
 }
 
 test "an unsure package makes the audit inconclusive, unless another is undeclared" {
   words = seen(:unsure(each(Doubt.all)), "/words", ["words"])
   outcome = each(good_outcome(), Outcome { ..good_outcome(), ending: :exited(2) })
-  text = render(comparing([], [words]), [outcome], shows_all: false)
+  text = render(compare(declaring([]), [words]), [outcome], shows_all: false)
   expect text.ends_with("\nInconclusive: the software may have used undeclared packages.\n")
   expect text.contains("\n    settle:  ")
-  expect verdict(comparing([], [words]), [outcome]).exit_code == 3
-  expect verdict(comparing([], [words, seen(:software, "/libz", ["zlib"])]), [outcome]).exit_code
-    == 1
+  expect verdict(compare(declaring([]), [words]), [outcome]).exit_code == 3
+  expect verdict(compare(declaring([]), [words, seen(:software, "/libz", ["zlib"])]), [
+    outcome,
+  ]).exit_code == 1
 }
 
 test "an unsure use of a file with a declared owner, or with none, still passes" {
   owners: List<Text> = each([], ["words"], ["other", "words"])
-  found = comparing(["words"], [seen(:unsure(:orphan), "/words", owners)])
+  found = compare(declaring(["words"]), [seen(:unsure(:orphan), "/words", owners)])
   expect verdict(found, [good_outcome()]) == :clean
 }
 
@@ -150,9 +130,11 @@ test "a run that saw too little isn't clean, and the report says why" {
     (Outcome { ..good_outcome(), hidden_programs: ["sudo"] }, "the system hid the files of sudo"),
   )
 
-  expect verdict(comparing([], []), [good_outcome(), outcome]) == :incomplete
-  expect render(comparing([], []), [outcome], shows_all: false).contains("incomplete: {why}\n")
-  expect verdict(comparing([], [seen(:software, "/libz", ["zlib"])]), [outcome]) == :undeclared
+  expect verdict(compare(declaring([]), []), [good_outcome(), outcome]) == :incomplete
+  expect render(compare(declaring([]), []), [outcome], shows_all: false)
+    .contains("incomplete: {why}\n")
+  expect verdict(compare(declaring([]), [seen(:software, "/libz", ["zlib"])]), [outcome])
+    == :undeclared
 }
 
 test "a suspension is the reason that's given, unless a package is undeclared or unsure" {
@@ -163,7 +145,7 @@ test "a suspension is the reason that's given, unless a package is undeclared or
     (User.software, 1, "The software used undeclared packages."),
   )
 
-  found = comparing([], [seen(user, "/libz", ["zlib"])])
+  found = compare(declaring([]), [seen(user, "/libz", ["zlib"])])
   text = render(found, [good_outcome(), outcome], shows_all: false)
   expect text.count("incomplete: the audit was suspended while it ran\n") == 1
   expect text.ends_with("\n{reason}\n")
@@ -179,13 +161,13 @@ test "a command is listed once, with the samples of all its tries" {
     "    it left processes running, which were stopped",
   ]
 
-  expect verdict(comparing([], []), [outcome]) == :clean
+  expect verdict(compare(declaring([]), []), [outcome]) == :clean
 }
 
 test "if every try fails, just the last one's failure is given" {
   outcome = Outcome.of([failed_try(4), Try { ..failed_try(5), saw_software: each(true, false) }])
   expect gaps_in(outcome) == ["it failed with exit code 5"]
-  expect verdict(comparing([], []), [outcome]) == :incomplete
+  expect verdict(compare(declaring([]), []), [outcome]) == :incomplete
 }
 
 test "a later try doesn't make up for a suspension or a hidden process" {
@@ -196,7 +178,7 @@ test "a later try doesn't make up for a suspension or a hidden process" {
 
   outcome = Outcome.of([first, each(first, failed_try(1)), good_try()])
   expect gaps_in(outcome) == [why]
-  expect verdict(comparing([], []), [outcome]).exit_code == 3
+  expect verdict(compare(declaring([]), []), [outcome]).exit_code == 3
 }
 
 test "the try that succeeds has to show the software, and no other does" {
@@ -209,6 +191,6 @@ test "the try that succeeds has to show the software, and no other does" {
 }
 
 test "a file's name can't forge a line" {
-  found = comparing([], [seen(:software, "/a\nUndeclared:\n", [])])
+  found = compare(declaring([]), [seen(:software, "/a\nUndeclared:\n", [])])
   expect not render(found, [], shows_all: false).lines().has("Undeclared:")
 }

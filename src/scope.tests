@@ -1,5 +1,6 @@
 import file_details
 import system { FakeDisk }
+import ./helpers { file_at }
 import ./owner_rows
 
 with Fs, Disk, FileInfo, FileControl = FakeDisk.new()
@@ -8,9 +9,7 @@ fn install(paths: [Text]) {
   for path in paths { Fs.files[path] = [] }
 }
 
-fn Scope.side_at(self, path: Str) -> Side? {
-  @side_of(files.resolve(path) else panic("no file at {path}"))
-}
+fn Scope.side_at(self, path: Str) -> Side? { @side_of(file_at(path)) }
 
 test "the closest name decides" {
   install(["/b/tool", "/b/tests/run", "/b/tests/demo", "/b2/other"])

@@ -295,158 +295,6 @@ test "a hidden process is noted unless it's the harness's" {
   expect track([(:shell, running(1, :shell)), (under(1), hidden)]).hidden_programs.is_empty()
 }
 
-// A model of the kernel, which knows who really ran and opened each file. Each file is used once,
-// so it has one true user.
-type Event =
-  | fork(u8)
-  | run_software(u8)
-  | run_other(u8)
-  | open(u8)
-  | redirect_input(u8)
-  | load(u8)
-  | close(u8)
-  | exit(u8)
-  | sample
-
-data Process { sample: Sample, parent: Int?, is_software: Bool }
-
-data Kernel {
-  processes: List<Process> = [
-    Process { sample: running(1, :shell), parent: none, is_software: false },
-  ],
-  last_pid: Int = 1,
-  last_inode: Int = 100,
-  software_files: Set<File> = Set(),
-}
-
-fn Kernel.new_file(edit self, at: Int) -> File {
-  @last_inode += 1
-  file = File { path: "/{@last_inode}", id: FileId { device: 1, inode: @last_inode } }
-  if @processes[at].is_software { @software_files.add(file) }
-  file
-}
-
-fn Kernel.exec(edit self, at: Int, program: File) {
-  @processes[at].sample.program = program
-  @processes[at].sample.loaded = []
-}
-
-fn Kernel.apply(edit self, event: Event) {
-  size = @processes.size
-  match event {
-    :fork(n) => {
-      @last_pid += 1
-      parent = @processes[Int(n) % size]
-      sample = Sample { ..parent.sample, id: id_of(@last_pid) }
-      @processes.push(Process { ..parent, sample, parent: parent.sample.id.pid })
-    }
-    :run_software(n) => {
-      @exec(Int(n) % size, file_of(:tool))
-      @processes[Int(n) % size].is_software = true
-      @software_files.add(file_of(:tool))
-    }
-    :run_other(n) => {
-      program = @new_file(Int(n) % size)
-      @exec(Int(n) % size, program)
-    }
-    :open(n) => {
-      file = @new_file(Int(n) % size)
-      edit open = @processes[Int(n) % size].sample.open
-      open.push(Descriptor { number: open.size + 2, file })
-    }
-    :redirect_input(n) => {
-      file = @new_file(Int(n) % size)
-      edit sample = @processes[Int(n) % size].sample
-      sample.open.retain(each => each.number != 0)
-      sample.open.push(Descriptor { number: 0, file })
-    }
-    :load(n) => {
-      file = @new_file(Int(n) % size)
-      @processes[Int(n) % size].sample.loaded.push(file)
-    }
-    :close(n) => _ = @processes[Int(n) % size].sample.open.pop()
-    :exit(n) => if size > 1 { _ = @processes.remove(Int(n) % size) }
-    :sample => {}
-  }
-}
-
-// Parents come before their children in the list.
-fn Kernel.show(self, edit tracker: Tracker) {
-  for process in @processes {
-    pid = process.sample.id.pid
-    children = @processes.filter(other => other.parent == pid).map(other => other.sample.id.pid)
-    origin: Origin = match process.parent {
-      none => :shell
-      some(parent) if @processes.any(other => other.sample.id.pid == parent) => under(parent)
-      some(_) => :orphan
-    }
-
-    _ = tracker.observe(test_scope(), origin, Sample { ..process.sample, children })
-  }
-}
-
-fn Tracker.counted(self) -> Set<File> {
-  Set.of(@sightings().filter(each => each.user is :software).map(each => each.file))
-}
-
-test "whenever the samples fall, none of the harness's files counts" (events: List<Event>) {
-  var kernel = Kernel {}, tracker = Tracker.new("make check")
-  for event in events {
-    kernel.apply(event)
-    if event is :sample { kernel.show(edit tracker) }
-  }
-
-  kernel.show(edit tracker)
-  expect kernel.software_files.has_all(tracker.counted())
-}
-
-test "if samples miss nothing, just the software's files count" (events: List<Event>) {
-  var kernel = Kernel {}, tracker = Tracker.new("make check")
-  for event in events {
-    kernel.show(edit tracker)
-    kernel.apply(event)
-  }
-
-  kernel.show(edit tracker)
-  expect tracker.counted() == kernel.software_files
-}
-
-// Follows the software from when the harness starts it. The first sample may come late, but the
-// software hasn't ended or handed over by then, and still has the files that it started with.
-fn track_from(start: Sample, events: [Event]) -> Tracker {
-  var kernel = Kernel { processes: [Process { sample: start, parent: none, is_software: true }] }
-  var tracker = Tracker.new("make check")
-  tracker.note_redirections([Redirection { program: "tool", file: file_of(:words).id }])
-  for event in events {
-    before = kernel
-    kernel.apply(event)
-    first = kernel.processes[0].sample
-    is_as_started = first.id == start.id
-      and not (event is :run_software(n) | :run_other(n) and Int(n) % before.processes.size == 0)
-      and start.open.all(each => first.open.has(each))
-    if event is :sample or not (is_as_started or tracker.saw_software) { before.show(edit tracker) }
-  }
-
-  kernel.show(edit tracker)
-  tracker
-}
-
-type Stream = Int where 0 <= it <= 2
-
-test "whatever the software goes on to do, just what was redirected to it is the harness's" (
-  stream: Stream,
-  events: List<Event>,
-) {
-  tracker = track_from(running(1, :tool).holding(stream, :words), events)
-  expect tracker.users_of(:words) == [:harness]
-  expect tracker.sightings().count(each => each.user is :harness) == 1
-}
-
-test "if nothing was redirected to the software, nothing is the harness's" (events: List<Event>) {
-  tracker = track_from(running(1, :tool).holding(10, :tool), events)
-  expect tracker.sightings().all(each => each.user is not :harness)
-}
-
 test "a descriptor that the harness left open isn't its own once the software has closed it" {
   tracker = track([
     (:shell, running(1, :shell).holding(3, :words)),
@@ -481,4 +329,156 @@ test "an inherited descriptor is the harness's just until a steady sample lacks 
 
   is_reopened = glimpses[closed_at..].has(:held)
   expect (track(samples).users_of(:words) != [:harness]) == is_reopened
+}
+
+// A model of a tree of processes, which knows who really ran and opened each file. Each file is
+// used once, so it has one true user. Unlike the model in kernel.tests, it hands the tracker whole
+// samples, with no sampler between. So it checks the tracker alone, that exactly the software's
+// files count, and what becomes of a redirection that only a shell line shows.
+type Step =
+  | fork(u8)
+  | run_software(u8)
+  | run_other(u8)
+  | open(u8)
+  | redirect_input(u8)
+  | load(u8)
+  | close(u8)
+  | exit(u8)
+  | sample
+
+data Member { sample: Sample, parent: Int?, is_software: Bool }
+
+data Tree {
+  members: List<Member> = [Member { sample: running(1, :shell), parent: none, is_software: false }],
+  last_pid: Int = 1,
+  last_inode: Int = 100,
+  software_files: Set<File> = Set(),
+}
+
+fn Tree.new_file(edit self, at: Int) -> File {
+  @last_inode += 1
+  file = File { path: "/{@last_inode}", id: FileId { device: 1, inode: @last_inode } }
+  if @members[at].is_software { @software_files.add(file) }
+  file
+}
+
+fn Tree.exec(edit self, at: Int, program: File) {
+  @members[at].sample.program = program
+  @members[at].sample.loaded = []
+}
+
+fn Tree.apply(edit self, step: Step) {
+  size = @members.size
+  match step {
+    :fork(n) => {
+      @last_pid += 1
+      parent = @members[Int(n) % size]
+      sample = Sample { ..parent.sample, id: id_of(@last_pid) }
+      @members.push(Member { ..parent, sample, parent: parent.sample.id.pid })
+    }
+    :run_software(n) => {
+      @exec(Int(n) % size, file_of(:tool))
+      @members[Int(n) % size].is_software = true
+      @software_files.add(file_of(:tool))
+    }
+    :run_other(n) => {
+      program = @new_file(Int(n) % size)
+      @exec(Int(n) % size, program)
+    }
+    :open(n) => {
+      file = @new_file(Int(n) % size)
+      edit open = @members[Int(n) % size].sample.open
+      open.push(Descriptor { number: open.size + 2, file })
+    }
+    :redirect_input(n) => {
+      file = @new_file(Int(n) % size)
+      edit sample = @members[Int(n) % size].sample
+      sample.open.retain(each => each.number != 0)
+      sample.open.push(Descriptor { number: 0, file })
+    }
+    :load(n) => {
+      file = @new_file(Int(n) % size)
+      @members[Int(n) % size].sample.loaded.push(file)
+    }
+    :close(n) => _ = @members[Int(n) % size].sample.open.pop()
+    :exit(n) => if size > 1 { _ = @members.remove(Int(n) % size) }
+    :sample => {}
+  }
+}
+
+// Parents come before their children in the list.
+fn Tree.show(self, edit tracker: Tracker) {
+  for member in @members {
+    pid = member.sample.id.pid
+    children = @members.filter(other => other.parent == pid).map(other => other.sample.id.pid)
+    origin: Origin = match member.parent {
+      none => :shell
+      some(parent) if @members.any(other => other.sample.id.pid == parent) => under(parent)
+      some(_) => :orphan
+    }
+
+    _ = tracker.observe(test_scope(), origin, Sample { ..member.sample, children })
+  }
+}
+
+fn Tracker.counted(self) -> Set<File> {
+  Set.of(@sightings().filter(each => each.user is :software).map(each => each.file))
+}
+
+test "whenever the samples fall, none of the harness's files counts" (steps: List<Step>) {
+  var tree = Tree {}, tracker = Tracker.new("make check")
+  for step in steps {
+    tree.apply(step)
+    if step is :sample { tree.show(edit tracker) }
+  }
+
+  tree.show(edit tracker)
+  expect tree.software_files.has_all(tracker.counted())
+}
+
+test "if samples miss nothing, just the software's files count" (steps: List<Step>) {
+  var tree = Tree {}, tracker = Tracker.new("make check")
+  for step in steps {
+    tree.show(edit tracker)
+    tree.apply(step)
+  }
+
+  tree.show(edit tracker)
+  expect tracker.counted() == tree.software_files
+}
+
+// Follows the software from when the harness starts it. The first sample may come late, but the
+// software hasn't ended or handed over by then, and still has the files that it started with.
+fn track_from(start: Sample, steps: [Step]) -> Tracker {
+  var tree = Tree { members: [Member { sample: start, parent: none, is_software: true }] }
+  var tracker = Tracker.new("make check")
+  tracker.note_redirections([Redirection { program: "tool", file: file_of(:words).id }])
+  for step in steps {
+    before = tree
+    tree.apply(step)
+    first = tree.members[0].sample
+    is_as_started = first.id == start.id
+      and not (step is :run_software(n) | :run_other(n) and Int(n) % before.members.size == 0)
+      and start.open.all(each => first.open.has(each))
+    if step is :sample or not (is_as_started or tracker.saw_software) { before.show(edit tracker) }
+  }
+
+  tree.show(edit tracker)
+  tracker
+}
+
+type Stream = Int where 0 <= it <= 2
+
+test "whatever the software goes on to do, just what was redirected to it is the harness's" (
+  stream: Stream,
+  steps: List<Step>,
+) {
+  tracker = track_from(running(1, :tool).holding(stream, :words), steps)
+  expect tracker.users_of(:words) == [:harness]
+  expect tracker.sightings().count(each => each.user is :harness) == 1
+}
+
+test "if nothing was redirected to the software, nothing is the harness's" (steps: List<Step>) {
+  tracker = track_from(running(1, :tool).holding(10, :tool), steps)
+  expect tracker.sightings().all(each => each.user is not :harness)
 }
