@@ -5,9 +5,7 @@ set -eu
 
 # Runs the line $1 in a shell, which then becomes a clean audit with its output in the file $2.
 audit_after() {
-  sh -c "$1"'
-    exec "$0" --owners owners --declared declared --software build "build/tool pause" > "$1" 2> err
-  ' "$PROGRAM" "$2" || die "$1: the audit didn't pass"
+  (eval "$1"; exec_audit 'build/tool pause' > "$2" 2> err) || die "$1: the audit didn't pass"
 }
 
 # This is what bash does for `depwitness > >(tee out)`.

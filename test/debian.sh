@@ -29,15 +29,6 @@ stanza() {
   for name in crypt docs ksh mpfr sh zip; do stanza $name; done
 } > status
 
-# Audits the package app, with these other arguments, and checks that the exit code is $1.
-audit_app() {
-  expected_code=$1
-  shift
-  code=0
-  "$PROGRAM" --owners owners --package app "$@" > out 2> err || code=$?
-  [ $code = "$expected_code" ] || die "$*: expected exit code $expected_code, but got $code"
-}
-
 # Prints a command in which the software opens these files of usr.
 using() { echo "build/tool pause $(printf 'open usr/%s ' "$@")pause"; }
 

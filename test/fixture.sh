@@ -1,9 +1,18 @@
 # Builds a small system of packages in the current folder, for the scripts beside this file.
-if ! command -v cc > /dev/null; then
-  echo "needs a C compiler" > "$SKIP_FILE"
-  exit 0
-fi
 
+skip() {
+  echo "$1" > "$SKIP_FILE"
+  exit 0
+}
+
+# Skips the test unless each of these programs is installed.
+need() {
+  for program in "$@"; do
+    command -v "$program" > /dev/null || skip "needs $program"
+  done
+}
+
+need cc
 mkdir -p build usr/bin usr/lib usr/share
 ln -s usr/lib lib
 for program in build/tool usr/bin/helper usr/bin/runner; do
@@ -47,13 +56,6 @@ write_script() {
   write_program "$path" '#!/bin/sh' "$@"
 }
 
-# Skips the test unless each of these programs is installed.
-need() {
-  for program in "$@"; do
-    command -v "$program" > /dev/null || { echo "needs $program" > "$SKIP_FILE"; exit 0; }
-  done
-}
-
 wait_for() {
   for _ in $(seq 300); do
     if [ -e "$1" ]; then return; fi
@@ -62,10 +64,21 @@ wait_for() {
   die "the file $1 never appeared"
 }
 
-# Audits the software in build/, sets $code, and saves what's printed in out and err.
+# A script may change these. The audit is started through $wrapper, which is a command such as `nice`.
+inputs='--declared declared --software build'
+wrapper=
+
+# Replaces this shell with an audit.
+exec_audit() { exec $wrapper "$PROGRAM" --owners owners $inputs "$@"; }
+
+# This wrapper puts the audit's pid in the file audit.pid, and has it ignore no signal.
+write_script signalable 'ulimit -c 0' 'echo $$ > audit.new' 'mv audit.new audit.pid' \
+  'exec env --default-signal "$@"'
+
+# Runs an audit, sets $code, and saves what's printed in out and err.
 run_audit() {
   code=0
-  "$PROGRAM" --owners owners --declared declared --software build "$@" > out 2> err || code=$?
+  (exec_audit "$@") > out 2> err || code=$?
 }
 
 # Does the same, and checks that the exit code is $1.

@@ -3,6 +3,7 @@
 set -eu
 . "$(dirname "$0")/fixture.sh"
 
+wrapper=./signalable
 write_script build/tidy 'trap "echo told >> log" TERM' ': > ready' \
   'for _ in $(seq 200); do [ -e log ] || sleep 0.1; done' 'sleep 0.3' 'echo cleaned >> log'
 
@@ -14,10 +15,9 @@ expect_cleaned() {
 
 # Sends the audit of the command $2 the signal $1.
 interrupt() {
-  (wait_for ready; kill "-$1" "$(cat pid)") &
-  sh -c 'ulimit -c 0; echo $$ > pid; exec env --default-signal "$@"' - \
-    "$PROGRAM" --owners owners --declared declared --software build "$2" > out 2> err &&
-    die "$1 didn't end the audit"
+  (wait_for ready; kill "-$1" "$(cat audit.pid)") &
+  run_audit "$2"
+  [ $code != 0 ] || die "$1 didn't end the audit"
   wait $!
 }
 

@@ -61,9 +61,8 @@ expect_section Unsure 'runner words'
 # The software's script needs its interpreter and the scripts that it runs, however it's started.
 echo "shell $(readlink -f /bin/sh)" >> owners
 echo "glue $here/usr/bin/glue" >> owners
-printf '#!/bin/sh\nusr/bin/helper pause\ntrue\n' > usr/bin/glue
-printf '#!/usr/bin/env sh\nsleep 0.3\nusr/bin/glue\ncd /\nsleep 0.1\n' > build/script
-chmod +x usr/bin/glue build/script
+write_script usr/bin/glue 'usr/bin/helper pause' true
+write_program build/script '#!/usr/bin/env sh' 'sleep 0.3' usr/bin/glue 'cd /' 'sleep 0.1'
 for command in build/script 'usr/bin/runner run build/script' 'sh -e build/script'; do
   audit 1 "$command"
   expect_section Undeclared 'glue helper shell'

@@ -6,26 +6,16 @@ set -eu
 cp build/tool build/secret
 cp build/tool usr/bin/agent
 chmod 111 build/secret usr/bin/agent
-if ! usr/bin/runner drop-rights run "! cat build/secret && '$PROGRAM' --help" > /dev/null 2>&1; then
-  echo "needs to run without root's capabilities" > "$SKIP_FILE"
-  exit 0
-fi
+usr/bin/runner drop-rights run "! cat build/secret && '$PROGRAM' --help" > /dev/null 2>&1 ||
+  skip "needs to run without root's capabilities"
 
-export PROGRAM
-audit_without_rights() {
-  COMMAND=$2 OPTIONS=${3-} usr/bin/runner drop-rights run \
-    '"$PROGRAM" --owners owners --declared declared --software build $OPTIONS "$COMMAND" > out 2> err
-    echo $? > code'
-  [ "$(cat code)" = "$1" ] || die "$2: expected exit code $1, but got $(cat code)"
-}
-
-audit_without_rights 0 'build/tool pause; usr/bin/agent open usr/share/words pause'
-audit_without_rights 3 'build/tool pause; build/secret open usr/share/words pause'
+wrapper='usr/bin/runner drop-rights exec'
+audit 0 'build/tool pause; usr/bin/agent open usr/share/words pause'
+audit 3 'build/tool pause; build/secret open usr/share/words pause'
 expect_line 'incomplete: the system hid the files of secret'
 
 # A later try doesn't make up for it.
-audit_without_rights 3 'build/tool pause; [ -e tried ] || { : > tried; build/secret pause; false; }' \
-  '--retries 1'
+audit 3 --retries 1 'build/tool pause; [ -e tried ] || { : > tried; build/secret pause; false; }'
 expect_line 'samples in 2 tries'
 expect_line 'incomplete: the system hid the files of secret'
 
@@ -42,6 +32,6 @@ chmod +x build/script
 for command in 'build/deep/* pause' 'build/alias pause' 'cd build; PATH=. secret pause' \
   'usr/bin/agent run "build/secret pause"' build/script \
   'install -m 111 build/tool build/new; build/new pause'; do
-  audit_without_rights 3 "build/tool pause; $command"
+  audit 3 "build/tool pause; $command"
   expect_line 'incomplete: the system hid the files of'
 done

@@ -33,6 +33,8 @@ int main(int argc, char **argv) {
       check(dlopen(*++word, RTLD_NOW) != NULL);
     } else if (!strcmp(*word, "run")) {
       run(*++word);
+    } else if (!strcmp(*word, "exec")) {
+      check(execv(word[1], word + 1) != -1);
     } else if (!strcmp(*word, "leave-to-thread")) {
       pthread_t thread;
       check(pthread_create(&thread, NULL, run, *++word) == 0);

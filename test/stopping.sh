@@ -3,8 +3,7 @@
 set -eu
 . "$(dirname "$0")/fixture.sh"
 
-printf '#!/bin/sh\ntrap "" TERM\necho $$ > pid.new\nmv pid.new pid\nexec sleep 60\n' > stubborn
-chmod +x stubborn
+write_script stubborn 'trap "" TERM' 'echo $$ > pid.new' 'mv pid.new pid' 'exec sleep 60'
 command='build/tool daemonize run ./stubborn; build/tool pause; sleep 60'
 
 expect_stopped() {
@@ -17,8 +16,8 @@ audit 3 --timeout 2s "$command"
 expect_line 'incomplete: it ran out of time'
 expect_stopped
 
-"$PROGRAM" --owners owners --declared declared --software build "$command" 'touch next' > out 2> err &
-for _ in $(seq 300); do [ -e pid ] || sleep 0.1; done
+exec_audit "$command" 'touch next' > out 2> err &
+wait_for pid
 kill -TERM $!
 code=0
 wait $! || code=$?

@@ -5,14 +5,11 @@ set -eu
 . "$(dirname "$0")/fixture.sh"
 
 # SIGTSTP does nothing in an orphaned process group, so `timeout` gives the audit one of its own.
-export AUDIT="$PROGRAM"
-write_script start 'echo $$ > pid.new' 'mv pid.new pid' 'exec "$AUDIT" "$@"'
-write_script job 'exec timeout 60 env --default-signal ./start "$@"'
-PROGRAM=./job
+wrapper='timeout 60 ./signalable'
 
-write_script suspend 'kill "-$1" "$(cat pid)"' \
-  'while grep -q "^State:.[^T]" "/proc/$(cat pid)/status"; do sleep 0.01; done'
-write_script resume 'kill -CONT "$(cat pid)"'
+write_script suspend 'kill "-$1" "$(cat audit.pid)"' \
+  'while grep -q "^State:.[^T]" "/proc/$(cat audit.pid)/status"; do sleep 0.01; done'
+write_script resume 'kill -CONT "$(cat audit.pid)"'
 write_script build/quiet 'sleep 0.1' true
 
 # Checks all the commands that are marked as suspended.
@@ -28,7 +25,7 @@ expect_section Undeclared ''
 expect_section Commands 'build/quiet build/late build/quiet'
 expect_suspended build/late
 reason='Inconclusive: the audit was suspended while it watched a command.'
-[ "$(tail -n 1 out)" = "$reason" ] || die "the last line doesn't give the reason"
+expect_last_line "$reason"
 
 # The command has ended by the time that the audit is resumed.
 write_script build/late './suspend STOP' 'usr/bin/helper pause' '(sleep 0.3; ./resume) &'
@@ -57,8 +54,7 @@ done
 write_script build/late 'sleep 0.02' 'kill -STOP $PPID' ': > "stopped.$PPID"'
 audits=
 for number in $(seq 40); do
-  "$AUDIT" --owners owners --declared declared --software build --interval 0s build/late \
-    > report.$number 2>&1 &
+  (wrapper=; exec_audit --interval 0s build/late) > report.$number 2>&1 &
   audits="$audits $!"
   wait_for stopped.$!
 done

@@ -2,10 +2,7 @@
 # A use that may have been the software's neither counts against the package nor passes.
 set -eu
 . "$(dirname "$0")/fixture.sh"
-if ! command -v make > /dev/null; then
-  echo "needs make" > "$SKIP_FILE"
-  exit 0
-fi
+need make
 
 write_script build/first 'usr/bin/helper pause' true
 printf 'check:\n\tbuild/first\n' > Makefile
