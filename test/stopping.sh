@@ -1,5 +1,5 @@
 #!/bin/sh
-# A command that's cut short leaves nothing running, not even a daemon that ignores SIGTERM.
+# However a command ends, it leaves nothing running, not even a daemon that ignores SIGTERM.
 set -eu
 . "$(dirname "$0")/fixture.sh"
 
@@ -25,3 +25,7 @@ wait $! || code=$?
 expect_stopped
 [ ! -s out ] || die "an interrupted run gave a verdict"
 [ ! -e next ] || die "the next command was started"
+
+# What a command leaves running is stopped before the next one, even if it ignores SIGTERM.
+audit 0 'build/tool pause; trap "" TERM; sleep 60 & echo $! > pid' 'build/tool pause; ! kill -0 $(cat pid)'
+expect_line 'it left processes running'
