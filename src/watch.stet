@@ -89,16 +89,16 @@ fn Sampler.visit(
   (sample.id, sample.children)
 }
 
-// Samples these processes and their descendants, each parent before its children. Returns the pids
-// of those that it found.
+// Samples the pending processes and their descendants, each parent before its children. Returns the
+// pids of those that it found.
 fn Sampler.sample_trees(
   edit self,
   edit scope: Scope,
   edit owners: Owners,
   edit listed: Table,
-  take roots: List<(Origin, Int)>,
+  edit pending: List<(Origin, Int)>,
 ) -> Set<Int> {
-  var pending = roots, seen = Set<ProcessId>()
+  var seen = Set<ProcessId>()
   while pending.pop() is some((origin, pid)) {
     (id, children) = @visit(edit scope, edit owners, edit listed, origin, pid) else continue
     seen.add(id)
@@ -125,11 +125,16 @@ type Watch {
   had_leftovers: Bool = false,
 }
 
-fn Watch.take_round(edit self, edit scope: Scope, edit listed: Table, roots: List<(Origin, Int)>) {
+fn Watch.take_round(
+  edit self,
+  edit scope: Scope,
+  edit listed: Table,
+  take roots: List<(Origin, Int)>,
+) {
   started = Clock.monotonic()
   @owners.during_round(edit listed, (edit owners, edit swept) => {
     @sweep_time = Clock.monotonic() - started
-    @sampler.sample_trees(edit scope, edit owners, edit swept, roots)
+    @sampler.sample_trees(edit scope, edit owners, edit swept, edit roots)
   })
 
   @rounds += 1
