@@ -186,7 +186,8 @@ pub fn rest(pid: Int) -> Rest? {
   var counts = List<Text>()
   for thread in list_threads(pid) {
     folder = "/proc/{pid}/task/{thread}"
-    if (try read_status(folder)).is_running { return none }
+    line = try unless_gone(folder, () => read_text("{folder}/stat"))
+    if not statuses.is_resting(line) { return none }
     count = try unless_gone(folder, () => read_text("{folder}/schedstat"))
     if count.starts_with("0 ") { return none }
     counts.push(count)

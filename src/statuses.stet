@@ -8,7 +8,6 @@ pub data Image { code_start: u64, code_end: u64, stack_start: u64 }
 
 pub data Status {
   name: Text,
-  is_running: Bool,  // It's on a processor, or waiting for one.
   group: Int,
   session: Int,
   is_fork: Bool,  // It's still a copy of its parent, and has made no exec.
@@ -22,14 +21,24 @@ const forked_without_exec = 0x40  // This is PF_FORKNOEXEC.
 const first_field = 3
 const last_field = 28
 
-// A process chooses its own name, which may have spaces and parentheses in it.
-pub fn parse(line: Str) -> Status? {
+// Returns the name and the fields after it. A process chooses its own name, which may have spaces
+// and parentheses in it.
+fn cut_name(line: Str) -> (Str, Str)? {
   (head, rest) = line.cut_last(')')
-  var words = (try rest).words(), fields: [Str; last_field + 1] = [""; last_field + 1]
+  (try head.cut('(').1, try rest)
+}
+
+// This is asked of every thread in every round, so it reads just the first field.
+pub fn is_resting(line: Str) -> Bool {
+  cut_name(line) is some((_, rest)) and not rest.starts_with(" R")
+}
+
+pub fn parse(line: Str) -> Status? {
+  (name, rest) = try cut_name(line)
+  var words = rest.words(), fields: [Str; last_field + 1] = [""; last_field + 1]
   for number in first_field..=last_field { fields[number] = try words.next() }
   Status {
-    name: try head.cut('(').1,
-    is_running: fields[3] == "R",
+    name,
     group: try fields[5].to_int(),
     session: try fields[6].to_int(),
     is_fork: ((try fields[9].to_int()) & forked_without_exec) != 0,

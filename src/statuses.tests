@@ -2,15 +2,9 @@ import ./fake_proc { image, stat_line }
 
 test "a name can't pass for other fields" {
   name = each("tool", "a) R 1 (b", "two\nlines", "")
-  expect parse(stat_line(name, 4096)) == Status {
-    name,
-    is_running: false,
-    group: 7,
-    session: 6,
-    is_fork: false,
-    started: 24686,
-    image,
-  }
+  line = stat_line(name, 4096)
+  expect parse(line) == Status { name, group: 7, session: 6, is_fork: false, started: 24686, image }
+  expect is_resting(line)
 }
 
 test "a name is matched even if the kernel cuts it inside a character" {
