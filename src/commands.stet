@@ -72,6 +72,10 @@ pub fn watch_commands(plan: Plan, edit named: Scope, edit listed: Table) -> Obse
   // No command's outcome is left out, and nor is any packaged file that one of its tries showed.
   claim if succeeds { result.outcomes.size == plan.commands.size }
   claim if succeeds {
+    every Outcome.of returned outcome { result.outcomes.has(outcome) }
+  }
+
+  claim if succeeds {
     every watch_tries returned tries {
       any outcome in result.outcomes { outcome.sums_up(tries) }
     }

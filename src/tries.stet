@@ -34,6 +34,7 @@ pub data Outcome {
 pub spec fn Outcome.sums_up(self, tries: [Try]) -> Bool {
   @tries == tries.size
     and (tries.last() is some(last)
+      and @command == last.command
       and @ending == last.ending
       and @saw_software == last.saw_software)
     and @was_suspended == (any one in tries { one.was_suspended })

@@ -11,7 +11,6 @@ import ./redirections
 import ./samples { ProcessId, Sample }
 import ./scope { Scope }
 import ./scripts { KnownScripts }
-import ./sightings { Sighting }
 import ./tracker { Origin, Tracker }
 import ./tries { Ending, Try }
 

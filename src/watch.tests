@@ -1,7 +1,7 @@
 import system { FakeDisk }
 import ./kernel { Action, Event, Kernel, World }
 import ./scope { Side }
-import ./sightings { User }
+import ./sightings { Sighting, User }
 
 with Fs, Disk, FileInfo, FileControl = FakeDisk.new()
 
