@@ -1,7 +1,7 @@
 # Notes
 
 ## Rules that must always hold
-Each exception is an accepted limit. README.md gives the ways around them.
+Each exception is an accepted limit. README.md gives the ways around them, and lists the known faults.
 1. Every undeclared package comes with a process, a file and the command that exposed it.
 2. Files that only my harness uses never count against my package. What only it used, or may have used,
    never excuses another package either. The exceptions are what these use:
