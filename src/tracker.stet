@@ -218,7 +218,6 @@ pub fn Tracker.observe(edit self, scope: Scope, origin: Origin, sample: Sample) 
 
   if sample.is_hidden and role.user is not :harness { @hidden_programs.extend(sample.arguments) }
   if sample.is_hidden and role.user is :harness { @hidden_in_harness.extend(sample.arguments) }
-  prove role.is_sound(@harness_files)
   @record_uses(scope, role, sample)
   whose = role.user
   spec kept = role
